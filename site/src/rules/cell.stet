@@ -1,0 +1,44 @@
+// One cell of the picture: what the artist wants there, and what the thread has made of it.
+import ./track { Cover, whole_cover }
+
+// Light runs from 0, which is black, to that of the bare cloth.
+pub const bare = 1000
+pub type Light = Int where 0 <= it <= bare
+
+// How much a cell matters. A cell outside the frame has no weight at all.
+pub const plain_weight = 8
+pub const greatest_weight = 64
+pub type Weight = Int where 0 <= it <= greatest_weight
+
+pub data Cell { wanted: Light = bare, weight: Weight = plain_weight, light: Light = bare }
+
+// How far the cell is from the drawing. Too dark counts for as much as too light.
+pub fn Cell.mismatch(self) -> Int {
+  claim result >= 0
+  claim (result == 0) == (@weight == 0 or @light == @wanted)
+
+  @weight * (@light - @wanted) * (@light - @wanted)
+}
+
+// A thread hides its share of whatever light is left.
+pub fn shaded(light: Light, cover: Cover) -> Light {
+  claim result <= light
+
+  light - light * cover / whole_cover
+}
+
+pub fn Cell.under_thread(self, cover: Cover) -> Cell {
+  Cell { ..self, light: shaded(@light, cover) }
+}
+
+// What one more thread would do for the cell. It's negative if the thread would spoil it.
+pub fn Cell.gain(self, cover: Cover) -> Int {
+  claim result == @mismatch() - @under_thread(cover).mismatch()
+  claim if @light <= @wanted { result <= 0 }
+
+  after = shaded(@light, cover)
+  @weight * (@light - after) * (@light + after - 2 * @wanted)
+}
+
+expect Cell { wanted: 0, weight: 1 }.gain(512) == 1000 * 1000 - 500 * 500
+expect Cell { wanted: bare, weight: 2 }.gain(512) == -2 * 500 * 500
