@@ -1,0 +1,175 @@
+// The loom has the pegs, the cloth and the spool, and is the only thing that can wind the thread.
+import ./board { Peg, cell_count, distance }
+import ./cell { Cell }
+import ./cloth { Cloth }
+import ./route { has_chord, is_route, joined_to, joins, length_of, light_after }
+import ./track { Gauge, Track }
+
+// A shorter chord would only slip from one peg to its neighbor.
+pub const shortest_chord = 20
+
+// Why the thread can't go on.
+pub type Halt = nothing_helps | spool_short
+
+// `supplied` is all the thread that has been put on the spool, and `spool` is what's left of it.
+pub type Loom {
+  pub readonly pegs: List<Peg>,
+  pub readonly gauge: Gauge,
+  pub readonly route: List<Int>,
+  pub readonly cloth: Cloth,
+  pub readonly supplied: Int,
+  pub readonly spool: Int,
+}
+  claim is_route(@route, @pegs)
+  // The spool is never overdrawn, and every millimeter is either on it or between the pegs.
+  claim @spool >= 0 and @spool + length_of(@route, @pegs) == @supplied
+  // The cloth has no darkness but what comes of following the route.
+  claim every at, cell in @cloth.cells { cell.light == light_after(@route, @pegs, @gauge, at) }
+  // No chord is wound twice.
+  claim every later in 1..@route.size {
+    every earlier in 1..later { not joins(@route, earlier, @route[later - 1], @route[later]) }
+  }
+
+// Ties the thread to the peg `start`, over a cloth that has this drawing.
+pub fn Loom.new(
+  take pegs: List<Peg>,
+  start: Int,
+  drawing: [Cell],
+  gauge: Gauge,
+  spool: Size,
+) -> Loom {
+  require 0 <= start < pegs.size and drawing.size == cell_count
+  claim result.route == [start] and result.spool == spool
+
+  Loom { pegs, gauge, route: [start], cloth: Cloth(drawing), supplied: spool, spool }
+}
+
+// The peg where the thread is now.
+pub fn Loom.tip(self) -> Int { @route[@route.size - 1] }
+
+pub fn Loom.chord_count(self) -> Int { @route.size - 1 }
+
+fn Loom.distance_to(self, peg: Int) -> Int {
+  require 0 <= peg < @pegs.size
+
+  distance(@pegs[@tip()], @pegs[peg])
+}
+
+fn Loom.track_to(self, peg: Int) -> Track {
+  require 0 <= peg < @pegs.size
+
+  Track(@pegs[@tip()], @pegs[peg], @gauge)
+}
+
+spec fn Loom.is_legal(self, peg: Int) -> Bool {
+  0 <= peg < @pegs.size
+    and @distance_to(peg) >= shortest_chord
+    and not has_chord(@route, @tip(), peg)
+}
+
+spec fn Loom.score_of(self, peg: Int) -> Int {
+  require 0 <= peg < @pegs.size
+
+  @cloth.score(@track_to(peg))
+}
+
+// No legal move scores more than this one, and a tie goes to the first peg.
+spec fn Loom.is_best(self, peg: Int) -> Bool {
+  @is_legal(peg) and every other in 0..@pegs.size {
+    if @is_legal(other) {
+      @score_of(other) < @score_of(peg) or (@score_of(other) == @score_of(peg) and peg <= other)
+    }
+  }
+}
+
+spec fn Loom.can_be_helped(self) -> Bool {
+  any peg in 0..@pegs.size { @is_legal(peg) and @score_of(peg) > 0 }
+}
+
+// What a chord from the tip to each peg would score, or none where it isn't legal.
+pub fn Loom.scores(self) -> List<Int?> {
+  claim result.size == @pegs.size
+  claim every peg, score in result {
+    score == if @is_legal(peg) { some(@score_of(peg)) } else { none }
+  }
+
+  is_joined = joined_to(@tip(), @route, @pegs)
+  List.filled_by(@pegs.size, peg => {
+    is_legal = not is_joined[peg] and @distance_to(peg) >= shortest_chord
+    if is_legal { some(@cloth.score(@track_to(peg))) } else { none }
+  })
+}
+
+// The peg that the thread wants to go to, or none if no move helps.
+fn Loom.best_peg(self) -> Int? {
+  claim (result is none) == not @can_be_helped()
+  claim if result is some(peg) { @is_best(peg) and @score_of(peg) > 0 }
+
+  first_best(@scores())
+}
+
+// The place of the first of the highest scores, or none if no score is above zero.
+fn first_best(scores: [Int?]) -> Int? {
+  claim (result is none) == every score in scores { (score else 0) <= 0 }
+  claim if result is some(best) { leads(scores, best, scores.size) }
+
+  var best: Int? = none, to_beat = 0
+  for peg, score in scores {
+    invariant if best is some(leader) {
+      leads(scores, leader, peg) and scores[leader] == some(to_beat)
+    } else {
+      to_beat == 0 and every other in 0..peg { (scores[other] else 0) <= 0 }
+    }
+
+    if score is some(points) and points > to_beat { (best, to_beat) = (some(peg), points) }
+  }
+
+  best
+}
+
+spec fn leads(scores: [Int?], leader: Int, count: Int) -> Bool {
+  0 <= leader < count <= scores.size
+    and scores[leader] is some(top)
+    and top > 0
+    and every other in 0..count {
+      points = scores[other] else 0
+      points < top or (points == top and leader <= other)
+    }
+}
+
+// Winds one chord, or else changes nothing and says why.
+pub fn Loom.wind(edit self) -> Halt? {
+  spec before = old self
+  claim (result == some(:nothing_helps)) == not before.can_be_helped()
+  claim if result == some(:spool_short) {
+    any peg in 0..@pegs.size {
+      before.is_best(peg) and before.distance_to(peg) > before.spool
+    }
+  }
+
+  claim if result is not none { identical(self, before) }
+  claim if result is none { @route == before.route + [@tip()] and before.is_best(@tip()) }
+  claim @pegs == before.pegs and @gauge == before.gauge and @supplied == before.supplied
+
+  // Whatever the scores say, a chord never makes the picture worse, and never alters the drawing.
+  claim if result is none { @cloth.mismatch() < before.cloth.mismatch() }
+  claim every at, was in before.cloth.cells {
+    @cloth.cells[at].wanted == was.wanted and @cloth.cells[at].weight == was.weight
+  }
+
+  peg = @best_peg() else return :nothing_helps
+  (length, chord) = (@distance_to(peg), @track_to(peg))
+  if length > @spool { return :spool_short }
+  @cloth.lay(chord)
+  @route.push(peg)
+  @spool -= length
+  none
+}
+
+pub fn Loom.add_thread(edit self, length: Size) {
+  claim @spool == old @spool + length
+  claim @route == old @route and @pegs == old @pegs and identical(@cloth, old @cloth)
+
+  @supplied += length
+  @spool += length
+}

@@ -1,0 +1,73 @@
+import ./board { columns }
+import ./cell { bare }
+
+// The corners of a square, clockwise from the top left.
+const corners: List<Peg> = [
+  Peg { x: 100, y: 100 },
+  Peg { x: 400, y: 100 },
+  Peg { x: 400, y: 400 },
+  Peg { x: 100, y: 400 },
+]
+
+fn drawing_where(is_dark: fn(Int, Int) -> Bool) -> List<Cell> {
+  List.filled_by(cell_count, at => Cell {
+    wanted: if is_dark(at % columns * 2, at / columns * 2) { 0 } else { bare },
+  })
+}
+
+fn wind_to_halt(edit loom: Loom) -> Halt {
+  loop {
+    if loom.wind() is some(halt) { return halt }
+  }
+}
+
+test "the thread follows what's drawn, and stops where the drawing does" {
+  var loom = Loom(corners, 0, drawing_where((x, y) => x == y or y == 400), 200, 10_000)
+  expect wind_to_halt(edit loom) == :nothing_helps
+  expect loom.route == [0, 2, 3]
+  expect loom.spool == 10_000 - 425 - 300
+}
+
+test "on a blank cloth, no move helps" {
+  var loom = Loom(corners, 1, drawing_where((_, _) => false), 200, 10_000)
+  expect wind_to_halt(edit loom) == :nothing_helps
+  expect loom.route == [1]
+}
+
+test "a tie goes to the first peg" {
+  var loom = Loom(corners, 0, drawing_where((x, y) => x == 100 or y == 100), 200, 10_000)
+  expect loom.scores()[1] == loom.scores()[3]
+  expect wind_to_halt(edit loom) == :nothing_helps
+  expect loom.route == [0, 1]
+}
+
+test "the spool pays to its last millimeter, and doesn't settle for a cheaper chord" {
+  var loom = Loom(corners, 0, drawing_where((_, _) => true), 200, 424)
+  expect wind_to_halt(edit loom) == :spool_short
+  expect loom.route == [0]
+  loom.add_thread(1)
+  expect wind_to_halt(edit loom) == :spool_short
+  expect (loom.route, loom.spool) == ([0, 2], 0)
+}
+
+test "a chord can't be wound twice, or to a peg that's too close" {
+  pegs = [Peg { x: 100, y: 100 }, Peg { x: 120, y: 100 }, Peg { x: 120, y: 119 }]
+  var loom = Loom(pegs, 1, drawing_where((_, _) => true), 200, 10_000)
+  expect wind_to_halt(edit loom) == :nothing_helps
+  expect loom.route == [1, 0, 2]
+}
+
+test "a lone peg has nowhere to go" {
+  var loom = Loom([corners[0]], 0, drawing_where((_, _) => true), 200, 10_000)
+  expect wind_to_halt(edit loom) == :nothing_helps
+}
+
+test "a spool that's topped up winds what a full one would have" (more: [Peg; 7], first: u8) {
+  (pegs, drawing) = (corners + more, drawing_where((x, y) => x + y < 600))
+  var full = Loom(pegs, 0, drawing, 300, 5000)
+  var topped_up = Loom(pegs, 0, drawing, 300, Int(first) * 10)
+  _ = wind_to_halt(edit topped_up)
+  topped_up.add_thread(5000 - Int(first) * 10)
+  expect wind_to_halt(edit topped_up) == wind_to_halt(edit full)
+  expect topped_up.route == full.route
+}
