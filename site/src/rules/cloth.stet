@@ -1,6 +1,7 @@
 // The cloth is every cell of the picture. It says what a chord would be worth, and darkens under
 // the chords that are wound.
 import ./board { cell_count }
+import ./brush { Dab }
 import ./cell { Cell, bare }
 import ./track { Track }
 
@@ -51,5 +52,15 @@ pub fn Cloth.lay(edit self, track: Track) {
 
     at = track.cell(step)
     @cells[at] = @cells[at].under_thread(track.cover)
+  }
+}
+
+pub fn Cloth.dab(edit self, dab: Dab) {
+  claim every at, was in old @cells { @cells[at] == dab.brush.touch(was, dab.pressure_on(at)) }
+
+  (start, end) = dab.span()
+  for at in start..end {
+    pressure = dab.pressure_on(at)
+    if pressure > 0 { @cells[at] = dab.brush.touch(@cells[at], pressure) }
   }
 }

@@ -1,6 +1,7 @@
 // The loom has the pegs, the cloth and the spool, and is the only thing that can wind the thread.
 import ./board { Peg, cell_count, distance }
-import ./cell { Cell }
+import ./brush { Dab }
+import ./cell { Cell, greatest_weight }
 import ./cloth { Cloth }
 import ./route { has_chord, is_route, joined_to, joins, length_of, light_after }
 import ./track { Gauge, Track }
@@ -164,6 +165,25 @@ pub fn Loom.wind(edit self) -> Halt? {
   @route.push(peg)
   @spool -= length
   none
+}
+
+pub fn Loom.dab(edit self, dab: Dab) {
+  // The thread that's already wound stays, and nothing changes outside the brush.
+  claim @route == old @route and @pegs == old @pegs and @spool == old @spool
+  claim every at, was in old @cloth.cells { dab.covers(at) or @cloth.cells[at] == was }
+
+  // Stressing a detail gives it more weight, up to the limit, and leaves the drawing as it is.
+  claim every at, was in old @cloth.cells {
+    if dab.brush == :stress and dab.covers(at) and 0 < was.weight < greatest_weight {
+      @cloth.cells[at].weight > was.weight
+    }
+  }
+
+  claim every at, was in old @cloth.cells {
+    if dab.brush == :stress { @cloth.cells[at].wanted == was.wanted }
+  }
+
+  @cloth.dab(dab)
 }
 
 pub fn Loom.add_thread(edit self, length: Size) {

@@ -71,3 +71,19 @@ test "a spool that's topped up winds what a full one would have" (more: [Peg; 7]
   expect wind_to_halt(edit topped_up) == wind_to_halt(edit full)
   expect topped_up.route == full.route
 }
+
+test "stressing a detail wins it the next chord" {
+  var loom = Loom(corners, 0, drawing_where((x, y) => x == 100 or y == 100), 200, 10_000)
+  loom.dab(Dab { brush: :stress, x: 100, y: 250, radius: 10 })
+  expect loom.wind() is none
+  expect loom.route == [0, 3]
+}
+
+test "fresh paint sets a halted thread going again, from where it was" {
+  var loom = Loom(corners, 0, drawing_where((x, y) => x == y), 200, 10_000)
+  expect wind_to_halt(edit loom) == :nothing_helps
+  for y in 200..300 by 5 { loom.dab(Dab { brush: :paint, x: 400, y, radius: 10 }) }
+  expect loom.route == [0, 2]
+  expect wind_to_halt(edit loom) == :nothing_helps
+  expect loom.route == [0, 2, 1]
+}

@@ -1,0 +1,80 @@
+// A brush changes what the artist asks of the cells under it. It never touches the thread.
+import ./board { Millimeter, cell_count, cell_side, columns }
+import ./cell { Cell, bare, greatest_weight, plain_weight }
+
+pub type Brush = paint | erase | stress | relax
+
+// Thread can't make a true black, and would be wasted in trying.
+pub const darkest_paint = 60
+
+const full_pressure = 16
+type Pressure = Int where 0 <= it <= full_pressure
+
+pub type Radius = Int where 1 <= it <= board.side
+
+// One touch of a brush. A stroke is a row of these.
+pub data Dab { brush: Brush, x: Millimeter, y: Millimeter, radius: Radius }
+
+fn Dab.square_distance_to(self, at: Int) -> Int {
+  require 0 <= at < cell_count
+
+  across = at % columns * cell_side + cell_side / 2 - @x
+  down = at / columns * cell_side + cell_side / 2 - @y
+  across * across + down * down
+}
+
+pub spec fn Dab.covers(self, at: Int) -> Bool {
+  0 <= at < cell_count and @square_distance_to(at) < @radius * @radius
+}
+
+// The first cell of the rows that the dab reaches, and the cell after their last.
+pub fn Dab.span(self) -> (Int, Int) {
+  claim 0 <= result.0 <= result.1 <= cell_count
+  claim every at in 0..cell_count {
+    if @covers(at) { result.0 <= at < result.1 }
+  }
+
+  prove every at in 0..cell_count {
+    if @covers(at) {
+      (at / columns * cell_side + cell_side / 2 - @y).abs() < @radius
+    }
+  }
+
+  top = max(@y - @radius, 0) / cell_side
+  bottom = min((@y + @radius) / cell_side + 1, columns)
+  (top * columns, bottom * columns)
+}
+
+// A brush presses hardest in its middle, and fades toward its edge.
+pub fn Dab.pressure_on(self, at: Int) -> Pressure {
+  require 0 <= at < cell_count
+  claim (result > 0) == @covers(at)
+
+  reach = @radius * @radius
+  (max(reach - @square_distance_to(at), 0) * full_pressure).ceil_div(reach)
+}
+
+pub fn Brush.touch(self, cell: Cell, pressure: Pressure) -> Cell {
+  claim result.light == cell.light
+  claim if pressure == 0 or cell.weight == 0 { result == cell }
+
+  if cell.weight == 0 { return cell }
+  match self {
+    :paint => Cell {
+      ..cell,
+      wanted: toward(cell.wanted, min(cell.wanted, darkest_paint), pressure),
+    }
+    :erase => Cell { ..cell, wanted: toward(cell.wanted, bare, pressure) }
+    :stress => Cell { ..cell, weight: toward(cell.weight, greatest_weight, pressure) }
+    :relax => Cell { ..cell, weight: toward(cell.weight, plain_weight, pressure) }
+  }
+}
+
+// Goes up to half of the way to a goal, and always some of it if there's any pressure.
+fn toward(value: Int, goal: Int, pressure: Pressure) -> Int {
+  claim min(value, goal) <= result <= max(value, goal)
+  claim (result == value) == (pressure == 0 or value == goal)
+
+  change = ((goal - value).abs() * pressure).ceil_div(2 * full_pressure)
+  if goal > value { value + change } else { value - change }
+}
