@@ -1,0 +1,45 @@
+const blank: List<Cell> = List.filled(board.cell_count, Cell {})
+
+test "every shape has room for all of its pegs, clockwise from the top" {
+  frame = Frame(each(Shape.all))
+  pegs = frame.pegs(300)
+  expect pegs.size == 300
+  expect (pegs[0].x - 256).abs() <= 1 and pegs[0].y < 256
+  expect pegs[75].x > 400 and pegs[225].x < 112
+  expect frame.outline.all(point => 0 <= min(point.x, point.y) and max(point.x, point.y) < 512)
+}
+
+test "a circle's pegs are evenly spaced" {
+  pegs = Frame(:circle).pegs(60)
+  for k, peg in pegs { expect 25 <= board.distance(peg, pegs[(k + 1) % 60]) <= 28 }
+}
+
+test "only the cells inside a frame have weight, and a stressed one keeps its own" {
+  var drawing = blank
+  (corner, center) = (20 * columns + 20, 128 * columns + 128)
+  drawing[center] = Cell { wanted: 5, weight: 40 }
+  round = Frame(:circle).fit(drawing)
+  expect round[corner].weight == 0
+  expect round[center] == drawing[center]
+
+  // A circle that's 126 cells in radius holds 49,876 of them.
+  expect (round.count(cell => cell.weight > 0) - 49_876).abs() < 100
+  expect Frame(:square).fit(round)[corner].weight == plain_weight
+}
+
+test "a traced loop becomes a clockwise frame, and a scribble doesn't" {
+  backward = [vec2(100, 100), vec2(100, 400), vec2(900, 400)]
+  frame = Frame.traced(backward) else panic("the loop is large enough")
+  expect area_of(frame.outline) > 55_000
+  expect frame.outline.all(point => point.x < 512)
+  expect Frame.traced([vec2(100, 100), vec2(130, 100), vec2(130, 130)]) is none
+  expect Frame.traced([vec2(9, 9), vec2(9, 9), vec2(9, 9)]) is none
+  expect Frame.traced([]) is none
+}
+
+test "no two pegs touch, whatever is traced" (line: List<Peg>) {
+  frame = Frame.traced(line.map(center_of)) else return
+  pegs = frame.pegs(200)
+  expect pegs.size >= 3
+  for k, peg in pegs { expect has_room(pegs[..k], peg) }
+}
