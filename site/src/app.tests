@@ -1,0 +1,35 @@
+import shading { vec2 }
+import test_tabs { css, open_tab, wait }
+import ./frame { Frame, center_of }
+import ./looking {
+  color_at, is_brass, is_linen, is_wall, is_wood, light_at, look, look_away, open_studio,
+}
+
+with test_tabs
+
+test "a wooden frame hangs on the wall, with linen inside it and pegs around it" {
+  set_time_limit(120s)
+  tab = open_studio()
+  look(tab)
+  expect is_wall(color_at(tab, vec2(500, 10)))
+  expect is_wood(color_at(tab, vec2(256, -3)))
+  expect is_linen(color_at(tab, vec2(180, 450)))
+  pegs = Frame(:circle).pegs(288)
+  for k in [30, 100, 170, 240] { expect is_brass(color_at(tab, center_of(pegs[k]))) }
+}
+
+test "the thread darkens the eye's pupil, and spares its white and the glint in it" {
+  set_time_limit(240s)
+  tab = open_studio()
+  look_away(tab, 12s)
+  look(tab)
+  expect light_at(tab, vec2(250, 280)) < 130
+  expect light_at(tab, vec2(292, 246)) > 200
+  expect light_at(tab, vec2(395, 300)) > 180
+}
+
+test "without a GPU, the page says what it needs" {
+  tab = open_tab("/")
+  wait(100ms)
+  expect tab.is_visible("This page needs WebGPU.")
+}

@@ -1,0 +1,54 @@
+// Helpers for the tests that look at the page. Places are in the board's millimeters.
+import shading { Vec2, vec2 }
+import test_tabs { BrowserTab, TestColor, css, open_blank_tab, wait }
+import ./scene/stage
+
+pub fn open_studio(width: Int = 900, height: Int = 520) -> BrowserTab {
+  tab = open_blank_tab()
+  tab.add_gpu()
+  tab.resize(width, height)
+  tab.set_frame_rate(10)
+  tab.set_gpu_drawing(false)
+  tab.visit("/")
+  tab
+}
+
+// Drawing in software is slow, so the page only draws when a test is about to look.
+pub fn look(tab: BrowserTab) {
+  tab.set_gpu_drawing(true)
+  wait(200ms)
+}
+
+pub fn look_away(tab: BrowserTab, time: Duration) {
+  tab.set_gpu_drawing(false)
+  wait(time)
+}
+
+pub fn on_canvas(tab: BrowserTab, place: Vec2) -> (F64, F64) {
+  box = tab.bounding_box(css("canvas"))
+  window = vec2(F32(box.width), F32(box.height))
+  camera = stage.camera_for(window)
+  at = (place - camera.top_left) / camera.size * window
+  (F64(at.x), F64(at.y))
+}
+
+pub fn color_at(tab: BrowserTab, place: Vec2) -> TestColor {
+  (x, y) = on_canvas(tab, place)
+  tab.color_at(css("canvas"), x, y)
+}
+
+// How light a small patch is, from 0 to 255.
+pub fn light_at(tab: BrowserTab, place: Vec2) -> Int {
+  List.filled_by(9, k => color_at(tab, place + vec2(F32(k % 3 - 1), F32(k / 3 - 1)) * 3).g).sum()
+    / 9
+}
+
+pub fn is_linen(color: TestColor) -> Bool { color.r > 225 and color.g > 215 and color.b > 195 }
+
+pub fn is_wall(color: TestColor) -> Bool { color.r < 60 and color.r < color.b < 90 }
+
+pub fn is_wood(color: TestColor) -> Bool {
+  60 < color.r < 190 and color.r > color.g + 20 > color.b + 30
+}
+
+pub fn is_brass(color: TestColor) -> Bool { color.g > 125 and color.r > color.b + 35 }

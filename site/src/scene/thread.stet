@@ -1,0 +1,85 @@
+// The wound thread, which is drawn afresh in each frame from the loom's list of pegs.
+import gpu
+import graphics { Fragment, RenderPass }
+import shading { Quad, Rgb, Rgba, Vec2, abs, exp, mix, noise, rgb, saturate, sin, smoothstep }
+import ../frame { center_of }
+import ../rules/loom { Loom }
+import ../winder { Winder }
+import ./stage { Stage }
+
+// The thread's layer is blended in sRGB values, so that it darkens to the eye as the loom's cells
+// do.
+const soot: Rgb = rgb(0.05, 0.05, 0.08)
+const ember: Rgb = rgb(1, 0.42, 0.1)
+const glint: Rgb = rgb(1, 0.88, 0.66)
+
+// `heat` is 1 for a chord that has just been wound, and dies away.
+pub data Strand { from: Vec2, to: Vec2, heat: F32, number: F32 }
+
+pub fn strands(loom: Loom, winder: Winder, now: F32) -> List<Strand> {
+  count = loom.chord_count()
+  List.filled_by(count, k => {
+    // The faster the winding, the sooner a chord cools, so that only a few are ever lit.
+    age = now - winder.wound_at[k] + F32(count - 1 - k) * 0.12
+    Strand {
+      from: center_of(loom.pegs[loom.route[k]]),
+      to: if k == count - 1 {
+        winder.needle(loom)
+      } else {
+        center_of(loom.pegs[loom.route[k + 1]])
+      },
+      heat: smoothstep(2.5, 0, age).powi(2),
+      number: F32(k),
+    }
+  })
+}
+
+pub fn draw(edit pass: RenderPass, all: gpu.Buffer<Strand>, width: F32, stage: Stage) {
+  pass.draw_quads(
+    all,
+    :alpha,
+    strand => Quad.stroke(
+      strand.from,
+      strand.to,
+      strand.width(width, stage) + strand.heat * 2 + stage.pixel,
+    ),
+    (pixel, strand) => strand.color_at(pixel.position_2d(), width, stage),
+  )
+}
+
+fn Strand.width(self, gauge: F32, stage: Stage) -> F32 { gauge + @heat * stage.pixel * 1.5 }
+
+fn Strand.color_at(self, at: Vec2, gauge: F32, stage: Stage) -> Rgba {
+  length = max((@to - @from).length(), 0.01)
+  heading = (@to - @from) / length
+  along = (at - @from).dot(heading)
+
+  // A new chord rings like a plucked string.
+  ringing = sin(saturate(along / length) * 3.1416) * sin(stage.time * 38 + @number) * @heat.powi(2)
+  aside = abs((at - @from).cross(heading) + ringing * length * 0.003)
+  coverage =
+    stage.line_coverage(aside, @width(gauge, stage)) * stage.coverage(max(-along, along - length))
+  soot
+    .mix(glint, @sheen(at, heading, along, stage))
+    .mix(ember, saturate(@heat * 2))
+    .with_alpha(coverage)
+}
+
+// Silk shines where it lies square to the lamp, as a cobweb does in the sun, and its twist breaks
+// the shine into sparks.
+fn Strand.sheen(self, at: Vec2, heading: Vec2, along: F32, stage: Stage) -> F32 {
+  to_lamp = stage.lamp - at
+  squareness = exp(-(heading.dot(to_lamp) / 22).powi(2))
+  twist = 0.5 + 0.5 * sin(along * 0.45 + @number * 2.4 + stage.time * 1.5)
+  squareness * smoothstep(10, 130, to_lamp.length()) * (0.2 + twist.powi(4) * 0.6)
+}
+
+// What's seen of the easel through the thread's layer.
+pub fn over(behind: Rgb, layer: Rgba) -> Rgb {
+  seen = behind.map(light => max(light, 0).pow(0.4545)) * (1 - layer.a) + layer.rgb()
+
+  // A web of thread is lighter to the eye than its cells are, since light gets in between.
+  seen.map(
+    value => mix(value, smoothstep(0, 0.86, value), layer.a.min_ignoring_nan(0.3) * 2.6).pow(2.2)
+  )
+}

@@ -1,0 +1,58 @@
+// The winder works the loom in time, so that a person can watch each chord being drawn across.
+import shading { Vec2 }
+import ./frame { center_of }
+import ./rules/loom { Halt, Loom }
+
+pub table Pace | label: Str {
+  slow         | "Slow"
+  steady       | "Steady"
+  fast         | "Fast"
+}
+
+// Chords a second. A steady hand starts slowly, and gathers speed as it goes.
+table Pace.rate(self, run: Int) -> F32 {
+  :slow   | _ => 0.8
+  :steady | _ => min(1.6 + F32(run) * 0.6, 100)
+  :fast   | _ => 300
+}
+
+// `progress` runs from 0 to 1 between one chord and the next. `run` counts the chords since the
+// thread last halted, and `wound_at` has the time of each chord.
+pub type Winder {
+  pub readonly halt: Halt? = none,
+  pub readonly progress: F32 = 1,
+  pub readonly rate: F32 = 0,
+  pub readonly wound_at: List<F32> = [],
+  run: Int = 0,
+}
+
+pub fn Winder.new() -> Winder { Winder {} }
+
+pub fn Winder.work(edit self, edit loom: Loom, pace: Pace, now: F32, seconds: F32) {
+  if @halt is not none { return }
+  @rate = pace.rate(@run)
+  @progress += @rate * seconds
+  while @progress >= 1 {
+    @halt = loom.wind()
+    if @halt is not none {
+      (@progress, @rate, @run) = (1, 0, 0)
+      return
+    }
+
+    @wound_at.push(now)
+    @progress -= 1
+    @run += 1
+  }
+}
+
+// Has a halted thread look again, as it should when the drawing or the spool has changed.
+pub fn Winder.wake(edit self) { @halt = none }
+
+// How much of the newest chord has been drawn across. The thread then lingers at its peg.
+pub fn Winder.reach(self) -> F32 { shading.smoothstep(0, 0.55, @progress) }
+
+// Where the end of the thread has got to.
+pub fn Winder.needle(self, loom: Loom) -> Vec2 {
+  from = loom.route[max(loom.route.size - 2, 0)]
+  center_of(loom.pegs[from]).mix(center_of(loom.pegs[loom.tip()]), @reach())
+}
