@@ -2,6 +2,9 @@
 import browser
 import gpu
 import graphics
+import widgets/tooltips
+import ./panel/choices { Frames, Pictures, Threads }
+import ./panel/progress { Progress }
 import ./scene/scene { Scene }
 import ./studio
 
@@ -44,12 +47,22 @@ task draw {
 }
 
 view Page() {
-  <main>
-    <canvas
-      role="img"
-      aria-label="A frame of pegs, on which one thread is winding a picture."
-      on.mount={@screen = element}
-    ></canvas>
-    if @has_gpu == false { <p>"This page needs WebGPU."</p> }
+  <main class="dark">
+    <div class="wall">
+      <canvas
+        role="img"
+        aria-label="A frame of pegs, on which one thread is winding a picture."
+        on.mount={@screen = element}
+      ></canvas>
+      if @has_gpu == false { <p class="no-gpu">"This page needs WebGPU."</p> }
+    </div>
+    <aside>
+      <h1>"One Thread, Many Pegs"</h1>
+      <Progress/>
+      <Pictures/>
+      <Frames/>
+      <Threads/>
+    </aside>
+    <tooltips.Tooltips/>
   </main>
 }

@@ -28,6 +28,19 @@ test "the thread darkens the eye's pupil, and spares its white and the glint in 
   expect light_at(tab, vec2(395, 300)) > 180
 }
 
+test "the frame takes the shape that's chosen" {
+  set_time_limit(120s)
+  tab = open_studio()
+  tab.click("Blank")
+  tab.click("Square")
+  look(tab)
+  expect is_linen(color_at(tab, vec2(60, 450)))
+  tab.click("Heart")
+  look(tab)
+  expect is_wall(color_at(tab, vec2(60, 450)))
+  expect is_linen(color_at(tab, vec2(256, 400)))
+}
+
 test "without a GPU, the page says what it needs" {
   tab = open_tab("/")
   wait(100ms)

@@ -52,3 +52,12 @@ pub fn is_wood(color: TestColor) -> Bool {
 }
 
 pub fn is_brass(color: TestColor) -> Bool { color.g > 125 and color.r > color.b + 35 }
+
+// The figures for the chords, the spool and the likeness.
+pub fn figures(tab: BrowserTab) -> List<Text> { tab.texts(css(".figures dd")) }
+
+pub fn chord_count(tab: BrowserTab) -> Int {
+  figures(tab)[0].replace(",", "").to_int() else panic("the count is a number")
+}
+
+pub fn status(tab: BrowserTab) -> Text { tab.texts(css(".report p"))[0] }

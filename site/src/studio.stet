@@ -1,20 +1,85 @@
 // The page's state: the piece that's on the easel, and the settings that it's being wound by.
-import ./frame { Frame }
+import ./frame { Frame, Shape }
 import ./pictures/picture { Picture }
+import ./rules/board { Peg }
+import ./rules/cell { Cell }
 import ./rules/loom { Loom }
+import ./silk { Reel, Thickness }
 import ./winder { Pace, Winder }
 
-const full_spool = 2_000_000
+pub type PegCount = Int where 12 <= it <= 300
+
+pub const top_up_meters = 250
+
+// These are none once the artist has put in a picture or a frame of their own.
+pub var picture: Picture? = Picture.eye
+pub var shape: Shape? = Shape.circle
+
+pub var peg_count: PegCount = 288
+pub var thickness = Thickness.medium
+pub var reel = Reel.large
+pub var pace = Pace.steady
+pub var is_paused = false
 
 pub var frame = Frame(:circle)
-pub var loom = Loom(@frame.pegs(288), 0, @frame.fit(Picture.eye.drawing()), 170, full_spool)
+pub var loom = strung(@frame.pegs(@peg_count), 0, Picture.eye.drawing())
 pub var winder = Winder()
-pub var pace = Pace.steady
 
 // The seconds for which the page has been showing.
 pub var now: F32 = 0
 
+fn strung(pegs: List<Peg>, start: Int, drawing: [Cell]) -> Loom {
+  Loom(pegs, start, @frame.fit(drawing), @thickness.gauge, @reel.meters * 1000)
+}
+
 pub fn advance(seconds: F32) {
   @now += seconds
-  @winder.work(edit @loom, @pace, @now, seconds)
+  if @is_paused {
+    @winder.coast(seconds)
+  } else if @winder.halt is none {
+    @winder.work(edit @loom, @pace, @now, seconds)
+  }
+}
+
+pub fn set_pace(chosen: Pace) { (@pace, @is_paused) = (chosen, false) }
+
+pub fn toggle_pause() { @is_paused = not @is_paused }
+
+pub fn top_up() {
+  @loom.add_thread(top_up_meters * 1000)
+  @winder.wake()
+}
+
+// ## Changes that take the thread off, and start again
+
+fn restring(pegs: List<Peg>, start: Int, drawing: [Cell]) {
+  @loom = strung(pegs, start, drawing)
+  @winder = Winder()
+}
+
+pub fn unwind() { restring(@loom.pegs, @loom.route[0], @loom.cloth.cells) }
+
+pub fn choose_picture(chosen: Picture) {
+  @picture = chosen
+  restring(@loom.pegs, @loom.route[0], chosen.drawing())
+}
+
+pub fn choose_shape(chosen: Shape) {
+  (@shape, @frame) = (chosen, Frame(chosen))
+  set_peg_count(@peg_count)
+}
+
+pub fn set_peg_count(count: PegCount) {
+  @peg_count = count
+  restring(@frame.pegs(count), 0, @loom.cloth.cells)
+}
+
+pub fn choose_thickness(chosen: Thickness) {
+  @thickness = chosen
+  unwind()
+}
+
+pub fn choose_reel(chosen: Reel) {
+  @reel = chosen
+  unwind()
 }

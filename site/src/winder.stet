@@ -45,6 +45,11 @@ pub fn Winder.work(edit self, edit loom: Loom, pace: Pace, now: F32, seconds: F3
   }
 }
 
+// Lets the chord that's under way reach its peg, and starts no other.
+pub fn Winder.coast(edit self, seconds: F32) {
+  (@progress, @rate) = (min(@progress + seconds * 3, 1), 0)
+}
+
 // Has a halted thread look again, as it should when the drawing or the spool has changed.
 pub fn Winder.wake(edit self) { @halt = none }
 

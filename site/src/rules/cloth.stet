@@ -19,6 +19,12 @@ pub fn Cloth.new(drawing: [Cell]) -> Cloth {
 // How far the thread is from the drawing, over the whole picture.
 pub fn Cloth.mismatch(self) -> Int { @cells.sum(Cell.mismatch) }
 
+// How much of a bare cloth's mismatch the thread has made up, in percent.
+pub fn Cloth.likeness(self) -> Int {
+  at_first = @cells.sum(cell => Cell { ..cell, light: bare }.mismatch())
+  if at_first == 0 { 0 } else { max(at_first - @mismatch(), 0) * 100 / at_first }
+}
+
 spec fn gain_over(cells: [Cell], track: Track, steps: Int) -> Int {
   require cells.size == cell_count and 0 <= steps <= track.size
 

@@ -22,3 +22,16 @@ test "laying a chord darkens its own cells alone, and leaves less to gain there"
   expect cloth.cells.count(cell => cell.light != bare) == columns
   expect cloth.score(level_at(100)) < half_dark().score(level_at(100))
 }
+
+test "likeness is the share of the mismatch that's been made up, and is never negative" {
+  var cloth = half_dark()
+  expect cloth.likeness() == 0
+  for y in 0..256 by 2 { cloth.lay(level_at(y)) }
+  expect cloth.likeness() == 18
+  for _ in 0..9 {
+    for y in 256..512 by 2 { cloth.lay(level_at(y)) }
+  }
+
+  expect cloth.likeness() == 0
+  expect Cloth(List.filled(cell_count, Cell {})).likeness() == 0
+}

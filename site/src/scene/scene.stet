@@ -18,6 +18,7 @@ pub fn Scene.new() -> Scene {
 }
 
 pub fn Scene.draw(edit self, canvas: HTMLCanvasElement) {
+  if @outline != studio.frame.outline { self = Scene() }
   var frame = graphics.Frame.new(canvas)
   camera = stage.camera_for(vec2(F32(frame.width), F32(frame.height)))
   setting = Stage(camera, frame.height, studio.now)

@@ -1,0 +1,63 @@
+// The picture, the frame and the thread.
+import ../frame { Shape }
+import ../pictures/picture { Picture }
+import ../silk { Reel, Thickness }
+import ../studio
+
+pub view Pictures() {
+  <section>
+    <h2>"Picture"</h2>
+    <div class="chips">
+      for picture in Picture.all {
+        <button aria-pressed={studio.picture == picture} on.click={studio.choose_picture(picture)}>
+          {picture.label}
+        </button>
+      }
+    </div>
+  </section>
+}
+
+pub view Frames() {
+  <section>
+    <h2>"Frame"</h2>
+    <div class="chips">
+      for shape in Shape.all {
+        <button aria-pressed={studio.shape == shape} on.click={studio.choose_shape(shape)}>
+          {shape.label}
+        </button>
+      }
+    </div>
+    <div class="slider">
+      <span class="number">{studio.loom.pegs.size.with_noun("peg")}</span>
+      <input
+        type="range"
+        aria-label="Number of pegs"
+        min="12"
+        max="300"
+        step="12"
+        value={studio.peg_count}
+        on.input={studio.set_peg_count(value)}
+      />
+    </div>
+  </section>
+}
+
+pub view Threads() {
+  <section>
+    <h2>"Thread"</h2>
+    <div class="controls">
+      <select
+        aria-label="Thickness"
+        value={studio.thickness}
+        on.change={studio.choose_thickness(value)}
+      >
+        for thickness in Thickness.all {
+          <option value={thickness.name}>{thickness.label}</option>
+        }
+      </select>
+      <select aria-label="Spool" value={studio.reel} on.change={studio.choose_reel(value)}>
+        for reel in Reel.all { <option value={reel.name}>{reel.label}</option> }
+      </select>
+    </div>
+  </section>
+}

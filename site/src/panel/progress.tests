@@ -1,0 +1,49 @@
+import test_tabs { BrowserTab, becomes_true, open_tab, wait }
+import ../looking { chord_count, figures, status }
+
+with test_tabs
+
+fn open_with_few_pegs() -> BrowserTab {
+  tab = open_tab("/")
+  tab.set_frame_rate(10)
+  tab.type("Number of pegs", "24")
+  tab
+}
+
+test "pausing holds the thread, and unwinding gives it all back to the spool" {
+  set_time_limit(120s)
+  tab = open_with_few_pegs()
+  expect tab.is_visible("24 pegs")
+  wait(3s)
+  tab.click("Pause")
+  wound = chord_count(tab)
+  expect wound > 5
+  wait(3s)
+  expect chord_count(tab) == wound
+  tab.click("Unwind")
+  expect figures(tab) == ["0", "2,500 m", "0%"]
+  expect status(tab) == "Paused at peg 1."
+}
+
+test "the thread stops when the spool can't pay, and goes on when it's topped up" {
+  set_time_limit(120s)
+  tab = open_with_few_pegs()
+  tab.type("Number of pegs", "48")
+  tab.type("Spool", "100 m")
+  tab.click("Fast")
+  expect becomes_true(5s, () => status(tab) == "The spool can't pay for the next chord.")
+  expect figures(tab)[1] == "0 m"
+  wound = chord_count(tab)
+  tab.click("Add 250 m")
+  wait(300ms)
+  expect chord_count(tab) > wound
+}
+
+test "on a blank picture, no move helps" {
+  set_time_limit(120s)
+  tab = open_with_few_pegs()
+  tab.click("Blank")
+  wait(1s)
+  expect status(tab) == "No move from peg 1 helps. Paint, and it may go on."
+  expect figures(tab) == ["0", "2,500 m", "0%"]
+}
