@@ -2,7 +2,7 @@ import shading { vec2 }
 import test_tabs { css, open_tab, wait }
 import ./frame { Frame, center_of }
 import ./looking {
-  color_at, is_brass, is_linen, is_wall, is_wood, light_at, look, look_away, open_studio,
+  color_at, is_brass, is_linen, is_silk, is_wall, is_wood, light_at, look, look_away, open_studio,
 }
 
 with test_tabs
@@ -10,6 +10,7 @@ with test_tabs
 test "a wooden frame hangs on the wall, with linen inside it and pegs around it" {
   set_time_limit(120s)
   tab = open_studio()
+  tab.click("Blank")
   look(tab)
   expect is_wall(color_at(tab, vec2(500, 10)))
   expect is_wood(color_at(tab, vec2(256, -3)))
@@ -26,6 +27,36 @@ test "the thread darkens the eye's pupil, and spares its white and the glint in 
   expect light_at(tab, vec2(250, 280)) < 130
   expect light_at(tab, vec2(292, 246)) > 200
   expect light_at(tab, vec2(395, 300)) > 180
+}
+
+test "the drawing shows as a blue wash on the linen, and as a study beside the frame" {
+  set_time_limit(120s)
+  tab = open_studio()
+  tab.click("Pause")
+  look(tab)
+  pupil = color_at(tab, vec2(250, 280))
+  expect pupil.r < 190 and pupil.b > pupil.r + 8
+  expect is_linen(color_at(tab, vec2(385, 300)))
+  expect color_at(tab, vec2(-115, 106)).g < 120
+  tab.click("Blank")
+  look(tab)
+  expect is_linen(color_at(tab, vec2(250, 280)))
+  expect color_at(tab, vec2(-115, 106)).g > 200
+}
+
+test "the spool grows thin as it pays out" {
+  set_time_limit(120s)
+  tab = open_studio()
+  tab.type("Number of pegs", "48")
+  tab.type("Spool", "100 m")
+  look(tab)
+  (core, flank) = (vec2(-117, 420), vec2(-137, 420))
+  expect is_silk(color_at(tab, core)) and is_silk(color_at(tab, flank))
+  tab.click("Fast")
+  look_away(tab, 3s)
+  look(tab)
+  expect is_wall(color_at(tab, flank)) and not is_silk(color_at(tab, flank))
+  expect color_at(tab, core).r > color_at(tab, core).b + 40
 }
 
 test "the frame takes the shape that's chosen" {

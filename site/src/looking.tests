@@ -51,6 +51,8 @@ pub fn is_wood(color: TestColor) -> Bool {
   60 < color.r < 190 and color.r > color.g + 20 > color.b + 30
 }
 
+pub fn is_silk(color: TestColor) -> Bool { color.b > color.g + 12 and color.b > color.r + 12 }
+
 pub fn is_brass(color: TestColor) -> Bool { color.g > 125 and color.r > color.b + 35 }
 
 // The figures for the chords, the spool and the likeness.

@@ -25,6 +25,9 @@ pub var frame = Frame(:circle)
 pub var loom = strung(@frame.pegs(@peg_count), 0, Picture.eye.drawing())
 pub var winder = Winder()
 
+// This goes up whenever the drawing changes.
+pub var edition = 0
+
 // The seconds for which the page has been showing.
 pub var now: F32 = 0
 
@@ -55,6 +58,7 @@ pub fn top_up() {
 fn restring(pegs: List<Peg>, start: Int, drawing: [Cell]) {
   @loom = strung(pegs, start, drawing)
   @winder = Winder()
+  @edition += 1
 }
 
 pub fn unwind() { restring(@loom.pegs, @loom.route[0], @loom.cloth.cells) }

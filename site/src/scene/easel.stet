@@ -52,11 +52,17 @@ fn edge_at(map: Texture, at: Vec2) -> shading.Rgba {
   map.sample((at - mapped.top_left) / mapped.size)
 }
 
-pub fn color_at(at: Vec2, map: Texture, stage: Stage) -> Rgb {
+// This is 1 where the wall can be seen, and 0 behind the frame.
+pub fn wall_showing(map: Texture, at: Vec2, stage: Stage) -> F32 {
+  1 - stage.coverage(edge_at(map, at).r - rim_outside)
+}
+
+pub fn color_at(at: Vec2, map: Texture, tint: Rgb, stage: Stage) -> Rgb {
   edge = edge_at(map, at)
   cast = edge_at(map, at - shadow_side * 11).r
   if edge.r > rim_outside + stage.pixel { return wall(at, cast, stage) }
-  cloth = linen(at, stage) * mix(1, 0.62, smoothstep(-16, 6, edge_at(map, at - shadow_side * 3).r))
+  cloth =
+    linen(at, stage) * tint * mix(1, 0.62, smoothstep(-16, 6, edge_at(map, at - shadow_side * 3).r))
   if edge.r < -rim_inside - stage.pixel { return cloth }
   wall(at, cast, stage)
     .mix(wood(at, edge.r, edge.gb()), stage.coverage(edge.r - rim_outside))

@@ -19,7 +19,7 @@ pub fn draw(edit pass: RenderPass, centers: gpu.Buffer<Vec2>, stage: Stage) {
 fn color_at(offset: Vec2, stage: Stage) -> Rgba {
   dome = offset / radius
   shine = exp((dome + shadow_side * 0.4).length_squared() * -7)
-  head = brass * (0.7 - dome.dot(shadow_side) * 0.5) + shine * 0.9
+  head = brass * (0.7 - dome.dot(shadow_side) * 0.5) + (brass + 0.2) * shine
   shadow = black.with_alpha(smoothstep(1.4, 0.4, (dome - shadow_side * 0.8).length()) * 0.6)
   shadow.mix(head.opaque(), stage.coverage(offset.length() - radius))
 }

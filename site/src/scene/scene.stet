@@ -2,40 +2,77 @@
 import browser
 import gpu
 import graphics { Texture }
-import shading { Vec2, black, transparent, vec2 }
+import shading { Vec2, black, saturate, smoothstep, srgb, transparent, vec2 }
 import ../frame { center_of }
 import ../studio
 import ./easel
 import ./pegs
+import ./spool { Spool }
 import ./stage { Stage }
 import ./thread
+import ./underpainting { Wash }
 
 // What's kept on the GPU between frames. It can all be made again from the studio.
-pub type Scene { outline: List<Vec2>, edge_map: Texture }
+pub type Scene { outline: List<Vec2>, edge_map: Texture, edition: Int, drawing: Texture }
 
 pub fn Scene.new() -> Scene {
-  Scene { outline: studio.frame.outline, edge_map: easel.map_edge(studio.frame) }
+  Scene {
+    outline: studio.frame.outline,
+    edge_map: easel.map_edge(studio.frame),
+    edition: studio.edition,
+    drawing: underpainting.texture_of(studio.loom.cloth.cells),
+  }
+}
+
+fn Scene.catch_up(edit self) {
+  if @outline != studio.frame.outline {
+    (@outline, @edge_map) = (studio.frame.outline, easel.map_edge(studio.frame))
+  }
+
+  if @edition != studio.edition {
+    (@edition, @drawing) = (studio.edition, underpainting.texture_of(studio.loom.cloth.cells))
+  }
 }
 
 pub fn Scene.draw(edit self, canvas: HTMLCanvasElement) {
-  if @outline != studio.frame.outline { self = Scene() }
+  @catch_up()
   var frame = graphics.Frame.new(canvas)
-  camera = stage.camera_for(vec2(F32(frame.width), F32(frame.height)))
-  setting = Stage(camera, frame.height, studio.now)
+  stage = Stage(vec2(F32(frame.width), F32(frame.height)), studio.now)
   strands = gpu.Buffer.of(thread.strands(studio.loom, studio.winder, studio.now))
   web = frame.render_to_texture(frame.width, frame.height, transparent, (edit pass) => {
-    pass.camera = camera
-    thread.draw(edit pass, strands, F32(studio.loom.gauge) / 1000, setting)
+    pass.camera = stage.camera
+    thread.draw(edit pass, strands, F32(studio.loom.gauge) / 1000, stage)
   })
 
+  wash = wash_now()
   frame.render_to_screen(black, (edit pass) => {
-    pass.camera = camera
-    pass.fill(
-      pixel => thread.over(
-        easel.color_at(pixel.position_2d(), @edge_map, setting),
+    pass.camera = stage.camera
+    pass.fill(pixel => {
+      at = pixel.position_2d()
+      thread.over(
+        easel.color_at(at, @edge_map, wash.tint(@drawing, at), stage),
         web.sample(pixel.uv),
       )
-    )
-    pegs.draw(edit pass, gpu.Buffer.of(studio.loom.pegs.map(center_of)), setting)
+    })
+
+    underpainting.draw_study(edit pass, @drawing, stage)
+    spool_now(stage).draw(edit pass, @edge_map, stage)
+    pegs.draw(edit pass, gpu.Buffer.of(studio.loom.pegs.map(center_of)), stage)
   })
+}
+
+// The wash fades as the thread takes over, so that the finished picture is thread alone.
+fn wash_now() -> Wash {
+  Wash { paint: smoothstep(900, 0, F32(studio.loom.chord_count())) * 0.7, stress: 0 }
+}
+
+fn spool_now(stage: Stage) -> Spool {
+  (left, supplied) = (F32(studio.loom.spool), F32(studio.loom.supplied))
+  Spool {
+    fullness: left / max(supplied, 1),
+    turn: (supplied - left) / 1000,
+    tremble: saturate(studio.winder.rate / 40),
+    color: srgb(0x34344a),
+    outlet: studio.frame.outline.min_by(point => (point - stage.spool).length()) else stage.spool,
+  }
 }
