@@ -2,8 +2,12 @@ import shading { vec2 }
 import test_tabs { css, open_tab, wait }
 import ./frame { Frame, center_of }
 import ./looking {
-  color_at, is_brass, is_linen, is_silk, is_wall, is_wood, light_at, look, look_away, open_studio,
+  color_at, is_brass, is_ember, is_teal, is_linen, is_silk, is_wall, is_wood, light_at, look,
+  look_away, open_studio,
 }
+import ./pictures/picture { Picture }
+import ./rules/loom { Loom }
+import ./scene/fan
 
 with test_tabs
 
@@ -42,6 +46,19 @@ test "the drawing shows as a blue wash on the linen, and as a study beside the f
   look(tab)
   expect is_linen(color_at(tab, vec2(250, 280)))
   expect color_at(tab, vec2(-115, 106)).g > 200
+}
+
+test "a spark marks the thread's end, and a fan of rays shows the moves that it's weighing" {
+  set_time_limit(120s)
+  tab = open_studio()
+  tab.click("Pause")
+  tab.type("Number of pegs", "24")
+  look(tab)
+  loom = Loom(Frame(:circle).pegs(24), 0, Frame(:circle).fit(Picture.eye.drawing()), 170, 0)
+  rays = fan.rays(loom, 1).reversed()
+  expect color_at(tab, center_of(loom.pegs[0])).b > 200
+  expect is_ember(color_at(tab, rays[0].to))
+  for ray in rays[1..4] { expect is_teal(color_at(tab, ray.to)) }
 }
 
 test "the spool grows thin as it pays out" {

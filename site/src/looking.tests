@@ -53,6 +53,10 @@ pub fn is_wood(color: TestColor) -> Bool {
 
 pub fn is_silk(color: TestColor) -> Bool { color.b > color.g + 12 and color.b > color.r + 12 }
 
+pub fn is_ember(color: TestColor) -> Bool { color.r > 225 and color.g < 175 and color.b < 120 }
+
+pub fn is_teal(color: TestColor) -> Bool { color.g > color.r + 60 and color.b > color.r + 50 }
+
 pub fn is_brass(color: TestColor) -> Bool { color.g > 125 and color.r > color.b + 35 }
 
 // The figures for the chords, the spool and the likeness.

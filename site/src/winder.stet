@@ -1,5 +1,5 @@
 // The winder works the loom in time, so that a person can watch each chord being drawn across.
-import shading { Vec2 }
+import shading { Vec2, smoothstep }
 import ./frame { center_of }
 import ./rules/loom { Halt, Loom }
 
@@ -12,15 +12,18 @@ pub table Pace | label: Str {
 // Chords a second. A steady hand starts slowly, and gathers speed as it goes.
 table Pace.rate(self, run: Int) -> F32 {
   :slow   | _ => 0.8
-  :steady | _ => min(1.6 + F32(run) * 0.6, 100)
+  :steady | _ => min(1 + F32(run) * 0.65, 100)
   :fast   | _ => 300
 }
+
+// The thread crosses in this much of a chord's time, and spends the rest at its peg.
+const arrival: F32 = 0.4
 
 // `progress` runs from 0 to 1 between one chord and the next. `run` counts the chords since the
 // thread last halted, and `wound_at` has the time of each chord.
 pub type Winder {
   pub readonly halt: Halt? = none,
-  pub readonly progress: F32 = 1,
+  pub readonly progress: F32 = arrival,
   pub readonly rate: F32 = 0,
   pub readonly wound_at: List<F32> = [],
   run: Int = 0,
@@ -53,8 +56,13 @@ pub fn Winder.coast(edit self, seconds: F32) {
 // Has a halted thread look again, as it should when the drawing or the spool has changed.
 pub fn Winder.wake(edit self) { @halt = none }
 
-// How much of the newest chord has been drawn across. The thread then lingers at its peg.
-pub fn Winder.reach(self) -> F32 { shading.smoothstep(0, 0.55, @progress) }
+// How much of the newest chord has been drawn across.
+pub fn Winder.reach(self) -> F32 { smoothstep(0, arrival, @progress) }
+
+// How far the thread has got with weighing its next move. At speed, there's no time to see that.
+pub fn Winder.pondering(self) -> F32 {
+  if @halt is not none or @rate > 6 { 0 } else { smoothstep(arrival, 0.7, @progress) }
+}
 
 // Where the end of the thread has got to.
 pub fn Winder.needle(self, loom: Loom) -> Vec2 {

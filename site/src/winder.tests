@@ -16,8 +16,9 @@ test "the pace is the same at any frame rate" {
 
 test "the needle leaves the last peg, and arrives at the next" {
   var loom = dark_loom(1_000_000), winder = Winder()
-  winder.work(edit loom, :slow, 0, 0)
-  expect winder.needle(loom) == center_of(loom.pegs[0])
+  winder.work(edit loom, :slow, 0, 0.76)
+  expect loom.chord_count() == 1
+  expect (winder.needle(loom) - center_of(loom.pegs[0])).length() < 2
   winder.work(edit loom, :slow, 1, 1)
   expect winder.needle(loom) == center_of(loom.pegs[loom.route[1]])
 }

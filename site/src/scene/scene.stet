@@ -6,6 +6,7 @@ import shading { Vec2, black, saturate, smoothstep, srgb, transparent, vec2 }
 import ../frame { center_of }
 import ../studio
 import ./easel
+import ./fan
 import ./pegs
 import ./spool { Spool }
 import ./stage { Stage }
@@ -58,6 +59,8 @@ pub fn Scene.draw(edit self, canvas: HTMLCanvasElement) {
     underpainting.draw_study(edit pass, @drawing, stage)
     spool_now(stage).draw(edit pass, @edge_map, stage)
     pegs.draw(edit pass, gpu.Buffer.of(studio.loom.pegs.map(center_of)), stage)
+    fan.draw(edit pass, fan.rays(studio.loom, studio.winder.pondering()), stage)
+    fan.draw_needle(edit pass, studio.winder.needle(studio.loom), stage)
   })
 }
 
