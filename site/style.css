@@ -41,6 +41,11 @@ aside p { margin: 0; font-size: 13px; line-height: 1.35; color: var(--muted-fore
 .chips button { min-width: 0; min-height: 28px; padding: 0 4px; font-size: 13px; }
 .chips button[aria-pressed="true"] { color: #ffc58f; border-color: #e8893a; background: #e8893a22; }
 
+.dyes { display: flex; gap: 8px; align-items: center; }
+.dyes h2 { flex: 1; }
+.dyes button { width: 24px; height: 24px; min-height: 0; padding: 0; border-radius: 50%; box-shadow: inset 0 0 0 1px #ffffff30; }
+.dyes button[aria-pressed="true"] { box-shadow: 0 0 0 2px #10191c, 0 0 0 3.5px #e8893a; }
+
 .slider { display: grid; grid-template-columns: 72px minmax(0, 1fr); align-items: center; font-size: 13px; color: var(--muted-foreground); }
 .slider span { text-align: start; }
 

@@ -2,7 +2,7 @@ import shading { vec2 }
 import test_tabs { css, open_tab, wait }
 import ./frame { Frame, center_of }
 import ./looking {
-  color_at, is_brass, is_ember, is_teal, is_linen, is_silk, is_wall, is_wood, light_at, look,
+  color_at, is_brass, is_ember, is_teal, is_linen, is_indigo, is_wall, is_wood, light_at, look,
   look_away, open_studio,
 }
 import ./pictures/picture { Picture }
@@ -31,6 +31,14 @@ test "the thread darkens the eye's pupil, and spares its white and the glint in 
   expect light_at(tab, vec2(250, 280)) < 130
   expect light_at(tab, vec2(292, 246)) > 200
   expect light_at(tab, vec2(395, 300)) > 180
+
+  // A dye colors the thread that's already wound.
+  tab.click("Pause")
+  tab.click("Madder")
+  look_away(tab, 3s)
+  look(tab)
+  pupil = color_at(tab, vec2(250, 280))
+  expect pupil.r > pupil.b + 25
 }
 
 test "the drawing shows as a blue wash on the linen, and as a study beside the frame" {
@@ -66,13 +74,14 @@ test "the spool grows thin as it pays out" {
   tab = open_studio()
   tab.type("Number of pegs", "48")
   tab.type("Spool", "100 m")
+  tab.click("Indigo")
   look(tab)
   (core, flank) = (vec2(-117, 420), vec2(-137, 420))
-  expect is_silk(color_at(tab, core)) and is_silk(color_at(tab, flank))
+  expect is_indigo(color_at(tab, core)) and is_indigo(color_at(tab, flank))
   tab.click("Fast")
   look_away(tab, 3s)
   look(tab)
-  expect is_wall(color_at(tab, flank)) and not is_silk(color_at(tab, flank))
+  expect is_wall(color_at(tab, flank)) and not is_indigo(color_at(tab, flank))
   expect color_at(tab, core).r > color_at(tab, core).b + 40
 }
 

@@ -51,7 +51,7 @@ pub fn is_wood(color: TestColor) -> Bool {
   60 < color.r < 190 and color.r > color.g + 20 > color.b + 30
 }
 
-pub fn is_silk(color: TestColor) -> Bool { color.b > color.g + 12 and color.b > color.r + 12 }
+pub fn is_indigo(color: TestColor) -> Bool { color.b > color.g + 25 and color.b > color.r + 25 }
 
 pub fn is_ember(color: TestColor) -> Bool { color.r > 225 and color.g < 175 and color.b < 120 }
 

@@ -1,4 +1,5 @@
 // The page's state: the piece that's on the easel, and the settings that it's being wound by.
+import ./dye { Dye }
 import ./frame { Frame, Shape }
 import ./pictures/picture { Picture }
 import ./rules/board { Peg }
@@ -17,6 +18,7 @@ pub var shape: Shape? = Shape.circle
 
 pub var peg_count: PegCount = 288
 pub var thickness = Thickness.medium
+pub var dye = Dye.soot
 pub var reel = Reel.large
 pub var pace = Pace.steady
 pub var is_paused = false
@@ -47,6 +49,8 @@ pub fn advance(seconds: F32) {
 pub fn set_pace(chosen: Pace) { (@pace, @is_paused) = (chosen, false) }
 
 pub fn toggle_pause() { @is_paused = not @is_paused }
+
+pub fn choose_dye(chosen: Dye) { @dye = chosen }
 
 pub fn top_up() {
   @loom.add_thread(top_up_meters * 1000)

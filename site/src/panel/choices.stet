@@ -1,4 +1,5 @@
 // The picture, the frame and the thread.
+import ../dye { Dye }
 import ../frame { Shape }
 import ../pictures/picture { Picture }
 import ../silk { Reel, Thickness }
@@ -44,7 +45,19 @@ pub view Frames() {
 
 pub view Threads() {
   <section>
-    <h2>"Thread"</h2>
+    <div class="dyes">
+      <h2>"Thread"</h2>
+      for dye in Dye.all {
+        <button
+          class="plain"
+          aria-label={dye.label}
+          data-tip={dye.label}
+          aria-pressed={studio.dye == dye}
+          style.background-color={dye.swatch}
+          on.click={studio.choose_dye(dye)}
+        ></button>
+      }
+    </div>
     <div class="controls">
       <select
         aria-label="Thickness"

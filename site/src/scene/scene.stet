@@ -2,7 +2,7 @@
 import browser
 import gpu
 import graphics { Texture }
-import shading { Vec2, black, saturate, smoothstep, srgb, transparent, vec2 }
+import shading { Vec2, black, saturate, smoothstep, transparent, vec2 }
 import ../frame { center_of }
 import ../studio
 import ./easel
@@ -39,7 +39,7 @@ pub fn Scene.draw(edit self, canvas: HTMLCanvasElement) {
   @catch_up()
   var frame = graphics.Frame.new(canvas)
   stage = Stage(vec2(F32(frame.width), F32(frame.height)), studio.now)
-  strands = gpu.Buffer.of(thread.strands(studio.loom, studio.winder, studio.now))
+  strands = gpu.Buffer.of(thread.strands(studio.loom, studio.winder, studio.dye, studio.now))
   web = frame.render_to_texture(frame.width, frame.height, transparent, (edit pass) => {
     pass.camera = stage.camera
     thread.draw(edit pass, strands, F32(studio.loom.gauge) / 1000, stage)
@@ -75,7 +75,8 @@ fn spool_now(stage: Stage) -> Spool {
     fullness: left / max(supplied, 1),
     turn: (supplied - left) / 1000,
     tremble: saturate(studio.winder.rate / 40),
-    color: srgb(0x34344a),
+    color: studio.dye.color_at(studio.loom.chord_count())
+      .map(value => (value * 1.2 + 0.13).pow(2.2)),
     outlet: studio.frame.outline.min_by(point => (point - stage.spool).length()) else stage.spool,
   }
 }

@@ -2,6 +2,7 @@
 import gpu
 import graphics { Fragment, RenderPass }
 import shading { Quad, Rgb, Rgba, Vec2, abs, exp, mix, noise, rgb, saturate, sin, smoothstep }
+import ../dye { Dye }
 import ../frame { center_of }
 import ../rules/loom { Loom }
 import ../winder { Winder }
@@ -9,14 +10,13 @@ import ./stage { Stage }
 
 // The thread's layer is blended in sRGB values, so that it darkens to the eye as the loom's cells
 // do.
-const soot: Rgb = rgb(0.05, 0.05, 0.08)
 const ember: Rgb = rgb(1, 0.42, 0.1)
-const glint: Rgb = rgb(1, 0.88, 0.66)
+const glint: Rgb = rgb(0.95, 0.84, 0.62)
 
 // `heat` is 1 for a chord that has just been wound, and dies away.
-pub data Strand { from: Vec2, to: Vec2, heat: F32, number: F32 }
+pub data Strand { from: Vec2, to: Vec2, color: Rgb, heat: F32, number: F32 }
 
-pub fn strands(loom: Loom, winder: Winder, now: F32) -> List<Strand> {
+pub fn strands(loom: Loom, winder: Winder, dye: Dye, now: F32) -> List<Strand> {
   count = loom.chord_count()
   List.filled_by(count, k => {
     // The faster the winding, the sooner a chord cools, so that only a few are ever lit.
@@ -28,6 +28,7 @@ pub fn strands(loom: Loom, winder: Winder, now: F32) -> List<Strand> {
       } else {
         center_of(loom.pegs[loom.route[k + 1]])
       },
+      color: dye.color_at(k),
       heat: smoothstep(2.5, 0, age).powi(2),
       number: F32(k),
     }
@@ -59,8 +60,8 @@ fn Strand.color_at(self, at: Vec2, gauge: F32, stage: Stage) -> Rgba {
   aside = abs((at - @from).cross(heading) + ringing * length * 0.003)
   coverage =
     stage.line_coverage(aside, @width(gauge, stage)) * stage.coverage(max(-along, along - length))
-  soot
-    .mix(glint, @sheen(at, heading, along, stage))
+  @color
+    .mix(glint + @color, @sheen(at, heading, along, stage))
     .mix(ember, saturate(@heat * 2))
     .with_alpha(coverage)
 }
@@ -69,9 +70,9 @@ fn Strand.color_at(self, at: Vec2, gauge: F32, stage: Stage) -> Rgba {
 // the shine into sparks.
 fn Strand.sheen(self, at: Vec2, heading: Vec2, along: F32, stage: Stage) -> F32 {
   to_lamp = stage.lamp - at
-  squareness = exp(-(heading.dot(to_lamp) / 22).powi(2))
-  twist = 0.5 + 0.5 * sin(along * 0.45 + @number * 2.4 + stage.time * 1.5)
-  squareness * smoothstep(10, 130, to_lamp.length()) * (0.2 + twist.powi(4) * 0.6)
+  squareness = exp(-(heading.dot(to_lamp) / 30).powi(2))
+  twist = 0.5 + 0.5 * sin(along * 0.17 + @number * 2.4 + stage.time * 1.5)
+  squareness * smoothstep(10, 130, to_lamp.length()) * (0.05 + twist.powi(10) * 1.5)
 }
 
 // What's seen of the easel through the thread's layer.
