@@ -15,7 +15,7 @@ main { display: grid; grid-template-columns: minmax(0, 1fr) 310px; height: 100dv
 /* The wall */
 
 .wall { position: relative; overflow: hidden; }
-.wall canvas { position: absolute; inset: 0; width: 100%; height: 100%; touch-action: none; }
+.wall canvas { position: absolute; inset: 0; width: 100%; height: 100%; touch-action: none; cursor: crosshair; }
 .wall .no-gpu { position: absolute; inset: 45% 1rem auto; text-align: center; }
 
 /* The panel */
@@ -40,6 +40,10 @@ aside p { margin: 0; font-size: 13px; line-height: 1.35; color: var(--muted-fore
 .chips { display: grid; grid-template-columns: repeat(3, 1fr); gap: 4px; }
 .chips button { min-width: 0; min-height: 28px; padding: 0 4px; font-size: 13px; }
 .chips button[aria-pressed="true"] { color: #ffc58f; border-color: #e8893a; background: #e8893a22; }
+
+.tools { grid-template-columns: repeat(4, 1fr); }
+.tools button { flex-direction: column; gap: 2px; height: 46px; font-size: 12px; }
+.hint { height: 36px; }
 
 .dyes { display: flex; gap: 8px; align-items: center; }
 .dyes h2 { flex: 1; }

@@ -3,8 +3,10 @@ import browser
 import gpu
 import graphics
 import widgets/tooltips
+import ./hand
 import ./panel/choices { Frames, Pictures, Threads }
 import ./panel/progress { Progress }
+import ./panel/tools { Tools }
 import ./scene/scene { Scene }
 import ./studio
 
@@ -53,12 +55,18 @@ view Page() {
         role="img"
         aria-label="A frame of pegs, on which one thread is winding a picture."
         on.mount={@screen = element}
+        on.pointerdown={hand.press(event)}
+        on.pointermove={hand.move(event)}
+        on.pointerup={hand.lift(event)}
+        on.pointercancel={hand.lift(event)}
+        on.pointerleave={hand.leave()}
       ></canvas>
       if @has_gpu == false { <p class="no-gpu">"This page needs WebGPU."</p> }
     </div>
     <aside>
       <h1>"One Thread, Many Pegs"</h1>
       <Progress/>
+      <Tools/>
       <Pictures/>
       <Frames/>
       <Threads/>

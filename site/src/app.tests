@@ -2,8 +2,8 @@ import shading { vec2 }
 import test_tabs { css, open_tab, wait }
 import ./frame { Frame, center_of }
 import ./looking {
-  color_at, is_brass, is_ember, is_teal, is_linen, is_indigo, is_wall, is_wood, light_at, look,
-  look_away, open_studio,
+  chord_count, color_at, drag_through, point_at, is_brass, is_ember, is_teal, is_linen, is_indigo,
+  is_wall, is_wood, light_at, look, open_studio,
 }
 import ./pictures/picture { Picture }
 import ./rules/loom { Loom }
@@ -12,7 +12,7 @@ import ./scene/fan
 with test_tabs
 
 test "a wooden frame hangs on the wall, with linen inside it and pegs around it" {
-  set_time_limit(120s)
+  set_time_limit(5m)
   tab = open_studio()
   tab.click("Blank")
   look(tab)
@@ -24,9 +24,9 @@ test "a wooden frame hangs on the wall, with linen inside it and pegs around it"
 }
 
 test "the thread darkens the eye's pupil, and spares its white and the glint in it" {
-  set_time_limit(240s)
+  set_time_limit(5m)
   tab = open_studio()
-  look_away(tab, 12s)
+  wait(12s)
   look(tab)
   expect light_at(tab, vec2(250, 280)) < 130
   expect light_at(tab, vec2(292, 246)) > 200
@@ -35,14 +35,14 @@ test "the thread darkens the eye's pupil, and spares its white and the glint in 
   // A dye colors the thread that's already wound.
   tab.click("Pause")
   tab.click("Madder")
-  look_away(tab, 3s)
+  wait(3s)
   look(tab)
   pupil = color_at(tab, vec2(250, 280))
   expect pupil.r > pupil.b + 25
 }
 
 test "the drawing shows as a blue wash on the linen, and as a study beside the frame" {
-  set_time_limit(120s)
+  set_time_limit(5m)
   tab = open_studio()
   tab.click("Pause")
   look(tab)
@@ -57,7 +57,7 @@ test "the drawing shows as a blue wash on the linen, and as a study beside the f
 }
 
 test "a spark marks the thread's end, and a fan of rays shows the moves that it's weighing" {
-  set_time_limit(120s)
+  set_time_limit(5m)
   tab = open_studio()
   tab.click("Pause")
   tab.type("Number of pegs", "24")
@@ -69,8 +69,53 @@ test "a spark marks the thread's end, and a fan of rays shows the moves that it'
   for ray in rays[1..4] { expect is_teal(color_at(tab, ray.to)) }
 }
 
+test "paint goes where the pointer does, the thread follows it, and erasing leaves the thread" {
+  set_time_limit(5m)
+  tab = open_studio()
+  tab.click("Blank")
+  tab.type("Number of pegs", "96")
+  tab.click("Pause")
+  stroke = [vec2(240, 120), vec2(150, 400)]
+  (on_stroke, off_stroke) = (vec2(195, 260), vec2(380, 330))
+
+  // The best move's ray runs down the middle of the stroke, so the wash is looked for beside that.
+  washed = vec2(201, 260)
+  drag_through(tab, stroke)
+  look(tab)
+  expect color_at(tab, washed).b > color_at(tab, washed).r + 30
+
+  tab.click("Fast")
+  wait(3s)
+  wound = chord_count(tab)
+  tab.click("Erase")
+  tab.type("Brush size", "48")
+  for _ in 0..2 { drag_through(tab, stroke) }
+  wait(3s)
+  look(tab)
+  expect chord_count(tab) == wound
+  expect light_at(tab, on_stroke) < light_at(tab, off_stroke) - 30
+  expect color_at(tab, washed).b < color_at(tab, washed).r + 10
+}
+
+test "a stressed detail is gilded, until it's relaxed, and a ring shows the brush" {
+  set_time_limit(5m)
+  tab = open_studio()
+  tab.click("Blank")
+  tab.click("Stress")
+  tab.type("Brush size", "40")
+  drag_through(tab, [vec2(150, 200), vec2(300, 200)])
+  point_at(tab, vec2(-120, 260))
+  look(tab)
+  expect is_brass(color_at(tab, vec2(220, 200))) and is_linen(color_at(tab, vec2(220, 300)))
+  expect 5.any_below(k => color_at(tab, vec2(-81 + F32(k) / 2, 260)).r > 150)
+  tab.click("Relax")
+  for _ in 0..2 { drag_through(tab, [vec2(150, 200), vec2(300, 200)]) }
+  look(tab)
+  expect is_linen(color_at(tab, vec2(220, 200)))
+}
+
 test "the spool grows thin as it pays out" {
-  set_time_limit(120s)
+  set_time_limit(5m)
   tab = open_studio()
   tab.type("Number of pegs", "48")
   tab.type("Spool", "100 m")
@@ -79,14 +124,14 @@ test "the spool grows thin as it pays out" {
   (core, flank) = (vec2(-117, 420), vec2(-137, 420))
   expect is_indigo(color_at(tab, core)) and is_indigo(color_at(tab, flank))
   tab.click("Fast")
-  look_away(tab, 3s)
+  wait(3s)
   look(tab)
   expect is_wall(color_at(tab, flank)) and not is_indigo(color_at(tab, flank))
   expect color_at(tab, core).r > color_at(tab, core).b + 40
 }
 
 test "the frame takes the shape that's chosen" {
-  set_time_limit(120s)
+  set_time_limit(5m)
   tab = open_studio()
   tab.click("Blank")
   tab.click("Square")

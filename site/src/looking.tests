@@ -17,11 +17,7 @@ pub fn open_studio(width: Int = 900, height: Int = 520) -> BrowserTab {
 pub fn look(tab: BrowserTab) {
   tab.set_gpu_drawing(true)
   wait(200ms)
-}
-
-pub fn look_away(tab: BrowserTab, time: Duration) {
   tab.set_gpu_drawing(false)
-  wait(time)
 }
 
 pub fn on_canvas(tab: BrowserTab, place: Vec2) -> (F64, F64) {
@@ -35,6 +31,18 @@ pub fn on_canvas(tab: BrowserTab, place: Vec2) -> (F64, F64) {
 pub fn color_at(tab: BrowserTab, place: Vec2) -> TestColor {
   (x, y) = on_canvas(tab, place)
   tab.color_at(css("canvas"), x, y)
+}
+
+pub fn point_at(tab: BrowserTab, place: Vec2) {
+  (x, y) = on_canvas(tab, place)
+  tab.point_at(css("canvas"), x, y)
+}
+
+pub fn drag_through(tab: BrowserTab, places: [Vec2]) {
+  point_at(tab, places[0])
+  tab.pointer_down()
+  for place in places[1..] { point_at(tab, place) }
+  tab.pointer_up()
 }
 
 // How light a small patch is, from 0 to 255.

@@ -3,6 +3,7 @@ import ./dye { Dye }
 import ./frame { Frame, Shape }
 import ./pictures/picture { Picture }
 import ./rules/board { Peg }
+import ./rules/brush { Dab }
 import ./rules/cell { Cell }
 import ./rules/loom { Loom }
 import ./silk { Reel, Thickness }
@@ -32,6 +33,7 @@ pub var edition = 0
 
 // The seconds for which the page has been showing.
 pub var now: F32 = 0
+pub var brushed_at: F32? = none
 
 fn strung(pegs: List<Peg>, start: Int, drawing: [Cell]) -> Loom {
   Loom(pegs, start, @frame.fit(drawing), @thickness.gauge, @reel.meters * 1000)
@@ -55,6 +57,14 @@ pub fn choose_dye(chosen: Dye) { @dye = chosen }
 pub fn top_up() {
   @loom.add_thread(top_up_meters * 1000)
   @winder.wake()
+}
+
+pub fn brush(dabs: [Dab]) {
+  if dabs.is_empty() { return }
+  for dab in dabs { @loom.dab(dab) }
+  @winder.wake()
+  @edition += 1
+  @brushed_at = @now
 }
 
 // ## Changes that take the thread off, and start again

@@ -1,11 +1,14 @@
 // A brush changes what the artist asks of the cells under it. It never touches the thread.
 import ./board { Millimeter, cell_count, cell_side, columns }
-import ./cell { Cell, bare, greatest_weight, plain_weight }
+import ./cell { Cell, Light, Weight, bare, greatest_weight, plain_weight }
 
 pub type Brush = paint | erase | stress | relax
 
 // Thread can't make a true black, and would be wasted in trying.
 pub const darkest_paint = 60
+
+// A thin stroke has to outweigh the long stretches of bare cloth that a chord crosses to reach it.
+const paint_weight = 28
 
 const full_pressure = 16
 type Pressure = Int where 0 <= it <= full_pressure
@@ -60,13 +63,18 @@ pub fn Brush.touch(self, cell: Cell, pressure: Pressure) -> Cell {
 
   if cell.weight == 0 { return cell }
   match self {
-    :paint => Cell {
-      ..cell,
-      wanted: toward(cell.wanted, min(cell.wanted, darkest_paint), pressure),
-    }
-    :erase => Cell { ..cell, wanted: toward(cell.wanted, bare, pressure) }
-    :stress => Cell { ..cell, weight: toward(cell.weight, greatest_weight, pressure) }
-    :relax => Cell { ..cell, weight: toward(cell.weight, plain_weight, pressure) }
+    :paint => eased(cell, min(cell.wanted, darkest_paint), max(cell.weight, paint_weight), pressure)
+    :erase => eased(cell, bare, plain_weight, pressure)
+    :stress => eased(cell, cell.wanted, greatest_weight, pressure)
+    :relax => eased(cell, cell.wanted, plain_weight, pressure)
+  }
+}
+
+fn eased(cell: Cell, wanted: Light, weight: Weight, pressure: Pressure) -> Cell {
+  Cell {
+    ..cell,
+    wanted: toward(cell.wanted, wanted, pressure),
+    weight: toward(cell.weight, weight, pressure),
   }
 }
 

@@ -1,6 +1,6 @@
-expect Brush.paint.touch(Cell {}, 16) == Cell { wanted: 530 }
-expect Brush.paint.touch(Cell { wanted: 10 }, 16) == Cell { wanted: 10 }
-expect Brush.erase.touch(Cell { wanted: 200 }, 8) == Cell { wanted: 400 }
+expect Brush.paint.touch(Cell {}, 16) == Cell { wanted: 530, weight: 18 }
+expect Brush.paint.touch(Cell { wanted: 10, weight: 60 }, 16) == Cell { wanted: 10, weight: 60 }
+expect Brush.erase.touch(Cell { wanted: 200, weight: 28 }, 8) == Cell { wanted: 400, weight: 23 }
 expect Brush.stress.touch(Cell {}, 16) == Cell { weight: 36 }
 expect Brush.relax.touch(Cell { weight: 36 }, 16) == Cell { weight: 22 }
 

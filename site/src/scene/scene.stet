@@ -4,7 +4,9 @@ import gpu
 import graphics { Texture }
 import shading { Vec2, black, saturate, smoothstep, transparent, vec2 }
 import ../frame { center_of }
+import ../hand
 import ../studio
+import ./cursor
 import ./easel
 import ./fan
 import ./pegs
@@ -42,7 +44,12 @@ pub fn Scene.draw(edit self, canvas: HTMLCanvasElement) {
   strands = gpu.Buffer.of(thread.strands(studio.loom, studio.winder, studio.dye, studio.now))
   web = frame.render_to_texture(frame.width, frame.height, transparent, (edit pass) => {
     pass.camera = stage.camera
-    thread.draw(edit pass, strands, F32(studio.loom.gauge) / 1000, stage)
+    thread.draw(
+      edit pass,
+      strands,
+      thread.width_of(studio.loom.gauge, studio.loom.chord_count()),
+      stage,
+    )
   })
 
   wash = wash_now()
@@ -50,10 +57,8 @@ pub fn Scene.draw(edit self, canvas: HTMLCanvasElement) {
     pass.camera = stage.camera
     pass.fill(pixel => {
       at = pixel.position_2d()
-      thread.over(
-        easel.color_at(at, @edge_map, wash.tint(@drawing, at), stage),
-        web.sample(pixel.uv),
-      )
+      behind = easel.color_at(at, @edge_map, wash.tint(@drawing, at), stage)
+      wash.gild(thread.over(behind, web.sample(pixel.uv)), @drawing, at, stage)
     })
 
     underpainting.draw_study(edit pass, @drawing, stage)
@@ -61,12 +66,21 @@ pub fn Scene.draw(edit self, canvas: HTMLCanvasElement) {
     pegs.draw(edit pass, gpu.Buffer.of(studio.loom.pegs.map(center_of)), stage)
     fan.draw(edit pass, fan.rays(studio.loom, studio.winder.pondering()), stage)
     fan.draw_needle(edit pass, studio.winder.needle(studio.loom), stage)
+    if hand.at is some(at) and hand.tool.brush is not none {
+      cursor.draw_ring(edit pass, at, F32(hand.radius), stage)
+    }
   })
 }
 
-// The wash fades as the thread takes over, so that the finished picture is thread alone.
+// The wash fades as the thread takes over, so that the finished picture is thread alone. It
+// comes back for a moment under the brush.
 fn wash_now() -> Wash {
-  Wash { paint: smoothstep(900, 0, F32(studio.loom.chord_count())) * 0.7, stress: 0 }
+  unwound = smoothstep(900, 0, F32(studio.loom.chord_count()))
+  wetness = if studio.brushed_at is some(time) { smoothstep(4, 1, studio.now - time) } else { 0 }
+  Wash {
+    paint: max(unwound * 0.65, wetness * 0.9),
+    stress: if hand.tool is :stress | :relax { 1 } else { 0 },
+  }
 }
 
 fn spool_now(stage: Stage) -> Spool {

@@ -35,6 +35,11 @@ pub fn strands(loom: Loom, winder: Winder, dye: Dye, now: F32) -> List<Strand> {
   })
 }
 
+// At its true width a lone thread is far thinner than a pixel, so a sparse web is drawn bolder.
+pub fn width_of(gauge: Int, chord_count: Int) -> F32 {
+  F32(gauge) / 1000 * (1 + 2 * exp(F32(chord_count) / -650))
+}
+
 pub fn draw(edit pass: RenderPass, all: gpu.Buffer<Strand>, width: F32, stage: Stage) {
   pass.draw_quads(
     all,

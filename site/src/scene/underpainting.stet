@@ -39,6 +39,13 @@ pub fn Wash.tint(self, drawing: Texture, at: Vec2) -> Rgb {
   white.mix(wash_color, texel.r * @paint * (0.92 + noise(at * 0.5) * 0.12))
 }
 
+// The weights are shown over the thread, since they matter most where it's thick.
+pub fn Wash.gild(self, color: Rgb, drawing: Texture, at: Vec2, stage: Stage) -> Rgb {
+  stress = drawing.sample(at / F32(board.side)).g * @stress
+  ripple = 0.85 + sin((at.x + at.y) * 0.12 - stage.time * 2) * 0.15
+  color.mix(stress_color * (color.g * 0.7 + 0.3), stress * ripple * 0.7)
+}
+
 pub fn draw_study(edit pass: RenderPass, drawing: Texture, stage: Stage) {
   pass.draw_quads(
     gpu.Buffer.of([stage.study]),
