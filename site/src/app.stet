@@ -2,6 +2,7 @@
 import browser
 import gpu
 import graphics
+import widgets/toasts
 import widgets/tooltips
 import ./hand
 import ./panel/choices { Frames, Pictures, Threads }
@@ -58,7 +59,7 @@ view Page() {
         on.pointerdown={hand.press(event)}
         on.pointermove={hand.move(event)}
         on.pointerup={hand.lift(event)}
-        on.pointercancel={hand.lift(event)}
+        on.pointercancel={hand.cancel(event)}
         on.pointerleave={hand.leave()}
       ></canvas>
       if @has_gpu == false { <p class="no-gpu">"This page needs WebGPU."</p> }
@@ -72,5 +73,6 @@ view Page() {
       <Threads/>
     </aside>
     <tooltips.Tooltips/>
+    <toasts.ToastList/>
   </main>
 }

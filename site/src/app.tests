@@ -1,9 +1,9 @@
 import shading { vec2 }
-import test_tabs { css, open_tab, wait }
+import test_tabs { open_tab, role, wait }
 import ./frame { Frame, center_of }
 import ./looking {
-  chord_count, color_at, drag_through, point_at, is_brass, is_ember, is_teal, is_linen, is_indigo,
-  is_wall, is_wood, light_at, look, open_studio,
+  chord_count, color_at, drag_through, point_at, status, is_brass, is_ember, is_teal, is_linen,
+  is_indigo, is_wall, is_wood, light_at, look, open_studio,
 }
 import ./pictures/picture { Picture }
 import ./rules/loom { Loom }
@@ -141,6 +141,36 @@ test "the frame takes the shape that's chosen" {
   look(tab)
   expect is_wall(color_at(tab, vec2(60, 450)))
   expect is_linen(color_at(tab, vec2(256, 400)))
+}
+
+test "a traced loop shows as it's drawn, and becomes a frame in which pegs can be set" {
+  set_time_limit(5m)
+  tab = open_studio()
+  tab.click("Blank")
+  tab.type("Number of pegs", "12")
+  tab.click(role(:button, "Frame"))
+  drag_through(tab, [vec2(200, 200), vec2(220, 200), vec2(220, 220)])
+  expect tab.is_visible("That's too small for a frame. Draw a wider loop.")
+
+  point_at(tab, vec2(60, 60))
+  tab.pointer_down()
+  for corner in [vec2(450, 60), vec2(60, 450)] { point_at(tab, corner) }
+  look(tab)
+  expect is_ember(color_at(tab, vec2(250, 60)))
+  tab.pointer_up()
+
+  tab.click("Pegs")
+  drag_through(tab, [vec2(150.5, 150.5), vec2(150.5, 185)])
+  expect tab.is_visible("17 pegs")
+  drag_through(tab, [vec2(150.5, 182.5)])
+  expect tab.is_visible("16 pegs")
+  tab.click("Tie on")
+  drag_through(tab, [vec2(150, 145)])
+  wait(1s)
+  expect status(tab) == "No move from peg 13 helps. Paint, and it may go on."
+  look(tab)
+  expect is_linen(color_at(tab, vec2(220, 150))) and is_wall(color_at(tab, vec2(350, 350)))
+  expect is_brass(color_at(tab, vec2(150.5, 174.5))) and is_linen(color_at(tab, vec2(150.5, 183)))
 }
 
 test "without a GPU, the page says what it needs" {

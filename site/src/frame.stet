@@ -124,17 +124,23 @@ fn Frame.crossings(self, y: F32) -> List<F32> {
   found
 }
 
+// Whether a peg could stand here, either on the wood or inside it.
+pub fn Frame.holds(self, place: Vec2) -> Bool {
+  is_inside(@crossings(place.y), place.x) or @outline.any(corner => (corner - place).length() < 9)
+}
+
+fn is_inside(crossings: [F32], x: F32) -> Bool {
+  crossings.count(crossing => crossing < x) % 2 == 1
+}
+
 // The drawing with no weight outside the frame, so that the thread doesn't care what's there.
 pub fn Frame.fit(self, drawing: [Cell]) -> List<Cell> {
   var fitted = List<Cell>()
   for row in 0..columns {
     crossings = @crossings(F32(row * cell_side + 1))
     for column, cell in drawing[row * columns..(row + 1) * columns] {
-      is_inside = crossings.count(x => x < F32(column * cell_side + 1)) % 2 == 1
-      fitted.push(Cell {
-        ..cell,
-        weight: if is_inside { max(cell.weight, plain_weight) } else { 0 },
-      })
+      counts = is_inside(crossings, F32(column * cell_side + 1))
+      fitted.push(Cell { ..cell, weight: if counts { max(cell.weight, plain_weight) } else { 0 } })
     }
   }
 

@@ -1,6 +1,8 @@
 // The artist's hand: the tool that's in it, and what the pointer does with that.
 import shading { Vec2, vec2 }
-import ./frame { center_of, peg_at }
+import widgets/toasts
+import ./frame { Frame, center_of, peg_at }
+import ./pegging
 import ./rules/brush { Brush, Dab }
 import ./scene/stage
 import ./studio
@@ -10,6 +12,9 @@ pub table Tool | label: Str | brush: Brush? | hint: Str {
   erase        | "Erase"    | :erase        | "Rub out paint. The thread that's wound stays."
   stress       | "Stress"   | :stress       | "Brush a detail to give it more weight in later choices."
   relax        | "Relax"    | :relax        | "Brush the extra weight away."
+  pegs         | "Pegs"     | none          | "Click or drag to set pegs. Start on a peg to pull them. This unwinds the thread."
+  trace        | "Frame"    | none          | "Draw a loop, and it becomes the frame. This unwinds the thread."
+  tie          | "Tie on"   | none          | "Click a peg to wind the picture again from there."
 }
 
 pub type BrushRadius = Int where 4 <= it <= 48
@@ -22,6 +27,9 @@ pub var at: Vec2? = none
 
 // The places where the tool has been used since the pointer went down. It's empty when that's up.
 pub var trail = List<Vec2>()
+
+// Whether this stroke of the peg tool began on a peg.
+var is_pulling = false
 
 pub fn choose(chosen: Tool) { (@tool, @trail) = (chosen, []) }
 
@@ -37,6 +45,8 @@ pub fn press(event: PointerEvent) {
   if event.button != 0 { return }
   place = place_of(event)
   @at = place
+  @is_pulling = pegging.is_on_a_peg(studio.loom.pegs, place)
+  if @tool == :tie { studio.tie_to(pegging.nearest(studio.loom.pegs, place)) }
   use_at([place])
 }
 
@@ -44,10 +54,23 @@ pub fn move(event: PointerEvent) {
   place = place_of(event)
   @at = place
   last = @trail.last() else return
-  use_at(steps_toward(last, place, F32(@radius) / 3))
+  use_at(steps_toward(last, place, spacing()))
+}
+
+fn spacing() -> F32 {
+  match @tool {
+    :pegs if not @is_pulling => 8
+    :pegs | :trace | :tie => 2
+    else => F32(@radius) / 3
+  }
 }
 
 pub fn lift(event: PointerEvent) {
+  if @tool == :trace and not @trail.is_empty() { finish_tracing() }
+  cancel(event)
+}
+
+pub fn cancel(event: PointerEvent) {
   @trail = []
   if event.touch { @at = none }
 }
@@ -55,18 +78,40 @@ pub fn lift(event: PointerEvent) {
 pub fn leave() { @at = none }
 
 // Evenly spaced places on the way to a goal, so that a quick stroke is as solid as a slow one.
-fn steps_toward(from: Vec2, goal: Vec2, spacing: F32) -> List<Vec2> {
-  count = ((goal - from).length() / spacing).to_int_clamped(0, 2000)
-  List.filled_by(count, k => from + (goal - from).normalize_or_zero() * (F32(k + 1) * spacing))
+fn steps_toward(from: Vec2, goal: Vec2, gap: F32) -> List<Vec2> {
+  count = ((goal - from).length() / gap).to_int_clamped(0, 2000)
+  List.filled_by(count, k => from + (goal - from).normalize_or_zero() * (F32(k + 1) * gap))
 }
 
 fn use_at(places: [Vec2]) {
   @trail.extend(places)
-  if @tool.brush is some(brush) {
-    studio.brush(places.filter(is_on_board).map(place => {
-      spot = peg_at(place)
-      Dab { brush, x: spot.x, y: spot.y, radius: @radius }
-    }))
+  if @tool.brush is some(brush) { brush_at(places, brush) }
+  if @tool == :pegs { peg_along(places) }
+}
+
+fn brush_at(places: [Vec2], brush: Brush) {
+  spots = places.filter(is_on_board).map(peg_at)
+  studio.brush(spots.map(spot => Dab { brush, x: spot.x, y: spot.y, radius: @radius }))
+}
+
+fn peg_along(places: [Vec2]) {
+  var pegs = copy studio.loom.pegs
+  for place in places {
+    if @is_pulling {
+      pegging.pull(edit pegs, place)
+    } else {
+      pegging.set(edit pegs, studio.frame, place)
+    }
+  }
+
+  studio.set_pegs(pegs)
+}
+
+fn finish_tracing() {
+  if Frame.traced(@trail) is some(traced) {
+    studio.choose_frame(traced)
+  } else {
+    toasts.show("That's too small for a frame. Draw a wider loop.")
   }
 }
 

@@ -92,6 +92,19 @@ pub fn set_peg_count(count: PegCount) {
   restring(@frame.pegs(count), 0, @loom.cloth.cells)
 }
 
+pub fn choose_frame(traced: Frame) {
+  (@shape, @frame) = (none, traced)
+  set_peg_count(@peg_count)
+}
+
+// The thread stays tied to the same peg, unless that one has been pulled.
+pub fn set_pegs(pegs: List<Peg>) {
+  if pegs == @loom.pegs { return }
+  restring(pegs, pegs.find(@loom.pegs[@loom.route[0]]) else 0, @loom.cloth.cells)
+}
+
+pub fn tie_to(peg: Int) { restring(@loom.pegs, peg, @loom.cloth.cells) }
+
 pub fn choose_thickness(chosen: Thickness) {
   @thickness = chosen
   unwind()

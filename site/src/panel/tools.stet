@@ -33,5 +33,8 @@ view ToolIcon(tool: Tool) {
     :erase => <Icon name={icons.eraser}/>
     :stress => <Icon name={icons.sparkles}/>
     :relax => <Icon name={icons.feather}/>
+    :pegs => <Icon name={icons.pin}/>
+    :trace => <Icon name={icons.lasso}/>
+    :tie => <Icon name={icons.flag}/>
   }
 }

@@ -66,9 +66,7 @@ pub fn Scene.draw(edit self, canvas: HTMLCanvasElement) {
     pegs.draw(edit pass, gpu.Buffer.of(studio.loom.pegs.map(center_of)), stage)
     fan.draw(edit pass, fan.rays(studio.loom, studio.winder.pondering()), stage)
     fan.draw_needle(edit pass, studio.winder.needle(studio.loom), stage)
-    if hand.at is some(at) and hand.tool.brush is not none {
-      cursor.draw_ring(edit pass, at, F32(hand.radius), stage)
-    }
+    cursor.draw(edit pass, stage)
   })
 }
 
