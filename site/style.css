@@ -16,6 +16,7 @@ main { display: grid; grid-template-columns: minmax(0, 1fr) 310px; height: 100dv
 
 .wall { position: relative; overflow: hidden; }
 .wall canvas { position: absolute; inset: 0; width: 100%; height: 100%; touch-action: none; cursor: crosshair; }
+.wall canvas.looking { cursor: grab; }
 .wall .no-gpu { position: absolute; inset: 45% 1rem auto; text-align: center; }
 
 /* The panel */

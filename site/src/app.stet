@@ -54,12 +54,14 @@ view Page() {
     <div class="wall">
       <canvas
         role="img"
+        class.looking={hand.tool == :look}
         aria-label="A frame of pegs, on which one thread is winding a picture."
         on.mount={@screen = element}
         on.pointerdown={hand.press(event)}
         on.pointermove={hand.move(event)}
         on.pointerup={hand.lift(event)}
         on.pointercancel={hand.cancel(event)}
+        on.wheel={hand.scroll(event)}
         on.pointerleave={hand.leave()}
       ></canvas>
       if @has_gpu == false { <p class="no-gpu">"This page needs WebGPU."</p> }

@@ -1,9 +1,9 @@
 import shading { vec2 }
-import test_tabs { open_tab, role, wait }
+import test_tabs { css, open_tab, role, wait }
 import ./frame { Frame, center_of }
 import ./looking {
-  chord_count, color_at, drag_through, point_at, status, is_brass, is_ember, is_teal, is_linen,
-  is_indigo, is_wall, is_wood, light_at, look, open_studio,
+  chord_count, color_at, drag_through, on_canvas, point_at, status, is_brass, is_ember, is_teal,
+  is_linen, is_indigo, is_wall, is_wood, light_at, look, open_studio,
 }
 import ./pictures/picture { Picture }
 import ./rules/loom { Loom }
@@ -171,6 +171,30 @@ test "a traced loop shows as it's drawn, and becomes a frame in which pegs can b
   look(tab)
   expect is_linen(color_at(tab, vec2(220, 150))) and is_wall(color_at(tab, vec2(350, 350)))
   expect is_brass(color_at(tab, vec2(150.5, 174.5))) and is_linen(color_at(tab, vec2(150.5, 183)))
+}
+
+test "a pinch zooms in without painting, and one finger then paints what's under it" {
+  set_time_limit(5m)
+  tab = open_studio()
+  tab.click("Blank")
+  tab.click("Pause")
+  (x, y) = on_canvas(tab, vec2(256, 256))
+  tab.finger_down(css("canvas"), x - 40.0, y)
+  tab.finger_down(css("canvas"), x + 40.0, y, finger: 2)
+  tab.finger_move(css("canvas"), x + 120.0, y, finger: 2)
+  tab.finger_move(css("canvas"), x - 120.0, y)
+  tab.finger_up()
+  tab.finger_up(finger: 2)
+  tab.finger_down(css("canvas"), 200.0, 400.0)
+  tab.finger_move(css("canvas"), 260.0, 400.0)
+  tab.finger_up()
+  look(tab)
+
+  // There was wall at this place before the zoom.
+  expect is_linen(color_at(tab, vec2(480, 480)))
+  expect is_linen(tab.color_at(css("canvas"), x - 120.0, y))
+  painted = tab.color_at(css("canvas"), 230.0, 400.0)
+  expect painted.b > painted.r + 30
 }
 
 test "without a GPU, the page says what it needs" {

@@ -1,9 +1,11 @@
 // The artist's hand: the tool that's in it, and what the pointer does with that.
 import shading { Vec2, vec2 }
+import extra/gestures
 import widgets/toasts
 import ./frame { Frame, center_of, peg_at }
 import ./pegging
 import ./rules/brush { Brush, Dab }
+import ./scene/lens { Lens }
 import ./scene/stage
 import ./studio
 
@@ -15,6 +17,7 @@ pub table Tool | label: Str | brush: Brush? | hint: Str {
   pegs         | "Pegs"     | none          | "Click or drag to set pegs. Start on a peg to pull them. This unwinds the thread."
   trace        | "Frame"    | none          | "Draw a loop, and it becomes the frame. This unwinds the thread."
   tie          | "Tie on"   | none          | "Click a peg to wind the picture again from there."
+  look         | "Look"     | none          | "Scroll or pinch to see the thread up close, and drag to move around."
 }
 
 pub type BrushRadius = Int where 4 <= it <= 48
@@ -31,30 +34,81 @@ pub var trail = List<Vec2>()
 // Whether this stroke of the peg tool began on a peg.
 var is_pulling = false
 
+// A finger that has just come down may be the start of a pinch, so it makes no mark until it moves.
+var waiting_touch: Vec2? = none
+var pointers = gestures.Pointers.new()
+
+pub var lens = Lens()
+
 pub fn choose(chosen: Tool) { (@tool, @trail) = (chosen, []) }
 
 pub fn set_radius(chosen: BrushRadius) { @radius = chosen }
 
+// ## The pointer
+
+fn window_of(event: PointerEvent) -> Vec2 {
+  vec2(F32(event.width), F32(event.height)).max(vec2(1, 1))
+}
+
 fn place_of(event: PointerEvent) -> Vec2 {
-  window = vec2(F32(event.width), F32(event.height)).max(vec2(1, 1))
-  camera = stage.camera_for(window)
-  camera.top_left + vec2(F32(event.x), F32(event.y)) / window * camera.size
+  camera = @lens.narrow(stage.camera_for(window_of(event)))
+  camera.top_left + vec2(F32(event.x), F32(event.y)) / window_of(event) * camera.size
 }
 
 pub fn press(event: PointerEvent) {
   if event.button != 0 { return }
-  place = place_of(event)
-  @at = place
-  @is_pulling = pegging.is_on_a_peg(studio.loom.pegs, place)
-  if @tool == :tie { studio.tie_to(pegging.nearest(studio.loom.pegs, place)) }
-  use_at([place])
+  @pointers.press(event)
+  if @pointers.count() > 1 {
+    (@trail, @waiting_touch) = ([], none)
+  } else if event.touch {
+    @waiting_touch = place_of(event)
+  } else {
+    begin_stroke(place_of(event))
+  }
 }
 
 pub fn move(event: PointerEvent) {
+  if @pointers.move(event) is some(motion) {
+    if @tool == :look or motion.pointer_count > 1 { follow(motion, event) }
+    if @waiting_touch.take() is some(start) { begin_stroke(start) }
+  }
+
   place = place_of(event)
   @at = place
-  last = @trail.last() else return
-  use_at(steps_toward(last, place, spacing()))
+  if @trail.last() is some(last) { use_at(steps_toward(last, place, spacing())) }
+}
+
+pub fn lift(event: PointerEvent) {
+  if @waiting_touch.take() is some(start) { begin_stroke(start) }
+  if @tool == :trace and not @trail.is_empty() { finish_tracing() }
+  cancel(event)
+}
+
+pub fn cancel(event: PointerEvent) {
+  @pointers.cancel(event)
+  (@trail, @waiting_touch) = ([], none)
+  if event.touch { @at = none }
+}
+
+pub fn leave() { @at = none }
+
+pub fn scroll(event: PointerEvent) {
+  event.prevent_default()
+  follow(gestures.wheel(event, always_zooms: true), event)
+}
+
+fn follow(motion: gestures.Motion, event: PointerEvent) {
+  (focus, shift) = (vec2(F32(motion.x), F32(motion.y)), vec2(F32(motion.dx), F32(motion.dy)))
+  @lens.follow(focus / window_of(event), shift / window_of(event), F32(motion.scale))
+}
+
+// ## Strokes
+
+fn begin_stroke(place: Vec2) {
+  @at = place
+  @is_pulling = pegging.is_on_a_peg(studio.loom.pegs, place)
+  if @tool == :tie { studio.tie_to(pegging.nearest(studio.loom.pegs, place)) }
+  if @tool != :look { use_at([place]) }
 }
 
 fn spacing() -> F32 {
@@ -64,18 +118,6 @@ fn spacing() -> F32 {
     else => F32(@radius) / 3
   }
 }
-
-pub fn lift(event: PointerEvent) {
-  if @tool == :trace and not @trail.is_empty() { finish_tracing() }
-  cancel(event)
-}
-
-pub fn cancel(event: PointerEvent) {
-  @trail = []
-  if event.touch { @at = none }
-}
-
-pub fn leave() { @at = none }
 
 // Evenly spaced places on the way to a goal, so that a quick stroke is as solid as a slow one.
 fn steps_toward(from: Vec2, goal: Vec2, gap: F32) -> List<Vec2> {

@@ -36,5 +36,6 @@ view ToolIcon(tool: Tool) {
     :pegs => <Icon name={icons.pin}/>
     :trace => <Icon name={icons.lasso}/>
     :tie => <Icon name={icons.flag}/>
+    :look => <Icon name={icons.zoom_in}/>
   }
 }

@@ -17,6 +17,7 @@ pub fn draw(edit pass: RenderPass, stage: Stage) {
     :pegs => draw_ring(edit pass, at, pegging.grip, stage)
     :tie => draw_ring(edit pass, center_of(pegs[pegging.nearest(pegs, at)]), 6, stage)
     :trace => draw_line(edit pass, hand.trail, stage)
+    :look => {}
     else => draw_ring(edit pass, at, F32(hand.radius), stage)
   }
 }

@@ -40,7 +40,7 @@ fn Scene.catch_up(edit self) {
 pub fn Scene.draw(edit self, canvas: HTMLCanvasElement) {
   @catch_up()
   var frame = graphics.Frame.new(canvas)
-  stage = Stage(vec2(F32(frame.width), F32(frame.height)), studio.now)
+  stage = Stage(vec2(F32(frame.width), F32(frame.height)), hand.lens, studio.now)
   strands = gpu.Buffer.of(thread.strands(studio.loom, studio.winder, studio.dye, studio.now))
   web = frame.render_to_texture(frame.width, frame.height, transparent, (edit pass) => {
     pass.camera = stage.camera

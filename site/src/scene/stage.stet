@@ -1,6 +1,7 @@
 // Where things stand on the wall, in the board's millimeters, and how they're lit.
 import shading { Camera2d, Vec2, cos, sin, smoothstep, vec2 }
 import ../frame { middle }
+import ./lens { Lens }
 
 // Shadows fall this way.
 pub const shadow_side: Vec2 = vec2(0.5, 0.86)
@@ -36,8 +37,8 @@ pub fn camera_for(window: Vec2) -> Camera2d {
 // What every shader knows. `pixel` is the size of one of the screen's pixels.
 pub data Stage { camera: Camera2d, pixel: F32, time: F32, lamp: Vec2, study: Vec2, spool: Vec2 }
 
-pub fn Stage.new(window: Vec2, time: F32) -> Stage {
-  (layout, camera) = (layout_for(window), camera_for(window))
+pub fn Stage.new(window: Vec2, lens: Lens, time: F32) -> Stage {
+  (layout, camera) = (layout_for(window), lens.narrow(camera_for(window)))
 
   // The lamp sways, which keeps a glint moving over the thread.
   lamp = middle + vec2(sin(time * 0.31 - 0.7) * 230, cos(time * 0.23) * -150 - 30)
