@@ -19,11 +19,20 @@ main { display: grid; grid-template-columns: minmax(0, 1fr) 310px; height: 100dv
 .wall canvas.looking { cursor: grab; }
 .wall .no-gpu { position: absolute; inset: 45% 1rem auto; text-align: center; }
 
+.ticker { position: absolute; right: 14px; bottom: 8px; margin: 0; display: flex; font-size: 13px; font-variant-numeric: tabular-nums; color: #d9cdb4; pointer-events: none; mask-image: linear-gradient(to left, black 30%, transparent 330px); }
+.ticker span { width: 36px; text-align: center; }
+.ticker span:last-child { color: #ffb066; font-weight: 600; }
+
+.peg-number { position: absolute; translate: -50% -50%; padding: 0 4px; border-radius: 8px; font-size: 11px; color: #d9cdb4; background: #10191c80; pointer-events: none; }
+.peg-number.current { z-index: 1; padding: 0 6px; font-size: 14px; font-weight: 700; color: #1c1004; background: #ffa552; }
+
 /* The panel */
 
-aside { display: flex; flex-direction: column; gap: 15px; padding: 16px 18px; overflow-y: auto; border-left: 1px solid #ffffff14; }
+aside { display: flex; flex-direction: column; min-height: 0; padding-top: 12px; border-left: 1px solid #ffffff14; }
+aside > h1, aside > [role="tablist"] { flex: none; margin: 0 18px; }
+aside > [role="tabpanel"] { display: flex; flex: 1; flex-direction: column; gap: 11px; min-height: 0; margin: 0; padding: 12px 18px; overflow-y: auto; }
 aside section { display: grid; gap: 7px; }
-aside h1 { margin: 0; font-size: 22px; font-weight: 500; color: #f6ead2; }
+aside h1 { font-size: 22px; font-weight: 500; color: #f6ead2; }
 aside h2 { margin: 0; font: 600 11px var(--font-sans); letter-spacing: 0.1em; text-transform: uppercase; color: var(--muted-foreground); }
 aside p { margin: 0; font-size: 13px; line-height: 1.35; color: var(--muted-foreground); }
 
@@ -53,6 +62,21 @@ aside p { margin: 0; font-size: 13px; line-height: 1.35; color: var(--muted-fore
 
 .slider { display: grid; grid-template-columns: 72px minmax(0, 1fr); align-items: center; font-size: 13px; color: var(--muted-foreground); }
 .slider span { text-align: start; }
+
+/* The guide */
+
+.step { justify-content: space-between; }
+.step div { display: grid; text-align: center; font-variant-numeric: tabular-nums; }
+.step strong { font-size: 28px; font-weight: 500; line-height: 1.2; color: #ffc58f; }
+.step small { color: var(--muted-foreground); }
+
+#sequence { flex: 1; min-height: 104px; overflow-y: auto; border-block: 1px solid #ffffff14; }
+.numbers { display: grid; grid-template-columns: repeat(8, 1fr); height: 26px; }
+.numbers button { min-height: 0; padding: 0; justify-content: center; text-align: center; font-size: 13px; font-variant-numeric: tabular-nums; color: #f6ead2; }
+.numbers button.done { color: var(--muted-foreground); }
+.numbers button[aria-pressed="true"] { font-weight: 700; color: #1c1004; background: #ffa552; }
+
+.downloads button { flex: 1; }
 
 @media (max-width: 720px) and (orientation: portrait) {
   main { grid-template: minmax(0, 62fr) minmax(0, 38fr) / minmax(0, 1fr); }

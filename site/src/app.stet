@@ -2,16 +2,18 @@
 import browser
 import gpu
 import graphics
+import shading { vec2 }
 import widgets/toasts
 import widgets/tooltips
+import ./captions { PegNumbers, Ticker }
+import ./guide
 import ./hand
-import ./panel/choices { Frames, Pictures, Threads }
-import ./panel/progress { Progress }
-import ./panel/tools { Tools }
+import ./panel/panel { Panel }
 import ./scene/scene { Scene }
 import ./studio
 
 var screen: HTMLCanvasElement? = none
+var window_size = vec2(1, 1)
 var has_gpu: Bool? = none
 
 // A browser may take its GPU away, as after a long sleep, and then have none for a while.
@@ -45,6 +47,7 @@ task draw {
   loop {
     _ = await Window.next_frame()
     graphics.resize_to_display(canvas)
+    @window_size = vec2(F32(canvas.width), F32(canvas.height))
     scene.draw(canvas)
   }
 }
@@ -64,16 +67,15 @@ view Page() {
         on.wheel={hand.scroll(event)}
         on.pointerleave={hand.leave()}
       ></canvas>
-      if @has_gpu == false { <p class="no-gpu">"This page needs WebGPU."</p> }
+      if @has_gpu == false {
+        <p class="no-gpu">"This page needs WebGPU."</p>
+      } else if guide.step is some(step) {
+        <PegNumbers step={step} window={@window_size}/>
+      } else {
+        <Ticker/>
+      }
     </div>
-    <aside>
-      <h1>"One Thread, Many Pegs"</h1>
-      <Progress/>
-      <Tools/>
-      <Pictures/>
-      <Frames/>
-      <Threads/>
-    </aside>
+    <Panel/>
     <tooltips.Tooltips/>
     <toasts.ToastList/>
   </main>

@@ -50,7 +50,7 @@ pub fn advance(seconds: F32) {
 
 pub fn set_pace(chosen: Pace) { (@pace, @is_paused) = (chosen, false) }
 
-pub fn toggle_pause() { @is_paused = not @is_paused }
+pub fn set_paused(is_wanted: Bool) { @is_paused = is_wanted }
 
 pub fn choose_dye(chosen: Dye) { @dye = chosen }
 

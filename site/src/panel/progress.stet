@@ -32,7 +32,7 @@ pub view Progress() {
       <button
         class="icon"
         aria-label={if studio.is_paused { "Wind" } else { "Pause" }}
-        on.click={studio.toggle_pause()}
+        on.click={studio.set_paused(not studio.is_paused)}
       >
         <Icon name={if studio.is_paused { icons.play } else { icons.pause }}/>
       </button>

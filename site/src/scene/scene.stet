@@ -4,6 +4,7 @@ import gpu
 import graphics { Texture }
 import shading { Vec2, black, saturate, smoothstep, transparent, vec2 }
 import ../frame { center_of }
+import ../guide
 import ../hand
 import ../studio
 import ./cursor
@@ -41,13 +42,13 @@ pub fn Scene.draw(edit self, canvas: HTMLCanvasElement) {
   @catch_up()
   var frame = graphics.Frame.new(canvas)
   stage = Stage(vec2(F32(frame.width), F32(frame.height)), hand.lens, studio.now)
-  strands = gpu.Buffer.of(thread.strands(studio.loom, studio.winder, studio.dye, studio.now))
+  strands = strands_now()
   web = frame.render_to_texture(frame.width, frame.height, transparent, (edit pass) => {
     pass.camera = stage.camera
     thread.draw(
       edit pass,
-      strands,
-      thread.width_of(studio.loom.gauge, studio.loom.chord_count()),
+      gpu.Buffer.of(strands),
+      thread.width_of(studio.loom.gauge, strands.size),
       stage,
     )
   })
@@ -64,15 +65,32 @@ pub fn Scene.draw(edit self, canvas: HTMLCanvasElement) {
     underpainting.draw_study(edit pass, @drawing, stage)
     spool_now(stage).draw(edit pass, @edge_map, stage)
     pegs.draw(edit pass, gpu.Buffer.of(studio.loom.pegs.map(center_of)), stage)
-    fan.draw(edit pass, fan.rays(studio.loom, studio.winder.pondering()), stage)
-    fan.draw_needle(edit pass, studio.winder.needle(studio.loom), stage)
+    draw_tip(edit pass, stage)
     cursor.draw(edit pass, stage)
   })
+}
+
+fn strands_now() -> List<thread.Strand> {
+  match guide.step {
+    some(step) => thread.strands_up_to(step, studio.loom, studio.dye)
+    none => thread.strands(studio.loom, studio.winder, studio.dye, studio.now)
+  }
+}
+
+fn draw_tip(edit pass: graphics.RenderPass, stage: Stage) {
+  loom = studio.loom
+  if guide.step is some(step) {
+    fan.draw_needle(edit pass, center_of(loom.pegs[loom.route[step]]), stage)
+  } else {
+    fan.draw(edit pass, fan.rays(loom, studio.winder.pondering()), stage)
+    fan.draw_needle(edit pass, studio.winder.needle(loom), stage)
+  }
 }
 
 // The wash fades as the thread takes over, so that the finished picture is thread alone. It
 // comes back for a moment under the brush.
 fn wash_now() -> Wash {
+  if guide.step is not none { return Wash { paint: 0, stress: 0 } }
   unwound = smoothstep(900, 0, F32(studio.loom.chord_count()))
   wetness = if studio.brushed_at is some(time) { smoothstep(4, 1, studio.now - time) } else { 0 }
   Wash {

@@ -18,21 +18,33 @@ pub data Strand { from: Vec2, to: Vec2, color: Rgb, heat: F32, number: F32 }
 
 pub fn strands(loom: Loom, winder: Winder, dye: Dye, now: F32) -> List<Strand> {
   count = loom.chord_count()
-  List.filled_by(count, k => {
+  var all = List.filled_by(count, k => {
     // The faster the winding, the sooner a chord cools, so that only a few are ever lit.
     age = now - winder.wound_at[k] + F32(count - 1 - k) * 0.12
-    Strand {
-      from: center_of(loom.pegs[loom.route[k]]),
-      to: if k == count - 1 {
-        winder.needle(loom)
-      } else {
-        center_of(loom.pegs[loom.route[k + 1]])
-      },
-      color: dye.color_at(k),
-      heat: smoothstep(2.5, 0, age).powi(2),
-      number: F32(k),
-    }
+    Strand { ..strand_of(k, loom, dye), heat: smoothstep(2.5, 0, age).powi(2) }
   })
+
+  if count > 0 { all[count - 1].to = winder.needle(loom) }
+  all
+}
+
+// The first chords of the route, with the last of them lit.
+pub fn strands_up_to(step: Int, loom: Loom, dye: Dye) -> List<Strand> {
+  List.filled_by(step, k => Strand {
+    ..strand_of(k, loom, dye),
+    heat: if k == step - 1 { 0.7 } else { 0 },
+  })
+}
+
+fn strand_of(k: Int, loom: Loom, dye: Dye) -> Strand {
+  (from, to) = (loom.pegs[loom.route[k]], loom.pegs[loom.route[k + 1]])
+  Strand {
+    from: center_of(from),
+    to: center_of(to),
+    color: dye.color_at(k),
+    heat: 0,
+    number: F32(k),
+  }
 }
 
 // At its true width a lone thread is far thinner than a pixel, so a sparse web is drawn bolder.

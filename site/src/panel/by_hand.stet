@@ -1,0 +1,96 @@
+// The peg sequence, and a way to step through it.
+import browser
+import icons { Icon }
+import ../guide
+import ../pattern { row_length }
+import ../studio
+
+fn go_to(chord: Int) {
+  guide.go_to(chord)
+  Window.scroll_to_row("sequence", "{(guide.step else 0) / row_length}", 52.0)
+}
+
+pub view ByHand(step: Int) {
+  live route = studio.loom.route
+  live count = studio.loom.chord_count()
+
+  <section aria-label="Steps">
+    <p>
+      "Set {studio.loom.pegs.size.with_noun("peg")} by the template, and follow the numbers with {pattern.meters_used(studio.loom).with_commas()} m of thread."
+    </p>
+    <div class="controls step">
+      <button
+        class="icon"
+        aria-label="Previous chord"
+        disabled={step == 0}
+        on.click={go_to(step - 1)}
+      >
+        <Icon name={icons.chevron_left}/>
+      </button>
+      <div role="status">
+        if step == 0 {
+          <strong>"Tie on at {@route[0] + 1}"</strong>
+        } else {
+          <strong>"{@route[step - 1] + 1} → {@route[step] + 1}"</strong>
+        }
+        <small>"Chord {step.with_commas()} of {@count.with_commas()}"</small>
+      </div>
+      <button
+        class="icon"
+        aria-label="Next chord"
+        disabled={step == @count}
+        on.click={go_to(step + 1)}
+      >
+        <Icon name={icons.chevron_right}/>
+      </button>
+    </div>
+    <input
+      type="range"
+      aria-label="Chord"
+      min="0"
+      max={@count}
+      value={step}
+      on.input={go_to(value)}
+    />
+  </section>
+  <Sequence step={step}/>
+  <Downloads/>
+}
+
+view Sequence(step: Int) {
+  live rows = pattern.rows(studio.loom.route)
+
+  <div id="sequence" role="group" aria-label="Peg sequence" on.mount={go_to(step)}>
+    for row, numbers in @rows key row row_height 26 {
+      <div class="numbers">
+        for column, number in numbers key column {
+          chord = row * row_length + column
+          <button
+            class="plain"
+            class.done={chord < step}
+            aria-pressed={chord == step}
+            on.click={guide.go_to(chord)}
+          >
+            {number}
+          </button>
+        }
+      </div>
+    }
+  </div>
+}
+
+view Downloads() {
+  <div class="controls downloads">
+    <button
+      class="primary"
+      on.click={Files.download(File([pattern.instructions(studio.loom)], "peg-sequence.txt"))}
+    >
+      <Icon name={icons.download}/>"Sequence"
+    </button>
+    <button
+      on.click={Files.download(File([pattern.template(studio.loom.pegs)], "peg-template.svg"))}
+    >
+      <Icon name={icons.download}/>"Template"
+    </button>
+  </div>
+}

@@ -1,0 +1,97 @@
+import shading { Vec2, vec2 }
+import test_tabs { BrowserTab, css, wait }
+import ../frame { center_of }
+import ../looking { color_at, is_ember, look, on_canvas, open_studio }
+import ../reading { read_pattern }
+import ../rules/board { Peg }
+
+with test_tabs
+
+// Winds some fifteen chords among twelve pegs, which are few enough to tell apart.
+fn open_guide() -> BrowserTab {
+  tab = open_studio()
+  tab.type("Number of pegs", "12")
+  tab.type("Thickness", "Bold")
+  wait(4s)
+  tab.click("Make it by hand")
+  wait(100ms)
+  tab
+}
+
+fn distance_from_chord(place: Vec2, a: Peg, b: Peg) -> F32 {
+  (place - center_of(a)).cross((center_of(b) - center_of(a)).normalize_or_zero()).abs()
+}
+
+// A place on the chord between two pegs that's well clear of the frame and of the other chords.
+fn clear_place(a: Peg, b: Peg, visits: [Peg]) -> Vec2? {
+  List.filled_by(50, k => center_of(a).mix(center_of(b), F32(k) / 50)).first_where(place => {
+    (place - vec2(256, 256)).length() < 225 and visits.size.all_below(k => {
+      k == 0 or joins(visits, k, a, b) or distance_from_chord(place, visits[k - 1], visits[k]) > 7
+    })
+  })
+}
+
+fn joins(visits: [Peg], k: Int, a: Peg, b: Peg) -> Bool {
+  k > 0 and ((visits[k - 1], visits[k]) == (a, b) or (visits[k - 1], visits[k]) == (b, a))
+}
+
+fn has_thread(tab: BrowserTab, place: Vec2, across: Vec2) -> Bool {
+  5.any_below(k => color_at(tab, place + across * (F32(k - 2) * 0.8)).g < 215)
+}
+
+// Looks between every two pegs, apart from neighbors, whose chords run along the frame's shadow.
+fn expect_just_these_chords(tab: BrowserTab, pegs: [Peg], visits: [Peg]) {
+  var seen = 0
+  for k, a in pegs {
+    for b in pegs[..k] {
+      place = clear_place(a, b, visits) else continue
+      across = (center_of(b) - center_of(a)).normalize_or_zero().perpendicular()
+      expect has_thread(tab, place, across)
+        == visits.size.any_below(step => joins(visits, step, a, b))
+      seen += 1
+    }
+  }
+
+  expect seen == 12 * 9 / 2
+}
+
+test "the chords on the screen are just those of the listed pegs" {
+  set_time_limit(5m)
+  tab = open_guide()
+  tab.click("Sequence")
+  reading = read_pattern(tab.downloads()[0].text())
+  expect reading.sequence.size > 12
+  expect tab.texts(css("#sequence button")) == reading.sequence.map(number => "{number}")
+  look(tab)
+  expect_just_these_chords(tab, reading.pegs.values(), reading.visits())
+
+  tab.type("Chord", "4")
+  look(tab)
+  expect_just_these_chords(tab, reading.pegs.values(), reading.visits()[..5])
+}
+
+test "the guide steps through the sequence, and lights and numbers each chord" {
+  set_time_limit(5m)
+  tab = open_guide()
+  tab.click("Sequence")
+  reading = read_pattern(tab.downloads()[0].text())
+  (sequence, visits) = (reading.sequence, reading.visits())
+  expect tab.is_disabled("Next chord")
+  tab.type("Chord", "0")
+  expect tab.texts(css(".step strong")) == ["Tie on at 1"]
+  tab.click("Next chord")
+  tab.click("Next chord")
+  expect tab.texts(css(".step strong")) == ["{sequence[1]} → {sequence[2]}"]
+  expect tab.texts(css(".step small")) == ["Chord 2 of {sequence.size - 1}"]
+  look(tab)
+  lit = center_of(visits[1]).mix(center_of(visits[2]), 0.15)
+  expect 9.any_below(k => is_ember(color_at(tab, lit + vec2(F32(k % 3 - 1), F32(k / 3 - 1)))))
+
+  label = tab.bounding_box(css(".peg-number.current", text: "{sequence[2]}"))
+  (x, y) = on_canvas(tab, center_of(visits[2]))
+  expect (label.x + label.width / 2.0 - x).hypot(label.y + label.height / 2.0 - y) < 20.0
+
+  tab.click("Template")
+  wait(2s)
+  expect tab.downloads()[1].text().contains(">12</text>")
+}

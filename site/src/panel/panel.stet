@@ -1,0 +1,45 @@
+// The panel beside the wall, which is either the studio's controls or the guide.
+import widgets/tabs
+import ../guide
+import ./by_hand { ByHand }
+import ./choices { Frames, Pictures, Threads }
+import ./progress { Progress }
+import ./tools { Tools }
+
+table Mode | label: Str {
+  studio   | "Studio"
+  by_hand  | "Make it by hand"
+}
+
+live mode = if guide.step is none { Mode.studio } else { Mode.by_hand }
+
+fn choose(chosen: Mode) {
+  if chosen == @mode { return }
+  if chosen == :by_hand { guide.open() } else { guide.close() }
+}
+
+pub view Panel() {
+  <aside>
+    <h1>"One Thread, Many Pegs"</h1>
+    <tabs.Tabs
+      id="modes"
+      aria-label="Modes"
+      items={Mode.all}
+      selected={@mode}
+      on.select={choose(value)}
+    >
+      view label(tab) { {tab.label} }
+    </tabs.Tabs>
+    <tabs.Panel id="modes">
+      if guide.step is some(step) {
+        <ByHand step={step}/>
+      } else {
+        <Progress/>
+        <Tools/>
+        <Pictures/>
+        <Frames/>
+        <Threads/>
+      }
+    </tabs.Panel>
+  </aside>
+}
