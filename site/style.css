@@ -15,6 +15,7 @@ main { display: grid; grid-template-columns: minmax(0, 1fr) 310px; height: 100dv
 /* The wall */
 
 .wall { position: relative; overflow: hidden; }
+.wall.dropping canvas { opacity: 0.6; }
 .wall canvas { position: absolute; inset: 0; width: 100%; height: 100%; touch-action: none; cursor: crosshair; }
 .wall canvas.looking { cursor: grab; }
 .wall .no-gpu { position: absolute; inset: 45% 1rem auto; text-align: center; }
@@ -55,8 +56,9 @@ aside p { margin: 0; font-size: 13px; line-height: 1.35; color: var(--muted-fore
 .tools button { flex-direction: column; gap: 2px; height: 46px; font-size: 12px; }
 .hint { height: 36px; }
 
-.dyes { display: flex; gap: 8px; align-items: center; }
-.dyes h2 { flex: 1; }
+.heading { display: flex; gap: 8px; align-items: center; font-size: 13px; }
+.heading h2 { flex: 1; }
+
 .dyes button { width: 24px; height: 24px; min-height: 0; padding: 0; border-radius: 50%; box-shadow: inset 0 0 0 1px #ffffff30; }
 .dyes button[aria-pressed="true"] { box-shadow: 0 0 0 2px #10191c, 0 0 0 3.5px #e8893a; }
 

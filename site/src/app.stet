@@ -3,9 +3,11 @@ import browser
 import gpu
 import graphics
 import shading { vec2 }
+import uploads
 import widgets/toasts
 import widgets/tooltips
 import ./captions { PegNumbers, Ticker }
+import ./darkroom
 import ./guide
 import ./hand
 import ./panel/panel { Panel }
@@ -54,7 +56,7 @@ task draw {
 
 view Page() {
   <main class="dark">
-    <div class="wall">
+    <uploads.DropZone class="wall" on.files={darkroom.open(value)}>
       <canvas
         role="img"
         class.looking={hand.tool == :look}
@@ -74,7 +76,7 @@ view Page() {
       } else {
         <Ticker/>
       }
-    </div>
+    </uploads.DropZone>
     <Panel/>
     <tooltips.Tooltips/>
     <toasts.ToastList/>

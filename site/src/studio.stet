@@ -78,8 +78,13 @@ fn restring(pegs: List<Peg>, start: Int, drawing: [Cell]) {
 pub fn unwind() { restring(@loom.pegs, @loom.route[0], @loom.cloth.cells) }
 
 pub fn choose_picture(chosen: Picture) {
+  choose_drawing(chosen.drawing())
   @picture = chosen
-  restring(@loom.pegs, @loom.route[0], chosen.drawing())
+}
+
+pub fn choose_drawing(drawing: [Cell]) {
+  @picture = none
+  restring(@loom.pegs, @loom.route[0], drawing)
 }
 
 pub fn choose_shape(chosen: Shape) {

@@ -1,4 +1,6 @@
 // The picture, the frame and the thread.
+import uploads
+import ../darkroom
 import ../dye { Dye }
 import ../frame { Shape }
 import ../pictures/picture { Picture }
@@ -7,7 +9,17 @@ import ../studio
 
 pub view Pictures() {
   <section>
-    <h2>"Picture"</h2>
+    <div class="heading">
+      <h2>"Picture"</h2>
+      <uploads.FileButton
+        class="link"
+        accept="image/*"
+        multiple={false}
+        on.files={darkroom.open(value)}
+      >
+        "Use a photo…"
+      </uploads.FileButton>
+    </div>
     <div class="chips">
       for picture in Picture.all {
         <button aria-pressed={studio.picture == picture} on.click={studio.choose_picture(picture)}>
@@ -45,7 +57,7 @@ pub view Frames() {
 
 pub view Threads() {
   <section>
-    <div class="dyes">
+    <div class="heading dyes">
       <h2>"Thread"</h2>
       for dye in Dye.all {
         <button
