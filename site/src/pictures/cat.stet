@@ -7,18 +7,18 @@ pub fn cat() -> Sketch {
   it.paint(blob([(15, 8), (15, 8), (30, 13), (44, 30), (17, 48), (13, 26)]), 0.8)
   it.paint(blob([(20, 17), (20, 17), (34, 28), (21, 38)]), 0.2, blur: 1.5)
   head = blob([(50, 21), (22, 28), (11, 58), (20, 76), (50, 88), (80, 76), (89, 58), (78, 28)])
-  it.paint(head, 0.72, blur: 0.8)
-  it.paint(oval(50, 72, 17, 12), 0.92, blur: 3)
+  it.paint(head, 0.6, blur: 0.8)
+  it.paint(oval(50, 72, 17, 12), 0.8, blur: 3)
   stripes(edit it)
   eye(edit it)
   it.paint(blob([(43, 62), (43, 62), (57, 62), (57, 62), (50, 70), (50, 70)]), 0)
   it.paint(stroke([(50, 66), (50, 75), (43, 77), (38, 74)], 2.2), 0)
   it.paint(stroke([(39, 68), (22, 65), (5, 68)], 1.4), 0.1)
   it.paint(stroke([(38, 71), (24, 72), (9, 78)], 1.4), 0.1)
-  it.stress(oval(48, 69, 11, 10))
+  it.stress(oval(48, 69, 11, 10), times: 6)
   it.mirror()
-  it.paint(disc(36, 46.5, 1.7), 1)
-  it.paint(disc(69, 46.5, 1.7), 1)
+  it.paint(disc(35.5, 45.5, 1.3), 1)
+  it.paint(disc(69.5, 45.5, 1.3), 1)
   it
 }
 
@@ -29,9 +29,11 @@ fn stripes(edit it: Sketch) {
 }
 
 fn eye(edit it: Sketch) {
-  opening = blob([(23, 45), (23, 45), (36, 40), (42, 54), (42, 54), (27, 58)])
-  it.paint(blob([(17, 43), (17, 43), (38, 35), (45, 58), (45, 58), (25, 62)]), 0, blur: 0.8)
-  it.paint(opening, 0.85)
-  it.paint(oval(33.5, 48.5, 3.8, 7), 0)
-  it.stress(oval(32, 49, 14, 12))
+  opening = blob([(21, 45), (21, 45), (30, 39), (41, 43), (43, 55), (43, 55), (26, 59)])
+  it.paint(stroke([(16, 43), (29, 37), (42, 42), (45, 60)], 3.4), 0)
+  it.paint(stroke([(20, 44), (25, 60), (44, 56)], 2), 0.1)
+  it.paint(opening, 0.7)
+  it.paint(oval(33, 48.5, 5.2, 8), 0)
+  it.stress(oval(32, 49, 14, 12), times: 3)
+  it.stress(oval(33, 48.5, 6, 8), times: 8)
 }

@@ -2,7 +2,7 @@
 import ../rules/cell { Cell }
 import ./cat { cat }
 import ./eye { eye }
-import ./lighthouse { lighthouse }
+import ./sailboat { sailboat }
 import ./owl { owl }
 import ./portrait { portrait }
 import ./sketch { Sketch }
@@ -11,7 +11,7 @@ pub table Picture | label: Str {
   eye             | "Eye"
   cat             | "Cat"
   portrait        | "Portrait"
-  lighthouse      | "Lighthouse"
+  sailboat        | "Sailboat"
   owl             | "Owl"
   blank           | "Blank"
 }
@@ -21,7 +21,7 @@ pub fn Picture.drawing(self) -> List<Cell> {
     :eye => eye()
     :cat => cat()
     :portrait => portrait()
-    :lighthouse => lighthouse()
+    :sailboat => sailboat()
     :owl => owl()
     :blank => Sketch(1)
   }

@@ -40,6 +40,7 @@ fn eye(edit it: Sketch) {
   it.paint(stroke([(27.5, 43.5), (31, 44), (38, 40), (45.5, 46)], 2.4), 0)
   it.paint(stroke([(30, 45), (37, 49.7), (45, 46.5)], 1), 0.35)
   it.stress(oval(38, 42, 11, 8))
+  it.stress(oval(38, 44.5, 8, 4.5), times: 8)
 }
 
 fn lips(edit it: Sketch) {
@@ -49,5 +50,5 @@ fn lips(edit it: Sketch) {
   )
   it.paint(oval(50, 72.8, 4, 1), 0.65, blur: 1)
   it.paint(stroke([(38, 69.7), (50, 71), (62, 69.7)], 1.4), 0)
-  it.stress(oval(50, 67, 12, 10))
+  it.stress(oval(50, 67, 12, 10), times: 5)
 }
