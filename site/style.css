@@ -47,6 +47,7 @@ aside p { margin: 0; font-size: 13px; line-height: 1.35; color: var(--muted-fore
 
 .controls { display: flex; gap: 6px; align-items: center; }
 .controls > .segmented, .controls > select, .segmented > button { flex: 1; min-width: 0; }
+.segmented > button { padding-inline: 4px; }
 
 .chips { display: grid; grid-template-columns: repeat(3, 1fr); gap: 4px; }
 .chips button { min-width: 0; min-height: 28px; padding: 0 4px; font-size: 13px; }

@@ -13,6 +13,7 @@ import ./hand
 import ./panel/panel { Panel }
 import ./scene/scene { Scene }
 import ./studio
+import ./tour
 
 var screen: HTMLCanvasElement? = none
 var window_size = vec2(1, 1)
@@ -37,7 +38,9 @@ task keep_time {
     now = await Window.next_frame()
 
     // A hidden tab gets no frames, so the gap is limited.
-    studio.advance(F32(min(now - last_frame, 100.0) / 1000.0))
+    seconds = F32(min(now - last_frame, 100.0) / 1000.0)
+    studio.advance(seconds)
+    tour.advance(seconds)
     last_frame = now
   }
 }

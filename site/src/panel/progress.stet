@@ -1,12 +1,15 @@
 // How the winding is going, and the controls for its pace.
 import icons { Icon }
 import ../studio
+import ../tour
 import ../winder { Pace }
 
 // People count pegs from 1.
 live tip = studio.loom.tip() + 1
 
 live status = match studio.winder.halt {
+  some(:nothing_helps) if tour.is_running =>
+    "No move from peg {@tip} helps. Another picture follows, unless you paint."
   some(:nothing_helps) => "No move from peg {@tip} helps. Paint, and it may go on."
   some(:spool_short) => "The spool can't pay for the next chord."
   none if studio.is_paused => "Paused at peg {@tip}."
@@ -50,6 +53,14 @@ pub view Progress() {
         on.click={studio.unwind()}
       >
         <Icon name={icons.rotate_ccw}/>
+      </button>
+      <button
+        class="icon"
+        aria-label="Show me another"
+        data-tip="Show me another"
+        on.click={tour.show_next()}
+      >
+        <Icon name={icons.skip_forward}/>
       </button>
     </div>
   </section>

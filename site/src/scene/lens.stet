@@ -16,6 +16,8 @@ pub fn Lens.follow(edit self, focus: Vec2, shift: Vec2, scale: F32) {
   @corner = (held - focus * @span).map(share => share.clamp(0, 1 - @span))
 }
 
+pub fn Lens.is_zoomed(self) -> Bool { @span < 1 }
+
 pub fn Lens.narrow(self, whole: Camera2d) -> Camera2d {
   Camera2d { top_left: whole.top_left + @corner * whole.size, size: whole.size * @span }
 }

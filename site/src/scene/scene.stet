@@ -7,6 +7,7 @@ import ../frame { center_of }
 import ../guide
 import ../hand
 import ../studio
+import ../tour
 import ./cursor
 import ./easel
 import ./fan
@@ -70,8 +71,13 @@ pub fn Scene.draw(edit self, canvas: HTMLCanvasElement) {
   })
 }
 
+// How many chords to show, unless it's all of them as they're wound.
+fn step_shown() -> Int? {
+  if guide.step is none { tour.unwinding } else { guide.step }
+}
+
 fn strands_now() -> List<thread.Strand> {
-  match guide.step {
+  match step_shown() {
     some(step) => thread.strands_up_to(step, studio.loom, studio.dye)
     none => thread.strands(studio.loom, studio.winder, studio.dye, studio.now)
   }
@@ -79,7 +85,7 @@ fn strands_now() -> List<thread.Strand> {
 
 fn draw_tip(edit pass: graphics.RenderPass, stage: Stage) {
   loom = studio.loom
-  if guide.step is some(step) {
+  if step_shown() is some(step) {
     fan.draw_needle(edit pass, center_of(loom.pegs[loom.route[step]]), stage)
   } else {
     fan.draw(edit pass, fan.rays(loom, studio.winder.pondering()), stage)

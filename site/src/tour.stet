@@ -1,0 +1,61 @@
+// Left alone, the studio winds one picture after another. The tour ends as soon as the artist
+// changes the piece, so it never takes down anyone's own work.
+import shading { smoothstep }
+import ./dye { Dye }
+import ./frame { Shape }
+import ./hand
+import ./pictures/picture { Picture }
+import ./studio
+
+const admiring_seconds: F32 = 9
+const unwinding_seconds: F32 = 2.5
+
+const exhibits: List<(Picture, Shape, Dye)> = [
+  (:eye, :circle, :soot),
+  (:sailboat, :arch, :indigo),
+  (:portrait, :circle, :bramble),
+  (:owl, :flower, :madder),
+  (:cat, :square, :peacock),
+  (:eye, :heart, :madder),
+  (:portrait, :arch, :soot),
+  (:sailboat, :circle, :peacock),
+  (:cat, :circle, :bramble),
+  (:owl, :hexagon, :indigo),
+]
+
+var exhibit = 0
+
+// The studio's edition when the tour hung this exhibit.
+var edition = 0
+var seconds_finished: F32 = 0
+
+pub live is_running = studio.edition == @edition
+
+// How many chords are still showing, while a finished picture is being taken down.
+pub live unwinding: Int? = if @is_running and @seconds_finished > admiring_seconds {
+  left = smoothstep(unwinding_seconds, 0, @seconds_finished - admiring_seconds)
+  (F32(studio.loom.chord_count()) * left).to_int_clamped(0, studio.loom.chord_count())
+} else {
+  none
+}
+
+pub fn advance(seconds: F32) {
+  is_being_studied = studio.is_paused or hand.lens.is_zoomed()
+  if not @is_running or is_being_studied or studio.winder.halt != some(:nothing_helps) {
+    @seconds_finished = 0
+    return
+  }
+
+  @seconds_finished += seconds
+  if @seconds_finished > admiring_seconds + unwinding_seconds { show_next() }
+}
+
+pub fn show_next() {
+  @exhibit = (@exhibit + 1) % exhibits.size
+  (picture, shape, dye) = exhibits[@exhibit]
+  studio.choose_picture(picture)
+  studio.choose_shape(shape)
+  studio.choose_dye(dye)
+  studio.set_paused(false)
+  (@edition, @seconds_finished) = (studio.edition, 0)
+}

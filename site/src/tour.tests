@@ -1,0 +1,39 @@
+import test_tabs { BrowserTab, becomes_true, css, open_tab, wait }
+import ./looking { status }
+
+with test_tabs
+
+fn chosen(tab: BrowserTab) -> List<Text> { tab.texts(css(".chips [aria-pressed=true]")) }
+
+// Twelve pegs are soon finished with.
+fn open_at_second_exhibit() -> BrowserTab {
+  tab = open_tab("/")
+  tab.set_frame_rate(10)
+  tab.type("Number of pegs", "12")
+  tab.click("Show me another")
+  tab.click("Fast")
+  wait(1s)
+  expect chosen(tab) == ["Paint", "Sailboat", "Arch"]
+  tab
+}
+
+test "a finished picture is left up for a while, and then the next one is wound" {
+  set_time_limit(2m)
+  tab = open_at_second_exhibit()
+  expect status(tab).ends_with("Another picture follows, unless you paint.")
+  wait(9s)
+  expect chosen(tab) == ["Paint", "Sailboat", "Arch"]
+  expect becomes_true(3s, () => chosen(tab) == ["Paint", "Portrait", "Circle"])
+}
+
+test "the tour waits while it's paused, and ends once the piece is the artist's own" {
+  set_time_limit(2m)
+  tab = open_at_second_exhibit()
+  tab.click("Pause")
+  wait(20s)
+  tab.click("Wind")
+  tab.click(css("canvas"))
+  wait(20s)
+  expect chosen(tab) == ["Paint", "Sailboat", "Arch"]
+  expect status(tab).ends_with("Paint, and it may go on.")
+}
