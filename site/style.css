@@ -30,10 +30,11 @@ main { display: grid; grid-template-columns: minmax(0, 1fr) 310px; height: 100dv
 /* The panel */
 
 aside { display: flex; flex-direction: column; min-height: 0; padding-top: 12px; border-left: 1px solid #ffffff14; }
-aside > h1, aside > [role="tablist"] { flex: none; margin: 0 18px; }
+aside > header { display: flex; align-items: center; justify-content: space-between; }
+aside > header, aside > [role="tablist"] { flex: none; margin: 0 18px; }
 aside > [role="tabpanel"] { display: flex; flex: 1; flex-direction: column; gap: 11px; min-height: 0; margin: 0; padding: 12px 18px; overflow-y: auto; }
 aside section { display: grid; gap: 7px; }
-aside h1 { font-size: 22px; font-weight: 500; color: #f6ead2; }
+aside h1 { margin: 0; font-size: 22px; font-weight: 500; color: #f6ead2; }
 aside h2 { margin: 0; font: 600 11px var(--font-sans); letter-spacing: 0.1em; text-transform: uppercase; color: var(--muted-foreground); }
 aside p { margin: 0; font-size: 13px; line-height: 1.35; color: var(--muted-foreground); }
 

@@ -10,6 +10,7 @@ import ./captions { PegNumbers, Ticker }
 import ./darkroom
 import ./guide
 import ./hand
+import ./harp
 import ./panel/panel { Panel }
 import ./scene/scene { Scene }
 import ./studio
@@ -41,6 +42,7 @@ task keep_time {
     seconds = F32(min(now - last_frame, 100.0) / 1000.0)
     studio.advance(seconds)
     tour.advance(seconds)
+    harp.listen()
     last_frame = now
   }
 }

@@ -1,6 +1,8 @@
 // The panel beside the wall, which is either the studio's controls or the guide.
+import icons { Icon }
 import widgets/tabs
 import ../guide
+import ../harp
 import ./by_hand { ByHand }
 import ./choices { Frames, Pictures, Threads }
 import ./progress { Progress }
@@ -20,7 +22,18 @@ fn choose(chosen: Mode) {
 
 pub view Panel() {
   <aside>
-    <h1>"One Thread, Many Pegs"</h1>
+    <header>
+      <h1>"One Thread, Many Pegs"</h1>
+      <button
+        class="icon ghost"
+        aria-label="Sound"
+        aria-pressed={harp.is_on}
+        data-tip="Hear each chord plucked"
+        on.click={harp.toggle()}
+      >
+        <Icon name={if harp.is_on { icons.volume_2 } else { icons.volume_x }}/>
+      </button>
+    </header>
     <tabs.Tabs
       id="modes"
       aria-label="Modes"

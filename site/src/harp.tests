@@ -1,0 +1,19 @@
+import test_tabs { open_tab, wait }
+import ./looking { chord_count }
+
+test "a longer chord never sounds higher" {
+  for length in 20..724 { expect pitch_of(length + 1) <= pitch_of(length) }
+  expect pitch_of(512) == 196.0
+  expect pitch_of(512 - 64) == 392.0
+}
+
+test "the thread goes on winding with the sound on" with test_tabs {
+  set_time_limit(2m)
+  tab = open_tab("/")
+  tab.set_frame_rate(10)
+  expect tab.attribute("Sound", "aria-pressed") == "false"
+  tab.click("Sound")
+  wait(3s)
+  expect tab.attribute("Sound", "aria-pressed") == "true"
+  expect chord_count(tab) > 3
+}
