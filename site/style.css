@@ -22,7 +22,8 @@ main { display: grid; grid-template-columns: minmax(0, 1fr) 310px; height: 100dv
 
 .ticker { position: absolute; right: 14px; bottom: 8px; margin: 0; display: flex; font-size: 13px; font-variant-numeric: tabular-nums; color: #d9cdb4; pointer-events: none; mask-image: linear-gradient(to left, black 30%, transparent 330px); }
 .ticker span { width: 36px; text-align: center; }
-.ticker span:last-child { color: #ffb066; font-weight: 600; }
+.ticker span:last-child::before { content: "peg "; font-weight: 400; }
+.ticker span:last-child { width: 62px; color: #ffb066; font-weight: 600; }
 
 .peg-number { position: absolute; translate: -50% -50%; padding: 0 4px; border-radius: 8px; font-size: 11px; color: #d9cdb4; background: #10191c80; pointer-events: none; }
 .peg-number.current { z-index: 1; padding: 0 6px; font-size: 14px; font-weight: 700; color: #1c1004; background: #ffa552; }
@@ -85,4 +86,5 @@ aside p { margin: 0; font-size: 13px; line-height: 1.35; color: var(--muted-fore
 @media (max-width: 720px) and (orientation: portrait) {
   main { grid-template: minmax(0, 62fr) minmax(0, 38fr) / minmax(0, 1fr); }
   aside { border-left: 0; }
+  .ticker { bottom: 0; mask-image: linear-gradient(to left, black 30%, transparent 220px); }
 }

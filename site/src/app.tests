@@ -197,6 +197,33 @@ test "a pinch zooms in without painting, and one finger then paints what's under
   expect painted.b > painted.r + 30
 }
 
+test "on a phone, the study and the spool go under the frame, and the panel under them" {
+  set_time_limit(5m)
+  tab = open_studio(390, 800)
+  tab.click("Blank")
+  tab.click("Indigo")
+  look(tab)
+  expect is_linen(color_at(tab, vec2(256, 256))) and is_indigo(color_at(tab, vec2(425, 620)))
+  expect color_at(tab, vec2(100, 620)).g > 200
+  expect not tab.bounding_box(css("aside")).overlaps(tab.bounding_box(css("canvas")))
+  expect not tab.overflows_horizontally(css("html"))
+}
+
+test "the piece outlasts the loss of the GPU" {
+  set_time_limit(5m)
+  tab = open_studio()
+  tab.type("Number of pegs", "24")
+  tab.click("Square")
+  wait(3s)
+  tab.click("Pause")
+  wound = chord_count(tab)
+  tab.lose_gpu(1s)
+  wait(5s)
+  look(tab)
+  expect wound > 0 and chord_count(tab) == wound
+  expect is_wood(color_at(tab, vec2(120, 506))) and color_at(tab, vec2(-115, 106)).g < 120
+}
+
 test "without a GPU, the page says what it needs" {
   tab = open_tab("/")
   wait(100ms)

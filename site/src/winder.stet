@@ -19,8 +19,8 @@ table Pace.rate(self, run: Int) -> F32 {
 // The thread crosses in this much of a chord's time, and spends the rest at its peg.
 const arrival: F32 = 0.4
 
-// `progress` runs from 0 to 1 between one chord and the next. `run` counts the chords since the
-// thread last halted, and `wound_at` has the time of each chord.
+// `progress` runs from 0 to 1 between one chord and the next. `run` counts the chords that a steady
+// hand has gathered speed over, and `wound_at` has the time of each chord.
 pub type Winder {
   pub readonly halt: Halt? = none,
   pub readonly progress: F32 = arrival,
@@ -38,7 +38,8 @@ pub fn Winder.work(edit self, edit loom: Loom, pace: Pace, now: F32, seconds: F3
   while @progress >= 1 {
     @halt = loom.wind()
     if @halt is not none {
-      (@progress, @rate, @run) = (1, 0, 0)
+      // A little speed is kept, so that the thread is quick to answer the brush.
+      (@progress, @rate, @run) = (1, 0, min(@run, 12))
       return
     }
 

@@ -43,7 +43,7 @@ pub fn Wash.tint(self, drawing: Texture, at: Vec2) -> Rgb {
 pub fn Wash.gild(self, color: Rgb, drawing: Texture, at: Vec2, stage: Stage) -> Rgb {
   stress = drawing.sample(at / F32(board.side)).g * @stress
   ripple = 0.85 + sin((at.x + at.y) * 0.12 - stage.time * 2) * 0.15
-  color.mix(stress_color * (color.g * 0.7 + 0.3), stress * ripple * 0.7)
+  color.mix(stress_color * (color.g * 0.2 + 0.8), stress * ripple * 0.62)
 }
 
 pub fn draw_study(edit pass: RenderPass, drawing: Texture, stage: Stage) {
