@@ -7,10 +7,10 @@ test "the thread gets well into every picture, and most of the way to it" {
   picture = each(Picture.all.filter(picture => picture != :blank))
   frame = Frame(:circle)
   var loom = Loom(frame.pegs(72), 0, frame.fit(picture.drawing()), 700, 5_000_000)
-  at_first = loom.cloth.mismatch()
+  at_first = loom.cloth.mismatch
   while loom.wind() is none {}
   expect loom.chord_count() > 300
-  expect loom.cloth.mismatch() < at_first / 3
+  expect loom.cloth.mismatch < at_first / 3
 }
 
 expect Picture.blank.drawing().all(cell => cell == Cell {})

@@ -20,6 +20,8 @@ pub fn Cell.mismatch(self) -> Int {
   @weight * (@light - @wanted) * (@light - @wanted)
 }
 
+pub fn Cell.bare_mismatch(self) -> Int { Cell { ..self, light: bare }.mismatch() }
+
 // A thread hides its share of whatever light is left.
 pub fn shaded(light: Light, cover: Cover) -> Light {
   claim result <= light

@@ -5,24 +5,25 @@ import ./brush { Dab }
 import ./cell { Cell, bare }
 import ./track { Track }
 
-pub type Cloth { pub readonly cells: List<Cell> }
+// `mismatch` is how far the thread is from the drawing, and `bare_mismatch` is how far it would be
+// with no thread. They're running totals, since the page shows them in every frame.
+pub type Cloth { pub readonly cells: List<Cell>, pub readonly mismatch: Int, bare_mismatch: Int }
   claim @cells.size == cell_count
+  claim @mismatch == @cells.sum(Cell.mismatch)
+  claim @bare_mismatch == @cells.sum(Cell.bare_mismatch)
 
 // A cloth with this drawing on it, and no thread.
 pub fn Cloth.new(drawing: [Cell]) -> Cloth {
   require drawing.size == cell_count
   claim every at, cell in result.cells { cell == Cell { ..drawing[at], light: bare } }
 
-  Cloth { cells: drawing.map(cell => Cell { ..cell, light: bare }) }
+  cells = drawing.map(cell => Cell { ..cell, light: bare })
+  Cloth { mismatch: cells.sum(Cell.mismatch), bare_mismatch: cells.sum(Cell.bare_mismatch), cells }
 }
-
-// How far the thread is from the drawing, over the whole picture.
-pub fn Cloth.mismatch(self) -> Int { @cells.sum(Cell.mismatch) }
 
 // How much of a bare cloth's mismatch the thread has made up, in percent.
 pub fn Cloth.likeness(self) -> Int {
-  at_first = @cells.sum(cell => Cell { ..cell, light: bare }.mismatch())
-  if at_first == 0 { 0 } else { max(at_first - @mismatch(), 0) * 100 / at_first }
+  if @bare_mismatch == 0 { 0 } else { max(@bare_mismatch - @mismatch, 0) * 100 / @bare_mismatch }
 }
 
 spec fn gain_over(cells: [Cell], track: Track, steps: Int) -> Int {
@@ -43,14 +44,15 @@ pub fn Cloth.score(self, track: Track) -> Int {
 
 pub fn Cloth.lay(edit self, track: Track) {
   // A chord's score is exactly how much closer it brings the picture.
-  claim @mismatch() == old @mismatch() - old @score(track)
+  claim @mismatch == old @mismatch - old @score(track)
   claim every at, was in old @cells {
     @cells[at] == if track.crosses(at) { was.under_thread(track.cover) } else { was }
   }
 
+  @mismatch -= @score(track)
   for step in 0..track.size {
-    invariant @cells.size == cell_count
-    invariant @cells.sum(Cell.mismatch) == old @mismatch() - gain_over(old @cells, track, step)
+    invariant @cells.size == cell_count and @bare_mismatch == @cells.sum(Cell.bare_mismatch)
+    invariant @cells.sum(Cell.mismatch) == old @mismatch - gain_over(old @cells, track, step)
     invariant every at, was in old @cells {
       is_done = track.crosses(at) and track.step_at(at) < step
       @cells[at] == if is_done { was.under_thread(track.cover) } else { was }
@@ -67,6 +69,10 @@ pub fn Cloth.dab(edit self, dab: Dab) {
   (start, end) = dab.span()
   for at in start..end {
     pressure = dab.pressure_on(at)
-    if pressure > 0 { @cells[at] = dab.brush.touch(@cells[at], pressure) }
+    if pressure == 0 { continue }
+    touched = dab.brush.touch(@cells[at], pressure)
+    @mismatch += touched.mismatch() - @cells[at].mismatch()
+    @bare_mismatch += touched.bare_mismatch() - @cells[at].bare_mismatch()
+    @cells[at] = touched
   }
 }

@@ -153,7 +153,7 @@ pub fn Loom.wind(edit self) -> Halt? {
   claim @pegs == before.pegs and @gauge == before.gauge and @supplied == before.supplied
 
   // Whatever the scores say, a chord never makes the picture worse, and never alters the drawing.
-  claim if result is none { @cloth.mismatch() < before.cloth.mismatch() }
+  claim if result is none { @cloth.mismatch < before.cloth.mismatch }
   claim every at, was in before.cloth.cells {
     @cloth.cells[at].wanted == was.wanted and @cloth.cells[at].weight == was.weight
   }
