@@ -28,6 +28,8 @@ main { display: grid; grid-template-columns: minmax(0, 1fr) 310px; height: 100dv
 .peg-number { position: absolute; translate: -50% -50%; padding: 0 4px; border-radius: 8px; font-size: 11px; color: #d9cdb4; background: #10191c80; pointer-events: none; }
 .peg-number.current { z-index: 1; padding: 0 6px; font-size: 14px; font-weight: 700; color: #1c1004; background: #ffa552; }
 
+.toasts { --toasts-inset: auto auto 1rem 1rem; }
+
 /* The panel */
 
 aside { display: flex; flex-direction: column; min-height: 0; padding-top: 12px; border-left: 1px solid #ffffff14; }

@@ -1,4 +1,5 @@
 // The page's state: the piece that's on the easel, and the settings that it's being wound by.
+import widgets/toasts
 import ./dye { Dye }
 import ./frame { Frame, Shape }
 import ./pictures/picture { Picture }
@@ -13,7 +14,7 @@ pub type PegCount = Int where 12 <= it <= 300
 
 pub const top_up_meters = 250
 
-// These are none once the artist has put in a picture or a frame of their own.
+// These are none once the artist has made the picture or the frame their own.
 pub var picture: Picture? = Picture.eye
 pub var shape: Shape? = Shape.circle
 
@@ -64,7 +65,7 @@ pub fn brush(dabs: [Dab]) {
   for dab in dabs { @loom.dab(dab) }
   @winder.wake()
   @edition += 1
-  @brushed_at = @now
+  (@picture, @brushed_at) = (none, @now)
 }
 
 // ## Changes that take the thread off, and start again
@@ -83,8 +84,20 @@ pub fn choose_picture(chosen: Picture) {
 }
 
 pub fn choose_drawing(drawing: [Cell]) {
+  if @picture is none { offer_to_restore(@loom.cloth.cells) }
+  hang(drawing)
+}
+
+fn hang(drawing: [Cell]) {
   @picture = none
   restring(@loom.pegs, @loom.route[0], drawing)
+}
+
+// A ready-made picture can be chosen again, but the artist's own would be lost to one click.
+action offer_to_restore(drawing: List<Cell>) {
+  overlap if running
+
+  if await toasts.show_with_button("Your drawing was replaced.", "Undo") { hang(drawing) }
 }
 
 pub fn choose_shape(chosen: Shape) {

@@ -1,5 +1,5 @@
 import test_tabs { BrowserTab, becomes_true, css, open_tab, wait }
-import ./looking { status }
+import ./looking { figures, status }
 
 with test_tabs
 
@@ -34,6 +34,21 @@ test "the tour waits while it's paused, and ends once the piece is the artist's 
   tab.click("Wind")
   tab.click(css("canvas"))
   wait(20s)
-  expect chosen(tab) == ["Paint", "Sailboat", "Arch"]
+  expect chosen(tab) == ["Paint", "Arch"]
   expect status(tab).ends_with("Paint, and it may go on.")
+}
+
+test "the artist's own drawing can be brought back after it's replaced" {
+  set_time_limit(2m)
+  tab = open_at_second_exhibit()
+  tab.click(css("canvas"))
+  tab.click("Unwind")
+  wait(1s)
+  wound = figures(tab)
+  tab.click("Blank")
+  wait(1s)
+  expect figures(tab) != wound
+  tab.click("Undo")
+  wait(1s)
+  expect figures(tab) == wound
 }
