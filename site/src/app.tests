@@ -2,8 +2,8 @@ import shading { vec2 }
 import test_tabs { css, open_tab, role, wait }
 import ./frame { Frame, center_of }
 import ./looking {
-  chord_count, color_at, drag_through, on_canvas, point_at, status, is_brass, is_ember, is_teal,
-  is_linen, is_indigo, is_wall, is_wood, light_at, look, open_studio,
+  chord_count, color_at, drag_through, is_brass, is_ember, is_indigo, is_linen, is_teal, is_wall,
+  is_wood, light_at, look, on_canvas, open_studio, point_at, status,
 }
 import ./pictures/picture { Picture }
 import ./rules/loom { Loom }
@@ -222,6 +222,13 @@ test "the piece outlasts the loss of the GPU" {
   look(tab)
   expect wound > 0 and chord_count(tab) == wound
   expect is_wood(color_at(tab, vec2(120, 506))) and color_at(tab, vec2(-115, 106)).g < 120
+}
+
+test "nothing that a person clicks or types makes the page panic" {
+  set_time_limit(5m)
+  tab = open_tab("/")
+  tab.set_frame_rate(2)
+  tab.run_random_steps(80)
 }
 
 test "without a GPU, the page says what it needs" {

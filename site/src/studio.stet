@@ -32,8 +32,9 @@ pub var winder = Winder()
 // This goes up whenever the drawing changes.
 pub var edition = 0
 
-// The seconds for which the page has been showing.
-pub var now: F32 = 0
+// The seconds for which the page has been showing. An F32 would stop counting after a few days.
+var clock = 0.0
+pub live now = F32(@clock)
 pub var brushed_at: F32? = none
 
 fn strung(pegs: List<Peg>, start: Int, drawing: [Cell]) -> Loom {
@@ -41,7 +42,7 @@ fn strung(pegs: List<Peg>, start: Int, drawing: [Cell]) -> Loom {
 }
 
 pub fn advance(seconds: F32) {
-  @now += seconds
+  @clock += F64(seconds)
   if @is_paused {
     @winder.coast(seconds)
   } else if @winder.halt is none {

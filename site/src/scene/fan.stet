@@ -2,7 +2,7 @@
 // help, whose length is in proportion to the score. Only the best ray gets all the way there.
 import gpu
 import graphics { RenderPass }
-import shading { Quad, Rgba, Vec2, abs, exp, smoothstep, srgb, white }
+import shading { Quad, Rgba, Vec2, abs, smoothstep, srgb, white }
 import ../frame { center_of }
 import ../rules/loom { Loom }
 import ./stage { Stage }

@@ -93,8 +93,7 @@ fn draw_tip(edit pass: graphics.RenderPass, stage: Stage) {
   }
 }
 
-// The wash fades as the thread takes over, so that the finished picture is thread alone. It
-// comes back for a moment under the brush.
+// The wash fades as the thread takes over, and comes back for a moment under the brush.
 fn wash_now() -> Wash {
   if guide.step is not none { return Wash { paint: 0, stress: 0 } }
   unwound = smoothstep(900, 0, F32(studio.loom.chord_count()))

@@ -1,7 +1,7 @@
 // The wound thread, which is drawn afresh in each frame from the loom's list of pegs.
 import gpu
-import graphics { Fragment, RenderPass }
-import shading { Quad, Rgb, Rgba, Vec2, abs, exp, mix, noise, rgb, saturate, sin, smoothstep }
+import graphics { RenderPass }
+import shading { Quad, Rgb, Rgba, Vec2, abs, exp, mix, rgb, saturate, sin, smoothstep }
 import ../dye { Dye }
 import ../frame { center_of }
 import ../rules/loom { Loom }
@@ -97,7 +97,5 @@ pub fn over(behind: Rgb, layer: Rgba) -> Rgb {
   seen = behind.map(light => max(light, 0).pow(0.4545)) * (1 - layer.a) + layer.rgb()
 
   // A web of thread is lighter to the eye than its cells are, since light gets in between.
-  seen.map(
-    value => mix(value, smoothstep(0, 0.86, value), layer.a.min_ignoring_nan(0.3) * 2.6).pow(2.2)
-  )
+  seen.map(value => mix(value, smoothstep(0, 0.86, value), min(layer.a, 0.3) * 2.6).pow(2.2))
 }
