@@ -39,6 +39,15 @@ test "the thread darkens the eye's pupil, and spares its white and the glint in 
   look(tab)
   pupil = color_at(tab, vec2(250, 280))
   expect pupil.r > pupil.b + 25
+
+  // Nothing is being wound, so only the lamp's glint can change the web.
+  tab.click("Make it by hand")
+  look(tab)
+  web = List.filled_by(80, k => vec2(150 + F32(k) * 2.6, 205))
+  before = web.map(place => color_at(tab, place).g)
+  wait(2s)
+  look(tab)
+  expect web.map(place => color_at(tab, place).g) != before
 }
 
 test "the drawing shows as a blue wash on the linen, and as a study beside the frame" {
@@ -123,6 +132,9 @@ test "the spool grows thin as it pays out" {
   look(tab)
   (core, flank) = (vec2(-117, 420), vec2(-137, 420))
   expect is_indigo(color_at(tab, core)) and is_indigo(color_at(tab, flank))
+
+  // The loose thread crosses this line on its way to the frame.
+  expect 80.any_below(k => is_indigo(color_at(tab, vec2(-50, 370 + F32(k)))))
   tab.click("Fast")
   wait(3s)
   look(tab)

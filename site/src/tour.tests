@@ -1,5 +1,6 @@
+import shading { vec2 }
 import test_tabs { BrowserTab, becomes_true, css, open_tab, wait }
-import ./looking { figures, status }
+import ./looking { color_at, figures, look, open_studio, status }
 
 with test_tabs
 
@@ -51,4 +52,26 @@ test "the artist's own drawing can be brought back after it's replaced" {
   tab.click("Undo")
   wait(1s)
   expect figures(tab) == wound
+}
+
+test "a finished picture is unwound before the next is hung" {
+  set_time_limit(5m)
+  tab = open_studio()
+  tab.type("Number of pegs", "12")
+  tab.type("Thickness", "Bold")
+  tab.click("Show me another")
+  tab.click("Fast")
+  wait(8s)
+  look(tab)
+  wound = threads_across_the_sail(tab)
+  wait(2700ms)
+  look(tab)
+  expect chosen(tab) == ["Paint", "Sailboat", "Arch"]
+  expect threads_across_the_sail(tab) < wound / 3
+}
+
+fn threads_across_the_sail(tab: BrowserTab) -> Int {
+  List
+    .filled_by(60, k => color_at(tab, vec2(275 + F32(k) * 1.3, 310)))
+    .count(color => color.g < 200)
 }

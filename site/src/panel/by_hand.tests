@@ -13,6 +13,7 @@ fn open_guide() -> BrowserTab {
   tab.type("Number of pegs", "12")
   tab.type("Thickness", "Bold")
   wait(4s)
+  tab.click("Pause")
   tab.click("Make it by hand")
   wait(100ms)
   tab
@@ -94,4 +95,8 @@ test "the guide steps through the sequence, and lights and numbers each chord" {
   tab.click("Template")
   wait(2s)
   expect tab.downloads()[1].text().contains(">12</text>")
+
+  // Back in the studio, which is still paused, the ticker has the end of the same sequence.
+  tab.click("Studio")
+  expect tab.texts(css(".ticker span")) == sequence[sequence.size - 9..].map(number => "{number}")
 }

@@ -170,6 +170,7 @@ pub fn Loom.wind(edit self) -> Halt? {
 pub fn Loom.dab(edit self, dab: Dab) {
   // The thread that's already wound stays, and nothing changes outside the brush.
   claim @route == old @route and @pegs == old @pegs and @spool == old @spool
+  claim every at, was in old @cloth.cells { @cloth.cells[at].light == was.light }
   claim every at, was in old @cloth.cells { dab.covers(at) or @cloth.cells[at] == was }
 
   // Stressing a detail gives it more weight, up to the limit, and leaves the drawing as it is.
