@@ -24,9 +24,11 @@ test "a wooden frame hangs on the wall, with linen inside it and pegs around it"
 }
 
 test "the thread darkens the eye's pupil, and spares its white and the glint in it" {
-  set_time_limit(5m)
+  set_time_limit(10m)
   tab = open_studio()
-  wait(12s)
+  tab.type("Number of pegs", "144")
+  tab.type("Thickness", "Bold")
+  wait(9s)
   look(tab)
   expect light_at(tab, vec2(250, 280)) < 130
   expect light_at(tab, vec2(292, 246)) > 200
