@@ -1,5 +1,6 @@
+import shading { vec2 }
 import test_tabs { BrowserTab, becomes_true, open_tab, wait }
-import ../looking { chord_count, figures, status }
+import ../looking { chord_count, drag_through, figures, status }
 
 with test_tabs
 
@@ -39,11 +40,14 @@ test "the thread stops when the spool can't pay, and goes on when it's topped up
   expect chord_count(tab) > wound
 }
 
-test "on a blank picture, no move helps" {
+test "on a blank picture no move helps, until something is painted" {
   set_time_limit(120s)
   tab = open_with_few_pegs()
   tab.click("Blank")
   wait(1s)
   expect status(tab) == "No move from peg 1 helps. Paint, and it may go on."
   expect figures(tab) == ["0", "2,500 m", "0%"]
+  drag_through(tab, [vec2(256, 100), vec2(256, 400)])
+  wait(1s)
+  expect chord_count(tab) > 0
 }
