@@ -26,8 +26,12 @@ fn Dab.square_distance_to(self, at: Int) -> Int {
   across * across + down * down
 }
 
+// Whether the middle of a cell is inside the dab's circle. This doesn't call the code that it
+// checks.
 pub spec fn Dab.covers(self, at: Int) -> Bool {
-  0 <= at < cell_count and @square_distance_to(at) < @radius * @radius
+  x = at % columns * cell_side + cell_side / 2
+  y = at / columns * cell_side + cell_side / 2
+  0 <= at < cell_count and (x - @x) * (x - @x) + (y - @y) * (y - @y) < @radius * @radius
 }
 
 // The first cell of the rows that the dab reaches, and the cell after their last.
@@ -57,9 +61,34 @@ pub fn Dab.pressure_on(self, at: Int) -> Pressure {
   (max(reach - @square_distance_to(at), 0) * full_pressure).ceil_div(reach)
 }
 
+// What each brush is for. Paint darkens and stress adds weight, each up to its limit. Erasing
+// lightens, and both it and relaxing bring the weight back toward the plain one.
+pub spec fn Brush.moves(self, was: Cell, now: Cell) -> Bool {
+  match self {
+    :paint =>
+      falls(was.wanted, now.wanted, darkest_paint) and rises(was.weight, now.weight, paint_weight)
+    :erase => rises(was.wanted, now.wanted, bare) and is_relaxed(was.weight, now.weight)
+    :stress => now.wanted == was.wanted and rises(was.weight, now.weight, greatest_weight)
+    :relax => now.wanted == was.wanted and is_relaxed(was.weight, now.weight)
+  }
+}
+
+// A value that's short of its limit gets closer without passing it, and any other stays as it is.
+spec fn rises(was: Int, now: Int, limit: Int) -> Bool {
+  if was < limit { was < now <= limit } else { now == was }
+}
+
+spec fn falls(was: Int, now: Int, limit: Int) -> Bool {
+  if was > limit { was > now >= limit } else { now == was }
+}
+
+spec fn is_relaxed(was: Int, now: Int) -> Bool {
+  if was < plain_weight { rises(was, now, plain_weight) } else { falls(was, now, plain_weight) }
+}
+
 pub fn Brush.touch(self, cell: Cell, pressure: Pressure) -> Cell {
   claim result.light == cell.light
-  claim if pressure == 0 or cell.weight == 0 { result == cell }
+  claim if pressure == 0 or cell.weight == 0 { result == cell } else { @moves(cell, result) }
 
   if cell.weight == 0 { return cell }
   match self {

@@ -1,7 +1,7 @@
 // The loom has the pegs, the cloth and the spool, and is the only thing that can wind the thread.
 import ./board { Peg, cell_count, distance }
 import ./brush { Dab }
-import ./cell { Cell, greatest_weight }
+import ./cell { Cell, bare }
 import ./cloth { Cloth }
 import ./route { has_chord, is_route, joined_to, joins, length_of, light_after }
 import ./track { Gauge, Track }
@@ -30,6 +30,10 @@ pub type Loom {
   claim every later in 1..@route.size {
     every earlier in 1..later { not joins(@route, earlier, @route[later - 1], @route[later]) }
   }
+  // Whatever is done to a loom, its pegs stay where they are, and so does the thread that's wound.
+  claim every method {
+    @pegs == old @pegs and @gauge == old @gauge and (old @route).is_prefix_of(@route)
+  }
 
 // Ties the thread to the peg `start`, over a cloth that has this drawing.
 pub fn Loom.new(
@@ -40,7 +44,9 @@ pub fn Loom.new(
   spool: Size,
 ) -> Loom {
   require 0 <= start < pegs.size and drawing.size == cell_count
-  claim result.route == [start] and result.spool == spool
+  claim result.route == [start] and result.spool == spool and result.supplied == spool
+  claim result.pegs == old pegs and result.gauge == gauge
+  claim every at, cell in result.cloth.cells { cell == Cell { ..drawing[at], light: bare } }
 
   Loom { pegs, gauge, route: [start], cloth: Cloth(drawing), supplied: spool, spool }
 }
@@ -173,16 +179,17 @@ pub fn Loom.dab(edit self, dab: Dab) {
   claim every at, was in old @cloth.cells { @cloth.cells[at].light == was.light }
   claim every at, was in old @cloth.cells { dab.covers(at) or @cloth.cells[at] == was }
 
-  // Stressing a detail gives it more weight, up to the limit, and leaves the drawing as it is.
+  // Each cell under it moves the way that the brush says, unless it's outside the frame.
   claim every at, was in old @cloth.cells {
-    if dab.brush == :stress and dab.covers(at) and 0 < was.weight < greatest_weight {
-      @cloth.cells[at].weight > was.weight
+    if was.weight == 0 {
+      @cloth.cells[at] == was
+    } else if dab.covers(at) {
+      dab.brush.moves(was, @cloth.cells[at])
     }
   }
 
-  claim every at, was in old @cloth.cells {
-    if dab.brush == :stress { @cloth.cells[at].wanted == was.wanted }
-  }
+  // However much a cell is erased or relaxed, the thread never stops caring about it.
+  claim every at, was in old @cloth.cells { (@cloth.cells[at].weight == 0) == (was.weight == 0) }
 
   @cloth.dab(dab)
 }
