@@ -4,34 +4,93 @@ import ./frame { center_of, middle }
 import ./rules/board
 import ./rules/board { Peg }
 import ./rules/loom { Loom }
+import ./rules/route { length_of }
 
 pub const row_length = 8
 
+const column_width = 5
+const pegs_heading = "\nPEGS (number, mm from the left, mm from the top)\n"
+const sequence_heading = "\nSEQUENCE (tie on at the first peg, and read along each row)\n"
+
 // The pegs to visit, in rows that are short enough to keep one's place in.
 pub fn rows(route: [Int]) -> List<List<Int>> {
-  List.filled_by(route.size.ceil_div(row_length), row => {
-    route[row * row_length..min((row + 1) * row_length, route.size)].map(peg => peg + 1)
-  })
+  // Read along each row, they're the whole route and nothing else.
+  claim result.flat_map(row => row) == route.map(peg => peg + 1)
+
+  // The guide finds a step by its row and column.
+  claim every step, peg in route { result[step / row_length][step % row_length] == peg + 1 }
+
+  var all = List<List<Int>>()
+  for row in 0..route.size.ceil_div(row_length) {
+    invariant all.size == row
+    invariant all.flat_map(numbers => numbers)
+      == route[..min(row * row_length, route.size)].map(peg => peg + 1)
+    invariant every step in 0..min(row * row_length, route.size) {
+      all[step / row_length].get(step % row_length) == some(route[step] + 1)
+    }
+
+    all.push(route[row * row_length..min((row + 1) * row_length, route.size)].map(peg => peg + 1))
+  }
+
+  all
 }
 
-pub fn meters_used(loom: Loom) -> Int { (loom.supplied - loom.spool).ceil_div(1000) }
+// A row for each peg, with its number and its place.
+fn places(pegs: [Peg]) -> List<List<Int>> {
+  claim result.size == pegs.size
+  claim every k, peg in pegs { result[k] == [k + 1, peg.x, peg.y] }
+
+  List.filled_by(pegs.size, k => [k + 1, pegs[k].x, pegs[k].y])
+}
+
+pub fn meters_used(loom: Loom) -> Int {
+  // It's enough to follow the route, with less than a meter over.
+  claim 0 <= result * 1000 - length_of(loom.route, loom.pegs) < 1000
+
+  (loom.supplied - loom.spool).ceil_div(1000)
+}
 
 pub fn instructions(loom: Loom) -> Text {
-  lines = [
-    "One Thread, Many Pegs",
-    "",
-    "This takes a board {board.side} mm square, {loom.pegs.size.with_noun("peg")}, and {meters_used(loom)} m of thread",
-    "that's {(F64(loom.gauge) / 1000.0).to_fixed(2)} mm thick, with some to spare for the turns around the pegs.",
-    "",
-    "PEGS (number, mm from the left, mm from the top)",
-  ]
-    + List.filled_by(loom.pegs.size, k => in_columns([k + 1, loom.pegs[k].x, loom.pegs[k].y]))
-    + ["", "SEQUENCE (tie on at the first peg, and read along each row)"]
-    + rows(loom.route).map(row => in_columns(row))
-  lines.join("\n") + "\n"
+  // They end with the place of every peg, and then the whole sequence.
+  claim result.bytes.ends_with(
+    pegs_heading.bytes
+      + written(places(loom.pegs))
+      + sequence_heading.bytes
+      + written(rows(loom.route))
+  )
+
+  introduction(loom)
+    + pegs_heading
+    + in_columns(places(loom.pegs))
+    + sequence_heading
+    + in_columns(rows(loom.route))
 }
 
-fn in_columns(numbers: [Int]) -> Text { numbers.map(number => "{number}".pad_start(5)).join("") }
+fn introduction(loom: Loom) -> Text {
+  "One Thread, Many Pegs\n\n"
+    + "This takes a board {board.side} mm square, {loom.pegs.size.with_noun("peg")}, and {meters_used(loom)} m of thread\n"
+    + "that's {(F64(loom.gauge) / 1000.0).to_fixed(2)} mm thick, with some to spare for the turns around the pegs.\n"
+}
+
+// Each row is a line, and each number has at least one space before it.
+spec fn written(table_rows: [List<Int>]) -> [u8] {
+  table_rows.flat_map(
+    row => row.flat_map(n => " ".bytes + signed_decimal(n).pad_start(column_width - 1, ' '))
+      + "\n".bytes
+  )
+}
+
+fn in_columns(table_rows: [List<Int>]) -> Text {
+  claim result == written(table_rows)
+
+  var text = ""
+  for row in table_rows {
+    for number in row { text.add(" " + "{number}".pad_start(column_width - 1)) }
+    text.add("\n")
+  }
+
+  text
+}
 
 // Where a peg's number goes, which is this far from it, away from the middle of the board.
 pub fn label_place(peg: Peg, gap: F32) -> Vec2 {

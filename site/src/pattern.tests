@@ -1,4 +1,6 @@
 import ./frame { Frame }
+import ./full_size { full_size_loom }
+import ./pegging { most_pegs }
 import ./pictures/picture { Picture }
 import ./reading { read_pattern }
 import ./rules/cloth { Cloth }
@@ -19,6 +21,29 @@ test "following the written pattern darkens a fresh cloth exactly as the loom di
   expect cloth == loom.cloth
 }
 
+test "the pattern of a full-size piece has every peg, and every chord" {
+  set_time_limit(120s)
+  var loom = full_size_loom()
+  while loom.wind() is none {}
+  expect loom.chord_count() > 6500
+  reading = read_pattern(instructions(loom))
+  expect reading.pegs.values() == loom.pegs
+  expect reading.visits() == loom.route.map(peg => loom.pegs[peg])
+}
+
+test "the instructions are laid out in columns" {
+  pegs = [Peg { x: 5, y: 100 }, Peg { x: 511, y: 0 }]
+  loom = Loom(pegs, 1, Picture.eye.drawing(), 170, 0)
+  expect instructions(loom).lines()[5..] == [
+    "PEGS (number, mm from the left, mm from the top)",
+    "    1    5  100",
+    "    2  511    0",
+    "",
+    "SEQUENCE (tie on at the first peg, and read along each row)",
+    "    2",
+  ]
+}
+
 test "the instructions say what to buy" {
   var loom = Loom(Frame(:circle).pegs(4), 0, Picture.eye.drawing(), 170, 1400)
   while loom.wind() is none {}
@@ -30,4 +55,14 @@ test "the template has each peg at its place, with its number" {
   svg = template([Peg { x: 255, y: 10 }, Peg { x: 400, y: 255 }])
   expect svg.contains(`width="544mm" height="544mm" viewBox="-16 -16 544 544"`)
   expect svg.contains(`<circle cx="400" cy="255" r="0.6"/><text x="405.0" y="255.8">2</text>`)
+}
+
+test "the template leaves out none of the most pegs that there can be" {
+  pegs = List.filled_by(most_pegs, k => Peg { x: k, y: 511 - k })
+  marks = template(pegs).lines().filter(line => line.starts_with("<circle"))
+  expect marks.size == pegs.size
+  for k, mark in marks {
+    expect mark.starts_with("<circle cx=\"{k}\" cy=\"{511 - k}\"")
+    expect mark.ends_with(">{k + 1}</text>")
+  }
 }
