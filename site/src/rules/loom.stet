@@ -51,6 +51,11 @@ pub fn Loom.new(
   Loom { pegs, gauge, route: [start], cloth: Cloth(drawing), supplied: spool, spool }
 }
 
+// A claim about the page's vars needs to know that there's such a thing as a loom.
+pub spec fn smallest_loom() -> Loom {
+  Loom([Peg { x: 0, y: 0 }], 0, List.filled(cell_count, Cell {}), 1, 0)
+}
+
 // The peg where the thread is now.
 pub fn Loom.tip(self) -> Int { @route[@route.size - 1] }
 

@@ -14,7 +14,7 @@ import ./fan
 import ./pegs
 import ./spool { Spool }
 import ./stage { Stage }
-import ./thread
+import ./thread { follow_route, visit }
 import ./underpainting { Wash }
 
 // What's kept on the GPU between frames. It can all be made again from the studio.
@@ -77,6 +77,15 @@ fn step_shown() -> Int? {
 }
 
 fn strands_now() -> List<thread.Strand> {
+  // The guide shows the chords up to its step. The studio shows them all, unless the tour is taking
+  // the piece down.
+  claim if guide.step is some(step) {
+    result.size == step and follow_route(result, studio.loom, visit(studio.loom, step))
+  } else if tour.unwinding is none {
+    result.size == studio.loom.route.size - 1
+      and follow_route(result, studio.loom, studio.winder.needle(studio.loom))
+  }
+
   match step_shown() {
     some(step) => thread.strands_up_to(step, studio.loom, studio.dye)
     none => thread.strands(studio.loom, studio.winder, studio.dye, studio.now)

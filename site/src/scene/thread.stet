@@ -16,7 +16,25 @@ const glint: Rgb = rgb(0.95, 0.84, 0.62)
 // `heat` is 1 for a chord that has just been wound, and dies away.
 pub data Strand { from: Vec2, to: Vec2, color: Rgb, heat: F32, number: F32 }
 
+// Whether these are the route's first chords, in order, each from its peg to the next. The last one
+// only gets as far as `end`.
+pub spec fn follow_route(all: [Strand], loom: Loom, end: Vec2) -> Bool {
+  all.size < loom.route.size and every k, strand in all {
+    identical(strand.from, visit(loom, k))
+      and identical(strand.to, if k + 1 < all.size { visit(loom, k + 1) } else { end })
+  }
+}
+
+// Where the thread was after this many chords.
+pub spec fn visit(loom: Loom, step: Int) -> Vec2 {
+  require 0 <= step < loom.route.size
+
+  center_of(loom.pegs[loom.route[step]])
+}
+
 pub fn strands(loom: Loom, winder: Winder, dye: Dye, now: F32) -> List<Strand> {
+  claim result.size == loom.route.size - 1 and follow_route(result, loom, winder.needle(loom))
+
   count = loom.chord_count()
   var all = List.filled_by(count, k => {
     // The faster the winding, the sooner a chord cools, so that only a few are ever lit.
@@ -30,6 +48,9 @@ pub fn strands(loom: Loom, winder: Winder, dye: Dye, now: F32) -> List<Strand> {
 
 // The first chords of the route, with the last of them lit.
 pub fn strands_up_to(step: Int, loom: Loom, dye: Dye) -> List<Strand> {
+  require 0 <= step < loom.route.size
+  claim result.size == step and follow_route(result, loom, visit(loom, step))
+
   List.filled_by(step, k => Strand {
     ..strand_of(k, loom, dye),
     heat: if k == step - 1 { 0.7 } else { 0 },
