@@ -135,6 +135,9 @@ fn is_inside(crossings: [F32], x: F32) -> Bool {
 
 // The drawing with no weight outside the frame, so that the thread doesn't care what's there.
 pub fn Frame.fit(self, drawing: [Cell]) -> List<Cell> {
+  claim result.size == board.cell_count
+  claim every at, cell in result { drawing.get(at)?.wanted == cell.wanted }
+
   var fitted = List<Cell>()
   for row in 0..columns {
     crossings = @crossings(F32(row * cell_side + 1))

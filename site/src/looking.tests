@@ -1,6 +1,7 @@
 // Helpers for the tests that look at the page. Places are in the board's millimeters.
 import shading { Vec2, vec2 }
-import test_tabs { BrowserTab, TestColor, css, open_blank_tab, wait }
+import test_tabs { BrowserTab, TestColor, becomes_true, css, open_blank_tab, open_tab, wait }
+import ./reading { Reading, read_pattern }
 import ./scene/stage
 
 pub fn open_studio(width: Int = 900, height: Int = 520) -> BrowserTab {
@@ -10,6 +11,14 @@ pub fn open_studio(width: Int = 900, height: Int = 520) -> BrowserTab {
   tab.set_frame_rate(10)
   tab.set_gpu_drawing(false)
   tab.visit("/")
+  tab
+}
+
+// This has no GPU, for the tests that only read the panel.
+pub fn open_with_few_pegs() -> BrowserTab {
+  tab = open_tab("/")
+  tab.set_frame_rate(10)
+  tab.type("Number of pegs", "24")
   tab
 }
 
@@ -75,3 +84,19 @@ pub fn chord_count(tab: BrowserTab) -> Int {
 }
 
 pub fn status(tab: BrowserTab) -> Text { tab.texts(css(".report p"))[0] }
+
+// Downloads the sequence from the guide, which has to be open.
+pub fn download_pattern(tab: BrowserTab) -> Reading {
+  count = tab.downloads().size
+  tab.click("Sequence")
+  expect becomes_true(5s, () => tab.downloads().size > count)
+  read_pattern(tab.downloads()[count].text())
+}
+
+// Goes to the guide for the sequence, and comes back.
+pub fn fetch_pattern(tab: BrowserTab) -> Reading {
+  tab.click("Make it by hand")
+  reading = download_pattern(tab)
+  tab.click("Studio")
+  reading
+}

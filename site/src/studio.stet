@@ -71,34 +71,58 @@ pub fn brush(dabs: [Dab]) {
 
 // ## Changes that take the thread off, and start again
 
+// The thread has been taken off the same pegs, and is still tied where it was.
+spec fn is_unwound(was: Loom, now: Loom) -> Bool {
+  now.pegs == was.pegs and now.route == [was.route[0]]
+}
+
+spec fn has_drawing(shown: Loom, drawing: [Cell]) -> Bool {
+  every at, cell in shown.cloth.cells { drawing.get(at)?.wanted == cell.wanted }
+}
+
 fn restring(pegs: List<Peg>, start: Int, drawing: [Cell]) {
+  claim @loom.pegs == pegs and @loom.route == [start] and has_drawing(@loom, drawing)
+  claim @loom.gauge == @thickness.gauge and @loom.spool == @reel.meters * 1000
+
   @loom = strung(pegs, start, drawing)
   @winder = Winder()
   @edition += 1
 }
 
-pub fn unwind() { restring(@loom.pegs, @loom.route[0], @loom.cloth.cells) }
+pub fn unwind() {
+  claim is_unwound(old @loom, @loom) and has_drawing(@loom, old @loom.cloth.cells)
+
+  restring(@loom.pegs, @loom.route[0], @loom.cloth.cells)
+}
 
 pub fn choose_picture(chosen: Picture) {
+  claim is_unwound(old @loom, @loom)
+
   choose_drawing(chosen.drawing())
   @picture = chosen
 }
 
 pub fn choose_drawing(drawing: [Cell]) {
-  if @picture is none { offer_to_restore(@loom.cloth.cells) }
-  hang(drawing)
+  claim is_unwound(old @loom, @loom) and has_drawing(@loom, drawing)
+
+  was = @loom
+  if @picture is none { offer_to_restore(was.cloth.cells) }
+  hang(drawing, was)
 }
 
-fn hang(drawing: [Cell]) {
+// Starts this drawing on the same pegs as a loom's, tied on at the same one.
+fn hang(drawing: [Cell], was: Loom) {
+  claim is_unwound(was, @loom) and has_drawing(@loom, drawing)
+
   @picture = none
-  restring(@loom.pegs, @loom.route[0], drawing)
+  restring(was.pegs, was.route[0], drawing)
 }
 
 // A ready-made picture can be chosen again, but the artist's own would be lost to one click.
 action offer_to_restore(drawing: List<Cell>) {
   overlap if running
 
-  if await toasts.show_with_button("Your drawing was replaced.", "Undo") { hang(drawing) }
+  if await toasts.show_with_button("Your drawing was replaced.", "Undo") { hang(drawing, @loom) }
 }
 
 pub fn choose_shape(chosen: Shape) {
@@ -118,18 +142,36 @@ pub fn choose_frame(traced: Frame) {
 
 // The thread stays tied to the same peg, unless that one has been pulled.
 pub fn set_pegs(pegs: List<Peg>) {
+  claim @loom.pegs == pegs and has_drawing(@loom, old @loom.cloth.cells)
+  claim if pegs.has(old @loom.knot()) {
+    @loom.knot() == old @loom.knot()
+  } else {
+    @loom.route == [0]
+  }
+
+  claim if pegs == old @loom.pegs { identical(@loom, old @loom) }
+
   if pegs == @loom.pegs { return }
   restring(pegs, pegs.find(@loom.pegs[@loom.route[0]]) else 0, @loom.cloth.cells)
 }
 
-pub fn tie_to(peg: Int) { restring(@loom.pegs, peg, @loom.cloth.cells) }
+pub fn tie_to(peg: Int) {
+  claim @loom.pegs == old @loom.pegs and @loom.route == [peg]
+  claim has_drawing(@loom, old @loom.cloth.cells)
+
+  restring(@loom.pegs, peg, @loom.cloth.cells)
+}
 
 pub fn choose_thickness(chosen: Thickness) {
+  claim is_unwound(old @loom, @loom) and @loom.gauge == chosen.gauge
+
   @thickness = chosen
   unwind()
 }
 
 pub fn choose_reel(chosen: Reel) {
+  claim is_unwound(old @loom, @loom) and @loom.spool == chosen.meters * 1000
+
   @reel = chosen
   unwind()
 }

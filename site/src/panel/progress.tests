@@ -1,15 +1,8 @@
 import shading { vec2 }
-import test_tabs { BrowserTab, becomes_true, open_tab, wait }
-import ../looking { chord_count, drag_through, figures, status }
+import test_tabs { becomes_true, wait }
+import ../looking { chord_count, drag_through, figures, open_with_few_pegs, status }
 
 with test_tabs
-
-fn open_with_few_pegs() -> BrowserTab {
-  tab = open_tab("/")
-  tab.set_frame_rate(10)
-  tab.type("Number of pegs", "24")
-  tab
-}
 
 test "pausing holds the thread, and unwinding gives it all back to the spool" {
   set_time_limit(120s)

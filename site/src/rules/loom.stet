@@ -56,6 +56,9 @@ pub spec fn smallest_loom() -> Loom {
   Loom([Peg { x: 0, y: 0 }], 0, List.filled(cell_count, Cell {}), 1, 0)
 }
 
+// The peg where the thread is tied on.
+pub spec fn Loom.knot(self) -> Peg { @pegs[@route[0]] }
+
 // The peg where the thread is now.
 pub fn Loom.tip(self) -> Int { @route[@route.size - 1] }
 

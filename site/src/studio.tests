@@ -1,0 +1,54 @@
+import shading { vec2 }
+import test_tabs { BrowserTab, css, wait }
+import ./frame { center_of }
+import ./looking { chord_count, fetch_pattern, drag_through, open_with_few_pegs }
+
+with test_tabs
+
+const few_pegs = Frame(:circle).pegs(24)
+
+fn open_tied_to(peg: Peg) -> BrowserTab {
+  tab = open_with_few_pegs()
+  tab.click("Tie on")
+  drag_through(tab, [center_of(peg)])
+  wait(2s)
+  expect chord_count(tab) > 0
+  tab.click("Pause")
+  tab
+}
+
+test "the thread stays tied where the artist tied it, whatever unwinds it" {
+  set_time_limit(2m)
+  tab = open_tied_to(few_pegs[7])
+  match each("Unwind", "Thickness", "Spool", "Cat") {
+    "Thickness" => tab.type("Thickness", "Bold")
+    "Spool" => tab.type("Spool", "100 m")
+    button => tab.click(button)
+  }
+
+  expect fetch_pattern(tab).visits() == [few_pegs[7]]
+}
+
+test "the thread stays on its peg while others are set and pulled, until that one is pulled" {
+  set_time_limit(2m)
+  tab = open_tied_to(few_pegs[7])
+  tab.click("Pegs")
+  drag_through(tab, [vec2(200, 300)])
+  expect tab.is_visible("25 pegs") and tab.is_visible("Paused at peg 8.")
+
+  // This one comes earlier in the list, so the thread's peg gets a new number.
+  drag_through(tab, [center_of(few_pegs[2])])
+  expect tab.is_visible("24 pegs") and tab.is_visible("Paused at peg 7.")
+  expect fetch_pattern(tab).visits() == [few_pegs[7]]
+
+  tab.click("Pegs")
+  drag_through(tab, [center_of(few_pegs[7])])
+  expect fetch_pattern(tab).visits() == [few_pegs[0]]
+}
+
+test "with new pegs all around, the thread is tied to the first" {
+  set_time_limit(2m)
+  tab = open_tied_to(few_pegs[20])
+  tab.type("Number of pegs", "12")
+  expect tab.is_visible("Paused at peg 1.")
+}
