@@ -5,6 +5,7 @@ import widgets/toasts
 import ./frame { Frame, center_of, peg_at }
 import ./pegging
 import ./rules/brush { Brush, Dab }
+import ./rules/loom { Loom }
 import ./scene/lens { Lens }
 import ./scene/stage
 import ./studio
@@ -40,11 +41,24 @@ var pointers = gestures.Pointers.new()
 
 pub var lens = Lens()
 
-pub fn choose(chosen: Tool) { (@tool, @trail) = (chosen, []) }
+pub fn choose(chosen: Tool) {
+  claim identical(studio.loom, old studio.loom) and @tool == chosen
+
+  (@tool, @trail) = (chosen, [])
+}
 
 pub fn set_radius(chosen: BrushRadius) { @radius = chosen }
 
 // ## The pointer
+
+// Whatever the pointer does, a brush leaves the wound thread alone, and looking changes nothing.
+spec fn Tool.allows(self, was: Loom, now: Loom) -> Bool {
+  match self {
+    :paint | :erase | :stress | :relax => now.has_same_thread(was) and now.spool == was.spool
+    :look => identical(now, was)
+    :pegs | :trace | :tie => true
+  }
+}
 
 fn window_of(event: PointerEvent) -> Vec2 {
   vec2(F32(event.width), F32(event.height)).max(vec2(1, 1))
@@ -56,6 +70,8 @@ fn place_of(event: PointerEvent) -> Vec2 {
 }
 
 pub fn press(event: PointerEvent) {
+  claim (old @tool).allows(old studio.loom, studio.loom)
+
   if event.button != 0 { return }
   @pointers.press(event)
   if @pointers.count() > 1 {
@@ -68,6 +84,8 @@ pub fn press(event: PointerEvent) {
 }
 
 pub fn move(event: PointerEvent) {
+  claim (old @tool).allows(old studio.loom, studio.loom)
+
   if @pointers.move(event) is some(motion) {
     if @tool == :look or motion.pointer_count > 1 { follow(motion, event) }
     if @waiting_touch.take() is some(start) { begin_stroke(start) }
@@ -79,12 +97,16 @@ pub fn move(event: PointerEvent) {
 }
 
 pub fn lift(event: PointerEvent) {
+  claim (old @tool).allows(old studio.loom, studio.loom)
+
   if @waiting_touch.take() is some(start) { begin_stroke(start) }
   if @tool == :trace and not @trail.is_empty() { finish_tracing() }
   cancel(event)
 }
 
 pub fn cancel(event: PointerEvent) {
+  claim identical(studio.loom, old studio.loom)
+
   @pointers.cancel(event)
   (@trail, @waiting_touch) = ([], none)
   if event.touch { @at = none }
@@ -98,6 +120,8 @@ pub fn scroll(event: PointerEvent) {
 }
 
 fn follow(motion: gestures.Motion, event: PointerEvent) {
+  claim identical(studio.loom, old studio.loom)
+
   (focus, shift) = (vec2(F32(motion.x), F32(motion.y)), vec2(F32(motion.dx), F32(motion.dy)))
   @lens.follow(focus / window_of(event), shift / window_of(event), F32(motion.scale))
 }
@@ -105,6 +129,8 @@ fn follow(motion: gestures.Motion, event: PointerEvent) {
 // ## Strokes
 
 fn begin_stroke(place: Vec2) {
+  claim @tool.allows(old studio.loom, studio.loom) and @tool == old @tool
+
   @at = place
   @is_pulling = pegging.is_on_a_peg(studio.loom.pegs, place)
   if @tool == :tie { studio.tie_to(pegging.nearest(studio.loom.pegs, place)) }
@@ -126,17 +152,24 @@ fn steps_toward(from: Vec2, goal: Vec2, gap: F32) -> List<Vec2> {
 }
 
 fn use_at(places: [Vec2]) {
+  claim @tool.allows(old studio.loom, studio.loom) and @tool == old @tool
+
   @trail.extend(places)
   if @tool.brush is some(brush) { brush_at(places, brush) }
   if @tool == :pegs { peg_along(places) }
 }
 
 fn brush_at(places: [Vec2], brush: Brush) {
+  claim studio.loom.has_same_thread(old studio.loom) and studio.loom.spool == old studio.loom.spool
+  claim @tool == old @tool
+
   spots = places.filter(is_on_board).map(peg_at)
   studio.brush(spots.map(spot => Dab { brush, x: spot.x, y: spot.y, radius: @radius }))
 }
 
 fn peg_along(places: [Vec2]) {
+  claim @tool == old @tool
+
   var pegs = copy studio.loom.pegs
   for place in places {
     if @is_pulling {

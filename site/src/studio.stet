@@ -41,7 +41,11 @@ fn strung(pegs: List<Peg>, start: Int, drawing: [Cell]) -> Loom {
   Loom(pegs, start, @frame.fit(drawing), @thickness.gauge, @reel.meters * 1000)
 }
 
+// ## Changes that leave the wound thread on
+
 pub fn advance(seconds: F32) {
+  claim if @is_paused { identical(@loom, old @loom) } else { @loom.continues(old @loom) }
+
   @clock += F64(seconds)
   if @is_paused {
     @winder.coast(seconds)
@@ -50,20 +54,40 @@ pub fn advance(seconds: F32) {
   }
 }
 
-pub fn set_pace(chosen: Pace) { (@pace, @is_paused) = (chosen, false) }
+pub fn set_pace(chosen: Pace) {
+  claim identical(@loom, old @loom)
 
-pub fn set_paused(is_wanted: Bool) { @is_paused = is_wanted }
+  (@pace, @is_paused) = (chosen, false)
+}
 
-pub fn choose_dye(chosen: Dye) { @dye = chosen }
+pub fn set_paused(is_wanted: Bool) {
+  claim identical(@loom, old @loom) and @is_paused == is_wanted
+
+  @is_paused = is_wanted
+}
+
+pub fn choose_dye(chosen: Dye) {
+  claim identical(@loom, old @loom)
+
+  @dye = chosen
+}
 
 pub fn top_up() {
+  claim @loom.has_same_thread(old @loom) and @winder.halt is none
+  claim @loom.spool == old @loom.spool + top_up_meters * 1000
+
   @loom.add_thread(top_up_meters * 1000)
   @winder.wake()
 }
 
 pub fn brush(dabs: [Dab]) {
+  claim @loom.has_same_thread(old @loom) and @loom.spool == old @loom.spool
+
+  // A halted thread looks again, since the brush may have given it somewhere to go.
+  claim dabs.is_empty() or @winder.halt is none
+
   if dabs.is_empty() { return }
-  for dab in dabs { @loom.dab(dab) }
+  @loom.stroke(dabs)
   @winder.wake()
   @edition += 1
   (@picture, @brushed_at) = (none, @now)

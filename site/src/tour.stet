@@ -40,6 +40,11 @@ pub live unwinding: Int? = if @is_running and @seconds_finished > admiring_secon
 }
 
 pub fn advance(seconds: F32) {
+  // It leaves alone a piece that's the artist's own, or paused, or that hasn't been finished.
+  claim if old (not @is_running or studio.is_paused or studio.winder.halt != some(:nothing_helps)) {
+    identical(studio.loom, old studio.loom) and studio.is_paused == old studio.is_paused
+  }
+
   is_being_studied = studio.is_paused or hand.lens.is_zoomed()
   if not @is_running or is_being_studied or studio.winder.halt != some(:nothing_helps) {
     @seconds_finished = 0

@@ -32,6 +32,13 @@ pub type Winder {
 pub fn Winder.new() -> Winder { Winder {} }
 
 pub fn Winder.work(edit self, edit loom: Loom, pace: Pace, now: F32, seconds: F32) {
+  // At any pace, it only adds to the thread, and has a time for each chord that it adds.
+  claim loom.continues(old loom)
+  claim @wound_at.size - old @wound_at.size == loom.route.size - old loom.route.size
+
+  // It halts only where the loom can't go on, and for the loom's own reason.
+  claim if old @halt is none and @halt is some(halt) { loom.is_halted_by(halt) }
+
   if @halt is not none { return }
   @rate = pace.rate(@run)
   @progress += @rate * seconds

@@ -31,9 +31,7 @@ pub type Loom {
     every earlier in 1..later { not joins(@route, earlier, @route[later - 1], @route[later]) }
   }
   // Whatever is done to a loom, its pegs stay where they are, and so does the thread that's wound.
-  claim every method {
-    @pegs == old @pegs and @gauge == old @gauge and (old @route).is_prefix_of(@route)
-  }
+  claim every method { @continues(old self) }
 
 // Ties the thread to the peg `start`, over a cloth that has this drawing.
 pub fn Loom.new(
@@ -152,17 +150,31 @@ spec fn leads(scores: [Int?], leader: Int, count: Int) -> Bool {
     }
 }
 
+// Whether this is truly why the thread can't go on.
+pub spec fn Loom.is_halted_by(self, halt: Halt) -> Bool {
+  match halt {
+    :nothing_helps => not @can_be_helped()
+    :spool_short => any peg in 0..@pegs.size {
+      @is_best(peg) and @score_of(peg) > 0 and @distance_to(peg) > @spool
+    }
+  }
+}
+
+// Whether this loom has all the thread that an earlier one had, on the same pegs.
+pub spec fn Loom.continues(self, was: Loom) -> Bool {
+  @pegs == was.pegs and @gauge == was.gauge and was.route.is_prefix_of(@route)
+}
+
+// The same, with no more wound since.
+pub spec fn Loom.has_same_thread(self, was: Loom) -> Bool {
+  @pegs == was.pegs and @gauge == was.gauge and @route == was.route
+}
+
 // Winds one chord, or else changes nothing and says why.
 pub fn Loom.wind(edit self) -> Halt? {
   spec before = old self
   claim (result == some(:nothing_helps)) == not before.can_be_helped()
-  claim if result == some(:spool_short) {
-    any peg in 0..@pegs.size {
-      before.is_best(peg) and before.distance_to(peg) > before.spool
-    }
-  }
-
-  claim if result is not none { identical(self, before) }
+  claim if result is some(halt) { identical(self, before) and @is_halted_by(halt) }
   claim if result is none { @route == before.route + [@tip()] and before.is_best(@tip()) }
   claim @pegs == before.pegs and @gauge == before.gauge and @supplied == before.supplied
 
@@ -200,6 +212,13 @@ pub fn Loom.dab(edit self, dab: Dab) {
   claim every at, was in old @cloth.cells { (@cloth.cells[at].weight == 0) == (was.weight == 0) }
 
   @cloth.dab(dab)
+}
+
+// A stroke is a row of dabs.
+pub fn Loom.stroke(edit self, dabs: [Dab]) {
+  claim @has_same_thread(old self) and @spool == old @spool
+
+  for dab in dabs { @dab(dab) }
 }
 
 pub fn Loom.add_thread(edit self, length: Size) {
