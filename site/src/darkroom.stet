@@ -1,7 +1,6 @@
 // Opens a person's own photograph. It's read in the browser, and goes nowhere else.
 import browser
 import widgets/toasts
-import ./guide
 import ./pictures/photo
 import ./rules/board { columns }
 import ./studio
@@ -11,7 +10,6 @@ pub action open(files: List<File>) {
 
   file = files.first() else return
   if await pixels_of(file) is some(pixels) {
-    if guide.step is not none { guide.close() }
     studio.choose_drawing(photo.drawing_of(pixels))
   } else {
     toasts.show("That file couldn't be read as a picture.", kind: :error)

@@ -5,7 +5,7 @@ import ./looking { color_at, is_linen, look, open_studio }
 with test_tabs
 
 // A BMP file that's twice as wide as it's high, with a dark band left of the middle.
-fn banded_photo() -> List<u8> {
+pub fn banded_photo() -> List<u8> {
   (width, height) = (128, 64)
   var file = concat(["BM"])
   for word in [54 + width * height * 3, 0, 54, 40, width, height, 0x18_0001, 0, 0, 0, 0, 0, 0] {

@@ -2,6 +2,7 @@
 import widgets/toasts
 import ./dye { Dye }
 import ./frame { Frame, Shape }
+import ./guide
 import ./pictures/picture { Picture }
 import ./rules/board { Peg }
 import ./rules/brush { Dab }
@@ -127,7 +128,7 @@ pub fn choose_picture(chosen: Picture) {
 }
 
 pub fn choose_drawing(drawing: [Cell]) {
-  claim is_unwound(old @loom, @loom) and has_drawing(@loom, drawing)
+  claim is_unwound(old @loom, @loom) and has_drawing(@loom, drawing) and guide.step is none
 
   was = @loom
   if @picture is none { offer_to_restore(was.cloth.cells) }
@@ -136,8 +137,10 @@ pub fn choose_drawing(drawing: [Cell]) {
 
 // Starts this drawing on the same pegs as a loom's, tied on at the same one.
 fn hang(drawing: [Cell], was: Loom) {
-  claim is_unwound(was, @loom) and has_drawing(@loom, drawing)
+  claim is_unwound(was, @loom) and has_drawing(@loom, drawing) and guide.step is none
 
+  // A photo can be dropped, or Undo pressed, while the guide is open on the piece.
+  guide.close()
   @picture = none
   restring(was.pegs, was.route[0], drawing)
 }

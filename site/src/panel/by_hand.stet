@@ -2,7 +2,9 @@
 import browser
 import icons { Icon }
 import ../guide
+import ../hand
 import ../pattern { row_length }
+import ../rules/loom { Loom }
 import ../studio
 
 fn go_to(chord: Int) {
@@ -11,6 +13,15 @@ fn go_to(chord: Int) {
 }
 
 pub view ByHand(step: Int) {
+  // No control in the guide's panel changes the piece, sets it going, or puts a tool in the hand.
+  claim never uses studio.restring
+  claim never uses Loom.wind
+  claim never uses Loom.dab
+  claim never uses Loom.add_thread
+  claim never uses studio.set_paused
+  claim never uses studio.set_pace
+  claim never uses hand.choose
+
   live route = studio.loom.route
   live count = studio.loom.chord_count()
 

@@ -1,0 +1,92 @@
+import shading { vec2 }
+import test_tabs { BrowserTab, becomes_true, css, wait }
+import ./darkroom { banded_photo }
+import ./looking { chord_count, download_pattern, drag_through, open_with_few_pegs, status }
+
+with test_tabs
+
+// The thread is far from finished, and hasn't been paused.
+fn open_while_winding() -> BrowserTab {
+  tab = open_with_few_pegs()
+  wait(3s)
+  expect status(tab) == "Choosing the best crossing from each peg."
+  tab
+}
+
+fn is_in_guide(tab: BrowserTab) -> Bool { tab.count(css("#sequence")) == 1 }
+
+test "the thread waits while the guide is open, and goes on afterward" {
+  set_time_limit(2m)
+  tab = open_while_winding()
+  wound = chord_count(tab)
+  tab.click("Make it by hand")
+  wait(5s)
+  expect tab.texts(css(".step small")) == ["Chord {wound} of {wound}"]
+  tab.click("Studio")
+  wait(2s)
+  expect chord_count(tab) > wound
+}
+
+test "in the guide, the pointer changes nothing, whichever tool was in the hand" {
+  set_time_limit(2m)
+  tab = open_while_winding()
+  tab.click("Pause")
+  tab.click(each("Paint", "Pegs", "Tie on"))
+  tab.click("Make it by hand")
+  before = download_pattern(tab)
+  drag_through(tab, [vec2(200, 300), vec2(300, 300)])
+  expect download_pattern(tab) == before
+
+  // A brush would have made the picture the artist's own.
+  tab.click("Studio")
+  expect tab.attribute("Eye", "aria-pressed") == "true"
+}
+
+test "the tour doesn't take down a finished piece that's being copied" {
+  set_time_limit(2m)
+  tab = open_with_few_pegs()
+  tab.click("Show me another")
+  tab.click("Fast")
+  expect becomes_true(5s, () => status(tab).ends_with("Another picture follows, unless you paint."))
+  tab.click("Make it by hand")
+  before = download_pattern(tab)
+  wait(20s)
+  expect download_pattern(tab) == before
+}
+
+test "a photo that's dropped on the guide closes it, and is wound" {
+  set_time_limit(2m)
+  tab = open_while_winding()
+  tab.click("Make it by hand")
+  expect is_in_guide(tab)
+  tab.add_file("band.bmp", "image/bmp", banded_photo())
+  tab.drop_files(css("canvas"), ["band.bmp"])
+  expect becomes_true(5s, () => not is_in_guide(tab))
+  expect tab.attribute("Eye", "aria-pressed") == "false"
+  expect status(tab) != "Paused at peg 1."
+}
+
+test "a file that isn't a picture leaves the guide as it was" {
+  set_time_limit(2m)
+  tab = open_while_winding()
+  tab.click("Make it by hand")
+  before = download_pattern(tab)
+  tab.add_file("notes.png", "image/png", "not a picture")
+  tab.drop_files(css("canvas"), ["notes.png"])
+  expect becomes_true(5s, () => tab.is_visible("That file couldn't be read as a picture."))
+  expect download_pattern(tab) == before
+}
+
+test "bringing back a replaced drawing closes the guide too" {
+  set_time_limit(2m)
+  tab = open_while_winding()
+  tab.click(css("canvas"))
+  tab.click("Cat")
+  wait(2s)
+  tab.click("Make it by hand")
+  tab.click("Undo")
+  expect not is_in_guide(tab)
+  expect tab.attribute("Cat", "aria-pressed") == "false"
+  wait(2s)
+  expect chord_count(tab) > 0
+}
