@@ -56,7 +56,7 @@ pub fn advance(seconds: F32) {
 }
 
 pub fn set_pace(chosen: Pace) {
-  claim identical(@loom, old @loom)
+  claim identical(@loom, old @loom) and @pace == chosen and not @is_paused
 
   (@pace, @is_paused) = (chosen, false)
 }
@@ -68,7 +68,7 @@ pub fn set_paused(is_wanted: Bool) {
 }
 
 pub fn choose_dye(chosen: Dye) {
-  claim identical(@loom, old @loom)
+  claim identical(@loom, old @loom) and @dye == chosen
 
   @dye = chosen
 }
@@ -86,6 +86,9 @@ pub fn brush(dabs: [Dab]) {
 
   // A halted thread looks again, since the brush may have given it somewhere to go.
   claim dabs.is_empty() or @winder.halt is none
+
+  // The tour and the scene both go by the edition to know that the piece has been changed.
+  claim dabs.is_empty() or @edition > old @edition
 
   if dabs.is_empty() { return }
   @loom.stroke(dabs)
@@ -108,6 +111,7 @@ spec fn has_drawing(shown: Loom, drawing: [Cell]) -> Bool {
 fn restring(pegs: List<Peg>, start: Int, drawing: [Cell]) {
   claim @loom.pegs == pegs and @loom.route == [start] and has_drawing(@loom, drawing)
   claim @loom.gauge == @thickness.gauge and @loom.spool == @reel.meters * 1000
+  claim @edition > old @edition and @winder.halt is none and @winder.wound_at.is_empty()
 
   @loom = strung(pegs, start, drawing)
   @winder = Winder()

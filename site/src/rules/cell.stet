@@ -22,9 +22,10 @@ pub fn Cell.mismatch(self) -> Int {
 
 pub fn Cell.bare_mismatch(self) -> Int { Cell { ..self, light: bare }.mismatch() }
 
-// A thread hides its share of whatever light is left.
+// A thread hides its share of whatever light is left, rounded down.
 pub fn shaded(light: Light, cover: Cover) -> Light {
   claim result <= light
+  claim 0 <= result * whole_cover - light * (whole_cover - cover) < whole_cover
 
   light - light * cover / whole_cover
 }

@@ -58,7 +58,11 @@ pub spec fn smallest_loom() -> Loom {
 pub spec fn Loom.knot(self) -> Peg { @pegs[@route[0]] }
 
 // The peg where the thread is now.
-pub fn Loom.tip(self) -> Int { @route[@route.size - 1] }
+pub fn Loom.tip(self) -> Int {
+  claim @route.last() == result
+
+  @route[@route.size - 1]
+}
 
 pub fn Loom.chord_count(self) -> Int { @route.size - 1 }
 

@@ -87,3 +87,17 @@ test "fresh paint sets a halted thread going again, from where it was" {
   expect wind_to_halt(edit loom) == :nothing_helps
   expect loom.route == [0, 2, 1]
 }
+
+test "a stroke is each of its dabs in turn" {
+  dabs = [
+    Dab { brush: :paint, x: 100, y: 250, radius: 10 },
+    Dab { brush: :erase, x: 105, y: 250, radius: 10 },
+    Dab { brush: :stress, x: 300, y: 20, radius: 30 },
+  ]
+
+  var stroked = Loom(corners, 0, drawing_where((_, _) => false), 200, 10_000)
+  var dabbed = copy stroked
+  stroked.stroke(dabs)
+  for dab in dabs { dabbed.dab(dab) }
+  expect stroked == dabbed
+}
