@@ -23,8 +23,6 @@ pub fn rows(route: [Int]) -> List<List<Int>> {
   var all = List<List<Int>>()
   for row in 0..route.size.ceil_div(row_length) {
     invariant all.size == row
-    invariant all.flat_map(numbers => numbers)
-      == route[..min(row * row_length, route.size)].map(peg => peg + 1)
     invariant every step in 0..min(row * row_length, route.size) {
       all[step / row_length].get(step % row_length) == some(route[step] + 1)
     }

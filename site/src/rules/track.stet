@@ -69,9 +69,6 @@ pub fn Track.new(a: Peg, b: Peg, gauge: Gauge) -> Track {
   prove every step in 0..size { is_along(a, b, track.cell(step)) } by {
     stays_near(left, right, step)
     (along, across) = (first + step, (track.offset + track.slope * step) / fine)
-    prove 0 <= across < columns
-    prove is_near(left, right, along, across)
-    prove is_near(p, q, along, across)
     index_splits(along, across, columns)
     index_splits(across, along, columns)
   }
@@ -128,11 +125,11 @@ proof fn stays_near(left: Peg, right: Peg, step: Int) {
       2048 * down <= slope * step <= 0
     }
 
-    prove to_cell.abs() <= 2048
     prove (to_cell * across).abs() <= 2048 * across
     prove (step * lost).abs() <= 255 * steps
     prove lead.abs() == 1 and (extra == 0 or extra == lead)
-    prove (1024 * lead * down - slope * step * extra).abs() <= 1024 * across by { cases extra }
+
+    // The whole error is those three roundings, added up.
     prove 1024 * (x * down - y * across)
       == 2 * step * lost + (1024 * lead * down - slope * step * extra) - to_cell * across
   }
