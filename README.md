@@ -17,19 +17,30 @@ The board is 512 mm square, in cells of 2 mm. Each cell has the light that the d
 
 These are **proved** of the loom, in site/src/rules, for any pegs, drawing and spool:
 
-1. Each chord begins where the last ended, and no chord is wound twice.
-2. Each chord is the best-scoring legal move from its peg. A tie goes to the lowest-numbered peg.
-3. A chord's score is exactly what it takes off the mismatch, so every chord that's wound brings the picture closer.
-4. The loom refuses to wind only when no legal move scores above zero, or when the spool can't pay for the best one. It then changes nothing.
-5. The spool is never overdrawn. What's on it and what's between the pegs add up to what was supplied, with each chord rounded up to a millimeter.
-6. The light in every cell is just what comes of following the list of pegs over a bare cloth.
-7. A brush never changes the wound thread, or a cell outside its circle. Stressing adds weight to each cell under it that has some weight and isn't at the limit, and leaves the drawing as it is.
+1. A new loom has the pegs, the thickness, the drawing and the spool that it was given. After that its pegs never change, and its list of visits only grows.
+2. Each chord begins where the last ended, and no chord is wound twice.
+3. Each chord is the best-scoring legal move from its peg. A tie goes to the lowest-numbered peg.
+4. A chord's score is exactly what it takes off the mismatch, so every chord that's wound brings the picture closer.
+5. The loom refuses to wind only when no legal move scores above zero, or when the spool can't pay for the best one. It then changes nothing.
+6. The spool is never overdrawn. What's on it and what's between the pegs add up to what was supplied, with each chord rounded up to a millimeter.
+7. The light in every cell is just what comes of following the list of pegs over a bare cloth. The cells that count for a chord run from one peg to the other, and each has its middle within 2 mm of the straight line.
+8. A brush never changes the wound thread, a cell outside its circle, or a cell with no weight. In every other cell, paint darkens the drawing and adds weight, and stressing adds weight alone. Erasing lightens the drawing, and both it and relaxing bring the weight back toward the plain one. None of them passes its limit, and a value that's at the limit stays there.
 
-These are **only tested**:
+These are **proved** of the page's functions, for a piece of any size. Those about its state rest on Stet's model of a page, which is experimental.
 
-- That the cells counted for a chord lie along its straight line, that it hides the right share of them, and that a brush's circle is where the pointer is.
-- That the chords on the screen are those of the listed pegs. A test reads the downloaded sequence for twelve pegs, and looks in the guide's picture for thread between every two that aren't neighbors.
-- That the page keeps winding until the loom refuses, and all the rest: frames, pegs, painting and erasing, photos, the tour, the downloads, and what's drawn.
+9. The rows of the sequence are the whole list of visits, in order. The text for downloading ends with every peg's place and then those rows, and the thread that it asks for is enough for the chords.
+10. The strands that the scene is given to draw are the listed chords, one each and in order. The studio has them all, with the newest ending at the needle, and the guide has those up to its step. This leaves out the seconds in which the tour takes a piece down.
+11. Pausing, the pace, a dye, topping up, opening or closing the guide, and a press, drag or lift with a brush or with Look all leave the wound thread on. Winding only adds to it, and adds nothing while it's paused. The winder halts only for one of the two reasons in 5.
+12. Unwinding, or a new picture, thickness or spool, leaves the thread tied to the same peg. So does setting or pulling other pegs.
+13. Opening the guide pauses the thread and puts Look in the hand, and a new drawing closes the guide. The tour doesn't replace a piece that's paused or unfinished. The compiler also checks that no control in the guide's panel winds, unwinds, brushes or unpauses the piece, or changes the tool.
+
+Each of those is about one call that returns. No proof says that the page can't panic, what a view shows, or what the GPU draws. So these are **only tested**:
+
+- That each control calls the right function, and that the guide's list and the downloaded file show the rows in 9.
+- That the GPU draws the strands in 10, and that a peg and the needle are put in the right places. For twelve pegs, a test reads the downloaded sequence, and looks in the guide's picture for thread between every two that aren't neighbors. For a real piece of 5,800 chords, another compares the screen's darkness with what that sequence gives, in 25 patches. It would miss a few chords among so many.
+- That the page stays paused, with Look in the hand, for as long as the guide is open. That's checked after every event in every page test.
+- That a chord hides the right share of its cells, how far one touch of a brush moves a cell, and that a stroke's touches land where the pointer went.
+- That the page keeps winding until the loom refuses, that the tour ends once the artist changes the piece, and all the rest: frames, placing pegs, photos, the template, and what else is drawn.
 
 No test listens to the sound. The shaders have only been run on a software GPU.
 
@@ -38,6 +49,8 @@ No test listens to the sound. The shaders have only been run on a software GPU.
 - A spool that can't pay for the best chord stops the thread, which doesn't settle for a cheaper one. So topping it up gives what a longer spool would have.
 - A halted thread looks again after each touch of a brush. It never jumps to another peg, so paint that it can't reach with a helpful chord stays unwound.
 - Changing the pegs, the frame, the picture, the thickness or the spool's size unwinds the thread. A dye is only for show.
+- The thread stays tied where the artist tied it. It goes back to peg 1 if its own peg is pulled, or if a new frame or a new number of pegs replaces them all.
+- The piece holds still while the guide is open. A photo that's dropped then, or an Undo of a replaced drawing, closes the guide and starts that drawing.
 - Paint adds some weight as well as darkness, since a thin stroke would hardly draw the thread otherwise. Erasing takes the extra weight off. The ready-made pictures come with their eyes and the like already stressed.
 - Cells outside the frame have no weight, so a chord may cross a notch in it.
 - The screen draws a sparse web bolder than it is, and adds contrast. A real one will look softer.
@@ -45,6 +58,6 @@ No test listens to the sound. The shaders have only been run on a software GPU.
 
 ## The code
 
-It's all in site/src. rules/ has the loom, in whole numbers. studio.stet has the page's state, hand.stet the pointer's tools, and winder.stet the pace. scene/ draws, panel/ has the controls, and pictures/ makes the drawings.
+It's all in site/src. rules/ has the loom, in whole numbers. studio.stet has the page's state, hand.stet the pointer's tools, winder.stet the pace, and pattern.stet the written sequence. scene/ draws, panel/ has the controls, and pictures/ makes the drawings.
 
 The page uses Stet's look, icons, tabs, toasts, tooltips, uploads and gestures. It leaves extra/zoomable, which scales markup and would blur the canvas, and extra/data_table, since the sequence is one long list with nothing to sort. It leaves extra/undo too, since wound thread is meant to stay.
