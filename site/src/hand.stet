@@ -91,6 +91,7 @@ pub fn move(event: PointerEvent) {
     if @waiting_touch.take() is some(start) { begin_stroke(start) }
   }
 
+  prove @tool == old @tool and @tool.allows(old studio.loom, studio.loom)
   place = place_of(event)
   @at = place
   if @trail.last() is some(last) { use_at(steps_toward(last, place, spacing())) }
@@ -120,7 +121,7 @@ pub fn scroll(event: PointerEvent) {
 }
 
 fn follow(motion: gestures.Motion, event: PointerEvent) {
-  claim identical(studio.loom, old studio.loom)
+  claim identical(studio.loom, old studio.loom) and @tool == old @tool
 
   (focus, shift) = (vec2(F32(motion.x), F32(motion.y)), vec2(F32(motion.dx), F32(motion.dy)))
   @lens.follow(focus / window_of(event), shift / window_of(event), F32(motion.scale))
@@ -133,8 +134,14 @@ fn begin_stroke(place: Vec2) {
 
   @at = place
   @is_pulling = pegging.is_on_a_peg(studio.loom.pegs, place)
-  if @tool == :tie { studio.tie_to(pegging.nearest(studio.loom.pegs, place)) }
+  if @tool == :tie { tie_near(place) }
   if @tool != :look { use_at([place]) }
+}
+
+fn tie_near(place: Vec2) {
+  claim @tool == old @tool
+
+  studio.tie_to(pegging.nearest(studio.loom.pegs, place))
 }
 
 fn spacing() -> F32 {
