@@ -1,3 +1,4 @@
+import shading { vec2 }
 import ./frame { Frame }
 import ./full_size { full_size_loom }
 import ./pegging { most_pegs }
@@ -65,4 +66,24 @@ test "the template leaves out none of the most pegs that there can be" {
     expect mark.starts_with("<circle cx=\"{k}\" cy=\"{511 - k}\"")
     expect mark.ends_with(">{k + 1}</text>")
   }
+}
+
+fn attribute(mark: Str, name: Str) -> F32 {
+  rest = mark.cut_text(" {name}=\"").1 else panic("a mark has this attribute")
+  F32(rest.cut('"').0.to_float() else panic("it's a number"))
+}
+
+// The numbers on a template that are no nearer to their own dot than to another.
+fn misplaced_numbers(svg: Str) -> List<Int> {
+  marks = svg.lines().filter(line => line.starts_with("<circle"))
+  dots = marks.map(mark => vec2(attribute(mark, "cx"), attribute(mark, "cy")))
+  List.filled_by(marks.size, k => k + 1).filter(number => {
+    // A digit's middle is 0.8 mm above its baseline.
+    at = vec2(attribute(marks[number - 1], "x"), attribute(marks[number - 1], "y") - 0.8)
+    dots.count(dot => (dot - at).length() <= (dots[number - 1] - at).length()) > 1
+  })
+}
+
+test "on the heart's template, each number is beside its own peg" {
+  expect misplaced_numbers(template(Frame(:heart).pegs(288))) == []
 }
