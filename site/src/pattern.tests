@@ -1,5 +1,6 @@
+import random
 import shading { vec2 }
-import ./frame { Frame }
+import ./frame { Frame, Shape, has_room }
 import ./full_size { full_size_loom }
 import ./pegging { most_pegs }
 import ./pictures/picture { Picture }
@@ -86,4 +87,24 @@ fn misplaced_numbers(svg: Str) -> List<Int> {
 
 test "on the heart's template, each number is beside its own peg" {
   expect misplaced_numbers(template(Frame(:heart).pegs(288))) == []
+}
+
+test "each number on a template is nearest to its own peg, on every ready-made frame" {
+  expect misplaced_numbers(template(Frame(each(Shape.all)).pegs(each(12, 144, 300)))) == []
+}
+
+test "each number on a template is nearest to its own peg, whatever is traced" (line: List<Peg>) {
+  traced = Frame.traced(line.map(center_of)) else return
+  expect misplaced_numbers(template(traced.pegs(200))) == []
+}
+
+test "each number on a template is nearest to its own peg, however they're crowded" (seed: u8) {
+  var rng = random.new(Int(seed)), pegs = List<Peg>()
+  (left, top) = (rng.below(480), rng.below(480))
+  for _ in 0..seed {
+    peg = Peg { x: left + rng.below(30), y: top + rng.below(30) }
+    if has_room(pegs, peg) { pegs.push(peg) }
+  }
+
+  expect misplaced_numbers(template(pegs)) == []
 }

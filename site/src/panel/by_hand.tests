@@ -1,7 +1,7 @@
 import shading { Vec2, vec2 }
 import test_tabs { BrowserTab, css, wait }
 import ../frame { center_of }
-import ../looking { color_at, is_ember, look, on_canvas, open_studio }
+import ../looking { color_at, download_pattern, is_ember, look, on_canvas, open_studio }
 import ../reading { read_pattern }
 import ../rules/board { Peg }
 
@@ -99,4 +99,20 @@ test "the guide steps through the sequence, and lights and numbers each chord" {
   // Back in the studio, which is still paused, the ticker has the end of the same sequence.
   tab.click("Studio")
   expect tab.texts(css(".ticker span")) == sequence[sequence.size - 9..].map(number => "{number}")
+}
+
+test "each number on the board is nearest to its own peg" {
+  set_time_limit(5m)
+  tab = open_studio()
+  tab.click("Pause")
+  tab.click(each("Square", "Heart"))
+  tab.click("Make it by hand")
+  wait(200ms)
+  dots = download_pattern(tab).pegs.values().map(peg => on_canvas(tab, center_of(peg)))
+  for number in 10..=dots.size by 10 {
+    label = tab.bounding_box(css(".peg-number", text: "{number}"))
+    (x, y) = (label.x + label.width / 2.0, label.y + label.height / 2.0)
+    distances = dots.map(dot => (dot.0 - x).hypot(dot.1 - y))
+    expect distances.count(distance => distance <= distances[number - 1]) == 1
+  }
 }
