@@ -21,9 +21,10 @@ pub view PegNumbers(step: Int, window: Vec2) {
   live ends = [studio.loom.route[max(step - 1, 0)], studio.loom.route[step]]
   live interval = if studio.loom.pegs.size > 48 { 10 } else { 1 }
 
-  for k, peg in studio.loom.pegs key k {
+  for k in 0..studio.loom.pegs.size {
     if @ends.has(k) or (k + 1) % @interval == 0 {
-      share = (pattern.label_place(peg, 21) - @camera.top_left) / @camera.size * 100
+      place = pattern.label_place(studio.loom.pegs, k, 21)
+      share = (place - @camera.top_left) / @camera.size * 100
       <span
         class="peg-number"
         class.current={@ends.has(k)}

@@ -1,5 +1,6 @@
 // What a person needs to make the piece by hand. They count pegs from 1.
-import shading { Vec2 }
+import math { tau }
+import shading { Vec2, direction }
 import ./frame { center_of, middle }
 import ./rules/board
 import ./rules/board { Peg }
@@ -90,9 +91,31 @@ fn in_columns(table_rows: [List<Int>]) -> Text {
   text
 }
 
-// Where a peg's number goes, which is this far from it, away from the middle of the board.
-pub fn label_place(peg: Peg, gap: F32) -> Vec2 {
-  center_of(peg) + (center_of(peg) - middle).normalize_or_zero() * gap
+// Where the number of peg `k` goes, so that it's nearer to that peg than to any other. It's `gap`
+// away on the side with the most room, or closer in if the peg is crowded.
+pub fn label_place(pegs: [Peg], k: Int, gap: F32) -> Vec2 {
+  center = center_of(pegs[k])
+  others = pegs.map(center_of).filter(other => 0 < (other - center).length() < gap * 3)
+  outward = (center - middle).normalize_or_zero()
+
+  // Where two sides have about as much room, the one that faces the board's edge wins.
+  var best = center, best_score: F32 = -gap
+  for turn in 0..48 {
+    heading = direction(F32(turn) / 48 * tau)
+    place = center + heading * gap
+    score = room_at(place, others, gap * 2) + heading.dot(outward) * gap * 0.1
+    if score > best_score { (best, best_score) = (place, score) }
+  }
+
+  is_clear = room_at(best, others, gap * 2) > gap + 0.2
+  if is_clear or gap < 1 { best } else { label_place(pegs, k, gap * 0.8) }
+}
+
+// How far it is to the nearest of the others, up to a distance that's plenty.
+fn room_at(place: Vec2, others: [Vec2], plenty: F32) -> F32 {
+  var room = plenty
+  for other in others { room = min(room, (other - place).length()) }
+  room
 }
 
 // A drawing of the numbered pegs at their true size, to print and hammer through.
@@ -102,7 +125,12 @@ pub fn template(pegs: [Peg]) -> Text {
     + " width=\"{size}mm\" height=\"{size}mm\" viewBox=\"-16 -16 {size} {size}\""
     + " font-size=\"2.4\" font-family=\"sans-serif\" text-anchor=\"middle\">\n"
   for k, peg in pegs {
-    label = label_place(peg, 5) - 0.5
+    label = label_place(pegs, k, 5) - 0.5
+
+    // A tick points from the peg to its number.
+    tick = (center_of(peg) - 0.5).mix(label, 0.5)
+    svg.add("<path d=\"M{peg.x} {peg.y}L{tick.x.to_fixed(1)} {tick.y.to_fixed(1)}\"")
+    svg.add(` stroke="black" stroke-width="0.15"/>` + "\n")
     svg.add("<circle cx=\"{peg.x}\" cy=\"{peg.y}\" r=\"0.6\"/>")
     svg.add(
       "<text x=\"{label.x.to_fixed(1)}\" y=\"{(label.y + 0.8).to_fixed(1)}\">{k + 1}</text>\n"
