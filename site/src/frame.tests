@@ -1,3 +1,5 @@
+import ./pictures/picture { Picture }
+
 const blank: List<Cell> = List.filled(board.cell_count, Cell {})
 
 test "every shape has room for all of its pegs, clockwise from the top" {
@@ -42,4 +44,10 @@ test "no two pegs touch, whatever is traced" (line: List<Peg>) {
   pegs = frame.pegs(200)
   expect pegs.size >= 3
   for k, peg in pegs { expect has_room(pegs[..k], peg) }
+}
+
+test "trying the heart and going back to the circle leaves the sailboat as it was" {
+  in_circle = Frame(:circle).fit(Picture.sailboat.drawing())
+  again = Frame(:circle).fit(Frame(:heart).fit(in_circle))
+  expect List.filled_by(board.cell_count, at => at).count(at => again[at] != in_circle[at]) == 0
 }
