@@ -2,7 +2,7 @@
 import math { tau }
 import shading { Vec2, cos, direction, sin, vec2 }
 import ./rules/board { Peg, cell_side, columns }
-import ./rules/cell { Cell, plain_weight }
+import ./rules/cell { Cell, has_drawing, plain_weight }
 
 pub table Shape | label: Str {
   circle        | "Circle"
@@ -136,7 +136,7 @@ fn is_inside(crossings: [F32], x: F32) -> Bool {
 // The drawing with no weight outside the frame, so that the thread doesn't care what's there.
 pub fn Frame.fit(self, drawing: [Cell]) -> List<Cell> {
   claim result.size == board.cell_count
-  claim every at, cell in result { drawing.get(at)?.wanted == cell.wanted }
+  claim has_drawing(result, drawing)
 
   var fitted = List<Cell>()
   for row in 0..columns {

@@ -6,7 +6,7 @@ import ./guide
 import ./pictures/picture { Picture }
 import ./rules/board { Peg }
 import ./rules/brush { Dab }
-import ./rules/cell { Cell }
+import ./rules/cell { Cell, has_drawing }
 import ./rules/loom { Loom }
 import ./silk { Reel, Thickness }
 import ./winder { Pace, Winder }
@@ -104,12 +104,8 @@ spec fn is_unwound(was: Loom, now: Loom) -> Bool {
   now.pegs == was.pegs and now.route == [was.route[0]]
 }
 
-spec fn has_drawing(shown: Loom, drawing: [Cell]) -> Bool {
-  every at, cell in shown.cloth.cells { drawing.get(at)?.wanted == cell.wanted }
-}
-
 fn restring(pegs: List<Peg>, start: Int, drawing: [Cell]) {
-  claim @loom.pegs == pegs and @loom.route == [start] and has_drawing(@loom, drawing)
+  claim @loom.pegs == pegs and @loom.route == [start] and has_drawing(@loom.cloth.cells, drawing)
   claim @loom.gauge == @thickness.gauge and @loom.spool == @reel.meters * 1000
   claim @edition > old @edition and @winder.halt is none and @winder.wound_at.is_empty()
 
@@ -119,7 +115,7 @@ fn restring(pegs: List<Peg>, start: Int, drawing: [Cell]) {
 }
 
 pub fn unwind() {
-  claim is_unwound(old @loom, @loom) and has_drawing(@loom, old @loom.cloth.cells)
+  claim is_unwound(old @loom, @loom) and has_drawing(@loom.cloth.cells, old @loom.cloth.cells)
 
   restring(@loom.pegs, @loom.route[0], @loom.cloth.cells)
 }
@@ -132,7 +128,9 @@ pub fn choose_picture(chosen: Picture) {
 }
 
 pub fn choose_drawing(drawing: [Cell]) {
-  claim is_unwound(old @loom, @loom) and has_drawing(@loom, drawing) and guide.step is none
+  claim is_unwound(old @loom, @loom)
+    and has_drawing(@loom.cloth.cells, drawing)
+    and guide.step is none
 
   was = @loom
   if @picture is none { offer_to_restore(was.cloth.cells) }
@@ -141,7 +139,7 @@ pub fn choose_drawing(drawing: [Cell]) {
 
 // Starts this drawing on the same pegs as a loom's, tied on at the same one.
 fn hang(drawing: [Cell], was: Loom) {
-  claim is_unwound(was, @loom) and has_drawing(@loom, drawing) and guide.step is none
+  claim is_unwound(was, @loom) and has_drawing(@loom.cloth.cells, drawing) and guide.step is none
 
   // A photo can be dropped, or Undo pressed, while the guide is open on the piece.
   guide.close()
@@ -157,23 +155,29 @@ action offer_to_restore(drawing: List<Cell>) {
 }
 
 pub fn choose_shape(chosen: Shape) {
+  claim has_drawing(@loom.cloth.cells, old @loom.cloth.cells)
+
   (@shape, @frame) = (chosen, Frame(chosen))
   set_peg_count(@peg_count)
 }
 
 pub fn set_peg_count(count: PegCount) {
+  claim has_drawing(@loom.cloth.cells, old @loom.cloth.cells)
+
   @peg_count = count
   restring(@frame.pegs(count), 0, @loom.cloth.cells)
 }
 
 pub fn choose_frame(traced: Frame) {
+  claim has_drawing(@loom.cloth.cells, old @loom.cloth.cells)
+
   (@shape, @frame) = (none, traced)
   set_peg_count(@peg_count)
 }
 
 // The thread stays tied to the same peg, unless that one has been pulled.
 pub fn set_pegs(pegs: List<Peg>) {
-  claim @loom.pegs == pegs and has_drawing(@loom, old @loom.cloth.cells)
+  claim @loom.pegs == pegs and has_drawing(@loom.cloth.cells, old @loom.cloth.cells)
   claim if pegs.has(old @loom.knot()) {
     @loom.knot() == old @loom.knot()
   } else {
@@ -188,7 +192,7 @@ pub fn set_pegs(pegs: List<Peg>) {
 
 pub fn tie_to(peg: Int) {
   claim @loom.pegs == old @loom.pegs and @loom.route == [peg]
-  claim has_drawing(@loom, old @loom.cloth.cells)
+  claim has_drawing(@loom.cloth.cells, old @loom.cloth.cells)
 
   restring(@loom.pegs, peg, @loom.cloth.cells)
 }

@@ -12,6 +12,13 @@ pub type Weight = Int where 0 <= it <= greatest_weight
 
 pub data Cell { wanted: Light = bare, weight: Weight = plain_weight, light: Light = bare }
 
+// Whether these cells have all that the artist put in a drawing, which is its darkness and weights.
+pub spec fn has_drawing(cells: [Cell], drawing: [Cell]) -> Bool {
+  every at, cell in cells {
+    drawing.get(at)?.wanted == cell.wanted and drawing.get(at)?.weight == cell.weight
+  }
+}
+
 // How far the cell is from the drawing. Too dark counts for as much as too light.
 pub fn Cell.mismatch(self) -> Int {
   claim result >= 0
