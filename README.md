@@ -13,7 +13,7 @@ One thread skips among the pegs of a wooden frame. From each peg it takes the ch
 
 ## The rules
 
-The board is 512 mm square, in cells of 2 mm. Each cell has the light that the drawing wants, the light that the thread has left, and a weight. The *mismatch* adds up the squares of the differences, by weight. A move is *legal* if its chord is at least 20 mm long and hasn't been wound in either direction.
+The board is 512 mm square, in cells of 2 mm. Each cell has the light that the drawing wants, the light that the thread has left, and a weight. The *mismatch* adds up the squares of the differences inside the frame, by weight. A move is *legal* if its chord is at least 20 mm long and hasn't been wound in either direction.
 
 These are **proved** of the loom, in site/src/rules, for any pegs, drawing and spool:
 
@@ -24,14 +24,14 @@ These are **proved** of the loom, in site/src/rules, for any pegs, drawing and s
 5. The loom refuses to wind only when no legal move scores above zero, or when the spool can't pay for the best one. It then changes nothing.
 6. The spool is never overdrawn. What's on it and what's between the pegs add up to what was supplied, with each chord rounded up to a millimeter.
 7. The light in every cell is just what comes of following the list of pegs over a bare cloth. The cells that count for a chord run from one peg to the other, and each has its middle within 2 mm of the straight line.
-8. A brush never changes the wound thread, a cell outside its circle, or a cell with no weight. In every other cell, paint darkens the drawing and adds weight, and stressing adds weight alone. Erasing lightens the drawing, and both it and relaxing bring the weight back toward the plain one. None of them passes its limit, and a value that's at the limit stays there.
+8. A brush never changes the wound thread, a cell outside its circle, or a cell outside the frame. In every other cell, paint darkens the drawing and adds weight, and stressing adds weight alone. Erasing lightens the drawing, and both it and relaxing bring the weight back toward the plain one. None of them passes its limit, and a value that's at the limit stays there.
 
 These are **proved** of the page's functions, for a piece of any size. Those about its state rest on Stet's model of a page, which is experimental.
 
 9. The rows of the sequence are the whole list of visits, in order. The text for downloading ends with every peg's place and then those rows, and the thread that it asks for is enough for the chords.
 10. The strands that the scene is given to draw are the listed chords, one each and in order. The studio has them all, with the newest ending at the needle, and the guide has those up to its step. This leaves out the seconds in which the tour takes a piece down.
 11. Pausing, the pace, a dye, topping up, opening or closing the guide, and a press, drag or lift with a brush or with Look all leave the wound thread on. Winding only adds to it, and adds nothing while it's paused. The winder halts only for one of the two reasons in 5.
-12. Unwinding, or a new picture, thickness or spool, leaves the thread tied to the same peg. So does setting or pulling other pegs.
+12. Unwinding, or a new picture, thickness or spool, leaves the thread tied to the same peg. So does setting or pulling other pegs. Unwinding, a new tie, and changing the pegs or the frame keep all of the drawing, with its weights.
 13. Opening the guide pauses the thread and puts Look in the hand, and a new drawing closes the guide. The tour doesn't replace a piece that's paused or unfinished. The compiler also checks that no control in the guide's panel winds, unwinds, brushes or unpauses the piece, or changes the tool.
 
 Each of those is about one call that returns. No proof says that the page can't panic, what a view shows, or what the GPU draws. So these are **only tested**:
@@ -52,7 +52,7 @@ No test listens to the sound. The shaders have only been run on a software GPU.
 - The thread stays tied where the artist tied it. It goes back to peg 1 if its own peg is pulled, or if a new frame or a new number of pegs replaces them all.
 - The piece holds still while the guide is open. A photo that's dropped then, or an Undo of a replaced drawing, closes the guide and starts that drawing.
 - Paint adds some weight as well as darkness, since a thin stroke would hardly draw the thread otherwise. Erasing takes the extra weight off. The ready-made pictures come with their eyes and the like already stressed.
-- Cells outside the frame have no weight, so a chord may cross a notch in it.
+- Cells outside the frame count for nothing, so a chord may cross a notch in it. They keep their paint and weight for the next frame.
 - The screen draws a sparse web bolder than it is, and adds contrast. A real one will look softer.
 - Nothing is kept after a reload.
 

@@ -2,7 +2,7 @@
 import math { tau }
 import shading { Vec2, cos, direction, sin, vec2 }
 import ./rules/board { Peg, cell_side, columns }
-import ./rules/cell { Cell, has_drawing, plain_weight }
+import ./rules/cell { Cell, has_drawing }
 
 pub table Shape | label: Str {
   circle        | "Circle"
@@ -133,7 +133,7 @@ fn is_inside(crossings: [F32], x: F32) -> Bool {
   crossings.count(crossing => crossing < x) % 2 == 1
 }
 
-// The drawing with no weight outside the frame, so that the thread doesn't care what's there.
+// The drawing with the cells outside the frame marked, so that the thread doesn't care about them.
 pub fn Frame.fit(self, drawing: [Cell]) -> List<Cell> {
   claim result.size == board.cell_count
   claim has_drawing(result, drawing)
@@ -142,8 +142,7 @@ pub fn Frame.fit(self, drawing: [Cell]) -> List<Cell> {
   for row in 0..columns {
     crossings = @crossings(F32(row * cell_side + 1))
     for column, cell in drawing[row * columns..(row + 1) * columns] {
-      counts = is_inside(crossings, F32(column * cell_side + 1))
-      fitted.push(Cell { ..cell, weight: if counts { max(cell.weight, plain_weight) } else { 0 } })
+      fitted.push(Cell { ..cell, is_in_frame: is_inside(crossings, F32(column * cell_side + 1)) })
     }
   }
 

@@ -16,17 +16,17 @@ test "a circle's pegs are evenly spaced" {
   for k, peg in pegs { expect 25 <= board.distance(peg, pegs[(k + 1) % 60]) <= 28 }
 }
 
-test "only the cells inside a frame have weight, and a stressed one keeps its own" {
+test "only the cells inside a frame count, and a stressed one keeps its weight" {
   var drawing = blank
   (corner, center) = (20 * columns + 20, 128 * columns + 128)
   drawing[center] = Cell { wanted: 5, weight: 40 }
   round = Frame(:circle).fit(drawing)
-  expect round[corner].weight == 0
+  expect not round[corner].is_in_frame
   expect round[center] == drawing[center]
 
   // A circle that's 126 cells in radius holds 49,876 of them.
-  expect (round.count(cell => cell.weight > 0) - 49_876).abs() < 100
-  expect Frame(:square).fit(round)[corner].weight == plain_weight
+  expect (round.count(cell => cell.is_in_frame) - 49_876).abs() < 100
+  expect Frame(:square).fit(round)[corner] == Cell {}
 }
 
 test "a traced loop becomes a clockwise frame, and a scribble doesn't" {

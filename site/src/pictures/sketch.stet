@@ -120,7 +120,8 @@ pub fn Sketch.paint(
 // Marks a detail that the picture can't do without, so that it counts this many times over.
 pub fn Sketch.stress(edit self, figure: Figure, times: F32 = 4) {
   figure.each_cell(3, (at, _, cover) => {
-    weight = (F32(plain_weight) * mix(1, times, cover)).to_int_clamped(0, cell.greatest_weight)
+    weight =
+      (F32(plain_weight) * mix(1, times, cover)).to_int_clamped(plain_weight, cell.greatest_weight)
     @weights[at] = max(@weights[at], weight)
   })
 }

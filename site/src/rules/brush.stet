@@ -67,9 +67,9 @@ pub spec fn Brush.moves(self, was: Cell, now: Cell) -> Bool {
   match self {
     :paint =>
       falls(was.wanted, now.wanted, darkest_paint) and rises(was.weight, now.weight, paint_weight)
-    :erase => rises(was.wanted, now.wanted, bare) and is_relaxed(was.weight, now.weight)
+    :erase => rises(was.wanted, now.wanted, bare) and falls(was.weight, now.weight, plain_weight)
     :stress => now.wanted == was.wanted and rises(was.weight, now.weight, greatest_weight)
-    :relax => now.wanted == was.wanted and is_relaxed(was.weight, now.weight)
+    :relax => now.wanted == was.wanted and falls(was.weight, now.weight, plain_weight)
   }
 }
 
@@ -82,15 +82,11 @@ spec fn falls(was: Int, now: Int, limit: Int) -> Bool {
   if was > limit { was > now >= limit } else { now == was }
 }
 
-spec fn is_relaxed(was: Int, now: Int) -> Bool {
-  if was < plain_weight { rises(was, now, plain_weight) } else { falls(was, now, plain_weight) }
-}
-
 pub fn Brush.touch(self, cell: Cell, pressure: Pressure) -> Cell {
-  claim result.light == cell.light
-  claim if pressure == 0 or cell.weight == 0 { result == cell } else { @moves(cell, result) }
+  claim result.light == cell.light and result.is_in_frame == cell.is_in_frame
+  claim if pressure == 0 or not cell.is_in_frame { result == cell } else { @moves(cell, result) }
 
-  if cell.weight == 0 { return cell }
+  if not cell.is_in_frame { return cell }
   match self {
     :paint => eased(cell, min(cell.wanted, darkest_paint), max(cell.weight, paint_weight), pressure)
     :erase => eased(cell, bare, plain_weight, pressure)

@@ -185,7 +185,7 @@ pub fn Loom.wind(edit self) -> Halt? {
   // Whatever the scores say, a chord never makes the picture worse, and never alters the drawing.
   claim if result is none { @cloth.mismatch < before.cloth.mismatch }
   claim every at, was in before.cloth.cells {
-    @cloth.cells[at].wanted == was.wanted and @cloth.cells[at].weight == was.weight
+    @cloth.cells[at] == Cell { ..was, light: @cloth.cells[at].light }
   }
 
   peg = @best_peg() else return :nothing_helps
@@ -205,7 +205,7 @@ pub fn Loom.dab(edit self, dab: Dab) {
 
   // Each cell under it moves the way that the brush says, unless it's outside the frame.
   claim every at, was in old @cloth.cells {
-    if was.weight == 0 {
+    if not was.is_in_frame {
       @cloth.cells[at] == was
     } else if dab.covers(at) {
       dab.brush.moves(was, @cloth.cells[at])
@@ -213,7 +213,7 @@ pub fn Loom.dab(edit self, dab: Dab) {
   }
 
   // However much a cell is erased or relaxed, the thread never stops caring about it.
-  claim every at, was in old @cloth.cells { (@cloth.cells[at].weight == 0) == (was.weight == 0) }
+  claim every at, was in old @cloth.cells { @cloth.cells[at].is_in_frame == was.is_in_frame }
 
   @cloth.dab(dab)
 }

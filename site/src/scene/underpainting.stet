@@ -19,11 +19,11 @@ const study_tilt: F32 = -0.035
 // Red is the darkness that's wanted, green is the extra weight, and blue is 1 inside the frame.
 pub fn texture_of(cells: [Cell]) -> Texture {
   texels = cells.map(cell => {
-    if cell.weight == 0 {
+    if not cell.is_in_frame {
       0
     } else {
       darkness = (bare - cell.wanted) * 255 / bare
-      stress = max(cell.weight - plain_weight, 0) * 255 / (greatest_weight - plain_weight)
+      stress = (cell.weight - plain_weight) * 255 / (greatest_weight - plain_weight)
       u32(darkness + (stress << 8) + 0xff_0000)
     }
   })
