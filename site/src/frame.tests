@@ -51,3 +51,25 @@ test "trying the heart and going back to the circle leaves the sailboat as it wa
   again = Frame(:circle).fit(Frame(:heart).fit(in_circle))
   expect List.filled_by(board.cell_count, at => at).count(at => again[at] != in_circle[at]) == 0
 }
+
+// A hand that goes around a circle this many times. A negative count goes counterclockwise.
+fn laps_around(center: Vec2, radius: F32, laps: Int) -> List<Vec2> {
+  List.filled_by(60 * laps.abs(), k => {
+    center + direction(F32(if laps > 0 { k } else { -k }) / 60 * tau) * radius
+  })
+}
+
+// Two circles that touch in the middle of the board, drawn in one stroke.
+fn figure_of_eight(radius: F32, laps: Int) -> List<Vec2> {
+  left = laps_around(middle - vec2(radius, 0), radius, laps)
+  left + left.map(point => vec2(512 - point.x, point.y))
+}
+
+test "a loop that's gone over twice has its picture inside it" {
+  frame = Frame.traced(laps_around(middle, 200, 2)) else panic("the loop is large enough")
+  expect frame.fit(blank)[128 * columns + 128].is_in_frame
+}
+
+test "a figure of eight that fills the board isn't too small for a frame" {
+  expect Frame.traced(figure_of_eight(120, 1)) is not none
+}
