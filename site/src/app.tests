@@ -187,6 +187,20 @@ test "a traced loop shows as it's drawn, and becomes a frame in which pegs can b
   expect is_brass(color_at(tab, vec2(150.5, 174.5))) and is_linen(color_at(tab, vec2(150.5, 183)))
 }
 
+test "there's linen wherever a traced line has gone around, even if it crosses itself" {
+  set_time_limit(5m)
+  tab = open_studio()
+  tab.click("Blank")
+  tab.type("Number of pegs", "12")
+  tab.click(role(:button, "Frame"))
+
+  // The middle of a five-pointed star is gone around twice.
+  drag_through(tab, [vec2(256, 10), vec2(400, 460), vec2(20, 180), vec2(490, 180), vec2(110, 460)])
+  look(tab)
+  expect is_linen(color_at(tab, vec2(256, 260))) and is_linen(color_at(tab, vec2(256, 140)))
+  expect is_wall(color_at(tab, vec2(256, 440)))
+}
+
 test "a pinch zooms in without painting, and one finger then paints what's under it" {
   set_time_limit(5m)
   tab = open_studio()

@@ -73,3 +73,39 @@ test "a loop that's gone over twice has its picture inside it" {
 test "a figure of eight that fills the board isn't too small for a frame" {
   expect Frame.traced(figure_of_eight(120, 1)) is not none
 }
+
+type Laps = Int where -3 <= it <= 3 and it != 0
+type LoopRadius = Int where 4 <= it <= 120
+
+test "a frame is all that's been gone around, however often and whichever way" (
+  radius: LoopRadius,
+  laps: Laps,
+  is_eight: Bool,
+) {
+  size = F32(radius)
+  centers: List<Vec2> = if is_eight {
+    [middle - vec2(size, 0), middle + vec2(size, 0)]
+  } else {
+    [middle]
+  }
+
+  line = if is_eight { figure_of_eight(size, laps) } else { laps_around(middle, size, laps) }
+
+  // Smoothing takes a little off the edge.
+  area = F32(centers.size) * size * size * tau / 2
+  frame = Frame.traced(line) else {
+    expect area < 6000 * 1.15
+    return
+  }
+
+  expect area > 6000 * 0.97
+  cells = frame.fit(blank)
+  for at in 0..board.cell_count by 7 {
+    place = vec2(F32(at % columns), F32(at / columns)) * 2 + 1
+    if centers.any(center => (place - center).length() < size * 0.9) {
+      expect cells[at].is_in_frame and frame.holds(place)
+    } else if centers.all(center => (place - center).length() > size * 1.1) {
+      expect not cells[at].is_in_frame
+    }
+  }
+}
