@@ -52,6 +52,7 @@ No test listens to the sound. The shaders have only been run on a software GPU.
 - The thread stays tied where the artist tied it. It goes back to peg 1 if its own peg is pulled, or if a new frame or a new number of pegs replaces them all.
 - The piece holds still while the guide is open. A photo that's dropped then, or an Undo of a replaced drawing, closes the guide and starts that drawing.
 - Paint adds some weight as well as darkness, since a thin stroke would hardly draw the thread otherwise. Erasing takes the extra weight off. The ready-made pictures come with their eyes and the like already stressed.
+- A traced line may cross itself, and the frame holds all that it goes around.
 - Cells outside the frame count for nothing, so a chord may cross a notch in it. They keep their paint and weight for the next frame.
 - The screen draws a sparse web bolder than it is, and adds contrast. A real one will look softer.
 - Nothing is kept after a reload.

@@ -18,7 +18,7 @@ pub const middle: Vec2 = vec2(256, 256)
 const corner_count = 180
 
 // A loop that holds less than this many square millimeters was a slip of the hand.
-const least_area: F32 = 6000
+const least_area = 6000
 
 // The outline is a polygon with many short sides, and its last corner is joined to its first.
 pub type Frame { pub readonly outline: List<Vec2> }
@@ -56,11 +56,10 @@ pub fn Frame.traced(line: [Vec2]) -> Frame? {
   if line.size < 3 { return none }
   var outline = spaced_along(line.map(point => center_of(peg_at(point))), corner_count)
   for _ in 0..6 { outline = smoothed(outline) }
-  area = area_of(outline)
-  if area.abs() < least_area { return none }
 
   // Pegs are numbered clockwise, whichever way the line was drawn.
-  Frame { outline: if area > 0 { outline } else { outline.reversed() } }
+  traced = Frame { outline: if is_clockwise(outline) { outline } else { outline.reversed() } }
+  if traced.area() < least_area { none } else { traced }
 }
 
 fn after(points: [Vec2], k: Int) -> Vec2 { points[(k + 1) % points.size] }
@@ -69,11 +68,16 @@ fn smoothed(points: [Vec2]) -> List<Vec2> {
   List.filled_by(points.size, k => points[k].mix(after(points, k), 0.5))
 }
 
-// The area is positive if the outline runs clockwise.
-fn area_of(points: [Vec2]) -> F32 {
-  var area: F32 = 0
-  for k, point in points { area += point.cross(after(points, k)) / 2 }
-  area
+fn is_clockwise(points: [Vec2]) -> Bool {
+  var swept: F32 = 0
+  for k, point in points { swept += point.cross(after(points, k)) }
+  swept > 0
+}
+
+// The square millimeters that the picture has.
+fn Frame.area(self) -> Int {
+  @fit(List.filled(board.cell_count, Cell {})).count(cell => cell.is_in_frame) * cell_side
+    * cell_side
 }
 
 // Points at even distances around a closed line, starting at its first point.
@@ -113,12 +117,16 @@ pub fn has_room(pegs: [Peg], peg: Peg) -> Bool {
   pegs.all(other => board.distance(peg, other) >= peg_gap)
 }
 
-// Where the outline crosses a level line.
-fn Frame.crossings(self, y: F32) -> List<F32> {
-  var found = List<F32>()
+// A place where the outline crosses a level line. `way` is 1 if it's going down, and -1 if up.
+data Crossing { x: F32, way: Int }
+
+fn Frame.crossings(self, y: F32) -> List<Crossing> {
+  var found = List<Crossing>()
   for k, from in @outline {
     to = after(@outline, k)
-    if (from.y < y) != (to.y < y) { found.push(from.mix(to, (y - from.y) / (to.y - from.y)).x) }
+    if (from.y < y) == (to.y < y) { continue }
+    x = from.mix(to, (y - from.y) / (to.y - from.y)).x
+    found.push(Crossing { x, way: if from.y < y { 1 } else { -1 } })
   }
 
   found
@@ -129,8 +137,9 @@ pub fn Frame.holds(self, place: Vec2) -> Bool {
   is_inside(@crossings(place.y), place.x) or @outline.any(corner => (corner - place).length() < 9)
 }
 
-fn is_inside(crossings: [F32], x: F32) -> Bool {
-  crossings.count(crossing => crossing < x) % 2 == 1
+// A place is inside if the outline goes around it, however many times and whichever way.
+fn is_inside(crossings: [Crossing], x: F32) -> Bool {
+  crossings.sum(crossing => if crossing.x < x { crossing.way } else { 0 }) != 0
 }
 
 // The drawing with the cells outside the frame marked, so that the thread doesn't care about them.

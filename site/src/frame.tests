@@ -32,7 +32,7 @@ test "only the cells inside a frame count, and a stressed one keeps its weight" 
 test "a traced loop becomes a clockwise frame, and a scribble doesn't" {
   backward = [vec2(100, 100), vec2(100, 400), vec2(900, 400)]
   frame = Frame.traced(backward) else panic("the loop is large enough")
-  expect area_of(frame.outline) > 55_000
+  expect frame.area() > 55_000 and is_clockwise(frame.outline)
   expect frame.outline.all(point => point.x < 512)
   expect Frame.traced([vec2(100, 100), vec2(130, 100), vec2(130, 130)]) is none
   expect Frame.traced([vec2(9, 9), vec2(9, 9), vec2(9, 9)]) is none

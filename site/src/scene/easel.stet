@@ -34,16 +34,18 @@ pub fn map_edge(frame: Frame) -> Texture {
 }
 
 fn edge_near(outline: [Vec2], at: Vec2) -> shading.Rgba {
-  var nearest = vec2(999, 999), sign: F32 = 1
+  var nearest = vec2(999, 999), laps: F32 = 0
   for k in 1..outline.size {
     (side, offset) = (outline[k] - outline[k - 1], at - outline[k - 1])
     away = offset - side * saturate(offset.dot(side) / max(side.length_squared(), 0.0001))
     if away.length_squared() < nearest.length_squared() { nearest = away }
     if (outline[k - 1].y < at.y) != (outline[k].y < at.y) and side.cross(offset) * side.y > 0 {
-      sign = -sign
+      laps += if side.y > 0 { 1 } else { -1 }
     }
   }
 
+  // As for the loom's cells, a place is inside if the outline goes around it at all.
+  sign: F32 = if laps == 0 { 1 } else { -1 }
   outward = nearest.normalize_or_zero() * sign
   rgba(nearest.length() * sign, outward.x, outward.y, 1)
 }
