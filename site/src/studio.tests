@@ -1,5 +1,5 @@
 import shading { vec2 }
-import test_tabs { BrowserTab, css, wait }
+import test_tabs { BrowserTab, css, role, wait }
 import ./frame { center_of }
 import ./looking { chord_count, fetch_pattern, drag_through, open_with_few_pegs }
 
@@ -80,4 +80,41 @@ test "pausing, the pace, a dye, the guide and a brush all leave the wound thread
   visits = fetch_pattern(tab).visits()
   expect visits.size > wound.sequence.size
   expect visits[..wound.sequence.size] == wound.visits()
+}
+
+fn trace_triangle(tab: BrowserTab) {
+  tab.click(role(:button, "Frame"))
+  drag_through(tab, [vec2(60, 60), vec2(450, 60), vec2(60, 450)])
+}
+
+fn set_a_peg(tab: BrowserTab) {
+  tab.click("Pegs")
+  drag_through(tab, [vec2(150, 150)])
+}
+
+fn paint_a_stroke(tab: BrowserTab) {
+  tab.click("Paint")
+  drag_through(tab, [vec2(100, 200), vec2(250, 120)])
+}
+
+test "undoing 'Show me another' brings back the traced frame and its pegs with the drawing" {
+  set_time_limit(2m)
+  tab = open_with_few_pegs()
+  trace_triangle(tab)
+  set_a_peg(tab)
+  paint_a_stroke(tab)
+  pegs = fetch_pattern(tab).pegs
+  tab.click("Show me another")
+  tab.click("Undo")
+  expect fetch_pattern(tab).pegs == pegs
+}
+
+test "a peg that was set by hand can be brought back after a click on the frame's own shape" {
+  set_time_limit(2m)
+  tab = open_with_few_pegs()
+  set_a_peg(tab)
+  tab.click("Circle")
+  expect tab.is_visible("24 pegs") and tab.is_visible("Undo")
+  tab.click("Undo")
+  expect tab.is_visible("25 pegs")
 }
