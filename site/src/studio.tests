@@ -1,7 +1,9 @@
 import shading { vec2 }
-import test_tabs { BrowserTab, css, role, wait }
+import test_tabs { BrowserTab, becomes_true, css, role, wait }
+import ./darkroom { banded_photo }
 import ./frame { center_of }
-import ./looking { chord_count, fetch_pattern, drag_through, open_with_few_pegs }
+import ./looking { chord_count, fetch_pattern, figures, drag_through, open_with_few_pegs }
+import ./reading { Reading }
 
 with test_tabs
 
@@ -117,4 +119,101 @@ test "a peg that was set by hand can be brought back after a click on the frame'
   expect tab.is_visible("24 pegs") and tab.is_visible("Undo")
   tab.click("Undo")
   expect tab.is_visible("25 pegs")
+}
+
+type Work = drawing | frame | pegs
+
+fn make(tab: BrowserTab, work: Work) {
+  match work {
+    :drawing => paint_a_stroke(tab)
+    :frame => trace_triangle(tab)
+    :pegs => set_a_peg(tab)
+  }
+}
+
+// Every control that takes this work away.
+fn replacers_of(work: Work) -> List<Text> {
+  shapes = Shape.all.map(shape => "{shape.label}")
+  match work {
+    :drawing => Picture.all.map(picture => "{picture.label}") + ["a photo", "Show me another"]
+    :frame => shapes + ["a new loop", "Show me another"]
+    :pegs => shapes + ["a new loop", "the slider", "Show me another"]
+  }
+}
+
+fn use_control(tab: BrowserTab, control: Str) {
+  match control {
+    "a photo" => {
+      tab.add_file("band.bmp", "image/bmp", banded_photo())
+      tab.drop_files(css("canvas"), ["band.bmp"])
+      expect becomes_true(5s, () => chord_count(tab) == 0)
+    }
+    "a new loop" => {
+      tab.click(role(:button, "Frame"))
+      drag_through(tab, [vec2(300, 300), vec2(450, 300), vec2(450, 450), vec2(300, 450)])
+    }
+    "the slider" => for count in ["36", "48"] { tab.type("Number of pegs", count) }
+    button => tab.click(button)
+  }
+}
+
+// The likeness stands for the drawing, the weights and the frame, since it depends on them all.
+fn piece_shown(tab: BrowserTab) -> (Reading, List<Text>, List<Text>) {
+  chosen = tab.texts(css(".chips:not(.tools) [aria-pressed=true]"))
+  (fetch_pattern(tab), figures(tab), chosen + [tab.value("Number of pegs")])
+}
+
+fn wind_a_little(tab: BrowserTab) {
+  tab.click("Wind")
+  wait(2s)
+  tab.click("Pause")
+  expect chord_count(tab) > 0
+}
+
+test "whatever replaces the artist's own work, Undo puts the whole piece back" {
+  set_time_limit(5m)
+  work = each(Work.all)
+  tab = open_with_few_pegs()
+  tab.click("Pause")
+  make(tab, work)
+  wind_a_little(tab)
+  before = piece_shown(tab)
+  for control in replacers_of(work) {
+    use_control(tab, control)
+    expect tab.is_visible("Undo")
+    if tab.is_visible("Pause") { tab.click("Pause") }
+    tab.click("Undo")
+    expect piece_shown(tab) == before
+    if tab.is_visible("Undo") { tab.click("Dismiss") }
+  }
+}
+
+test "work that's done while Undo is on offer isn't lost to that Undo" {
+  set_time_limit(5m)
+  tab = open_with_few_pegs()
+  tab.click("Pause")
+  paint_a_stroke(tab)
+  tab.click("Cat")
+  make(tab, each(Work.all))
+  wind_a_little(tab)
+  newer = piece_shown(tab)
+  tab.click("Undo")
+  expect piece_shown(tab) != newer and tab.is_visible("Undo")
+  tab.click("Undo")
+  expect piece_shown(tab) == newer
+}
+
+test "Undo isn't offered when all of the artist's own work is still there" {
+  set_time_limit(5m)
+  tab = open_with_few_pegs()
+  for control in ["Cat", "Heart", "Show me another", "a new loop", "the slider", "Owl"] {
+    use_control(tab, control)
+    expect not tab.is_visible("Undo")
+  }
+
+  tab.click("Circle")
+  tab.click("Dismiss")
+  paint_a_stroke(tab)
+  tab.click("Square")
+  expect not tab.is_visible("Undo")
 }
