@@ -32,7 +32,7 @@ These are **proved** of the page's functions, for a piece of any size. Those abo
 10. The strands that the scene is given to draw are the listed chords, one each and in order. The studio has them all, with the newest ending at the needle, and the guide has those up to its step. This leaves out the seconds in which the tour takes a piece down.
 11. Pausing, the pace, a dye, topping up, opening or closing the guide, and a press, drag or lift with a brush or with Look all leave the wound thread on. Winding only adds to it, and adds nothing while it's paused. The winder halts only for one of the two reasons in 5.
 12. Unwinding, or a new picture, thickness or spool, leaves the thread tied to the same peg. So does setting or pulling other pegs. Unwinding, a new tie, and changing the pegs or the frame keep all of the drawing, with its weights.
-13. Opening the guide pauses the thread and puts Look in the hand, and a new drawing closes the guide. The tour doesn't replace a piece that's paused or unfinished. The compiler also checks that no control in the guide's panel winds, unwinds, brushes or unpauses the piece, or changes the tool.
+13. Opening the guide pauses the thread and puts Look in the hand, and a new drawing or an Undo closes the guide. The tour doesn't replace a piece that's paused or unfinished. The compiler also checks that no control in the guide's panel winds, unwinds, brushes or unpauses the piece, or changes the tool.
 
 Each of those is about one call that returns. No proof says that the page can't panic, what a view shows, or what the GPU draws. So these are **only tested**:
 
@@ -40,6 +40,8 @@ Each of those is about one call that returns. No proof says that the page can't 
 - That the GPU draws the strands in 10, and that a peg and the needle are put in the right places. For twelve pegs, a test reads the downloaded sequence, and looks in the guide's picture for thread between every two that aren't neighbors. For a real piece of 5,800 chords, another compares the screen's darkness with what that sequence gives, in 25 patches. It would miss a few chords among so many.
 - That the page stays paused, with Look in the hand, for as long as the guide is open. That's checked after every event in every page test.
 - That a chord hides the right share of its cells, how far one touch of a brush moves a cell, and that a stroke's touches land where the pointer went.
+- That Undo is offered whenever the artist's own work is replaced, and puts all of it back.
+- That each peg's number, on the template and on the board, is nearer to that peg than to any other.
 - That the page keeps winding until the loom refuses, that the tour ends once the artist changes the piece, and all the rest: frames, placing pegs, photos, the template, and what else is drawn.
 
 No test listens to the sound. The shaders have only been run on a software GPU.
@@ -50,7 +52,8 @@ No test listens to the sound. The shaders have only been run on a software GPU.
 - A halted thread looks again after each touch of a brush. It never jumps to another peg, so paint that it can't reach with a helpful chord stays unwound.
 - Changing the pegs, the frame, the picture, the thickness or the spool's size unwinds the thread. A dye is only for show.
 - The thread stays tied where the artist tied it. It goes back to peg 1 if its own peg is pulled, or if a new frame or a new number of pegs replaces them all.
-- The piece holds still while the guide is open. A photo that's dropped then, or an Undo of a replaced drawing, closes the guide and starts that drawing.
+- When the artist's own drawing, frame or pegs are replaced, Undo is offered for ten seconds. It puts back the whole piece as it was, with its wound thread and dye, and makes the same offer for any work that it replaces in turn.
+- The piece holds still while the guide is open. A photo that's dropped then, or an Undo, closes the guide and puts up that piece.
 - Paint adds some weight as well as darkness, since a thin stroke would hardly draw the thread otherwise. Erasing takes the extra weight off. The ready-made pictures come with their eyes and the like already stressed.
 - A traced line may cross itself, and the frame holds all that it goes around.
 - Cells outside the frame count for nothing, so a chord may cross a notch in it. They keep their paint and weight for the next frame.
@@ -59,6 +62,6 @@ No test listens to the sound. The shaders have only been run on a software GPU.
 
 ## The code
 
-It's all in site/src. rules/ has the loom, in whole numbers. studio.stet has the page's state, hand.stet the pointer's tools, winder.stet the pace, and pattern.stet the written sequence. scene/ draws, panel/ has the controls, and pictures/ makes the drawings.
+It's all in site/src. rules/ has the loom, in whole numbers. studio.stet has the page's state, piece.stet what Undo puts back, hand.stet the pointer's tools, winder.stet the pace, and pattern.stet the written sequence. scene/ draws, panel/ has the controls, and pictures/ makes the drawings.
 
-The page uses Stet's look, icons, tabs, toasts, tooltips, uploads and gestures. It leaves extra/zoomable, which scales markup and would blur the canvas, and extra/data_table, since the sequence is one long list with nothing to sort. It leaves extra/undo too, since wound thread is meant to stay.
+The page uses Stet's look, icons, tabs, toasts, tooltips, uploads and gestures. It leaves extra/zoomable, which scales markup and would blur the canvas, and extra/data_table, since the sequence is one long list with nothing to sort. It leaves extra/undo too, since there's no history of steps: wound thread is meant to stay, and only a replaced piece can be brought back.

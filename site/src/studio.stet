@@ -4,14 +4,12 @@ import ./dye { Dye }
 import ./frame { Frame, Shape }
 import ./guide
 import ./pictures/picture { Picture }
+import ./piece { PegCount, Piece, is_unwound, strung }
 import ./rules/board { Peg }
 import ./rules/brush { Dab }
 import ./rules/cell { Cell, has_drawing }
-import ./rules/loom { Loom }
 import ./silk { Reel, Thickness }
 import ./winder { Pace, Winder }
-
-pub type PegCount = Int where 12 <= it <= 300
 
 pub const top_up_meters = 250
 
@@ -27,7 +25,10 @@ pub var pace = Pace.steady
 pub var is_paused = false
 
 pub var frame = Frame(:circle)
-pub var loom = strung(@frame.pegs(@peg_count), 0, Picture.eye.drawing())
+
+pub var loom =
+  strung(@frame.pegs(@peg_count), 0, @frame.fit(Picture.eye.drawing()), @thickness, @reel)
+
 pub var winder = Winder()
 
 // This goes up whenever the drawing changes.
@@ -37,10 +38,6 @@ pub var edition = 0
 var clock = 0.0
 pub live now = F32(@clock)
 pub var brushed_at: F32? = none
-
-fn strung(pegs: List<Peg>, start: Int, drawing: [Cell]) -> Loom {
-  Loom(pegs, start, @frame.fit(drawing), @thickness.gauge, @reel.meters * 1000)
-}
 
 // ## Changes that leave the wound thread on
 
@@ -99,17 +96,12 @@ pub fn brush(dabs: [Dab]) {
 
 // ## Changes that take the thread off, and start again
 
-// The thread has been taken off the same pegs, and is still tied where it was.
-spec fn is_unwound(was: Loom, now: Loom) -> Bool {
-  now.pegs == was.pegs and now.route == [was.route[0]]
-}
-
 fn restring(pegs: List<Peg>, start: Int, drawing: [Cell]) {
   claim @loom.pegs == pegs and @loom.route == [start] and has_drawing(@loom.cloth.cells, drawing)
   claim @loom.gauge == @thickness.gauge and @loom.spool == @reel.meters * 1000
   claim @edition > old @edition and @winder.halt is none and @winder.wound_at.is_empty()
 
-  @loom = strung(pegs, start, drawing)
+  @loom = strung(pegs, start, @frame.fit(drawing), @thickness, @reel)
   @winder = Winder()
   @edition += 1
 }
@@ -118,61 +110,6 @@ pub fn unwind() {
   claim is_unwound(old @loom, @loom) and has_drawing(@loom.cloth.cells, old @loom.cloth.cells)
 
   restring(@loom.pegs, @loom.route[0], @loom.cloth.cells)
-}
-
-pub fn choose_picture(chosen: Picture) {
-  claim is_unwound(old @loom, @loom)
-
-  choose_drawing(chosen.drawing())
-  @picture = chosen
-}
-
-pub fn choose_drawing(drawing: [Cell]) {
-  claim is_unwound(old @loom, @loom)
-    and has_drawing(@loom.cloth.cells, drawing)
-    and guide.step is none
-
-  was = @loom
-  if @picture is none { offer_to_restore(was.cloth.cells) }
-  hang(drawing, was)
-}
-
-// Starts this drawing on the same pegs as a loom's, tied on at the same one.
-fn hang(drawing: [Cell], was: Loom) {
-  claim is_unwound(was, @loom) and has_drawing(@loom.cloth.cells, drawing) and guide.step is none
-
-  // A photo can be dropped, or Undo pressed, while the guide is open on the piece.
-  guide.close()
-  @picture = none
-  restring(was.pegs, was.route[0], drawing)
-}
-
-// A ready-made picture can be chosen again, but the artist's own would be lost to one click.
-action offer_to_restore(drawing: List<Cell>) {
-  overlap if running
-
-  if await toasts.show_with_button("Your drawing was replaced.", "Undo") { hang(drawing, @loom) }
-}
-
-pub fn choose_shape(chosen: Shape) {
-  claim has_drawing(@loom.cloth.cells, old @loom.cloth.cells)
-
-  (@shape, @frame) = (chosen, Frame(chosen))
-  set_peg_count(@peg_count)
-}
-
-pub fn set_peg_count(count: PegCount) {
-  claim has_drawing(@loom.cloth.cells, old @loom.cloth.cells)
-
-  @peg_count = count
-  restring(@frame.pegs(count), 0, @loom.cloth.cells)
-}
-
-pub fn choose_frame(traced: Frame) {
-  claim has_drawing(@loom.cloth.cells, old @loom.cloth.cells)
-
-  (@shape, @frame) = (none, traced)
-  set_peg_count(@peg_count)
 }
 
 // The thread stays tied to the same peg, unless that one has been pulled.
@@ -209,4 +146,78 @@ pub fn choose_reel(chosen: Reel) {
 
   @reel = chosen
   unwind()
+}
+
+// ## Changes that replace the drawing, the frame or all of the pegs
+
+pub fn choose_picture(chosen: Picture) {
+  claim is_unwound(old @loom, @loom) and guide.step is none
+
+  replace_piece(on_easel().with_drawing(chosen, chosen.drawing()))
+}
+
+pub fn choose_drawing(drawing: [Cell]) {
+  claim is_unwound(old @loom, @loom) and has_drawing(@loom.cloth.cells, drawing)
+  claim guide.step is none
+
+  replace_piece(on_easel().with_drawing(none, drawing))
+}
+
+pub fn choose_shape(chosen: Shape) {
+  claim has_drawing(@loom.cloth.cells, old @loom.cloth.cells)
+
+  replace_piece(on_easel().with_frame(chosen, Frame(chosen)))
+}
+
+pub fn choose_frame(traced: Frame) {
+  claim has_drawing(@loom.cloth.cells, old @loom.cloth.cells)
+
+  replace_piece(on_easel().with_frame(none, traced))
+}
+
+pub fn set_peg_count(count: PegCount) {
+  claim has_drawing(@loom.cloth.cells, old @loom.cloth.cells)
+
+  replace_piece(Piece { ..on_easel(), peg_count: count }.with_frame(@shape, @frame))
+}
+
+// This is one change, so that one Undo takes all of it back.
+pub fn choose_exhibit(picture: Picture, shape: Shape, dye: Dye) {
+  dyed = Piece { ..on_easel(), dye }
+  replace_piece(dyed.with_drawing(picture, picture.drawing()).with_frame(shape, Frame(shape)))
+}
+
+fn on_easel() -> Piece {
+  Piece {
+    picture: @picture,
+    shape: @shape,
+    peg_count: @peg_count,
+    thickness: @thickness,
+    dye: @dye,
+    reel: @reel,
+    frame: @frame,
+    loom: @loom,
+    winder: @winder,
+  }
+}
+
+fn replace_piece(next: Piece) {
+  claim identical(@loom, next.loom) and identical(@winder, next.winder)
+  claim @edition > old @edition and guide.step is none
+
+  (was, next_edition) = (on_easel(), @edition + 1)
+  if was.has_work_missing_from(next) { offer_to_restore(was) }
+
+  // A photo can be dropped, or Undo pressed, while the guide is open on the piece.
+  guide.close()
+  (@picture, @shape, @peg_count, @frame) = (next.picture, next.shape, next.peg_count, next.frame)
+  (@thickness, @dye, @reel) = (next.thickness, next.dye, next.reel)
+  (@loom, @winder, @edition) = (next.loom, next.winder, next_edition)
+}
+
+// Undo is a replacement too, so it offers to bring back whatever has been made since.
+action offer_to_restore(was: Piece) {
+  overlap if running
+
+  if await toasts.show_with_button("Your work was replaced.", "Undo") { replace_piece(was) }
 }

@@ -58,9 +58,7 @@ pub fn advance(seconds: F32) {
 pub fn show_next() {
   @exhibit = (@exhibit + 1) % exhibits.size
   (picture, shape, dye) = exhibits[@exhibit]
-  studio.choose_picture(picture)
-  studio.choose_shape(shape)
-  studio.choose_dye(dye)
+  studio.choose_exhibit(picture, shape, dye)
   studio.set_paused(false)
   (@edition, @seconds_finished) = (studio.edition, 0)
 }

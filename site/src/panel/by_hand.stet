@@ -15,6 +15,7 @@ fn go_to(chord: Int) {
 pub view ByHand(step: Int) {
   // No control in the guide's panel changes the piece, sets it going, or puts a tool in the hand.
   claim never uses studio.restring
+  claim never uses studio.replace_piece
   claim never uses Loom.wind
   claim never uses Loom.dab
   claim never uses Loom.add_thread

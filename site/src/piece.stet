@@ -1,0 +1,79 @@
+// A piece is all that's on the easel, as one value, so that it can be taken down and put back.
+import ./dye { Dye }
+import ./frame { Frame, Shape }
+import ./pictures/picture { Picture }
+import ./rules/board { Peg }
+import ./rules/cell { Cell, has_drawing }
+import ./rules/loom { Loom }
+import ./silk { Reel, Thickness }
+import ./winder { Winder }
+
+pub type PegCount = Int where 12 <= it <= 300
+
+pub data Piece {
+  picture: Picture?,
+  shape: Shape?,
+  peg_count: PegCount,
+  thickness: Thickness,
+  dye: Dye,
+  reel: Reel,
+  frame: Frame,
+  loom: Loom,
+  winder: Winder,
+}
+
+// A loom that has a full reel of this thread.
+pub fn strung(
+  take pegs: List<Peg>,
+  start: Int,
+  cells: [Cell],
+  thickness: Thickness,
+  reel: Reel,
+) -> Loom {
+  Loom(pegs, start, cells, thickness.gauge, reel.meters * 1000)
+}
+
+// The thread has been taken off the same pegs, and is still tied where it was.
+pub spec fn is_unwound(was: Loom, now: Loom) -> Bool {
+  now.pegs == was.pegs and now.route == [was.route[0]]
+}
+
+pub spec fn Piece.is_ready_to_wind(self) -> Bool {
+  @loom.gauge == @thickness.gauge
+    and @loom.spool == @reel.meters * 1000
+    and @winder.halt is none
+    and @winder.wound_at.is_empty()
+}
+
+// The piece started again on another drawing, with the same pegs.
+pub fn Piece.with_drawing(self, picture: Picture?, drawing: [Cell]) -> Piece {
+  claim is_unwound(@loom, result.loom) and has_drawing(result.loom.cloth.cells, drawing)
+  claim result.is_ready_to_wind()
+
+  loom = strung(@loom.pegs, @loom.route[0], @frame.fit(drawing), @thickness, @reel)
+  Piece { ..self, picture, loom, winder: Winder() }
+}
+
+// The piece started again with new pegs all around this frame, and tied on at the first.
+pub fn Piece.with_frame(self, shape: Shape?, frame: Frame) -> Piece {
+  claim result.loom.route == [0] and has_drawing(result.loom.cloth.cells, @loom.cloth.cells)
+  claim result.is_ready_to_wind()
+
+  loom = strung(frame.pegs(@peg_count), 0, frame.fit(@loom.cloth.cells), @thickness, @reel)
+  Piece { ..self, shape, frame, loom, winder: Winder() }
+}
+
+// Whether the other piece lacks a drawing, a frame or pegs that the artist made. What's ready-made
+// doesn't count, since it can be chosen again.
+pub fn Piece.has_work_missing_from(self, other: Piece) -> Bool {
+  (@picture is none and not @has_drawing_of(other))
+    or (@shape is none and @frame != other.frame)
+    or (@loom.pegs != @frame.pegs(@peg_count) and @loom.pegs != other.loom.pegs)
+}
+
+fn Piece.has_drawing_of(self, other: Piece) -> Bool {
+  (ours, theirs) = (@loom.cloth.cells, other.loom.cloth.cells)
+  ours.size.all_below(at => {
+    ours[at].wanted == theirs[at].wanted and ours[at].weight == theirs[at].weight
+  })
+}
