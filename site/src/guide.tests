@@ -27,6 +27,17 @@ test "the thread waits while the guide is open, and goes on afterward" {
   expect chord_count(tab) > wound
 }
 
+test "wherever the length of thread is given, it says that the turns around the pegs take more" {
+  set_time_limit(2m)
+  tab = open_while_winding()
+  tab.click("Make it by hand")
+  _ = download_pattern(tab)
+  for text in [tab.downloads()[0].text(), tab.screen()] {
+    expect text.contains(" m of thread")
+      and text.contains("Allow more for the turns around the pegs.")
+  }
+}
+
 test "in the guide, the pointer changes nothing, whichever tool was in the hand" {
   set_time_limit(2m)
   tab = open_while_winding()
