@@ -28,7 +28,7 @@ These are **proved** of the loom, in site/src/rules, for any pegs, drawing and s
 
 These are **proved** of the page's functions, for a piece of any size. Those about its state rest on Stet's model of a page, which is experimental.
 
-9. The rows of the sequence are the whole list of visits, in order. The text for downloading ends with every peg's place and then those rows, and the thread that it asks for is enough for the chords.
+9. The rows of the sequence are the whole list of visits, in order. The text for downloading ends with every peg's place and then those rows, and the thread that it asks for is enough for the straight chords. The turns around the pegs take more, as it says.
 10. The strands that the scene is given to draw are the listed chords, one each and in order. The studio has them all, with the newest ending at the needle, and the guide has those up to its step. This leaves out the seconds in which the tour takes a piece down.
 11. Pausing, the pace, a dye, topping up, opening or closing the guide, and a press, drag or lift with a brush or with Look all leave the wound thread on. Winding only adds to it, and adds nothing while it's paused. The winder halts only for one of the two reasons in 5.
 12. Unwinding, or a new picture, thickness or spool, leaves the thread tied to the same peg. So does setting or pulling other pegs. Unwinding, a new tie, and changing the pegs or the frame keep all of the drawing, with its weights.

@@ -9,6 +9,9 @@ import ./rules/route { length_of }
 
 pub const row_length = 8
 
+// The loom measures straight from peg to peg, since it can't know how thick the nails will be.
+pub const allow_for_turns = "Allow more for the turns around the pegs."
+
 const column_width = 5
 const pegs_heading = "\nPEGS (number, mm from the left, mm from the top)\n"
 const sequence_heading = "\nSEQUENCE (tie on at the first peg, and read along each row)\n"
@@ -68,7 +71,7 @@ pub fn instructions(loom: Loom) -> Text {
 fn introduction(loom: Loom) -> Text {
   "One Thread, Many Pegs\n\n"
     + "This takes a board {board.side} mm square, {loom.pegs.size.with_noun("peg")}, and {meters_used(loom)} m of thread\n"
-    + "that's {(F64(loom.gauge) / 1000.0).to_fixed(2)} mm thick, with some to spare for the turns around the pegs.\n"
+    + "that's {(F64(loom.gauge) / 1000.0).to_fixed(2)} mm thick. {allow_for_turns}\n"
 }
 
 // Each row is a line, and each number has at least one space before it.

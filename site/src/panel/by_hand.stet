@@ -29,6 +29,7 @@ pub view ByHand(step: Int) {
   <section aria-label="Steps">
     <p>
       "Set {studio.loom.pegs.size.with_noun("peg")} by the template, and follow the numbers with {pattern.meters_used(studio.loom).with_commas()} m of thread."
+      " {pattern.allow_for_turns}"
     </p>
     <div class="controls step">
       <button
