@@ -11,9 +11,18 @@ One thread skips among the pegs of a wooden frame. From each peg it takes the ch
 - **Choose a frame or trace your own,** set and pull pegs, and choose where the thread is tied on.
 - **Make it by hand.** Step through the peg sequence on the board, and download it with a full-size template.
 
+## Questions for the owner
+
+The brief doesn't settle these. Each says what the page does today.
+
+- **Should a piece outlast a reload?** Nothing is kept, and there's no warning. The browser could save it, which matters most to someone who spends days making one by hand.
+- **Should the guide keep a person's place?** It always opens at the last chord, so a look at the studio loses the step, and swaps the tool for Paint. If the piece is one of the tour's, twelve seconds there also replaces it. Opening the guide could end the tour, and the step could be kept.
+- **Should unwinding have an Undo?** Unwind, a thickness, a spool, a tie or a single peg takes the thread off for good, as does a new frame if the old one was ready-made. A web that was painted while it wound doesn't come out the same again. With Tie on, even a click on the wall does it.
+- **Should the board work from a keyboard?** The panel does. But the four brushes, setting and pulling pegs, tracing a frame, tying on, zooming and panning all need a pointer. Arrow keys could move a cursor.
+
 ## The rules
 
-The board is 512 mm square, in cells of 2 mm. Each cell has the light that the drawing wants, the light that the thread has left, and a weight. The *mismatch* adds up the squares of the differences inside the frame, by weight. A move is *legal* if its chord is at least 20 mm long and hasn't been wound in either direction.
+The board is 512 mm square, in cells of 2 mm. Each cell has the light that the drawing wants, the light that the thread has left, and a weight. The *mismatch* adds up the squares of the differences inside the frame, by weight. A move is *legal* if its chord, rounded up, is at least 20 mm long and hasn't been wound in either direction.
 
 These are **proved** of the loom, in site/src/rules, for any pegs, drawing and spool:
 
@@ -49,16 +58,15 @@ No test listens to the sound. The shaders have only been run on a software GPU.
 ## Where the brief was silent
 
 - A spool that can't pay for the best chord stops the thread, which doesn't settle for a cheaper one. So topping it up gives what a longer spool would have.
-- A halted thread looks again after each touch of a brush. It never jumps to another peg, so paint that it can't reach with a helpful chord stays unwound.
+- A halted thread looks again after each touch of a brush. It never jumps to another peg, so paint that it can't reach with a helpful chord stays unwound. On a blank cloth, one dab of a small brush isn't enough to draw it, but a short stroke is.
 - Changing the pegs, the frame, the picture, the thickness or the spool's size unwinds the thread. A dye is only for show.
 - The thread stays tied where the artist tied it. It goes back to peg 1 if its own peg is pulled, or if a new frame or a new number of pegs replaces them all.
-- When the artist's own drawing, frame or pegs are replaced, Undo is offered for ten seconds. It puts back the whole piece as it was, with its wound thread and dye, and makes the same offer for any work that it replaces in turn.
+- When the artist's own drawing, frame or pegs are replaced, Undo is offered for ten seconds. It puts back the whole piece as it was, with its wound thread and dye, though not a pause. It makes the same offer for any work that it replaces in turn.
 - The piece holds still while the guide is open. A photo that's dropped then, or an Undo, closes the guide and puts up that piece.
 - Paint adds some weight as well as darkness, since a thin stroke would hardly draw the thread otherwise. Erasing takes the extra weight off. The ready-made pictures come with their eyes and the like already stressed.
 - A traced line may cross itself, and the frame holds all that it goes around.
 - Cells outside the frame count for nothing, so a chord may cross a notch in it. They keep their paint and weight for the next frame.
 - The screen draws a sparse web bolder than it is, and adds contrast. A real one will look softer.
-- Nothing is kept after a reload.
 
 ## The code
 
