@@ -17,7 +17,7 @@ The brief doesn't settle these. Each says what the page does today.
 
 - **Should a piece outlast a reload?** Nothing is kept, and there's no warning. The browser could save it, which matters most to someone who spends days making one by hand.
 - **Should the guide keep a person's place?** It always opens at the last chord, so a look at the studio loses the step, and swaps the tool for Paint. If the piece is one of the tour's, twelve seconds there also replaces it. Opening the guide could end the tour, and the step could be kept.
-- **Should unwinding have an Undo?** Unwind, a thickness, a spool, a tie or a single peg takes the thread off for good, as does a new frame if the old one was ready-made. A web that was painted while it wound doesn't come out the same again. With Tie on, even a click on the wall does it.
+- **Should unwinding have an Undo?** Unwind, a new thickness, spool or tie, and setting or pulling a peg all take the thread off for good. So does a new frame, if the old one was ready-made. A web that was painted while it wound doesn't come out the same again. With Tie on, even a click on the wall does it.
 - **Should the board work from a keyboard?** The panel does. But the four brushes, setting and pulling pegs, tracing a frame, tying on, zooming and panning all need a pointer. Arrow keys could move a cursor.
 
 ## The rules
