@@ -14,12 +14,23 @@ pub fn open_studio(width: Int = 900, height: Int = 520) -> BrowserTab {
   tab
 }
 
-// This has no GPU, for the tests that only read the panel.
-pub fn open_with_few_pegs() -> BrowserTab {
+// These two have no GPU, for the tests that only read the panel.
+pub fn open_with_all_pegs() -> BrowserTab {
   tab = open_tab("/")
   tab.set_frame_rate(10)
+  tab
+}
+
+pub fn open_with_few_pegs() -> BrowserTab {
+  tab = open_with_all_pegs()
   tab.type("Number of pegs", "24")
   tab
+}
+
+// Winds at the fast pace until the thread halts.
+pub fn finish(tab: BrowserTab) {
+  tab.click("Fast")
+  expect becomes_true(60s, () => not status(tab).starts_with("Choosing"))
 }
 
 // Drawing in software is slow, so the page only draws when a test is about to look.
@@ -84,6 +95,9 @@ pub fn chord_count(tab: BrowserTab) -> Int {
 }
 
 pub fn status(tab: BrowserTab) -> Text { tab.texts(css(".report p"))[0] }
+
+// What the guide says to do, and which chord that is.
+pub fn step_shown(tab: BrowserTab) -> List<Text> { tab.texts(css(".step strong, .step small")) }
 
 // Downloads the sequence from the guide, which has to be open.
 pub fn download_pattern(tab: BrowserTab) -> Reading {

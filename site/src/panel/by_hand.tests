@@ -1,7 +1,10 @@
 import shading { Vec2, vec2 }
-import test_tabs { BrowserTab, css, wait }
+import test_tabs { BoundingBox, BrowserTab, css, wait }
 import ../frame { center_of }
-import ../looking { color_at, download_pattern, is_ember, look, on_canvas, open_studio }
+import ../looking {
+  color_at, download_pattern, finish, is_ember, look, on_canvas, open_studio, open_with_all_pegs,
+  step_shown,
+}
 import ../reading { read_pattern }
 import ../rules/board { Peg }
 
@@ -114,5 +117,36 @@ test "each number on the board is nearest to its own peg" {
     (x, y) = (label.x + label.width / 2.0, label.y + label.height / 2.0)
     distances = dots.map(dot => (dot.0 - x).hypot(dot.1 - y))
     expect distances.count(distance => distance <= distances[number - 1]) == 1
+  }
+}
+
+fn mark() -> Text { css("#sequence [aria-pressed=true]") }
+
+fn is_inside(inner: BoundingBox, outer: BoundingBox) -> Bool {
+  outer.x <= inner.x
+    and inner.x + inner.width <= outer.x + outer.width
+    and outer.y <= inner.y
+    and inner.y + inner.height <= outer.y + outer.height
+}
+
+test "the list shows the marked number all through the cat in the heart" {
+  set_time_limit(10m)
+  tab = open_with_all_pegs()
+  tab.click("Cat")
+  tab.click("Heart")
+  finish(tab)
+  tab.click("Make it by hand")
+  for (width, height) in [(1280, 800), (390, 844)] {
+    tab.resize(width, height)
+    for chord in [40, 41, 2000, 0, 3347] {
+      if chord == 41 { tab.click("Next chord") } else { tab.type("Chord", "{chord}") }
+      wait(200ms)
+      expect step_shown(tab)[1] == "Chord {chord.with_commas()} of 3,347"
+      if chord == 40 {
+        expect step_shown(tab)[0] == "73 → 204" and tab.texts(mark()) == ["204"]
+      }
+
+      expect is_inside(tab.bounding_box(mark()), tab.bounding_box(css("#sequence")))
+    }
   }
 }
