@@ -1,9 +1,10 @@
+import random
 import shading { Vec2, vec2 }
 import test_tabs { BoundingBox, BrowserTab, css, wait }
 import ../frame { center_of }
 import ../looking {
-  color_at, download_pattern, finish, is_ember, look, on_canvas, open_studio, open_with_all_pegs,
-  step_shown,
+  chord_count, color_at, download_pattern, finish, is_ember, look, on_canvas, open_studio,
+  open_with_all_pegs, step_shown,
 }
 import ../reading { read_pattern }
 import ../rules/board { Peg }
@@ -147,6 +148,56 @@ test "the list shows the marked number all through the cat in the heart" {
       }
 
       expect is_inside(tab.bounding_box(mark()), tab.bounding_box(css("#sequence")))
+    }
+  }
+}
+
+// The peg to go to is the one that's marked, and nothing clips or covers it.
+fn expect_mark_in_view(tab: BrowserTab) {
+  wait(200ms)
+  expect tab.texts(mark()) == [step_shown(tab)[0].cut_last(' ').1 else panic("it ends with a peg")]
+  box = tab.bounding_box(mark())
+  for around in ["#sequence", "[role=tabpanel]", "html"] {
+    expect is_inside(box, tab.bounding_box(css(around)))
+  }
+
+  if tab.is_visible("Undo") { expect not box.overlaps(tab.bounding_box(css(".toasts"))) }
+}
+
+// Clicks just inside the list's top edge, where a row may be partly hidden.
+fn click_top_row(tab: BrowserTab) {
+  tab.point_at(css("#sequence"), 10.0, 4.0)
+  tab.pointer_down()
+  tab.pointer_up()
+}
+
+test "the marked number is in view whenever the guide opens or steps, in any window" {
+  set_time_limit(10m)
+  (width, height) = each((1280, 800), (390, 844), (375, 667), (320, 568), (667, 320))
+  tab = open_with_all_pegs()
+  tab.resize(width, height)
+  tab.type("Number of pegs", "60")
+
+  // This leaves an offer of Undo on the screen.
+  tab.click(css("canvas"))
+  tab.click("Cat")
+  finish(tab)
+  count = chord_count(tab)
+  expect count > 400 and tab.is_visible("Undo")
+  tab.click("Make it by hand")
+  expect_mark_in_view(tab)
+
+  var dice = random.new(u64(width))
+  for round in 0..8 {
+    tab.type("Chord", "{if round == 0 { 0 } else { dice.below(count) }}")
+    expect_mark_in_view(tab)
+    for control in ["Next chord", "Previous chord", "the list", "Studio"] {
+      // A person may have scrolled the list to anywhere since the last step.
+      tab.scroll_by(css("#sequence"), 0.0, F64(dice.below(4000) - 2000))
+      wait(200ms)
+      if control == "the list" { click_top_row(tab) } else { tab.click(control) }
+      if control == "Studio" { tab.click("Make it by hand") }
+      expect_mark_in_view(tab)
     }
   }
 }
