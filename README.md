@@ -50,6 +50,7 @@ Each of those is about one call that returns. No proof says that the page can't 
 - That the page stays paused, with Look in the hand, for as long as the guide is open. That's checked after every event in every page test.
 - That a chord hides the right share of its cells, how far one touch of a brush moves a cell, and that a stroke's touches land where the pointer went.
 - That Undo is offered whenever the artist's own work is replaced, and puts all of it back.
+- That the peg to go to is the one marked in the guide's list, and is wholly in view whenever the guide opens or steps. That's tried in five windows, from a desktop's to a small phone's.
 - That each peg's number, on the template and on the board, is nearer to that peg than to any other.
 - That the page keeps winding until the loom refuses, that the tour ends once the artist changes the piece, and all the rest: frames, placing pegs, photos, the template, and what else is drawn.
 

@@ -88,5 +88,10 @@ aside p { margin: 0; font-size: 13px; line-height: 1.35; color: var(--muted-fore
 @media (max-width: 720px) and (orientation: portrait) {
   main { grid-template: minmax(0, 62fr) minmax(0, 38fr) / minmax(0, 1fr); }
   aside { border-left: 0; }
+
+  /* The guide's list fits in the panel along with the step, and no toast covers it. */
+  #sequence { min-height: clamp(56px, 38dvh - 170px, 104px); }
+  .toasts { --toasts-inset: 1rem auto auto 1rem; }
+
   .ticker { bottom: 0; mask-image: linear-gradient(to left, black 30%, transparent 220px); }
 }

@@ -9,7 +9,21 @@ import ../studio
 
 fn go_to(chord: Int) {
   guide.go_to(chord)
-  Window.scroll_to_row("sequence", "{(guide.step else 0) / row_length}", 52.0)
+  show_in_list(chord)
+}
+
+// The chord's row goes second from the top. In a small window, the panel has to scroll as well.
+fn show_in_list(chord: Int) {
+  Window.scroll_to_row("sequence", "{chord / row_length}", -26.0)
+  Window.scroll_into_view("step")
+  Window.scroll_into_view("sequence")
+}
+
+// This scrolls no more than it has to, so that the number stays under the pointer.
+fn pick_from_list(chord: Int) {
+  guide.go_to(chord)
+  Window.reveal_row("sequence", "{chord / row_length}")
+  Window.scroll_into_view("sequence")
 }
 
 pub view ByHand(step: Int) {
@@ -31,7 +45,7 @@ pub view ByHand(step: Int) {
       "Set {studio.loom.pegs.size.with_noun("peg")} by the template, and follow the numbers with {pattern.meters_used(studio.loom).with_commas()} m of thread."
       " {pattern.allow_for_turns}"
     </p>
-    <div class="controls step">
+    <div id="step" class="controls step">
       <button
         class="icon"
         aria-label="Previous chord"
@@ -73,7 +87,7 @@ pub view ByHand(step: Int) {
 view Sequence(step: Int) {
   live rows = pattern.rows(studio.loom.route)
 
-  <div id="sequence" role="group" aria-label="Peg sequence" on.mount={go_to(step)}>
+  <div id="sequence" role="group" aria-label="Peg sequence" on.mount={show_in_list(step)}>
     for row, numbers in @rows key row row_height 26 {
       <div class="numbers">
         for column, number in numbers key column {
@@ -82,7 +96,7 @@ view Sequence(step: Int) {
             class="plain"
             class.done={chord < step}
             aria-pressed={chord == step}
-            on.click={guide.go_to(chord)}
+            on.click={pick_from_list(chord)}
           >
             {number}
           </button>

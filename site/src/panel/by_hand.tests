@@ -3,8 +3,8 @@ import shading { Vec2, vec2 }
 import test_tabs { BoundingBox, BrowserTab, css, wait }
 import ../frame { center_of }
 import ../looking {
-  chord_count, color_at, download_pattern, finish, is_ember, look, on_canvas, open_studio,
-  open_with_all_pegs, step_shown,
+  chord_count, color_at, download_pattern, drag_through, finish, is_ember, look, on_canvas,
+  open_studio, open_with_all_pegs, step_shown,
 }
 import ../reading { read_pattern }
 import ../rules/board { Peg }
@@ -176,10 +176,10 @@ test "the marked number is in view whenever the guide opens or steps, in any win
   (width, height) = each((1280, 800), (390, 844), (375, 667), (320, 568), (667, 320))
   tab = open_with_all_pegs()
   tab.resize(width, height)
-  tab.type("Number of pegs", "60")
+  tab.type("Number of pegs", "48")
 
   // This leaves an offer of Undo on the screen.
-  tab.click(css("canvas"))
+  drag_through(tab, [vec2(256, 100)])
   tab.click("Cat")
   finish(tab)
   count = chord_count(tab)
