@@ -1,7 +1,10 @@
 import shading { vec2 }
 import test_tabs { BrowserTab, becomes_true, css, wait }
 import ./darkroom { banded_photo }
-import ./looking { chord_count, download_pattern, drag_through, open_with_few_pegs, status }
+import ./looking {
+  chord_count, download_pattern, drag_through, finish, open_with_all_pegs, open_with_few_pegs,
+  peek_at_guide, status, take_place,
+}
 
 with test_tabs
 
@@ -100,4 +103,39 @@ test "bringing back a replaced drawing closes the guide too" {
   expect tab.attribute("Cat", "aria-pressed") == "false"
   wait(2s)
   expect chord_count(tab) > 0
+}
+
+test "a long look at the studio loses neither the first picture nor the place in it" {
+  set_time_limit(10m)
+  tab = open_with_all_pegs()
+  finish(tab)
+  expect chord_count(tab) == 2546 and status(tab).contains("Another picture follows")
+  take_place(tab, 40)
+  wait(30s)
+  expect chord_count(tab) == 2546 and not status(tab).contains("Another picture follows")
+  expect peek_at_guide(tab) == ["130 → 260", "Chord 40 of 2,546"]
+}
+
+fn top_up(tab: BrowserTab) -> Text {
+  before = chord_count(tab)
+  tab.click("Add 250 m")
+  finish(tab)
+  expect chord_count(tab) > before
+  chord_count(tab).with_commas()
+}
+
+test "the guide gives the tool back, and follows the last chord until a step is chosen" {
+  set_time_limit(10m)
+  tab = open_with_all_pegs()
+  tab.click("Cat")
+  tab.type("Spool", "100 m")
+  finish(tab)
+  tab.click("Erase")
+  _ = peek_at_guide(tab)
+  expect tab.attribute("Erase", "aria-pressed") == "true"
+  longer = top_up(tab)
+  expect peek_at_guide(tab)[1] == "Chord {longer} of {longer}"
+  take_place(tab, 40)
+  longest = top_up(tab)
+  expect peek_at_guide(tab)[1] == "Chord 40 of {longest}"
 }

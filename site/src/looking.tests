@@ -114,3 +114,18 @@ pub fn fetch_pattern(tab: BrowserTab) -> Reading {
   tab.click("Studio")
   reading
 }
+
+// Gives the piece a place, and comes back to the studio.
+pub fn take_place(tab: BrowserTab, chord: Int) {
+  tab.click("Make it by hand")
+  tab.type("Chord", "{chord}")
+  tab.click("Studio")
+}
+
+// Sees where the guide opens, and comes back.
+pub fn peek_at_guide(tab: BrowserTab) -> List<Text> {
+  tab.click("Make it by hand")
+  shown = step_shown(tab)
+  tab.click("Studio")
+  shown
+}
