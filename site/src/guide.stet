@@ -1,6 +1,7 @@
 // The guide takes a person through the wound piece a chord at a time, as they make it by hand.
 import ./hand
 import ./studio
+import ./tour
 
 var chosen_step: Int? = none
 var was_paused = false
@@ -17,6 +18,7 @@ tested claim if @chosen_step is some(chosen) {
 pub fn open() {
   claim identical(studio.loom, old studio.loom) and @step == studio.loom.chord_count()
   claim studio.is_paused and hand.tool == :look
+  claim not tour.is_running
 
   @was_paused = studio.is_paused
   studio.set_paused(true)

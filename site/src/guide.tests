@@ -1,9 +1,11 @@
+import random
 import shading { vec2 }
-import test_tabs { BrowserTab, becomes_true, css, wait }
+import test_tabs { BrowserTab, becomes_true, css, role, wait }
 import ./darkroom { banded_photo }
+import ./hand { Tool }
 import ./looking {
   chord_count, download_pattern, drag_through, finish, open_with_all_pegs, open_with_few_pegs,
-  peek_at_guide, status, take_place,
+  peek_at_guide, status, step_shown, take_place,
 }
 
 with test_tabs
@@ -138,4 +140,73 @@ test "the guide gives the tool back, and follows the last chord until a step is 
   take_place(tab, 40)
   longest = top_up(tab)
   expect peek_at_guide(tab)[1] == "Chord 40 of {longest}"
+}
+
+// None of this takes the thread off.
+fn potter_about(tab: BrowserTab, roll: Int) {
+  tab.click(["Paint", "Erase", "Stress", "Relax", "Look"][roll % 5])
+  drag_through(tab, [vec2(100, 150 + F32(roll)), vec2(400, 350 - F32(roll))])
+  tab.click(["Slow", "Steady", "Fast", "Madder"][roll % 4])
+  if tab.is_visible("Add 250 m") { tab.click("Add 250 m") }
+  wait(1s)
+}
+
+// Returns the chord that was chosen.
+fn choose_a_step(tab: BrowserTab, from: Int, count: Int, roll: Int) -> Int {
+  match roll % 4 {
+    0 if from < count => {
+      tab.click("Next chord")
+      from + 1
+    }
+    1 if from > 0 => {
+      tab.click("Previous chord")
+      from - 1
+    }
+    2 => {
+      tab.click(css(".numbers:has([aria-pressed=true]) button:first-of-type"))
+      from / 8 * 8
+    }
+    else => {
+      chord = (from + 1 + roll % count) % (count + 1)
+      tab.type("Chord", "{chord}")
+      chord
+    }
+  }
+}
+
+test "the place moves only when a step is chosen, and goes only with the thread" {
+  set_time_limit(10m)
+  var dice = random.new(each(1, 2)), place: Int? = none
+  tab = open_with_few_pegs()
+  tab.type("Spool", "100 m")
+  for _ in 0..20 {
+    if dice.below(4) == 0 {
+      tab.click(["Unwind", "Cat", "Heart", "Show me another"][dice.below(4)])
+      place = none
+    }
+
+    potter_about(tab, dice.below(200))
+    (tool, count) = (Tool.all[dice.below(Tool.all.size)].label, chord_count(tab))
+    tab.click(role(:button, tool))
+    tab.click("Make it by hand")
+    expect step_shown(tab)[1] == "Chord {place else count} of {count}"
+    if dice.below(2) == 0 {
+      place = choose_a_step(tab, place else count, count, dice.below(200))
+    }
+
+    tab.click("Studio")
+    expect tab.texts(css(".tools [aria-pressed=true]")) == [tool]
+  }
+}
+
+test "opening the guide ends the tour, and 'Show me another' starts it again" {
+  set_time_limit(2m)
+  tab = open_with_few_pegs()
+  for _ in 0..2 {
+    tab.click("Show me another")
+    finish(tab)
+    expect status(tab).ends_with("Another picture follows, unless you paint.")
+    _ = peek_at_guide(tab)
+    expect status(tab).ends_with("Paint, and it may go on.")
+  }
 }
