@@ -16,7 +16,6 @@ One thread skips among the pegs of a wooden frame. From each peg it takes the ch
 The brief doesn't settle these. Each says what the page does today.
 
 - **Should a piece outlast a reload?** Nothing is kept, and there's no warning. The browser could save it, which matters most to someone who spends days making one by hand.
-- **Should the guide keep a person's place?** It always opens at the last chord, so a look at the studio loses the step, and swaps the tool for Paint. If the piece is one of the tour's, twelve seconds there also replaces it. Opening the guide could end the tour, and the step could be kept.
 - **Should unwinding have an Undo?** Unwind, a new thickness, spool or tie, and setting or pulling a peg all take the thread off for good. So does a new frame, if the old one was ready-made. A web that was painted while it wound doesn't come out the same again. With Tie on, even a click on the wall does it.
 - **Should the board work from a keyboard?** The panel does. But the four brushes, setting and pulling pegs, tracing a frame, tying on, zooming and panning all need a pointer. Arrow keys could move a cursor.
 
@@ -63,6 +62,8 @@ No test listens to the sound. The shaders have only been run on a software GPU.
 - Changing the pegs, the frame, the picture, the thickness or the spool's size unwinds the thread. A dye is only for show.
 - The thread stays tied where the artist tied it. It goes back to peg 1 if its own peg is pulled, or if a new frame or a new number of pegs replaces them all.
 - When the artist's own drawing, frame or pegs are replaced, Undo is offered for ten seconds. It puts back the whole piece as it was, with its wound thread and dye, though not a pause. It makes the same offer for any work that it replaces in turn.
+- Choosing a step in the guide, by the buttons, the slider or the list, gives the piece a *place*, and the guide reopens there. A piece with no place opens at its last chord. Taking the thread off clears the place.
+- Opening the guide ends the tour, and "Show me another" starts it again. Closing the guide gives back the tool that was in the hand.
 - The piece holds still while the guide is open. A photo that's dropped then, or an Undo, closes the guide and puts up that piece.
 - Paint adds some weight as well as darkness, since a thin stroke would hardly draw the thread otherwise. Erasing takes the extra weight off. The ready-made pictures come with their eyes and the like already stressed.
 - A traced line may cross itself, and the frame holds all that it goes around.

@@ -11,10 +11,14 @@ import ./darkroom
 import ./guide
 import ./hand
 import ./harp
+import ./panel/by_hand
 import ./panel/panel { Panel }
 import ./scene/scene { Scene }
 import ./studio
 import ./tour
+
+// Nothing gives a piece a place, or moves it, but a step that's chosen in the guide's panel.
+claim never uses studio.set_place except [by_hand.go_to, by_hand.pick_from_list]
 
 var screen: HTMLCanvasElement? = none
 var window_size = vec2(1, 1)

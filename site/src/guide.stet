@@ -1,44 +1,60 @@
 // The guide takes a person through the wound piece a chord at a time, as they make it by hand.
-import ./hand
+import ./hand { Tool }
 import ./studio
 import ./tour
 
-var chosen_step: Int? = none
+var is_open = false
 var was_paused = false
+var tool_put_down = Tool.paint
 
 // How many chords to show, or none if the guide is closed.
-pub live step = @chosen_step.map(chosen => min(chosen, studio.loom.chord_count()))
+pub live step: Int? = if @is_open {
+  min(studio.place else studio.loom.chord_count(), studio.loom.chord_count())
+} else {
+  none
+}
 
 // The piece has to hold still while it's being copied, so the thread waits and the pointer only
-// looks. This is checked after every event in every test of the page.
-tested claim if @chosen_step is some(chosen) {
-  studio.is_paused and hand.tool == :look and chosen <= studio.loom.chord_count()
+// looks. These are checked after every event in every test of the page.
+tested claim if @is_open { studio.is_paused and hand.tool == :look }
+
+tested claim if studio.place is some(place) {
+  place <= studio.loom.chord_count() and not tour.is_running
 }
 
 pub fn open() {
-  claim identical(studio.loom, old studio.loom) and @step == studio.loom.chord_count()
-  claim studio.is_paused and hand.tool == :look
+  claim identical(studio.loom, old studio.loom) and studio.place == old studio.place
+  claim match studio.place {
+    some(place) => if place <= studio.loom.chord_count() { @step == place }
+    none => @step == studio.loom.chord_count()
+  }
+
+  claim studio.is_paused and hand.tool == :look and @tool_put_down == old hand.tool
   claim not tour.is_running
 
-  @was_paused = studio.is_paused
+  (@is_open, @was_paused, @tool_put_down) = (true, studio.is_paused, hand.tool)
   studio.set_paused(true)
   hand.choose(:look)
-  @chosen_step = studio.loom.chord_count()
+  tour.end()
 }
 
 pub fn close() {
   claim identical(studio.loom, old studio.loom) and @step is none
+  claim studio.place == old studio.place
+  claim hand.tool == old (if @is_open { @tool_put_down } else { hand.tool })
 
-  if @chosen_step is none { return }
+  if not @is_open { return }
   studio.set_paused(@was_paused)
-  hand.choose(:paint)
-  @chosen_step = none
+  hand.choose(@tool_put_down)
+  @is_open = false
 }
 
 pub fn go_to(chord: Int) {
   claim identical(studio.loom, old studio.loom)
   claim studio.is_paused == old studio.is_paused and hand.tool == old hand.tool
-  claim if 0 <= chord <= studio.loom.chord_count() { @step == chord }
+  claim if 0 <= chord <= studio.loom.chord_count() {
+    studio.place == chord and (@step == chord or not @is_open)
+  }
 
-  @chosen_step = chord.clamp(0, studio.loom.chord_count())
+  studio.set_place(chord.clamp(0, studio.loom.chord_count()))
 }

@@ -145,7 +145,7 @@ test "the guide gives the tool back, and follows the last chord until a step is 
 // None of this takes the thread off.
 fn potter_about(tab: BrowserTab, roll: Int) {
   tab.click(["Paint", "Erase", "Stress", "Relax", "Look"][roll % 5])
-  drag_through(tab, [vec2(100, 150 + F32(roll)), vec2(400, 350 - F32(roll))])
+  drag_through(tab, [vec2(150 + F32(roll), 100), vec2(350 - F32(roll), 400)])
   tab.click(["Slow", "Steady", "Fast", "Madder"][roll % 4])
   if tab.is_visible("Add 250 m") { tab.click("Add 250 m") }
   wait(1s)

@@ -20,6 +20,7 @@ pub data Piece {
   frame: Frame,
   loom: Loom,
   winder: Winder,
+  place: Size?,
 }
 
 // A loom that has a full reel of this thread.
@@ -43,6 +44,7 @@ pub spec fn Piece.is_ready_to_wind(self) -> Bool {
     and @loom.spool == @reel.meters * 1000
     and @winder.halt is none
     and @winder.wound_at.is_empty()
+    and @place is none
 }
 
 // The piece started again on another drawing, with the same pegs.
@@ -51,7 +53,7 @@ pub fn Piece.with_drawing(self, picture: Picture?, drawing: [Cell]) -> Piece {
   claim result.is_ready_to_wind()
 
   loom = strung(@loom.pegs, @loom.route[0], @frame.fit(drawing), @thickness, @reel)
-  Piece { ..self, picture, loom, winder: Winder() }
+  Piece { ..self, picture, loom, winder: Winder(), place: none }
 }
 
 // The piece started again with new pegs all around this frame, and tied on at the first.
@@ -60,7 +62,7 @@ pub fn Piece.with_frame(self, shape: Shape?, frame: Frame) -> Piece {
   claim result.is_ready_to_wind()
 
   loom = strung(frame.pegs(@peg_count), 0, frame.fit(@loom.cloth.cells), @thickness, @reel)
-  Piece { ..self, shape, frame, loom, winder: Winder() }
+  Piece { ..self, shape, frame, loom, winder: Winder(), place: none }
 }
 
 // Whether the other piece lacks a drawing, a frame or pegs that the artist made. What's ready-made

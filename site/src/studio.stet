@@ -31,6 +31,9 @@ pub var loom =
 
 pub var winder = Winder()
 
+// The chord that a person has got to in making the piece by hand, once they've chosen one.
+pub var place: Size? = none
+
 // This goes up whenever the drawing changes.
 pub var edition = 0
 
@@ -43,6 +46,7 @@ pub var brushed_at: F32? = none
 
 pub fn advance(seconds: F32) {
   claim if @is_paused { identical(@loom, old @loom) } else { @loom.continues(old @loom) }
+  claim @place == old @place
 
   @clock += F64(seconds)
   if @is_paused {
@@ -70,16 +74,18 @@ pub fn choose_dye(chosen: Dye) {
   @dye = chosen
 }
 
+pub fn set_place(chord: Size) { @place = chord }
+
 pub fn top_up() {
   claim @loom.has_same_thread(old @loom) and @winder.halt is none
-  claim @loom.spool == old @loom.spool + top_up_meters * 1000
+  claim @loom.spool == old @loom.spool + top_up_meters * 1000 and @place == old @place
 
   @loom.add_thread(top_up_meters * 1000)
   @winder.wake()
 }
 
 pub fn brush(dabs: [Dab]) {
-  claim @loom.has_same_thread(old @loom) and @loom.spool == old @loom.spool
+  claim @loom.has_same_thread(old @loom) and @loom.spool == old @loom.spool and @place == old @place
 
   // A halted thread looks again, since the brush may have given it somewhere to go.
   claim dabs.is_empty() or @winder.halt is none
@@ -100,9 +106,10 @@ fn restring(pegs: List<Peg>, start: Int, drawing: [Cell]) {
   claim @loom.pegs == pegs and @loom.route == [start] and has_drawing(@loom.cloth.cells, drawing)
   claim @loom.gauge == @thickness.gauge and @loom.spool == @reel.meters * 1000
   claim @edition > old @edition and @winder.halt is none and @winder.wound_at.is_empty()
+  claim @place is none
 
   @loom = strung(pegs, start, @frame.fit(drawing), @thickness, @reel)
-  @winder = Winder()
+  (@winder, @place) = (Winder(), none)
   @edition += 1
 }
 
@@ -198,11 +205,12 @@ fn on_easel() -> Piece {
     frame: @frame,
     loom: @loom,
     winder: @winder,
+    place: @place,
   }
 }
 
 fn replace_piece(next: Piece) {
-  claim identical(@loom, next.loom) and identical(@winder, next.winder)
+  claim identical(@loom, next.loom) and identical(@winder, next.winder) and @place == next.place
   claim @edition > old @edition and guide.step is none
 
   (was, next_edition) = (on_easel(), @edition + 1)
@@ -212,7 +220,7 @@ fn replace_piece(next: Piece) {
   guide.close()
   (@picture, @shape, @peg_count, @frame) = (next.picture, next.shape, next.peg_count, next.frame)
   (@thickness, @dye, @reel) = (next.thickness, next.dye, next.reel)
-  (@loom, @winder, @edition) = (next.loom, next.winder, next_edition)
+  (@loom, @winder, @place, @edition) = (next.loom, next.winder, next.place, next_edition)
 }
 
 // Undo is a replacement too, so it offers to bring back whatever has been made since.

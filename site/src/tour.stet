@@ -1,5 +1,5 @@
 // Left alone, the studio winds one picture after another. The tour ends as soon as the artist
-// changes the piece, so it never takes down anyone's own work.
+// changes the piece or opens the guide, so it never takes down anyone's own work.
 import shading { smoothstep }
 import ./dye { Dye }
 import ./frame { Shape }
@@ -25,11 +25,11 @@ const exhibits: List<(Picture, Shape, Dye)> = [
 
 var exhibit = 0
 
-// The studio's edition when the tour hung this exhibit.
-var edition = 0
+// The studio's edition when the tour hung this exhibit, or none if the tour has been ended since.
+var edition: Int? = 0
 var seconds_finished: F32 = 0
 
-pub live is_running = studio.edition == @edition
+pub live is_running = @edition == studio.edition
 
 // How many chords are still showing, while a finished picture is being taken down.
 pub live unwinding: Int? = if @is_running and @seconds_finished > admiring_seconds {
@@ -62,3 +62,5 @@ pub fn show_next() {
   studio.set_paused(false)
   (@edition, @seconds_finished) = (studio.edition, 0)
 }
+
+pub fn end() { @edition = none }
