@@ -65,6 +65,37 @@ pub fn drag_through(tab: BrowserTab, places: [Vec2]) {
   tab.pointer_up()
 }
 
+pub fn drag_slowly_through(tab: BrowserTab, places: [Vec2], pause: Duration) {
+  for k, place in places {
+    point_at(tab, place)
+    if k == 0 { tab.pointer_down() }
+    wait(pause)
+  }
+
+  tab.pointer_up()
+}
+
+// Takes hold of the slider's thumb at the first of these counts, and lets go at the last.
+pub fn drag_peg_slider(tab: BrowserTab, counts: [Int], pause: Duration) {
+  tab.hover("Number of pegs")
+  (box, thumb) = (tab.bounding_box("Number of pegs"), 16.0)
+  for k, count in counts {
+    x = thumb / 2.0 + (box.width - thumb) * F64(count - 12) / 288.0
+    tab.point_at("Number of pegs", x, box.height / 2.0)
+    if k == 0 { tab.pointer_down() }
+
+    // A hand seldom stays on the track.
+    tab.point_at("Number of pegs", x, -40.0)
+    wait(pause)
+  }
+
+  tab.pointer_up()
+}
+
+pub fn dismiss_any_offer(tab: BrowserTab) {
+  if tab.is_visible("Undo") { tab.click("Dismiss") }
+}
+
 // How light a small patch is, from 0 to 255.
 pub fn light_at(tab: BrowserTab, place: Vec2) -> Int {
   List.filled_by(9, k => color_at(tab, place + vec2(F32(k % 3 - 1), F32(k / 3 - 1)) * 3).g).sum()
