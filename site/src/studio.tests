@@ -1,8 +1,11 @@
 import shading { vec2 }
 import test_tabs { BrowserTab, becomes_true, css, role, wait }
 import ./darkroom { banded_photo }
-import ./frame { center_of }
-import ./looking { chord_count, fetch_pattern, figures, drag_through, open_with_few_pegs }
+import ./frame { center_of, middle }
+import ./looking {
+  chord_count, dismiss_any_offer, drag_peg_slider, drag_slowly_through, drag_through, fetch_pattern,
+  figures, on_canvas, open_with_few_pegs, peek_at_guide, take_place,
+}
 import ./reading { Reading }
 
 with test_tabs
@@ -121,15 +124,22 @@ test "a peg that was set by hand can be brought back after a click on the frame'
   expect tab.is_visible("25 pegs")
 }
 
-type Work = drawing | frame | pegs
+type Work = drawing | frame | pegs | place
 
 fn make(tab: BrowserTab, work: Work) {
   match work {
     :drawing => paint_a_stroke(tab)
     :frame => trace_triangle(tab)
     :pegs => set_a_peg(tab)
+    :place => {
+      wind_a_little(tab)
+      take_place(tab, 1)
+    }
   }
 }
+
+// These take the thread off, and replace nothing else.
+const unwinders: List<Text> = ["Unwind", "Thickness", "Spool", "a tie", "a new peg", "a pulled peg"]
 
 // Every control that takes this work away.
 fn replacers_of(work: Work) -> List<Text> {
@@ -138,7 +148,12 @@ fn replacers_of(work: Work) -> List<Text> {
     :drawing => Picture.all.map(picture => "{picture.label}") + ["a photo", "Show me another"]
     :frame => shapes + ["a new loop", "Show me another"]
     :pegs => shapes + ["a new loop", "the slider", "Show me another"]
+    :place => thread_takers()
   }
+}
+
+fn thread_takers() -> List<Text> {
+  unwinders + ["Heart", "a new loop", "the slider", "Cat", "a photo", "Show me another"]
 }
 
 fn use_control(tab: BrowserTab, control: Str) {
@@ -153,6 +168,17 @@ fn use_control(tab: BrowserTab, control: Str) {
       drag_through(tab, [vec2(300, 300), vec2(450, 300), vec2(450, 450), vec2(300, 450)])
     }
     "the slider" => for count in ["36", "48"] { tab.type("Number of pegs", count) }
+    "Thickness" => tab.type(control, "Bold")
+    "Spool" => tab.type(control, "500 m")
+    "a tie" | "a pulled peg" => {
+      peg = fetch_pattern(tab).pegs[2]
+      tab.click(if control == "a tie" { "Tie on" } else { "Pegs" })
+      drag_through(tab, [center_of(peg)])
+    }
+    "a new peg" => {
+      tab.click("Pegs")
+      drag_through(tab, [vec2(200, 120)])
+    }
     button => tab.click(button)
   }
 }
@@ -160,7 +186,8 @@ fn use_control(tab: BrowserTab, control: Str) {
 // The likeness stands for the drawing, the weights and the frame, since it depends on them all.
 fn piece_shown(tab: BrowserTab) -> (Reading, List<Text>, List<Text>) {
   chosen = tab.texts(css(".chips:not(.tools) [aria-pressed=true]"))
-  (fetch_pattern(tab), figures(tab), chosen + [tab.value("Number of pegs")])
+  settings = ["Number of pegs", "Thickness", "Spool"].map(field => tab.value(field))
+  (fetch_pattern(tab), figures(tab), chosen + settings + peek_at_guide(tab))
 }
 
 fn wind_a_little(tab: BrowserTab) {
@@ -216,4 +243,116 @@ test "Undo isn't offered when all of the artist's own work is still there" {
   paint_a_stroke(tab)
   tab.click("Square")
   expect not tab.is_visible("Undo")
+}
+
+test "whatever takes thread off the artist's own piece makes one offer, which puts it all back" {
+  set_time_limit(10m)
+  tab = open_with_few_pegs()
+  tab.click("Pause")
+  make(tab, each(Work.drawing, Work.frame, Work.pegs))
+  wind_a_little(tab)
+  before = piece_shown(tab)
+  for control in thread_takers() {
+    use_control(tab, control)
+    expect chord_count(tab) == 0 and tab.count("Undo") == 1
+    if tab.is_visible("Pause") { tab.click("Pause") }
+    tab.click("Undo")
+    expect piece_shown(tab) == before
+    dismiss_any_offer(tab)
+  }
+}
+
+test "taking thread off a ready-made piece makes no offer, even after a look at the guide" {
+  set_time_limit(10m)
+  tab = open_with_few_pegs()
+  tab.click("Pause")
+  wind_a_little(tab)
+  _ = peek_at_guide(tab)
+  use_control(tab, each(thread_takers()))
+  expect chord_count(tab) == 0 and tab.count("Undo") == 0
+}
+
+test "with no chord wound, there's an offer only for a drawing, frame or pegs that are replaced" {
+  set_time_limit(10m)
+  work = each(Work.drawing, Work.frame, Work.pegs)
+  tab = open_with_few_pegs()
+  tab.click("Pause")
+  make(tab, work)
+  for control in replacers_of(work) {
+    use_control(tab, control)
+    if tab.is_visible("Pause") { tab.click("Pause") }
+    tab.click("Undo")
+    dismiss_any_offer(tab)
+  }
+
+  for control in unwinders {
+    use_control(tab, control)
+    expect tab.count("Undo") == 0
+  }
+}
+
+// Each takes longer than an offer lasts, and the thread is wound again between its steps.
+fn drag_slowly(tab: BrowserTab) {
+  tab.click("Pegs")
+  tab.click("Wind")
+  match each("pulling", "setting", "the slider", "the slider and back", "an interrupted finger") {
+    "pulling" => drag_slowly_through(tab, few_pegs[1..4].map(center_of), 4s)
+    "setting" => drag_slowly_through(tab, [vec2(200, 120), vec2(220, 120), vec2(240, 120)], 4s)
+    "the slider" => drag_peg_slider(tab, [36, 24, 12], 4s)
+    "the slider and back" => drag_peg_slider(tab, [36, 12, 24], 4s)
+    else => {
+      (x, y) = on_canvas(tab, vec2(200, 120))
+      tab.finger_down(css("canvas"), x, y)
+      for across in [30.0, 60.0, 90.0] {
+        tab.finger_move(css("canvas"), x + across, y)
+        wait(4s)
+      }
+
+      tab.cancel_touch()
+    }
+  }
+
+  tab.click("Pause")
+}
+
+test "a drag makes one offer of the piece from before it, if that was the artist's own" {
+  set_time_limit(10m)
+  tab = open_with_few_pegs()
+  tab.click("Pause")
+  make(tab, each(Work.drawing, Work.place))
+  wind_a_little(tab)
+  before = piece_shown(tab)
+  drag_slowly(tab)
+  expect tab.count("Undo") == 1
+  tab.click("Undo")
+  expect piece_shown(tab) == before
+}
+
+test "a drag that began on a ready-made piece makes no offer" {
+  set_time_limit(10m)
+  tab = open_with_few_pegs()
+  tab.click("Pause")
+  wind_a_little(tab)
+  drag_slowly(tab)
+  expect tab.count("Undo") == 0
+}
+
+test "two strokes of the peg tool make an offer each" {
+  set_time_limit(2m)
+  tab = open_with_few_pegs()
+  set_a_peg(tab)
+  for offers in 1..=2 {
+    wait(2s)
+    drag_through(tab, [center_of(few_pegs[offers])])
+    expect tab.count("Undo") == offers
+  }
+}
+
+test "a click ties the thread on only within 20 mm of a peg, on either side of the frame" {
+  set_time_limit(2m)
+  tab = open_tied_to(few_pegs[7])
+  wound = fetch_pattern(tab).sequence
+  (peg, outward) = (center_of(few_pegs[3]), F32(each(-20.7, -19.3, 19.3, 20.7)))
+  drag_through(tab, [peg + (peg - middle).normalize_or_zero() * outward])
+  expect fetch_pattern(tab).sequence == if outward.abs() < 20 { [4] } else { wound }
 }
