@@ -11,13 +11,11 @@ One thread skips among the pegs of a wooden frame. From each peg it takes the ch
 - **Choose a frame or trace your own,** set and pull pegs, and choose where the thread is tied on.
 - **Make it by hand.** Step through the peg sequence on the board, and download it with a full-size template.
 
-## Questions for the owner
+## Limits
 
-The brief doesn't settle these. Each says what the page does today.
-
-- **Should a piece outlast a reload?** Nothing is kept, and there's no warning. The browser could save it, which matters most to someone who spends days making one by hand.
-- **Should unwinding have an Undo?** Unwind, a new thickness, spool or tie, and setting or pulling a peg all take the thread off for good. So does a new frame, if the old one was ready-made. A web that was painted while it wound doesn't come out the same again. With Tie on, even a click on the wall does it.
-- **Should the board work from a keyboard?** The panel does. But the four brushes, setting and pulling pegs, tracing a frame, tying on, zooming and panning all need a pointer. Arrow keys could move a cursor.
+- **The tools on the board need a pointer.** That's the four brushes, setting and pulling pegs, tracing a frame, tying on, zooming and panning. The panel works from a keyboard.
+- **Paint that a halted thread can't reach stays unwound.** The thread never jumps to another peg, and stops when no chord from its own helps. On a blank cloth, one dab of a small brush isn't enough to draw it, but a short stroke is.
+- **A piece isn't kept over a reload,** and nor is a place in it. There's no warning, so download the sequence before starting to make one.
 
 ## The rules
 
@@ -58,11 +56,13 @@ No test listens to the sound. The shaders have only been run on a software GPU.
 ## Where the brief was silent
 
 - A spool that can't pay for the best chord stops the thread, which doesn't settle for a cheaper one. So topping it up gives what a longer spool would have.
-- A halted thread looks again after each touch of a brush. It never jumps to another peg, so paint that it can't reach with a helpful chord stays unwound. On a blank cloth, one dab of a small brush isn't enough to draw it, but a short stroke is.
+- A halted thread looks again after each touch of a brush.
 - Changing the pegs, the frame, the picture, the thickness or the spool's size unwinds the thread. A dye is only for show.
 - The thread stays tied where the artist tied it. It goes back to peg 1 if its own peg is pulled, or if a new frame or a new number of pegs replaces them all.
-- When the artist's own drawing, frame or pegs are replaced, Undo is offered for ten seconds. It puts back the whole piece as it was, with its wound thread and dye, though not a pause. It makes the same offer for any work that it replaces in turn.
+- With Tie on, a click more than 20 mm from every peg does nothing.
 - Choosing a step in the guide, by the buttons, the slider or the list, gives the piece a *place*, and the guide reopens there. A piece with no place opens at its last chord. Taking the thread off clears the place.
+- A piece is the artist's *own* if its drawing, frame or pegs are, or if it has a place. Undo is offered for ten seconds when anything takes a chord off such a piece, or replaces the artist's drawing, their frame or all of their pegs. That includes Undo itself. It puts back the whole piece as it was, with its wound thread, dye and place, though not a pause. Any other piece gets no offer.
+- A stroke of the peg tool, or a drag of the slider for the number of pegs, is one change. Its one offer comes when it ends, and is of the piece as it was before the first peg changed. If that wasn't the artist's own, there's none.
 - Opening the guide ends the tour, and "Show me another" starts it again. Closing the guide gives back the tool that was in the hand.
 - The piece holds still while the guide is open. A photo that's dropped then, or an Undo, closes the guide and puts up that piece.
 - Paint adds some weight as well as darkness, since a thin stroke would hardly draw the thread otherwise. Erasing takes the extra weight off. The ready-made pictures come with their eyes and the like already stressed.

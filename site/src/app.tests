@@ -125,6 +125,21 @@ test "a stressed detail is gilded, until it's relaxed, and a ring shows the brus
   expect is_linen(color_at(tab, vec2(220, 200)))
 }
 
+test "with Tie on, a ring marks a peg only when a click would tie the thread to it" {
+  set_time_limit(5m)
+  tab = open_studio()
+  tab.click("Blank")
+  tab.type("Number of pegs", "12")
+  tab.click("Tie on")
+  peg = center_of(Frame(:circle).pegs(12)[3])
+  for inward in [15, 25] {
+    point_at(tab, peg - vec2(F32(inward), 0))
+    look(tab)
+    is_ringed = 5.any_below(k => color_at(tab, peg + vec2(5 + F32(k) / 2, 0)).b > 150)
+    expect is_ringed == (inward == 15)
+  }
+}
+
 test "the spool grows thin as it pays out" {
   set_time_limit(5m)
   tab = open_studio()

@@ -45,6 +45,7 @@ pub fn choose(chosen: Tool) {
   claim identical(studio.loom, old studio.loom) and @tool == chosen
 
   (@tool, @trail) = (chosen, [])
+  studio.finish_change()
 }
 
 pub fn set_radius(chosen: BrushRadius) { @radius = chosen }
@@ -111,6 +112,7 @@ pub fn cancel(event: PointerEvent) {
   @pointers.cancel(event)
   (@trail, @waiting_touch) = ([], none)
   if event.touch { @at = none }
+  studio.finish_change()
 }
 
 pub fn leave() { @at = none }
@@ -141,7 +143,7 @@ fn begin_stroke(place: Vec2) {
 fn tie_near(place: Vec2) {
   claim @tool == old @tool
 
-  studio.tie_to(pegging.nearest(studio.loom.pegs, place))
+  if pegging.peg_to_tie(studio.loom.pegs, place) is some(peg) { studio.tie_to(peg) }
 }
 
 fn spacing() -> F32 {

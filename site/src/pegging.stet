@@ -10,7 +10,10 @@ const fewest_pegs = 2
 // A touch this close to a peg is on it.
 pub const grip: F32 = 4
 
-pub fn nearest(pegs: [Peg], place: Vec2) -> Int {
+// A click this close to a peg ties the thread to it.
+const tying_reach: F32 = 20
+
+fn nearest(pegs: [Peg], place: Vec2) -> Int {
   require pegs.size > 0
 
   var best = 0
@@ -25,6 +28,11 @@ fn distance_to(peg: Peg, place: Vec2) -> F32 { (center_of(peg) - place).length()
 
 pub fn is_on_a_peg(pegs: [Peg], place: Vec2) -> Bool {
   pegs.any(peg => distance_to(peg, place) <= grip)
+}
+
+pub fn peg_to_tie(pegs: [Peg], place: Vec2) -> Int? {
+  peg = nearest(pegs, place)
+  if distance_to(pegs[peg], place) <= tying_reach { peg } else { none }
 }
 
 // New pegs go at the end of the list, so that the others keep their numbers.

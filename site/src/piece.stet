@@ -47,6 +47,18 @@ pub spec fn Piece.is_ready_to_wind(self) -> Bool {
     and @place is none
 }
 
+// The piece started again on these pegs, with a full reel of its thread.
+pub fn Piece.with_pegs(self, pegs: List<Peg>, start: Int) -> Piece {
+  claim result.loom.pegs == pegs and result.loom.route == [start]
+  claim has_drawing(result.loom.cloth.cells, @loom.cloth.cells)
+  claim result.is_ready_to_wind() and result.thickness == @thickness and result.reel == @reel
+
+  loom = strung(pegs, start, @frame.fit(@loom.cloth.cells), @thickness, @reel)
+  Piece { ..self, loom, winder: Winder(), place: none }
+}
+
+pub fn Piece.unwound(self) -> Piece { @with_pegs(@loom.pegs, @loom.route[0]) }
+
 // The piece started again on another drawing, with the same pegs.
 pub fn Piece.with_drawing(self, picture: Picture?, drawing: [Cell]) -> Piece {
   claim is_unwound(@loom, result.loom) and has_drawing(result.loom.cloth.cells, drawing)
@@ -65,12 +77,19 @@ pub fn Piece.with_frame(self, shape: Shape?, frame: Frame) -> Piece {
   Piece { ..self, shape, frame, loom, winder: Winder(), place: none }
 }
 
+// Whether the artist made its drawing, frame or pegs, or has a place in it.
+pub fn Piece.is_own(self) -> Bool {
+  @picture is none or @shape is none or @place is not none or @has_own_pegs()
+}
+
+fn Piece.has_own_pegs(self) -> Bool { @loom.pegs != @frame.pegs(@peg_count) }
+
 // Whether the other piece lacks a drawing, a frame or pegs that the artist made. What's ready-made
 // doesn't count, since it can be chosen again.
 pub fn Piece.has_work_missing_from(self, other: Piece) -> Bool {
   (@picture is none and not @has_drawing_of(other))
     or (@shape is none and @frame != other.frame)
-    or (@loom.pegs != @frame.pegs(@peg_count) and @loom.pegs != other.loom.pegs)
+    or (@has_own_pegs() and @loom.pegs != other.loom.pegs)
 }
 
 fn Piece.has_drawing_of(self, other: Piece) -> Bool {

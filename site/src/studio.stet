@@ -102,24 +102,14 @@ pub fn brush(dabs: [Dab]) {
 
 // ## Changes that take the thread off, and start again
 
-fn restring(pegs: List<Peg>, start: Int, drawing: [Cell]) {
-  claim @loom.pegs == pegs and @loom.route == [start] and has_drawing(@loom.cloth.cells, drawing)
-  claim @loom.gauge == @thickness.gauge and @loom.spool == @reel.meters * 1000
-  claim @edition > old @edition and @winder.halt is none and @winder.wound_at.is_empty()
-  claim @place is none
-
-  @loom = strung(pegs, start, @frame.fit(drawing), @thickness, @reel)
-  (@winder, @place) = (Winder(), none)
-  @edition += 1
-}
-
 pub fn unwind() {
   claim is_unwound(old @loom, @loom) and has_drawing(@loom.cloth.cells, old @loom.cloth.cells)
 
-  restring(@loom.pegs, @loom.route[0], @loom.cloth.cells)
+  restring(on_easel().unwound())
 }
 
-// The thread stays tied to the same peg, unless that one has been pulled.
+// The thread stays tied to the same peg, unless that one has been pulled. This is one step of a
+// stroke, which has to end with `finish_change`.
 pub fn set_pegs(pegs: List<Peg>) {
   claim @loom.pegs == pegs and has_drawing(@loom.cloth.cells, old @loom.cloth.cells)
   claim if pegs.has(old @loom.knot()) {
@@ -131,28 +121,26 @@ pub fn set_pegs(pegs: List<Peg>) {
   claim if pegs == old @loom.pegs { identical(@loom, old @loom) }
 
   if pegs == @loom.pegs { return }
-  restring(pegs, pegs.find(@loom.pegs[@loom.route[0]]) else 0, @loom.cloth.cells)
+  put_up(on_easel().with_pegs(pegs, pegs.find(@loom.pegs[@loom.route[0]]) else 0))
 }
 
 pub fn tie_to(peg: Int) {
   claim @loom.pegs == old @loom.pegs and @loom.route == [peg]
   claim has_drawing(@loom.cloth.cells, old @loom.cloth.cells)
 
-  restring(@loom.pegs, peg, @loom.cloth.cells)
+  restring(on_easel().with_pegs(@loom.pegs, peg))
 }
 
 pub fn choose_thickness(chosen: Thickness) {
   claim is_unwound(old @loom, @loom) and @loom.gauge == chosen.gauge
 
-  @thickness = chosen
-  unwind()
+  restring(Piece { ..on_easel(), thickness: chosen }.unwound())
 }
 
 pub fn choose_reel(chosen: Reel) {
   claim is_unwound(old @loom, @loom) and @loom.spool == chosen.meters * 1000
 
-  @reel = chosen
-  unwind()
+  restring(Piece { ..on_easel(), reel: chosen }.unwound())
 }
 
 // ## Changes that replace the drawing, the frame or all of the pegs
@@ -182,10 +170,12 @@ pub fn choose_frame(traced: Frame) {
   replace_piece(on_easel().with_frame(none, traced))
 }
 
+// This is one step of a drag, which has to end with `finish_change`.
 pub fn set_peg_count(count: PegCount) {
   claim has_drawing(@loom.cloth.cells, old @loom.cloth.cells)
 
-  replace_piece(Piece { ..on_easel(), peg_count: count }.with_frame(@shape, @frame))
+  next = Piece { ..on_easel(), peg_count: count }.with_frame(@shape, @frame)
+  put_up(next, is_work_lost: on_easel().has_work_missing_from(next))
 }
 
 // This is one change, so that one Undo takes all of it back.
@@ -193,6 +183,21 @@ pub fn choose_exhibit(picture: Picture, shape: Shape, dye: Dye) {
   dyed = Piece { ..on_easel(), dye }
   replace_piece(dyed.with_drawing(picture, picture.drawing()).with_frame(shape, Frame(shape)))
 }
+
+fn replace_piece(next: Piece) {
+  claim identical(on_easel(), next) and @edition > old @edition and guide.step is none
+
+  // A photo can be dropped, or Undo pressed, while the guide is open on the piece.
+  guide.close()
+  restring(next)
+}
+
+// ## Undo
+
+// A stroke of the peg tool, or a drag of the slider, is one change that takes many events.
+data Change { before: Piece, needs_undo: Bool = false }
+
+var change: Change? = none
 
 fn on_easel() -> Piece {
   Piece {
@@ -209,18 +214,33 @@ fn on_easel() -> Piece {
   }
 }
 
-fn replace_piece(next: Piece) {
-  claim identical(@loom, next.loom) and identical(@winder, next.winder) and @place == next.place
-  claim @edition > old @edition and guide.step is none
+// Makes a whole change at once. Any drag that's under way gets its own offer first.
+fn restring(next: Piece) {
+  claim identical(on_easel(), next) and @edition > old @edition
 
-  (was, next_edition) = (on_easel(), @edition + 1)
-  if was.has_work_missing_from(next) { offer_to_restore(was) }
+  finish_change()
+  put_up(next, is_work_lost: on_easel().has_work_missing_from(next))
+  finish_change()
+}
 
-  // A photo can be dropped, or Undo pressed, while the guide is open on the piece.
-  guide.close()
+// This is the only way that thread comes off. It begins a change, or adds to the one under way.
+fn put_up(next: Piece, is_work_lost: Bool = false) {
+  claim identical(on_easel(), next) and @edition > old @edition
+
+  var so_far = @change.take() else Change { before: on_easel() }
+  if is_work_lost or (@loom.chord_count() > 0 and so_far.before.is_own()) {
+    so_far.needs_undo = true
+  }
+
+  (@change, @edition) = (so_far, @edition + 1)
   (@picture, @shape, @peg_count, @frame) = (next.picture, next.shape, next.peg_count, next.frame)
   (@thickness, @dye, @reel) = (next.thickness, next.dye, next.reel)
-  (@loom, @winder, @place, @edition) = (next.loom, next.winder, next.place, next_edition)
+  (@loom, @winder, @place) = (next.loom, next.winder, next.place)
+}
+
+// Undo is offered only now, since an offer could run out before a slow drag had ended.
+pub fn finish_change() {
+  if @change.take() is some(change) and change.needs_undo { offer_to_restore(change.before) }
 }
 
 // Undo is a replacement too, so it offers to bring back whatever has been made since.

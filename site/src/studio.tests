@@ -295,11 +295,28 @@ test "with no chord wound, there's an offer only for a drawing, frame or pegs th
 fn drag_slowly(tab: BrowserTab) {
   tab.click("Pegs")
   tab.click("Wind")
-  match each("pulling", "setting", "the slider", "the slider and back", "an interrupted finger") {
+  match each(
+    "pulling",
+    "setting",
+    "the slider",
+    "the slider and back",
+    "a finger on the slider",
+    "an interrupted finger",
+  ) {
     "pulling" => drag_slowly_through(tab, few_pegs[1..4].map(center_of), 4s)
     "setting" => drag_slowly_through(tab, [vec2(200, 120), vec2(220, 120), vec2(240, 120)], 4s)
     "the slider" => drag_peg_slider(tab, [36, 24, 12], 4s)
     "the slider and back" => drag_peg_slider(tab, [36, 12, 24], 4s)
+    "a finger on the slider" => {
+      tab.finger_down("Number of pegs", 16.0, 8.0)
+      for x in [60.0, 40.0, 16.0] {
+        tab.finger_move("Number of pegs", x, 8.0)
+        expect chord_count(tab) == 0
+        wait(4s)
+      }
+
+      tab.finger_up()
+    }
     else => {
       (x, y) = on_canvas(tab, vec2(200, 120))
       tab.finger_down(css("canvas"), x, y)

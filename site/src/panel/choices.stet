@@ -50,6 +50,10 @@ pub view Frames() {
         step="12"
         value={studio.peg_count}
         on.input={studio.set_peg_count(value)}
+        on.change={studio.finish_change()}
+        // A drag that ends where it began sends no `change`.
+        on.pointerup={studio.finish_change()}
+        on.pointercancel={studio.finish_change()}
       />
     </div>
   </section>
