@@ -38,7 +38,9 @@ These are **proved** of the page's functions, for a piece of any size. Those abo
 10. The strands that the scene is given to draw are the listed chords, one each and in order. The studio has them all, with the newest ending at the needle, and the guide has those up to its step. This leaves out the seconds in which the tour takes a piece down.
 11. Pausing, the pace, a dye, topping up, opening or closing the guide, and a press, drag or lift with a brush or with Look all leave the wound thread on. Winding only adds to it, and adds nothing while it's paused. The winder halts only for one of the two reasons in 5.
 12. Unwinding, or a new picture, thickness or spool, leaves the thread tied to the same peg. So does setting or pulling other pegs. Unwinding, a new tie, and changing the pegs or the frame keep all of the drawing, with its weights.
-13. Opening the guide pauses the thread and puts Look in the hand, and a new drawing or an Undo closes the guide. The tour doesn't replace a piece that's paused or unfinished. The compiler also checks that no control in the guide's panel winds, unwinds, brushes or unpauses the piece, or changes the tool.
+13. Opening the guide pauses the thread, ends the tour and puts Look in the hand. Closing it gives back the tool that was put down, and a new drawing or an Undo closes it. The tour doesn't replace a piece that's paused or unfinished. The compiler also checks that no control in the guide's panel winds, unwinds, brushes or unpauses the piece, or changes the tool.
+14. Choosing a step makes it the place, and the guide opens there, or at the last chord if there's none. Winding, brushing, topping up, and opening or closing the guide leave the place alone. The compiler also checks that only the guide's panel chooses a step.
+15. The function that changes a piece all at once never takes a chord off the artist's own piece without keeping its pegs, drawing, sequence, spool and place for an offer. The record of a stroke or a drag keeps the first piece that it's given, and gives one offer at most when it's ended.
 
 Each of those is about one call that returns. No proof says that the page can't panic, what a view shows, or what the GPU draws. So these are **only tested**:
 
@@ -46,7 +48,8 @@ Each of those is about one call that returns. No proof says that the page can't 
 - That the GPU draws the strands in 10, and that a peg and the needle are put in the right places. For twelve pegs, a test reads the downloaded sequence, and looks in the guide's picture for thread between every two that aren't neighbors. For a real piece of 5,800 chords, another compares the screen's darkness with what that sequence gives, in 25 patches. It would miss a few chords among so many.
 - That the page stays paused, with Look in the hand, for as long as the guide is open. That's checked after every event in every page test.
 - That a chord hides the right share of its cells, how far one touch of a brush moves a cell, and that a stroke's touches land where the pointer went.
-- That Undo is offered whenever the artist's own work is replaced, and puts all of it back.
+- That Unwind, Undo and the rest go through the function in 15, that the piece it keeps is then offered, and that Undo puts all of it back. So are the offers for a stroke, a drag and replaced work, and that no other piece gets one.
+- That taking the thread off clears the place, that a place is never past the last chord, and how far Tie on reaches.
 - That the peg to go to is the one marked in the guide's list, and is wholly in view whenever the guide opens or steps. That's tried in five windows, from a desktop's to a small phone's.
 - That each peg's number, on the template and on the board, is nearer to that peg than to any other.
 - That the page keeps winding until the loom refuses, that the tour ends once the artist changes the piece, and all the rest: frames, placing pegs, photos, the template, and what else is drawn.
@@ -72,6 +75,6 @@ No test listens to the sound. The shaders have only been run on a software GPU.
 
 ## The code
 
-It's all in site/src. rules/ has the loom, in whole numbers. studio.stet has the page's state, piece.stet what Undo puts back, hand.stet the pointer's tools, winder.stet the pace, and pattern.stet the written sequence. scene/ draws, panel/ has the controls, and pictures/ makes the drawings.
+It's all in site/src. rules/ has the loom, in whole numbers. studio.stet has the page's state, piece.stet what Undo puts back, losses.stet when it's offered, hand.stet the pointer's tools, winder.stet the pace, and pattern.stet the written sequence. scene/ draws, panel/ has the controls, and pictures/ makes the drawings.
 
 The page uses Stet's look, icons, tabs, toasts, tooltips, uploads and gestures. It leaves extra/zoomable, which scales markup and would blur the canvas, and extra/data_table, since the sequence is one long list with nothing to sort. It leaves extra/undo too, since there's no history of steps: wound thread is meant to stay, and only a replaced piece can be brought back.

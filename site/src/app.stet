@@ -80,7 +80,7 @@ view Page() {
       ></canvas>
       if @has_gpu == false {
         <p class="no-gpu">"This page needs WebGPU."</p>
-      } else if guide.step is some(step) {
+      } else if guide.step() is some(step) {
         <PegNumbers step={step} window={@window_size}/>
       } else {
         <Ticker/>

@@ -8,10 +8,10 @@ var was_paused = false
 var tool_put_down = Tool.paint
 
 // How many chords to show, or none if the guide is closed.
-pub live step: Int? = if @is_open {
-  min(studio.place else studio.loom.chord_count(), studio.loom.chord_count())
-} else {
-  none
+pub fn step() -> Int? {
+  if not @is_open { return none }
+  last = studio.loom.chord_count()
+  min(studio.place else last, last)
 }
 
 // The piece has to hold still while it's being copied, so the thread waits and the pointer only
@@ -25,8 +25,8 @@ tested claim if studio.place is some(place) {
 pub fn open() {
   claim identical(studio.loom, old studio.loom) and studio.place == old studio.place
   claim match studio.place {
-    some(place) => if place <= studio.loom.chord_count() { @step == place }
-    none => @step == studio.loom.chord_count()
+    some(place) => if place <= studio.loom.chord_count() { step() == place }
+    none => step() == studio.loom.chord_count()
   }
 
   claim studio.is_paused and hand.tool == :look and @tool_put_down == old hand.tool
@@ -39,7 +39,7 @@ pub fn open() {
 }
 
 pub fn close() {
-  claim identical(studio.loom, old studio.loom) and @step is none
+  claim identical(studio.loom, old studio.loom) and step() is none
   claim studio.place == old studio.place
   claim hand.tool == old (if @is_open { @tool_put_down } else { hand.tool })
 
@@ -53,7 +53,7 @@ pub fn go_to(chord: Int) {
   claim identical(studio.loom, old studio.loom)
   claim studio.is_paused == old studio.is_paused and hand.tool == old hand.tool
   claim if 0 <= chord <= studio.loom.chord_count() {
-    studio.place == chord and (@step == chord or not @is_open)
+    studio.place == chord and (step() == chord or not @is_open)
   }
 
   studio.set_place(chord.clamp(0, studio.loom.chord_count()))

@@ -20,7 +20,7 @@ pub data Piece {
   frame: Frame,
   loom: Loom,
   winder: Winder,
-  place: Size?,
+  place: Int?,
 }
 
 // A loom that has a full reel of this thread.

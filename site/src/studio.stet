@@ -3,6 +3,8 @@ import widgets/toasts
 import ./dye { Dye }
 import ./frame { Frame, Shape }
 import ./guide
+import ./hand
+import ./losses { Losses }
 import ./pictures/picture { Picture }
 import ./piece { PegCount, Piece, is_unwound, strung }
 import ./rules/board { Peg }
@@ -32,7 +34,7 @@ pub var loom =
 pub var winder = Winder()
 
 // The chord that a person has got to in making the piece by hand, once they've chosen one.
-pub var place: Size? = none
+pub var place: Int? = none
 
 // This goes up whenever the drawing changes.
 pub var edition = 0
@@ -74,7 +76,7 @@ pub fn choose_dye(chosen: Dye) {
   @dye = chosen
 }
 
-pub fn set_place(chord: Size) { @place = chord }
+pub fn set_place(chord: Int) { @place = chord }
 
 pub fn top_up() {
   claim @loom.has_same_thread(old @loom) and @winder.halt is none
@@ -126,6 +128,7 @@ pub fn set_pegs(pegs: List<Peg>) {
 
 pub fn tie_to(peg: Int) {
   claim @loom.pegs == old @loom.pegs and @loom.route == [peg]
+  claim hand.tool == old hand.tool
   claim has_drawing(@loom.cloth.cells, old @loom.cloth.cells)
 
   restring(on_easel().with_pegs(@loom.pegs, peg))
@@ -146,14 +149,14 @@ pub fn choose_reel(chosen: Reel) {
 // ## Changes that replace the drawing, the frame or all of the pegs
 
 pub fn choose_picture(chosen: Picture) {
-  claim is_unwound(old @loom, @loom) and guide.step is none
+  claim is_unwound(old @loom, @loom) and guide.step() is none
 
   replace_piece(on_easel().with_drawing(chosen, chosen.drawing()))
 }
 
 pub fn choose_drawing(drawing: [Cell]) {
   claim is_unwound(old @loom, @loom) and has_drawing(@loom.cloth.cells, drawing)
-  claim guide.step is none
+  claim guide.step() is none
 
   replace_piece(on_easel().with_drawing(none, drawing))
 }
@@ -185,7 +188,8 @@ pub fn choose_exhibit(picture: Picture, shape: Shape, dye: Dye) {
 }
 
 fn replace_piece(next: Piece) {
-  claim identical(on_easel(), next) and @edition > old @edition and guide.step is none
+  claim identical(@loom, next.loom) and identical(@winder, next.winder) and @place == next.place
+  claim @edition > old @edition and guide.step() is none
 
   // A photo can be dropped, or Undo pressed, while the guide is open on the piece.
   guide.close()
@@ -194,10 +198,7 @@ fn replace_piece(next: Piece) {
 
 // ## Undo
 
-// A stroke of the peg tool, or a drag of the slider, is one change that takes many events.
-data Change { before: Piece, needs_undo: Bool = false }
-
-var change: Change? = none
+var losses = Losses()
 
 fn on_easel() -> Piece {
   Piece {
@@ -216,7 +217,19 @@ fn on_easel() -> Piece {
 
 // Makes a whole change at once. Any drag that's under way gets its own offer first.
 fn restring(next: Piece) {
-  claim identical(on_easel(), next) and @edition > old @edition
+  claim identical(@loom, next.loom) and identical(@winder, next.winder) and @place == next.place
+  claim @edition > old @edition
+
+  // Thread never comes off the artist's own piece unless it's kept for Undo, with its place.
+  spec was_own = old (@picture is none
+    or @shape is none
+    or @place is not none
+    or @loom.pegs != @frame.pegs(@peg_count))
+  claim if was_own and old @loom.route.size > 1 {
+    @losses.to_offer.last() is some(kept)
+      and identical(kept.loom, old @loom)
+      and kept.place == old @place
+  }
 
   finish_change()
   put_up(next, is_work_lost: on_easel().has_work_missing_from(next))
@@ -225,22 +238,23 @@ fn restring(next: Piece) {
 
 // This is the only way that thread comes off. It begins a change, or adds to the one under way.
 fn put_up(next: Piece, is_work_lost: Bool = false) {
-  claim identical(on_easel(), next) and @edition > old @edition
+  claim identical(@loom, next.loom) and identical(@winder, next.winder) and @place == next.place
+  claim @edition > old @edition
 
-  var so_far = @change.take() else Change { before: on_easel() }
-  if is_work_lost or (@loom.chord_count() > 0 and so_far.before.is_own()) {
-    so_far.needs_undo = true
-  }
-
-  (@change, @edition) = (so_far, @edition + 1)
+  @losses.take_down(on_easel(), is_work_lost)
   (@picture, @shape, @peg_count, @frame) = (next.picture, next.shape, next.peg_count, next.frame)
   (@thickness, @dye, @reel) = (next.thickness, next.dye, next.reel)
   (@loom, @winder, @place) = (next.loom, next.winder, next.place)
+  @edition += 1
 }
 
-// Undo is offered only now, since an offer could run out before a slow drag had ended.
-pub fn finish_change() {
-  if @change.take() is some(change) and change.needs_undo { offer_to_restore(change.before) }
+pub fn finish_change() { @losses.finish_change() }
+
+task make_offers {
+  loop {
+    await until not @losses.to_offer.is_empty()
+    for was in @losses.take_offers() { offer_to_restore(was) }
+  }
 }
 
 // Undo is a replacement too, so it offers to bring back whatever has been made since.

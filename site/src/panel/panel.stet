@@ -13,7 +13,7 @@ table Mode | label: Str {
   by_hand  | "Make it by hand"
 }
 
-live mode = if guide.step is none { Mode.studio } else { Mode.by_hand }
+live mode = if guide.step() is none { Mode.studio } else { Mode.by_hand }
 
 fn choose(chosen: Mode) {
   if chosen == @mode { return }
@@ -44,7 +44,7 @@ pub view Panel() {
       view label(tab) { {tab.label} }
     </tabs.Tabs>
     <tabs.Panel id="modes">
-      if guide.step is some(step) {
+      if guide.step() is some(step) {
         <ByHand step={step}/>
       } else {
         <Progress/>

@@ -73,13 +73,13 @@ pub fn Scene.draw(edit self, canvas: HTMLCanvasElement) {
 
 // How many chords to show, unless it's all of them as they're wound.
 fn step_shown() -> Int? {
-  if guide.step is none { tour.unwinding } else { guide.step }
+  if guide.step() is none { tour.unwinding } else { guide.step() }
 }
 
 fn strands_now() -> List<thread.Strand> {
   // The guide shows the chords up to its step. The studio shows them all, unless the tour is taking
   // the piece down.
-  claim if guide.step is some(step) {
+  claim if guide.step() is some(step) {
     result.size == step and follow_route(result, studio.loom, visit(studio.loom, step))
   } else if tour.unwinding is none {
     result.size == studio.loom.route.size - 1
@@ -104,7 +104,7 @@ fn draw_tip(edit pass: graphics.RenderPass, stage: Stage) {
 
 // The wash fades as the thread takes over, and comes back for a moment under the brush.
 fn wash_now() -> Wash {
-  if guide.step is not none { return Wash { paint: 0, stress: 0 } }
+  if guide.step() is not none { return Wash { paint: 0, stress: 0 } }
   unwound = smoothstep(900, 0, F32(studio.loom.chord_count()))
   wetness = if studio.brushed_at is some(time) { smoothstep(4, 1, studio.now - time) } else { 0 }
   Wash {
