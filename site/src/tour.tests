@@ -44,6 +44,7 @@ test "the artist's own drawing can be brought back after it's replaced" {
   tab = open_at_second_exhibit()
   tab.click(css("canvas"))
   tab.click("Unwind")
+  tab.click("Dismiss")
   wait(1s)
   wound = figures(tab)
   tab.click("Blank")
