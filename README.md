@@ -10,6 +10,7 @@ One thread skips among the pegs of a wooden frame. From each peg it takes the ch
 - **Paint, erase or stress** a detail while it winds, and the thread answers. Start from a blank, a ready-made picture, or a photo of your own, which never leaves the browser.
 - **Choose a frame or trace your own,** set and pull pegs, and choose where the thread is tied on.
 - **Make it by hand.** Step through the peg sequence on the board, and download it with a full-size template.
+- **Keep your pieces.** The page comes back to your last one. The shelf holds others, and a file takes one to another browser.
 
 ## Limits
 
@@ -56,6 +57,24 @@ Each of those is about one call that returns. No proof says that the page can't 
 
 No test listens to the sound. The shaders have only been run on a software GPU.
 
+## Keeping pieces
+
+A *whole piece* is its frame, pegs, drawing and weights (outside the frame too), thickness, dye, spool with any top-ups, sequence and place. Nothing leaves the browser but by a download. Three things must always hold:
+
+- A piece that comes back is the one that was kept, and winds on exactly as it would have.
+- A shelf piece never changes, but for its place, and never goes unless it's removed.
+- No file can put up a piece that breaks the rules.
+
+The drawing may have been brushed since a chord was wound, so **a kept chord needn't be the best for today's drawing.** It has to be legal and paid for. Every new chord is the best.
+
+- **Coming back.** Within two seconds of any change, the browser keeps the last piece on the easel that was the artist's own, and whether the guide was open on it. With two tabs, the latest change wins. Opening the page puts that piece up, which isn't a change.
+- **A piece that comes back,** or is opened from the shelf or a file, ends the tour. It's paused if it was still winding, and otherwise says why it halted.
+- **Keep** puts a copy on the shelf, under a name of 1 to 40 characters that isn't in use, whatever its capitals. Spaces at the ends are dropped. The shelf is the same in every tab, and lists the most recently kept first.
+- **A piece that's been kept or opened is the artist's own** until its thread comes off. Until then, choosing a step also moves the place of the shelf piece that it was last kept as or opened from, if that has so many chords. A reload or an Undo keeps this link. A file has none.
+- **Opening** a piece closes the guide, with Undo as for any replacement. **Removing** one leaves the easel alone, and offers Undo for ten seconds. Each offer gives its number of chords, or the name of the piece removed.
+- **A file** that's damaged, isn't a piece or breaks a rule is refused with a message, and nothing changes.
+- **If the browser can't keep something,** the page says so until it can, and what was kept before is unharmed. A kept piece that can't be read is reported, and the others still open.
+
 ## Where the brief was silent
 
 - A spool that can't pay for the best chord stops the thread, which doesn't settle for a cheaper one. So topping it up gives what a longer spool would have.
@@ -64,7 +83,7 @@ No test listens to the sound. The shaders have only been run on a software GPU.
 - The thread stays tied where the artist tied it. It goes back to peg 1 if its own peg is pulled, or if a new frame or a new number of pegs replaces them all.
 - With Tie on, a click more than 20 mm from every peg does nothing.
 - Choosing a step in the guide, by the buttons, the slider or the list, gives the piece a *place*, and the guide reopens there. A piece with no place opens at its last chord. Taking the thread off clears the place.
-- A piece is the artist's *own* if its drawing, frame or pegs are, or if it has a place. Undo is offered for ten seconds when anything takes a chord off such a piece, or replaces the artist's drawing, their frame or all of their pegs. That includes Undo itself. It puts back the whole piece as it was, with its wound thread, dye and place, though not a pause. Any other piece gets no offer.
+- A piece is the artist's *own* if its drawing, frame or pegs are, if it has a place, or if it's been kept or opened. Undo is offered for ten seconds when anything takes a chord off such a piece, or replaces the artist's drawing, their frame or all of their pegs. That includes Undo itself. It puts back the whole piece as it was, with its wound thread, dye and place, though not a pause. Any other piece gets no offer.
 - A stroke of the peg tool, or a drag of the slider for the number of pegs, is one change. Its one offer comes when it ends, and is of the piece as it was before the first peg changed. If that wasn't the artist's own, there's none.
 - Opening the guide ends the tour, and "Show me another" starts it again. Closing the guide gives back the tool that was in the hand.
 - The piece holds still while the guide is open. A photo that's dropped then, or an Undo, closes the guide and puts up that piece.
