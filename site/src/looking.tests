@@ -92,6 +92,11 @@ pub fn drag_peg_slider(tab: BrowserTab, counts: [Int], pause: Duration) {
   tab.pointer_up()
 }
 
+// What each toast says, without its buttons.
+pub fn notices(tab: BrowserTab) -> List<Text> {
+  tab.texts(css(".toast")).map(text => "{text.cut_last('.').0}.")
+}
+
 pub fn dismiss_any_offer(tab: BrowserTab) {
   if tab.is_visible("Undo") { tab.click("Dismiss") }
 }

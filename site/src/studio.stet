@@ -261,5 +261,6 @@ task make_offers {
 action offer_to_restore(was: Piece) {
   overlap if running
 
-  if await toasts.show_with_button("Your work was replaced.", "Undo") { replace_piece(was) }
+  notice = "Your piece of {was.loom.chord_count().with_noun("chord")} was replaced."
+  if await toasts.show_with_button(notice, "Undo") { replace_piece(was) }
 }

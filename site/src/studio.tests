@@ -4,7 +4,7 @@ import ./darkroom { banded_photo }
 import ./frame { center_of, middle }
 import ./looking {
   chord_count, dismiss_any_offer, drag_peg_slider, drag_slowly_through, drag_through, fetch_pattern,
-  figures, on_canvas, open_with_few_pegs, peek_at_guide, take_place,
+  figures, notices, on_canvas, open_with_few_pegs, peek_at_guide, take_place,
 }
 import ./reading { Reading }
 
@@ -363,6 +363,22 @@ test "two strokes of the peg tool make an offer each" {
     drag_through(tab, [center_of(few_pegs[offers])])
     expect tab.count("Undo") == offers
   }
+}
+
+test "each offer gives the number of chords that it would bring back" {
+  set_time_limit(2m)
+  tab = open_with_few_pegs()
+  tab.click("Pause")
+  paint_a_stroke(tab)
+  wind_a_little(tab)
+  wound = chord_count(tab)
+  tab.click("Unwind")
+  tab.click("Cat")
+  expect wound > 1
+
+  // The newest comes first.
+  expect notices(tab)
+    == ["Your piece of 0 chords was replaced.", "Your piece of {wound} chords was replaced."]
 }
 
 test "a click ties the thread on only within 20 mm of a peg, on either side of the frame" {
