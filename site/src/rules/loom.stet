@@ -12,6 +12,9 @@ pub const shortest_chord = 20
 // Why the thread can't go on.
 pub type Halt = nothing_helps | spool_short
 
+// Why a route from elsewhere can't be followed.
+pub type Misstep = no_such_peg | too_short | wound_twice | overdrawn
+
 // `supplied` is all the thread that has been put on the spool, and `spool` is what's left of it.
 pub type Loom {
   pub readonly pegs: List<Peg>,
@@ -26,7 +29,10 @@ pub type Loom {
   claim @spool >= 0 and @spool + length_of(@route, @pegs) == @supplied
   // The cloth has no darkness but what comes of following the route.
   claim every at, cell in @cloth.cells { cell.light == light_after(@route, @pegs, @gauge, at) }
-  // No chord is wound twice.
+  // No chord is too short, or is wound twice.
+  claim every step in 1..@route.size {
+    distance(@pegs[@route[step - 1]], @pegs[@route[step]]) >= shortest_chord
+  }
   claim every later in 1..@route.size {
     every earlier in 1..later { not joins(@route, earlier, @route[later - 1], @route[later]) }
   }
@@ -47,6 +53,37 @@ pub fn Loom.new(
   claim every at, cell in result.cloth.cells { cell == Cell { ..drawing[at], light: bare } }
 
   Loom { pegs, gauge, route: [start], cloth: Cloth(drawing), supplied: spool, spool }
+}
+
+// Winds a route again. Its chords have to be legal and paid for, but they needn't be the best,
+// since the drawing may have been brushed after they were chosen.
+pub fn Loom.rewound(
+  pegs: List<Peg>,
+  route: [Int],
+  drawing: [Cell],
+  gauge: Gauge,
+  supplied: Size,
+) -> Loom fails Misstep {
+  require drawing.size == cell_count
+  claim if succeeds { result.pegs == pegs and result.route == route }
+  claim if succeeds { result.gauge == gauge and result.supplied == supplied }
+  claim if succeeds {
+    every at, cell in result.cloth.cells { cell == Cell { ..drawing[at], light: cell.light } }
+  }
+
+  if route.is_empty() or route.any(peg => not (0 <= peg < pegs.size)) { fail :no_such_peg }
+  var loom = Loom(pegs, route[0], drawing, gauge, supplied)
+  var chords = Set<(Int, Int)>()
+  for step in 1..route.size {
+    (from, peg) = (route[step - 1], route[step])
+    if loom.distance_to(peg) < shortest_chord { fail :too_short }
+    if chords.has((from, peg)) or chords.has((peg, from)) { fail :wound_twice }
+    if loom.distance_to(peg) > loom.spool { fail :overdrawn }
+    chords.add((from, peg))
+    loom.wind_to(peg)
+  }
+
+  loom
 }
 
 // A claim about the page's vars needs to know that there's such a thing as a loom.
@@ -189,12 +226,18 @@ pub fn Loom.wind(edit self) -> Halt? {
   }
 
   peg = @best_peg() else return :nothing_helps
+  if @distance_to(peg) > @spool { return :spool_short }
+  @wind_to(peg)
+  none
+}
+
+fn Loom.wind_to(edit self, peg: Int) {
+  proved require @is_legal(peg) and @distance_to(peg) <= @spool
+
   (length, chord) = (@distance_to(peg), @track_to(peg))
-  if length > @spool { return :spool_short }
   @cloth.lay(chord)
   @route.push(peg)
   @spool -= length
-  none
 }
 
 pub fn Loom.dab(edit self, dab: Dab) {

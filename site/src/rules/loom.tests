@@ -101,3 +101,29 @@ test "a stroke is each of its dabs in turn" {
   for dab in dabs { dabbed.dab(dab) }
   expect stroked == dabbed
 }
+
+test "a route that's wound again gives the same loom, even if it was brushed on the way" (
+  more: [Peg; 7],
+  first: u8,
+) {
+  var loom = Loom(corners + more, 2, drawing_where((x, y) => x + y < 600), 300, Int(first) * 20)
+  _ = wind_to_halt(edit loom)
+  loom.dab(Dab { brush: :erase, x: 200, y: 200, radius: 150 })
+  loom.add_thread(700)
+  _ = wind_to_halt(edit loom)
+  expect Loom.rewound(loom.pegs, loom.route, loom.cloth.cells, 300, loom.supplied) == loom
+}
+
+test "a route is wound again only if each chord is legal and paid for" {
+  pegs = [Peg { x: 100, y: 100 }, Peg { x: 120, y: 100 }, Peg { x: 120, y: 119 }]
+  blank = drawing_where((_, _) => false)
+  expect Loom.rewound(pegs, [1, 0, 2], blank, 200, 20 + 28).spool == 0
+  expect Loom.rewound(pegs, [1, 0, 2], blank, 200, 20 + 27) fails :overdrawn
+  expect Loom.rewound(pegs, [0, 1, 2], blank, 200, 999) fails :too_short
+  expect Loom.rewound(pegs, [0, 0], blank, 200, 999) fails :too_short
+  expect Loom.rewound(pegs, [0, 1, 0], blank, 200, 999) fails :wound_twice
+  expect Loom.rewound(corners, [0, 1, 2, 0, 1], blank, 200, 9999) fails :wound_twice
+  for route in [List<Int>(), [3], [0, 3], [0, -1]] {
+    expect Loom.rewound(pegs, route, blank, 200, 999) fails :no_such_peg
+  }
+}
