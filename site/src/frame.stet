@@ -62,6 +62,17 @@ pub fn Frame.traced(line: [Vec2]) -> Frame? {
   if traced.area() < least_area { none } else { traced }
 }
 
+// The frame that once had this outline, or none if no frame could have.
+pub fn Frame.with_outline(outline: List<Vec2>) -> Frame? {
+  claim if result is some(frame) { identical(frame.outline, outline) }
+
+  side = F32(board.side)
+  if outline.size != corner_count { return none }
+  if not outline.all(corner => 0 <= corner.x <= side and 0 <= corner.y <= side) { return none }
+  frame = Frame { outline }
+  if frame.area() < least_area { none } else { frame }
+}
+
 fn after(points: [Vec2], k: Int) -> Vec2 { points[(k + 1) % points.size] }
 
 fn smoothed(points: [Vec2]) -> List<Vec2> {

@@ -5,7 +5,7 @@ import ./rules/board { Peg }
 
 // Each peg adds to the work of choosing every chord.
 pub const most_pegs = 400
-const fewest_pegs = 2
+pub const fewest_pegs = 2
 
 // A touch this close to a peg is on it.
 pub const grip: F32 = 4

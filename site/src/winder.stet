@@ -31,6 +31,16 @@ pub type Winder {
 
 pub fn Winder.new() -> Winder { Winder {} }
 
+// A winder for thread that was wound long ago. It's halted only if the loom truly can't go on.
+pub fn Winder.at_rest(loom: Loom, has_halted: Bool) -> Winder {
+  claim result.wound_at.size == loom.chord_count()
+  claim if result.halt is some(halt) { has_halted and loom.is_halted_by(halt) }
+
+  var trial = copy loom
+  halt = if has_halted { trial.wind() } else { none }
+  Winder { halt, progress: 1, wound_at: List.filled(loom.chord_count(), F32(-60)) }
+}
+
 pub fn Winder.work(edit self, edit loom: Loom, pace: Pace, now: F32, seconds: F32) {
   // At any pace, it only adds to the thread, and has a time for each chord that it adds.
   claim loom.continues(old loom)

@@ -1,0 +1,143 @@
+// A whole piece as text, which is how it's downloaded and how the browser keeps it. README.md gives
+// the form.
+import crc
+import json { Json }
+import shading { vec2 }
+import ./dye { Dye }
+import ./frame { Frame, Shape }
+import ./pegging { fewest_pegs, most_pegs }
+import ./pictures/picture { Picture }
+import ./piece { PegCount, Piece }
+import ./rules/board { Millimeter, Peg, cell_count }
+import ./rules/cell { Cell, Light, Weight }
+import ./rules/loom { Loom, Misstep }
+import ./silk { Reel, Thickness }
+import ./winder { Winder }
+
+// Every piece's file begins with this.
+pub const signature = "One Thread, Many Pegs piece "
+
+const version = 1
+
+// Each reason follows the words "That file".
+pub table Refusal | reason: Str {
+  not_a_piece     | "isn't a piece"
+  other_version   | "is from another version of this page"
+  damaged         | "is damaged"
+  bad_frame       | "has a frame that's too small, or off the board"
+  peg_off_board   | "has a peg off the board"
+  peg_count       | "has under 2 or over 400 pegs"
+  no_such_peg     | "visits a peg that isn't there"
+  too_short       | "has a chord under 20 mm long"
+  wound_twice     | "has a chord that's wound twice"
+  overdrawn       | "has more thread wound than supplied"
+  no_such_chord   | "has a place that isn't one of its chords"
+}
+
+table refusal_for(misstep: Misstep) -> Refusal {
+  :no_such_peg => :no_such_peg
+  :too_short   => :too_short
+  :wound_twice => :wound_twice
+  :overdrawn   => :overdrawn
+}
+
+// The light in each cell, what's inside the frame and what's left on the spool all follow from
+// these, so a file can't be wrong about them. A ready-made frame or drawing is written out too,
+// since another browser might round it differently.
+data Written {
+  picture: Picture?,
+  shape: Shape?,
+  peg_count: PegCount,
+  thickness: Thickness,
+  dye: Dye,
+  reel: Reel,
+  supplied: Int,
+  has_halted: Bool,
+  place: Int?,
+  outline: List<(F32, F32)>,
+  pegs: List<(Int, Int)>,
+  sequence: List<Int>,
+  drawing: List<Light>,
+  weights: List<Weight>,
+}
+
+Written is Json { is_saved = true }
+
+pub fn write(piece: Piece) -> Text { sealed(json.encode(written(piece))) }
+
+pub fn read(text: Str) -> Piece fails Refusal {
+  piece_from(json.try_decode<Written>(unsealed(text)) else fail :damaged)
+}
+
+// ## The first line
+
+fn first_line(body: Str) -> Text { "{signature}{version} {crc.crc32(0, body)}" }
+
+fn sealed(body: Str) -> Text { "{first_line(body)}\n{body}" }
+
+fn unsealed(text: Str) -> Str fails Refusal {
+  (line, rest) = text.cut('\n')
+  if not line.starts_with(signature) { fail :not_a_piece }
+  body = rest else fail :damaged
+  if not line.starts_with("{signature}{version} ") { fail :other_version }
+  if line != first_line(body) { fail :damaged }
+  body
+}
+
+// ## The rest
+
+fn written(piece: Piece) -> Written {
+  Written {
+    picture: piece.picture,
+    shape: piece.shape,
+    peg_count: piece.peg_count,
+    thickness: piece.thickness,
+    dye: piece.dye,
+    reel: piece.reel,
+    supplied: piece.loom.supplied,
+    has_halted: piece.winder.halt is not none,
+    place: piece.place,
+    outline: piece.frame.outline.map(corner => (corner.x, corner.y)),
+    pegs: piece.loom.pegs.map(peg => (peg.x, peg.y)),
+    sequence: piece.loom.route.map(peg => peg + 1),
+    drawing: piece.loom.cloth.cells.map(cell => cell.wanted),
+    weights: piece.loom.cloth.cells.map(cell => cell.weight),
+  }
+}
+
+fn piece_from(file: Written) -> Piece fails Refusal {
+  frame = Frame.with_outline(file.outline.map(((x, y)) => vec2(x, y))) else fail :bad_frame
+  loom = loom_from(file, frame)
+  if file.place is some(place) and not (0 <= place <= loom.chord_count()) { fail :no_such_chord }
+  Piece {
+    picture: file.picture,
+    shape: file.shape,
+    peg_count: file.peg_count,
+    thickness: file.thickness,
+    dye: file.dye,
+    reel: file.reel,
+    frame,
+    winder: Winder.at_rest(loom, file.has_halted),
+    loom,
+    place: file.place,
+  }
+}
+
+fn loom_from(file: Written, frame: Frame) -> Loom fails Refusal {
+  if file.drawing.size != cell_count or file.weights.size != cell_count { fail :damaged }
+  if not (fewest_pegs <= file.pegs.size <= most_pegs) { fail :peg_count }
+  if file.pegs.any(((x, y)) => Millimeter.of(x) is none or Millimeter.of(y) is none) {
+    fail :peg_off_board
+  }
+
+  if file.sequence.any(number => number < 1) { fail :no_such_peg }
+  if file.supplied < 0 { fail :overdrawn }
+  supplied = Size.of(file.supplied) else fail :damaged
+  pegs = file.pegs.map(((x, y)) => Peg { x, y })
+  route = file.sequence.map(number => number - 1)
+  cells =
+    List.filled_by(cell_count, at => Cell { wanted: file.drawing[at], weight: file.weights[at] })
+  Loom.rewound(pegs, route, frame.fit(cells), file.thickness.gauge, supplied) catch misstep {
+    fail refusal_for(misstep)
+  }
+}
