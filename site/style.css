@@ -34,7 +34,9 @@ main { display: grid; grid-template-columns: minmax(0, 1fr) 310px; height: 100dv
 
 aside { display: flex; flex-direction: column; min-height: 0; padding-top: 12px; border-left: 1px solid #ffffff14; }
 aside > header { display: flex; align-items: center; justify-content: space-between; }
-aside > header, aside > [role="tablist"] { flex: none; margin: 0 18px; }
+aside > header, .modes { flex: none; margin: 0 18px; }
+.modes { display: flex; gap: 8px; align-items: center; }
+.modes > [role="tablist"] { flex: 1; margin: 0; }
 aside > [role="tabpanel"] { display: flex; flex: 1; flex-direction: column; gap: 11px; min-height: 0; margin: 0; padding: 12px 18px; overflow-y: auto; }
 aside section { display: grid; gap: 7px; }
 aside h1 { margin: 0; font-size: 22px; font-weight: 500; color: #f6ead2; }
@@ -84,6 +86,13 @@ aside p { margin: 0; font-size: 13px; line-height: 1.35; color: var(--muted-fore
 .numbers button[aria-pressed="true"] { font-weight: 700; color: #1c1004; background: #ffa552; }
 
 .downloads button { flex: 1; }
+
+/* The shelf */
+
+dialog.shelf { display: flex; flex-direction: column; gap: 12px; width: min(360px, 100vw); max-width: none; padding: 12px 18px; background: #10191c; }
+.shelf > * { flex: none; margin: 0; }
+.shelf > header { display: flex; align-items: center; justify-content: space-between; }
+.shelf h2 { margin: 0; font-size: 22px; font-weight: 500; color: #f6ead2; }
 
 @media (max-width: 720px) and (orientation: portrait) {
   main { grid-template: minmax(0, 62fr) minmax(0, 38fr) / minmax(0, 1fr); }

@@ -7,15 +7,17 @@ import uploads
 import widgets/toasts
 import widgets/tooltips
 import ./captions { PegNumbers, Ticker }
-import ./darkroom
 import ./guide
 import ./hand
 import ./harp
 import ./panel/by_hand
 import ./panel/panel { Panel }
+import ./panel/shelf_sheet { ShelfSheet }
 import ./scene/scene { Scene }
+import ./shelf
 import ./studio
 import ./tour
+import ./transfer
 
 // Nothing gives a piece a place, or moves it, but a step that's chosen in the guide's panel.
 claim never uses studio.set_place except [by_hand.go_to, by_hand.pick_from_list]
@@ -65,7 +67,7 @@ task draw {
 
 view Page() {
   <main class="dark">
-    <uploads.DropZone class="wall" on.files={darkroom.open(value)}>
+    <uploads.DropZone class="wall" on.files={transfer.open_dropped(value)}>
       <canvas
         role="img"
         class.looking={hand.tool == :look}
@@ -87,6 +89,7 @@ view Page() {
       }
     </uploads.DropZone>
     <Panel/>
+    if shelf.is_showing { <ShelfSheet/> }
     <tooltips.Tooltips/>
     <toasts.ToastList/>
   </main>

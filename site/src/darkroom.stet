@@ -5,14 +5,14 @@ import ./pictures/photo
 import ./rules/board { columns }
 import ./studio
 
-pub action open(files: List<File>) {
+pub action open(files: List<File>, wanted: Text = "a picture") {
   restart if running
 
   file = files.first() else return
   if await pixels_of(file) is some(pixels) {
     studio.choose_drawing(photo.drawing_of(pixels))
   } else {
-    toasts.show("That file couldn't be read as a picture.", kind: :error)
+    toasts.show("That file couldn't be read as {wanted}.", kind: :error)
   }
 }
 

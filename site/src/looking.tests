@@ -15,8 +15,8 @@ pub fn open_studio(width: Int = 900, height: Int = 520) -> BrowserTab {
 }
 
 // These two have no GPU, for the tests that only read the panel.
-pub fn open_with_all_pegs() -> BrowserTab {
-  tab = open_tab("/")
+pub fn open_with_all_pegs(browser: Str = "tab") -> BrowserTab {
+  tab = open_tab("/", browser: browser)
   tab.set_frame_rate(10)
   tab
 }
@@ -164,4 +164,29 @@ pub fn peek_at_guide(tab: BrowserTab) -> List<Text> {
   shown = step_shown(tab)
   tab.click("Studio")
   shown
+}
+
+// These are used from the studio or the guide, and leave the shelf closed.
+
+pub fn download_piece(tab: BrowserTab) -> Text {
+  count = tab.downloads().size
+  tab.click("Shelf")
+  tab.click("Download piece")
+  expect becomes_true(5s, () => tab.downloads().size > count)
+  tab.click("Close")
+  tab.downloads()[count].text()
+}
+
+pub fn drop_file(tab: BrowserTab, contents: [u8]) {
+  tab.add_file("piece.pegs", "", contents)
+  tab.drop_files(css("canvas"), ["piece.pegs"])
+  wait(100ms)
+}
+
+pub fn choose_file(tab: BrowserTab, contents: [u8]) {
+  tab.add_file("piece.pegs", "", contents)
+  tab.click("Shelf")
+  tab.type("Open a file…", "piece.pegs")
+  wait(100ms)
+  if tab.is_visible("Close") { tab.click("Close") }
 }

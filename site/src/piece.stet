@@ -10,6 +10,9 @@ import ./winder { Winder }
 
 pub type PegCount = Int where 12 <= it <= 300
 
+// Whether a piece has been kept or opened since its thread last came off.
+pub type Keeping = unkept | from_file
+
 pub data Piece {
   picture: Picture?,
   shape: Shape?,
@@ -21,6 +24,7 @@ pub data Piece {
   loom: Loom,
   winder: Winder,
   place: Int?,
+  keeping: Keeping,
 }
 
 // A loom that has a full reel of this thread.
@@ -45,6 +49,7 @@ pub spec fn Piece.is_ready_to_wind(self) -> Bool {
     and @winder.halt is none
     and @winder.wound_at.is_empty()
     and @place is none
+    and @keeping == :unkept
 }
 
 // The piece started again on these pegs, with a full reel of its thread.
@@ -54,7 +59,7 @@ pub fn Piece.with_pegs(self, pegs: List<Peg>, start: Int) -> Piece {
   claim result.is_ready_to_wind() and result.thickness == @thickness and result.reel == @reel
 
   loom = strung(pegs, start, @frame.fit(@loom.cloth.cells), @thickness, @reel)
-  Piece { ..self, loom, winder: Winder(), place: none }
+  Piece { ..self, loom, winder: Winder(), place: none, keeping: :unkept }
 }
 
 pub fn Piece.unwound(self) -> Piece { @with_pegs(@loom.pegs, @loom.route[0]) }
@@ -65,7 +70,7 @@ pub fn Piece.with_drawing(self, picture: Picture?, drawing: [Cell]) -> Piece {
   claim result.is_ready_to_wind()
 
   loom = strung(@loom.pegs, @loom.route[0], @frame.fit(drawing), @thickness, @reel)
-  Piece { ..self, picture, loom, winder: Winder(), place: none }
+  Piece { ..self, picture, loom, winder: Winder(), place: none, keeping: :unkept }
 }
 
 // The piece started again with new pegs all around this frame, and tied on at the first.
@@ -74,12 +79,12 @@ pub fn Piece.with_frame(self, shape: Shape?, frame: Frame) -> Piece {
   claim result.is_ready_to_wind()
 
   loom = strung(frame.pegs(@peg_count), 0, frame.fit(@loom.cloth.cells), @thickness, @reel)
-  Piece { ..self, shape, frame, loom, winder: Winder(), place: none }
+  Piece { ..self, shape, frame, loom, winder: Winder(), place: none, keeping: :unkept }
 }
 
-// Whether the artist made its drawing, frame or pegs, or has a place in it.
+// Whether the artist made its drawing, frame or pegs, has a place in it, or has kept or opened it.
 pub fn Piece.is_own(self) -> Bool {
-  @picture is none or @shape is none or @place is not none or @has_own_pegs()
+  @picture is none or @shape is none or @place is not none or @keeping != :unkept or @has_own_pegs()
 }
 
 fn Piece.has_own_pegs(self) -> Bool { @loom.pegs != @frame.pegs(@peg_count) }

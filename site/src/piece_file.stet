@@ -120,6 +120,7 @@ fn piece_from(file: Written) -> Piece fails Refusal {
     winder: Winder.at_rest(loom, file.has_halted),
     loom,
     place: file.place,
+    keeping: :from_file,
   }
 }
 

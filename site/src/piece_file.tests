@@ -19,6 +19,7 @@ fn traced_cat(reel: Reel) -> Piece {
     frame,
     winder: Winder(),
     place: none,
+    keeping: :from_file,
   }
 }
 

@@ -6,11 +6,12 @@ import ./guide
 import ./hand
 import ./losses { Losses }
 import ./pictures/picture { Picture }
-import ./piece { PegCount, Piece, is_unwound, strung }
+import ./piece { Keeping, PegCount, Piece, is_unwound, strung }
 import ./rules/board { Peg }
 import ./rules/brush { Dab }
 import ./rules/cell { Cell, has_drawing }
 import ./silk { Reel, Thickness }
+import ./tour
 import ./winder { Pace, Winder }
 
 pub const top_up_meters = 250
@@ -35,6 +36,8 @@ pub var winder = Winder()
 
 // The chord that a person has got to in making the piece by hand, once they've chosen one.
 pub var place: Int? = none
+
+pub var keeping = Keeping.unkept
 
 // This goes up whenever the drawing changes.
 pub var edition = 0
@@ -187,6 +190,16 @@ pub fn choose_exhibit(picture: Picture, shape: Shape, dye: Dye) {
   replace_piece(dyed.with_drawing(picture, picture.drawing()).with_frame(shape, Frame(shape)))
 }
 
+// Puts up a piece that was kept. A halted one isn't paused, so that it answers a brush or a top-up.
+pub fn open(kept: Piece) {
+  claim identical(@loom, kept.loom) and identical(@winder, kept.winder) and @place == kept.place
+  claim @is_paused == (kept.winder.halt is none) and guide.step() is none and not tour.is_running
+
+  replace_piece(kept)
+  @is_paused = kept.winder.halt is none
+  tour.end()
+}
+
 fn replace_piece(next: Piece) {
   claim identical(@loom, next.loom) and identical(@winder, next.winder) and @place == next.place
   claim @edition > old @edition and guide.step() is none
@@ -200,7 +213,7 @@ fn replace_piece(next: Piece) {
 
 var losses = Losses()
 
-fn on_easel() -> Piece {
+pub fn on_easel() -> Piece {
   Piece {
     picture: @picture,
     shape: @shape,
@@ -212,6 +225,7 @@ fn on_easel() -> Piece {
     loom: @loom,
     winder: @winder,
     place: @place,
+    keeping: @keeping,
   }
 }
 
@@ -224,6 +238,7 @@ fn restring(next: Piece) {
   spec was_own = old (@picture is none
     or @shape is none
     or @place is not none
+    or @keeping != :unkept
     or @loom.pegs != @frame.pegs(@peg_count))
   claim if was_own and old @loom.route.size > 1 {
     @losses.to_offer.last() is some(kept)
@@ -244,7 +259,7 @@ fn put_up(next: Piece, is_work_lost: Bool = false) {
   @losses.take_down(on_easel(), is_work_lost)
   (@picture, @shape, @peg_count, @frame) = (next.picture, next.shape, next.peg_count, next.frame)
   (@thickness, @dye, @reel) = (next.thickness, next.dye, next.reel)
-  (@loom, @winder, @place) = (next.loom, next.winder, next.place)
+  (@loom, @winder, @place, @keeping) = (next.loom, next.winder, next.place, next.keeping)
   @edition += 1
 }
 

@@ -3,6 +3,7 @@ import icons { Icon }
 import widgets/tabs
 import ../guide
 import ../harp
+import ../shelf
 import ./by_hand { ByHand }
 import ./choices { Frames, Pictures, Threads }
 import ./progress { Progress }
@@ -34,15 +35,20 @@ pub view Panel() {
         <Icon name={if harp.is_on { icons.volume_2 } else { icons.volume_x }}/>
       </button>
     </header>
-    <tabs.Tabs
-      id="modes"
-      aria-label="Modes"
-      items={Mode.all}
-      selected={@mode}
-      on.select={choose(value)}
-    >
-      view label(tab) { {tab.label} }
-    </tabs.Tabs>
+    <div class="modes">
+      <tabs.Tabs
+        id="modes"
+        aria-label="Modes"
+        items={Mode.all}
+        selected={@mode}
+        on.select={choose(value)}
+      >
+        view label(tab) { {tab.label} }
+      </tabs.Tabs>
+      <button class="small" aria-haspopup="dialog" on.click={shelf.show()}>
+        <Icon name={icons.library}/>"Shelf"
+      </button>
+    </div>
     <tabs.Panel id="modes">
       if guide.step() is some(step) {
         <ByHand step={step}/>
