@@ -28,6 +28,9 @@ main { display: grid; grid-template-columns: minmax(0, 1fr) 310px; height: 100dv
 .peg-number { position: absolute; translate: -50% -50%; padding: 0 4px; border-radius: 8px; font-size: 11px; color: #d9cdb4; background: #10191cc0; pointer-events: none; }
 .peg-number.current { z-index: 1; padding: 0 6px; font-size: 14px; font-weight: 700; color: #1c1004; background: #ffa552; }
 
+.trouble { margin: 0; padding: 8px 12px; border: 1px solid #e8893a; border-radius: var(--radius); font-size: 13px; color: #ffc58f; background: #2a1a0c; }
+.wall .trouble { position: absolute; inset: 1rem 1rem auto; z-index: 2; width: fit-content; margin-inline: auto; pointer-events: none; }
+
 .toasts { --toasts-inset: auto auto 1rem 1rem; }
 
 /* The panel */
@@ -102,5 +105,6 @@ dialog.shelf { display: flex; flex-direction: column; gap: 12px; width: min(360p
   #sequence { min-height: clamp(56px, 38dvh - 170px, 104px); }
   .toasts { --toasts-inset: 1rem auto auto 1rem; }
 
+  .wall .trouble { inset: auto 1rem 1.5rem; }
   .ticker { bottom: 0; mask-image: linear-gradient(to left, black 30%, transparent 220px); }
 }

@@ -6,10 +6,11 @@ import shading { vec2 }
 import uploads
 import widgets/toasts
 import widgets/tooltips
-import ./captions { PegNumbers, Ticker }
+import ./captions { KeepingTrouble, PegNumbers, Ticker }
 import ./guide
 import ./hand
 import ./harp
+import ./memory
 import ./panel/by_hand
 import ./panel/panel { Panel }
 import ./panel/shelf_sheet { ShelfSheet }
@@ -87,6 +88,7 @@ view Page() {
       } else {
         <Ticker/>
       }
+      if not shelf.is_showing { <KeepingTrouble/> }
     </uploads.DropZone>
     <Panel/>
     if shelf.is_showing { <ShelfSheet/> }

@@ -4,6 +4,7 @@ import ./hand
 import ./pattern
 import ./scene/stage
 import ./studio
+import ./vault
 
 // The last few pegs of the sequence.
 pub view Ticker() {
@@ -35,5 +36,13 @@ pub view PegNumbers(step: Int, window: Vec2) {
         {k + 1}
       </span>
     }
+  }
+}
+
+pub view KeepingTrouble() {
+  if vault.is_failing {
+    <p class="trouble" role="alert">
+      "This browser can't keep your work just now. Download the piece, or make some room."
+    </p>
   }
 }

@@ -166,6 +166,12 @@ pub fn peek_at_guide(tab: BrowserTab) -> List<Text> {
   shown
 }
 
+pub fn reload_later(tab: BrowserTab) {
+  wait(2s)
+  tab.reload()
+  wait(100ms)
+}
+
 // These are used from the studio or the guide, and leave the shelf closed.
 
 pub fn download_piece(tab: BrowserTab) -> Text {

@@ -256,6 +256,7 @@ fn put_up(next: Piece, is_work_lost: Bool = false) {
   claim identical(@loom, next.loom) and identical(@winder, next.winder) and @place == next.place
   claim @edition > old @edition
 
+  if on_easel().is_own() { @own_taken_down = on_easel() }
   @losses.take_down(on_easel(), is_work_lost)
   (@picture, @shape, @peg_count, @frame) = (next.picture, next.shape, next.peg_count, next.frame)
   (@thickness, @dye, @reel) = (next.thickness, next.dye, next.reel)
@@ -278,4 +279,22 @@ action offer_to_restore(was: Piece) {
 
   notice = "Your piece of {was.loom.chord_count().with_noun("chord")} was replaced."
   if await toasts.show_with_button(notice, "Undo") { replace_piece(was) }
+}
+
+// ## The artist's last piece
+
+// This is `Piece.is_own` for the easel, without placing all the pegs again in every frame.
+pub live is_own = @picture is none
+  or @shape is none
+  or @place is not none
+  or @keeping != :unkept
+  or @loom.pegs != @even_pegs
+
+live even_pegs = @frame.pegs(@peg_count)
+
+// A piece may come down before the browser has kept the last change to it.
+var own_taken_down: Piece? = none
+
+pub fn last_own_piece() -> Piece? {
+  if on_easel().is_own() { on_easel() } else { @own_taken_down }
 }

@@ -87,17 +87,17 @@ test "pausing, the pace, a dye, the guide and a brush all leave the wound thread
   expect visits[..wound.sequence.size] == wound.visits()
 }
 
-fn trace_triangle(tab: BrowserTab) {
+pub fn trace_triangle(tab: BrowserTab) {
   tab.click(role(:button, "Frame"))
   drag_through(tab, [vec2(60, 60), vec2(450, 60), vec2(60, 450)])
 }
 
-fn set_a_peg(tab: BrowserTab) {
+pub fn set_a_peg(tab: BrowserTab) {
   tab.click("Pegs")
   drag_through(tab, [vec2(150, 150)])
 }
 
-fn paint_a_stroke(tab: BrowserTab) {
+pub fn paint_a_stroke(tab: BrowserTab) {
   tab.click("Paint")
   drag_through(tab, [vec2(100, 200), vec2(250, 120)])
 }
@@ -124,9 +124,9 @@ test "a peg that was set by hand can be brought back after a click on the frame'
   expect tab.is_visible("25 pegs")
 }
 
-type Work = drawing | frame | pegs | place
+pub type Work = drawing | frame | pegs | place
 
-fn make(tab: BrowserTab, work: Work) {
+pub fn make(tab: BrowserTab, work: Work) {
   match work {
     :drawing => paint_a_stroke(tab)
     :frame => trace_triangle(tab)
@@ -190,7 +190,7 @@ fn piece_shown(tab: BrowserTab) -> (Reading, List<Text>, List<Text>) {
   (fetch_pattern(tab), figures(tab), chosen + settings + peek_at_guide(tab))
 }
 
-fn wind_a_little(tab: BrowserTab) {
+pub fn wind_a_little(tab: BrowserTab) {
   tab.click("Wind")
   wait(2s)
   tab.click("Pause")

@@ -30,6 +30,7 @@ pub view Panel() {
         aria-label="Sound"
         aria-pressed={harp.is_on}
         data-tip="Hear each chord plucked"
+        data-tip-side="left"
         on.click={harp.toggle()}
       >
         <Icon name={if harp.is_on { icons.volume_2 } else { icons.volume_x }}/>

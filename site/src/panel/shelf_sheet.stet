@@ -2,6 +2,7 @@
 import icons { Icon }
 import uploads
 import widgets/dialog
+import ../captions { KeepingTrouble }
 import ../shelf
 import ../transfer
 
@@ -13,6 +14,7 @@ pub view ShelfSheet() {
         <Icon name={icons.x}/>
       </button>
     </header>
+    <KeepingTrouble/>
     <div class="controls downloads">
       <button on.click={transfer.download()}><Icon name={icons.download}/>"Download piece"</button>
       <uploads.FileButton multiple={false} on.files={transfer.open(value)}>

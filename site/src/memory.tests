@@ -1,0 +1,147 @@
+import shading { vec2 }
+import test_tabs { BrowserTab, becomes_true, css, role, wait }
+import ./looking {
+  chord_count, download_piece, drag_through, figures, finish, notices, open_with_all_pegs,
+  open_with_few_pegs, peek_at_guide, reload_later, status, step_shown, take_place,
+}
+import ./studio { Work, make, paint_a_stroke, wind_a_little }
+
+with test_tabs
+
+fn is_chosen(tab: BrowserTab, choice: Str) -> Bool {
+  tab.attribute(choice, "aria-pressed") == "true"
+}
+
+test "the page comes back to a piece that has a place, and never to one that's ready-made" {
+  set_time_limit(10m)
+  tab = open_with_all_pegs()
+  finish(tab)
+  reload_later(tab)
+  expect is_chosen(tab, "Eye") and chord_count(tab) < 5 and notices(tab).is_empty()
+  finish(tab)
+  expect status(tab).contains("Another picture follows")
+
+  tab.click("Cat")
+  finish(tab)
+  tab.click("Make it by hand")
+  tab.type("Chord", "40")
+  reload_later(tab)
+  expect step_shown(tab) == ["210 → 66", "Chord 40 of 4,037"]
+  tab.click("Studio")
+  expect figures(tab) == ["4,037", "1,151 m", "93%"]
+  expect status(tab) == "No move from peg 142 helps. Paint, and it may go on."
+  wait(30s)
+  expect figures(tab) == ["4,037", "1,151 m", "93%"]
+
+  tab.click("Owl")
+  reload_later(tab)
+  expect is_chosen(tab, "Cat") and notices(tab).is_empty()
+  expect peek_at_guide(tab) == ["210 → 66", "Chord 40 of 4,037"]
+}
+
+test "each kind of own piece comes back whole, and paused if it was winding" {
+  set_time_limit(5m)
+  tab = open_with_few_pegs()
+  tab.click("Pause")
+  make(tab, each(Work.all))
+  wind_a_little(tab)
+  before = (figures(tab), status(tab), download_piece(tab))
+  reload_later(tab)
+  wait(2s)
+  expect (figures(tab), status(tab), download_piece(tab)) == before
+}
+
+test "every kind of change is kept within two seconds" {
+  set_time_limit(5m)
+  tab = open_with_few_pegs()
+  tab.type("Number of pegs", "48")
+  tab.type("Spool", "100 m")
+  paint_a_stroke(tab)
+  finish(tab)
+  for change in ["a top-up", "a dye", "a brush", "a place", "Unwind", "Thickness", "winding"] {
+    wait(2s)
+    match change {
+      "a top-up" => for control in ["Pause", "Add 250 m"] { tab.click(control) }
+      "a dye" => tab.click("Indigo")
+      "a brush" => drag_through(tab, [vec2(300, 300)])
+      "a place" => take_place(tab, 7)
+      "Thickness" => tab.type("Thickness", "Fine")
+      "winding" => wind_a_little(tab)
+      button => tab.click(button)
+    }
+
+    file = download_piece(tab)
+    reload_later(tab)
+    expect download_piece(tab) == file
+  }
+}
+
+test "a change just before the piece comes down is kept, and what follows it isn't" {
+  set_time_limit(2m)
+  tab = open_with_few_pegs()
+  wait(3s)
+  take_place(tab, 1)
+  take_place(tab, 2)
+  file = download_piece(tab)
+  tab.click("Owl")
+  tab.click("Make it by hand")
+  reload_later(tab)
+  expect chord_count(tab) > 2 and download_piece(tab) == file
+}
+
+test "with two tabs, the latest change wins, and opening the page isn't one" {
+  set_time_limit(2m)
+  first = open_with_few_pegs()
+  first.click("Pause")
+  paint_a_stroke(first)
+  wait(2s)
+  second = open_with_all_pegs()
+  wait(2s)
+
+  // The first tab has just kept a change, so it writes its next one after the second tab's.
+  first.click("Indigo")
+  wait(100ms)
+  first.click("Madder")
+  wait(100ms)
+  second.click("Peacock")
+  reload_later(first)
+  expect is_chosen(first, "Peacock")
+
+  first.click("Bramble")
+  reload_later(second)
+  expect is_chosen(second, "Bramble")
+}
+
+test "a full browser says so until there's room, and what it had kept is unharmed" {
+  set_time_limit(2m)
+  tab = open_with_few_pegs()
+  tab.click("Pause")
+  paint_a_stroke(tab)
+  wait(2s)
+  tab.set_storage_full(true)
+  tab.click("Indigo")
+  wait(20s)
+  expect tab.has_text(role(:alert), "This browser can't keep your work")
+  reload_later(tab)
+  expect is_chosen(tab, "Soot") and not is_chosen(tab, "Eye") and tab.count(css(".trouble")) == 0
+
+  tab.click("Madder")
+  expect becomes_true(2s, () => tab.count(css(".trouble")) == 1)
+  tab.set_storage_full(false)
+  expect becomes_true(2s, () => tab.count(css(".trouble")) == 0)
+  reload_later(tab)
+  expect is_chosen(tab, "Madder")
+}
+
+test "a kept piece that can't be read is reported, and the page starts afresh" {
+  set_time_limit(2m)
+  tab = open_with_few_pegs()
+  tab.click("Pause")
+  paint_a_stroke(tab)
+  wait(2s)
+  kept = tab.stored_file(key) else panic("the painted piece has been kept")
+  tab.store_file(key, kept.body[..each(0, 10, 9000)])
+  reload_later(tab)
+  expect notices(tab) == ["The piece that was on the easel can't be read."]
+  expect is_chosen(tab, "Eye") and tab.is_visible("288 pegs")
+}
