@@ -96,6 +96,14 @@ dialog.shelf { display: flex; flex-direction: column; gap: 12px; width: min(360p
 .shelf > * { flex: none; margin: 0; }
 .shelf > header { display: flex; align-items: center; justify-content: space-between; }
 .shelf h2 { margin: 0; font-size: 22px; font-weight: 500; color: #f6ead2; }
+.shelf form input { flex: 1; min-width: 0; }
+.shelf p { font-size: 13px; overflow-wrap: anywhere; }
+.shelf ul { flex: 1 0 80px; padding: 0; list-style: none; overflow-y: auto; }
+.shelf li { display: flex; gap: 4px; align-items: center; margin: 0; border-top: 1px solid #ffffff14; }
+.kept { display: flex; flex: 1; gap: 12px; align-items: center; justify-content: start; min-width: 0; height: auto; padding: 8px 0; text-align: start; white-space: normal; }
+.kept span { display: grid; overflow-wrap: anywhere; }
+.kept strong { font-size: 15px; font-weight: 500; color: #f6ead2; }
+.kept small:not(.danger) { color: var(--muted-foreground); font-variant-numeric: tabular-nums; }
 
 @media (max-width: 720px) and (orientation: portrait) {
   main { grid-template: minmax(0, 62fr) minmax(0, 38fr) / minmax(0, 1fr); }

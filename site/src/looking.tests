@@ -196,3 +196,37 @@ pub fn choose_file(tab: BrowserTab, contents: [u8]) {
   wait(100ms)
   if tab.is_visible("Close") { tab.click("Close") }
 }
+
+// Returns the reason, if it was refused.
+pub fn try_to_keep(tab: BrowserTab, name: Str) -> Text? {
+  tab.click("Shelf")
+  tab.type("Name", name)
+  tab.click("Keep")
+  wait(100ms)
+  reason = tab.texts(css(".refusal")).first()
+  tab.click("Close")
+  reason
+}
+
+pub fn keep_as(tab: BrowserTab, name: Str) { expect try_to_keep(tab, name) is none }
+
+pub fn open_from_shelf(tab: BrowserTab, name: Str) {
+  tab.click("Shelf")
+  wait(100ms)
+  tab.click("Open {name}")
+  wait(100ms)
+}
+
+pub fn peek_at_shelf(tab: BrowserTab) -> List<Text> {
+  tab.click("Shelf")
+  listed = shelf_rows(tab)
+  tab.click("Close")
+  listed
+}
+
+// The shelf has to be showing.
+pub fn shelf_rows(tab: BrowserTab) -> List<Text> {
+  wait(100ms)
+  (names, details) = (tab.texts(css(".kept strong")), tab.texts(css(".kept small")))
+  List.filled_by(names.size, k => "{names[k]}: {details[k]}")
+}

@@ -61,20 +61,16 @@ task keep_changes {
     await until @unkept_change is not none
     (setting, changed_at) = @unkept_change.take() else continue
     piece = studio.last_own_piece() else panic("only the artist's own piece has changes to keep")
-    vault.put(key, "{json.encode(setting)}\n{piece_file.write(piece)}", changed_at)
+    vault.put(key, vault.labeled(json.encode(setting), piece_file.write(piece)), changed_at)
     await sleep(1s)
   }
 }
 
 // Returns whether there was a piece to put up.
 fn come_back() -> Bool {
-  kept = match await vault.read(key) {
-    :found(text) => parse(text)
-    :missing => return false
-    :unreadable => none
-  }
-
-  (setting, piece) = kept else {
+  stored = await vault.read(key)
+  if stored is :missing { return false }
+  (setting, piece) = parse(stored) else {
     toasts.show("The piece that was on the easel can't be read.", kind: :error, duration: 0s)
     return false
   }
@@ -84,8 +80,8 @@ fn come_back() -> Bool {
   true
 }
 
-fn parse(text: Str) -> (Setting, Piece)? {
-  (line, some(file)) = text.cut('\n') else return none
+fn parse(stored: vault.Reading) -> (Setting, Piece)? {
+  (line, file) = stored.label_and_rest()
   piece = piece_file.read(file) catch _ { return none }
   (try json.try_decode<Setting>(line), piece)
 }

@@ -11,7 +11,10 @@ import ./winder { Winder }
 pub type PegCount = Int where 12 <= it <= 300
 
 // Whether a piece has been kept or opened since its thread last came off.
-pub type Keeping = unkept | from_file
+pub type Keeping = unkept | from_file | on_shelf(Link)
+
+// The shelf piece that a piece was last kept as or opened from, and how many chords that has.
+pub data Link { id: Text, chords: Int }
 
 pub data Piece {
   picture: Picture?,

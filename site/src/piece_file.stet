@@ -69,6 +69,12 @@ pub fn read(text: Str) -> Piece fails Refusal {
   piece_from(json.try_decode<Written>(unsealed(text)) else fail :damaged)
 }
 
+// This is much quicker than reading it, and notices damage but not a broken rule.
+pub fn is_intact(text: Str) -> Bool {
+  _ = unsealed(text) catch _ { return false }
+  true
+}
+
 // ## The first line
 
 fn first_line(body: Str) -> Text { "{signature}{version} {crc.crc32(0, body)}" }

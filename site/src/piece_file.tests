@@ -5,7 +5,7 @@ import ./rules/brush { Dab }
 const triangle: List<Vec2> = [vec2(60.3, 60.1), vec2(450.7, 70.9), vec2(80.2, 450.6)]
 
 // The cat's edges lie outside this frame.
-fn traced_cat(reel: Reel) -> Piece {
+pub fn traced_cat(reel: Reel) -> Piece {
   frame = Frame.traced(triangle) else panic("the triangle is large enough")
   pegs = frame.pegs(36) + [Peg { x: 150, y: 150 }]
   Piece {

@@ -6,7 +6,7 @@ import ./guide
 import ./hand
 import ./losses { Losses }
 import ./pictures/picture { Picture }
-import ./piece { Keeping, PegCount, Piece, is_unwound, strung }
+import ./piece { Keeping, Link, PegCount, Piece, is_unwound, strung }
 import ./rules/board { Peg }
 import ./rules/brush { Dab }
 import ./rules/cell { Cell, has_drawing }
@@ -80,6 +80,17 @@ pub fn choose_dye(chosen: Dye) {
 }
 
 pub fn set_place(chord: Int) { @place = chord }
+
+// The browser takes a moment to keep a piece, and its thread may have come off by then.
+pub fn link_to(link: Link, kept: Piece) {
+  claim identical(@loom, old @loom) and @place == old @place
+  claim @keeping == if @loom.continues(kept.loom) { :on_shelf(link) } else { old @keeping }
+
+  if @loom.pegs != kept.loom.pegs or @loom.gauge != kept.loom.gauge { return }
+  if @loom.route[..min(kept.loom.route.size, @loom.route.size)] != kept.loom.route { return }
+  @keeping = :on_shelf(link)
+  tour.end()
+}
 
 pub fn top_up() {
   claim @loom.has_same_thread(old @loom) and @winder.halt is none

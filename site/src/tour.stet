@@ -1,10 +1,11 @@
 // Left alone, the studio winds one picture after another. The tour ends as soon as the artist
-// changes the piece or opens the guide, so it never takes down anyone's own work.
+// changes or keeps the piece, or opens the guide, so it never takes down anyone's own work.
 import shading { smoothstep }
 import ./dye { Dye }
 import ./frame { Shape }
 import ./hand
 import ./pictures/picture { Picture }
+import ./shelf
 import ./studio
 
 const admiring_seconds: F32 = 9
@@ -45,7 +46,7 @@ pub fn advance(seconds: F32) {
     identical(studio.loom, old studio.loom) and studio.is_paused == old studio.is_paused
   }
 
-  is_being_studied = studio.is_paused or hand.lens.is_zoomed()
+  is_being_studied = studio.is_paused or hand.lens.is_zoomed() or shelf.is_showing
   if not @is_running or is_being_studied or studio.winder.halt != some(:nothing_helps) {
     @seconds_finished = 0
     return
