@@ -22,6 +22,7 @@ import ./transfer
 
 // Nothing gives a piece a place, or moves it, but a step that's chosen in the guide's panel.
 claim never uses studio.set_place except [by_hand.go_to, by_hand.pick_from_list]
+claim never uses shelf.move_place except [by_hand.go_to, by_hand.pick_from_list]
 
 var screen: HTMLCanvasElement? = none
 var window_size = vec2(1, 1)

@@ -1,5 +1,6 @@
 // The shelf, where the artist keeps pieces. Each is one file in the vault, under an id of its own,
-// which is written once: a line for its card, and then the piece's file.
+// which is written once: a line for its card, and then the piece's file. A place that's moved since
+// is a file by itself, so moving one can't harm a piece, or bring back one that's been removed.
 import json
 import page
 import storage
@@ -11,6 +12,7 @@ import ./studio
 import ./vault
 
 const pieces = "shelf/piece/"
+const places = "shelf/place/"
 
 // A piece that can't be read is listed too, with its card if that much is left.
 pub data Entry { key id: Text, card: Card?, is_readable: Bool }
@@ -49,16 +51,16 @@ fn read_entries() -> List<Entry>? {
   for id in try await vault.names_in(pieces) {
     stored = await vault.read(pieces + id)
     if stored is :missing { continue }
-    (card, file) = split(stored)
+    (label, file) = stored.label_and_rest()
+    var card = json.try_decode<Card>(label)
+    if edit card is some(found) {
+      found.place = await place_of(id, found.place, found.chords) catch _ { none }
+    }
+
     entries.push(Entry { id, is_readable: card is not none and piece_file.is_intact(file), card })
   }
 
   entries.sorted_by(entry => entry.card?.order else 0).reversed()
-}
-
-fn split(stored: vault.Reading) -> (Card?, Text) {
-  (line, file) = stored.label_and_rest()
-  (json.try_decode<Card>(line), file)
 }
 
 // ## Keeping and opening
@@ -92,13 +94,57 @@ pub action keep() {
 pub action open(id: Text) {
   restart if running
 
-  (_, file) = split(await vault.read(pieces + id))
+  (_, file) = (await vault.read(pieces + id)).label_and_rest()
   piece = piece_file.read(file) catch _ {
     toasts.show("That piece can't be read.", kind: :error)
     refresh()
     return
   }
 
-  studio.open(Piece { ..piece, keeping: :on_shelf(Link { id, chords: piece.loom.chord_count() }) })
+  chords = piece.loom.chord_count()
+  place = await place_of(id, piece.place, chords) catch _ {
+    toasts.show("The place in that piece can't be read.", kind: :error)
+    none
+  }
+
+  studio.open(Piece { ..piece, place, keeping: :on_shelf(Link { id, chords }) })
   close()
+}
+
+// ## Places
+
+data UnreadablePlace {}
+
+fn place_of(id: Str, as_kept: Int?, chords: Int) -> Int? fails UnreadablePlace {
+  claim if succeeds and result is some(place) { result == as_kept or 0 <= place <= chords }
+
+  match await vault.read(places + id) {
+    :missing => as_kept
+    :found(digits) if digits.utf8()?.to_int() is some(place) and 0 <= place <= chords => place
+    else => fail UnreadablePlace {}
+  }
+}
+
+// Has the shelf piece that the easel's is linked to take up the same place.
+pub fn follow_step(chord: Int) {
+  claim before move_place(id, place) {
+    place == chord and studio.keeping is :on_shelf(link) and id == link.id and place <= link.chords
+  }
+
+  if studio.keeping is :on_shelf(link) and chord <= link.chords { move_place(link.id, chord) }
+}
+
+action move_place(id: Text, place: Int) {
+  restart if running for id
+
+  chosen_at = Clock.now()
+  if await vault.lacks(pieces + id) { return }
+  await put(places + id, "{place}", chosen_at)
+}
+
+// This tab doesn't hear of its own writes, and this one may have to wait for room.
+fn put(key: Str, contents: [u8], changed_at: Moment) {
+  vault.put(key, contents, changed_at)
+  await until not vault.put.running_for(key)
+  refresh()
 }

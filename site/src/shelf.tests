@@ -3,10 +3,10 @@ import test_tabs { BrowserTab, becomes_true, css, role, wait }
 import ./looking {
   chord_count, download_piece, drag_through, fetch_pattern, figures, finish, keep_as, notices,
   open_from_shelf, open_with_all_pegs, open_with_few_pegs, peek_at_shelf, reload_later, shelf_rows,
-  status, try_to_keep,
+  status, step_shown, take_place, try_to_keep, drop_file, peek_at_guide,
 }
 import ./reading { Reading }
-import ./studio { paint_a_stroke, set_a_peg, trace_triangle }
+import ./studio { paint_a_stroke, set_a_peg, trace_triangle, wind_a_little }
 
 with test_tabs
 
@@ -44,6 +44,85 @@ test "a piece that was kept half wound winds on as it did, in its own frame and 
   wait(1s)
   expect (figures(tab), status(tab)) == half
   expect finish_and_square(tab) == finished
+}
+
+test "the shelf follows the place of the piece that was kept or opened, until it's unwound" {
+  set_time_limit(20m)
+  tab = open_with_all_pegs()
+  tab.click("Cat")
+  finish(tab)
+  keep_as(tab, "Cat")
+  take_place(tab, 40)
+  expect peek_at_shelf(tab) == ["Cat: Chord 40 of 4,037"]
+
+  tab.click("Eye")
+  finish(tab)
+  expect try_to_keep(tab, " cat ") == "There's a piece called “Cat” already."
+  expect try_to_keep(tab, "   ") == "Give the piece a name."
+  expect try_to_keep(tab, "a".repeat(41)) == "A name can have 40 characters at most."
+  keep_as(tab, "Eye")
+  expect peek_at_shelf(tab) == ["Eye: 2,546 chords", "Cat: Chord 40 of 4,037"]
+
+  open_from_shelf(tab, "Cat")
+  reload_later(tab)
+  tab.click("Make it by hand")
+  tab.click("Next chord")
+  expect step_shown(tab)[0] == "66 → 209"
+  expect peek_at_shelf(tab) == ["Eye: 2,546 chords", "Cat: Chord 41 of 4,037"]
+  tab.click("Studio")
+  tab.click("Unwind")
+  finish(tab)
+  take_place(tab, 100)
+  expect peek_at_shelf(tab) == ["Eye: 2,546 chords", "Cat: Chord 41 of 4,037"]
+}
+
+test "only the shelf piece that's linked follows a step, and nothing else changes one" {
+  set_time_limit(5m)
+  tab = open_with_few_pegs()
+  tab.click("Pause")
+  wind_a_little(tab)
+  wind_a_little(tab)
+  (count, file) = (chord_count(tab), download_piece(tab))
+  keep_as(tab, "A")
+  take_place(tab, 1)
+  keep_as(tab, "B")
+  expect peek_at_shelf(tab) == ["B: Chord 1 of {count}", "A: Chord 1 of {count}"]
+
+  // The link outlasts a brush, more winding and an Undo, and reaches the shelf piece's last chord.
+  paint_a_stroke(tab)
+  tab.click("Indigo")
+  wind_a_little(tab)
+  tab.click("Unwind")
+  tab.click("Undo")
+  for chord in [count, count + 1] { take_place(tab, chord) }
+  listed: List<Text> = ["B: Chord {count} of {count}", "A: Chord 1 of {count}"]
+  expect peek_at_shelf(tab) == listed
+
+  // A file has no link, even if its piece had.
+  drop_file(tab, download_piece(tab))
+  take_place(tab, 2)
+  expect peek_at_shelf(tab) == listed
+
+  tab.click("Make it by hand")
+  open_from_shelf(tab, "B")
+  expect chord_count(tab) == count and peek_at_guide(tab)[1] == "Chord {count} of {count}"
+  expect download_piece(tab).lines()[1].replace("\"place\":{count},", "") == file.lines()[1]
+}
+
+test "a step that there was no room for reaches the shelf once there is" {
+  set_time_limit(2m)
+  tab = open_with_few_pegs()
+  tab.click("Pause")
+  wind_a_little(tab)
+  count = chord_count(tab)
+  keep_as(tab, "A")
+  tab.set_storage_full(true)
+  for chord in [2, 1] { take_place(tab, chord) }
+  tab.click("Shelf")
+  expect shelf_rows(tab) == ["A: {count} chords"] and tab.count(css(".trouble")) == 1
+  tab.set_storage_full(false)
+  wait(2s)
+  expect shelf_rows(tab) == ["A: Chord 1 of {count}"] and tab.count(css(".trouble")) == 0
 }
 
 test "the tour waits while the shelf is showing, and ends when its piece is kept" {

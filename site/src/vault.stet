@@ -57,6 +57,8 @@ pub fn read(key: Str) -> Reading {
   }
 }
 
+pub fn lacks(key: Str) -> Bool { await Storage.get_file(key) is :missing }
+
 // What follows this prefix in each key that has it, or none if the browser won't say.
 pub fn names_in(folder: Str) -> List<Text>? {
   (try await Storage.files(folder)).map(((key, _)) => "{key[folder.size..]}")
