@@ -19,10 +19,15 @@ import ./shelf
 import ./studio
 import ./tour
 import ./transfer
+import ./vault
 
 // Nothing gives a piece a place, or moves it, but a step that's chosen in the guide's panel.
 claim never uses studio.set_place except [by_hand.go_to, by_hand.pick_from_list]
 claim never uses shelf.move_place except [by_hand.go_to, by_hand.pick_from_list]
+
+// Nothing is written or erased but through the vault, and only Remove erases anything.
+claim never uses Storage.set except [vault.write, vault.erase]
+claim never uses vault.erase except [shelf.remove]
 
 var screen: HTMLCanvasElement? = none
 var window_size = vec2(1, 1)

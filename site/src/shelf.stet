@@ -111,6 +111,26 @@ pub action open(id: Text) {
   close()
 }
 
+// ## Removing
+
+// The piece leaves the browser's storage at once, since it may be being removed to make room.
+pub action remove(id: Text, name: Text) {
+  skip if running for id
+
+  (piece, place) = (await vault.read(pieces + id), await vault.read(places + id))
+  if not await vault.erase(pieces + id) {
+    toasts.show("This browser wouldn't remove “{name}”.", kind: :error)
+    return
+  }
+
+  _ = await vault.erase(places + id)
+  refresh()
+  :found(contents) = piece else return
+  if not await toasts.show_with_button("“{name}” was removed.", "Undo") { return }
+  if place is :found(digits) { vault.put(places + id, digits, Clock.now()) }
+  await put(pieces + id, contents, Clock.now())
+}
+
 // ## Places
 
 data UnreadablePlace {}

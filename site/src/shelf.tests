@@ -125,6 +125,113 @@ test "a step that there was no room for reaches the shelf once there is" {
   expect shelf_rows(tab) == ["A: Chord 1 of {count}"] and tab.count(css(".trouble")) == 0
 }
 
+fn remove_from_shelf(tab: BrowserTab, name: Str) {
+  tab.click("Shelf")
+  wait(100ms)
+  tab.click("Remove {name}")
+  wait(100ms)
+  tab.click("Close")
+}
+
+test "a shelf piece follows only the steps that it has, and Undo puts a removed one back" {
+  set_time_limit(10m)
+  tab = open_with_all_pegs()
+  tab.click("Cat")
+  tab.type("Spool", "100 m")
+  finish(tab)
+  keep_as(tab, "Short")
+  tab.click("Add 250 m")
+  finish(tab)
+  for chord in [150, 400] {
+    take_place(tab, chord)
+    expect peek_at_shelf(tab) == ["Short: Chord 150 of 202"]
+  }
+
+  tab.click("Shelf")
+  wait(100ms)
+  tab.click("Remove Short")
+  expect shelf_rows(tab).is_empty() and notices(tab) == ["“Short” was removed."]
+  expect chord_count(tab) == 723
+  wait(9s)
+  tab.click("Undo")
+  expect shelf_rows(tab) == ["Short: Chord 150 of 202"]
+  tab.click("Open Short")
+  wait(100ms)
+  expect notices(tab) == ["Your piece of 723 chords was replaced."]
+  expect peek_at_guide(tab) == ["157 → 270", "Chord 150 of 202"]
+}
+
+test "two tabs share the shelf and not the easel, and a removed piece stays removed" {
+  set_time_limit(10m)
+  (first, second) = (open_with_all_pegs(), open_with_all_pegs())
+  first.click("Cat")
+  second.click("Owl")
+  wait(3s)
+  for tab in [first, second] { tab.click("Pause") }
+  keep_as(first, "One")
+  keep_as(second, "Two")
+  (one, two) = ("One: {chord_count(first)} chords", "Two: {chord_count(second)} chords")
+  for tab in [first, second] { expect peek_at_shelf(tab) == [two, one] }
+  wait(2s)
+  expect first.attribute("Cat", "aria-pressed") == "true"
+  expect second.attribute("Owl", "aria-pressed") == "true"
+
+  second.click("Shelf")
+  remove_from_shelf(first, "Two")
+  expect shelf_rows(second) == [one]
+  second.click("Close")
+  take_place(second, 3)
+  wait(11s)
+  for tab in [first, second] {
+    expect peek_at_shelf(tab) == [one] and notices(tab).is_empty()
+  }
+}
+
+test "Undo brings a removed piece back even if its name has been taken, or it has to wait for room" {
+  set_time_limit(2m)
+  tab = open_with_few_pegs()
+  tab.click("Pause")
+  keep_as(tab, "A")
+  remove_from_shelf(tab, "A")
+  wind_a_little(tab)
+  keep_as(tab, "A")
+  newer = "A: {chord_count(tab)} chords"
+  tab.set_storage_full(true)
+  tab.click("Undo")
+  wait(20s)
+  expect peek_at_shelf(tab) == [newer] and tab.count(css(".trouble")) == 1
+  tab.set_storage_full(false)
+  wait(2s)
+  expect peek_at_shelf(tab) == [newer, "A: 0 chords"] and tab.count(css(".trouble")) == 0
+}
+
+test "a kept piece that can't be read is reported, and the others still open" {
+  set_time_limit(2m)
+  tab = open_with_few_pegs()
+  tab.click("Pause")
+  keep_as(tab, "A")
+  wind_a_little(tab)
+  file = download_piece(tab)
+  card = `{"name":"B","order":1,"chords":1}`
+  tab.store_file(pieces + "cut", vault.labeled(card, file[..file.size / 2]))
+  tab.store_file(pieces + "junk", [0xff, 0, 3])
+  tab.store_file(pieces + "odd", vault.labeled(card.replace("B", "C").replace(":1,", ":2,"), file))
+  tab.store_file(places + "odd", "99")
+  expect peek_at_shelf(tab) == [
+    "A: 0 chords",
+    "C: 1 chord",
+    "B: This one can't be read.",
+    "A damaged piece: This one can't be read.",
+  ]
+
+  open_from_shelf(tab, "C")
+  expect notices(tab).has("The place in that piece can't be read.") and download_piece(tab) == file
+  open_from_shelf(tab, "A")
+  expect chord_count(tab) == 0
+  remove_from_shelf(tab, "A damaged piece")
+  expect peek_at_shelf(tab).size == 3
+}
+
 test "the tour waits while the shelf is showing, and ends when its piece is kept" {
   set_time_limit(2m)
   tab = open_with_few_pegs()

@@ -4,7 +4,7 @@ import shading { vec2 }
 import test_tabs { css, wait }
 import ./looking {
   chord_count, choose_file, download_piece, drag_through, drop_file, fetch_pattern, figures, finish,
-  notices, open_with_all_pegs, open_with_few_pegs, peek_at_guide, status, step_shown,
+  keep_as, peek_at_shelf, notices, open_with_all_pegs, open_with_few_pegs, peek_at_guide, status, step_shown,
 }
 
 with test_tabs
@@ -75,6 +75,8 @@ test "a file that's damaged or breaks a rule is refused with a message, and noth
   drag_through(tab, [vec2(120, 150), vec2(380, 400)])
   wait(3s)
   tab.click("Pause")
+  keep_as(tab, "Painted")
+  listed = peek_at_shelf(tab)
   _ = fetch_pattern(tab)
   (sequence, file, before) = (tab.downloads()[0].text(), download_piece(tab), figures(tab))
   pegs = ("pegs", "[[100, 100], [400, 100], [400, 110]]")
@@ -112,7 +114,7 @@ test "a file that's damaged or breaks a rule is refused with a message, and noth
     expect figures(tab) == before
   }
 
-  expect download_piece(tab) == file
+  expect download_piece(tab) == file and peek_at_shelf(tab) == listed
 
   // With each of those at its limit, the file opens.
   drop_file(tab, altered(file, one_chord + [("supplied", "300"), ("place", "1")]))

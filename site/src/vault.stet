@@ -35,6 +35,8 @@ fn write(key: Str, contents: [u8], changed_at: Moment) -> Bool {
   is_kept
 }
 
+pub fn erase(key: Str) -> Bool { await Storage.set_file(key, none) }
+
 // Whether another tab has kept a later change.
 fn has_later(key: Str, changed_at: Moment) -> Bool {
   :found(file) = await Storage.get_file(key) else return false

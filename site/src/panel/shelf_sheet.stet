@@ -59,5 +59,8 @@ view Row(entry: Entry) {
         <span><strong>{@name}</strong><small class="danger">"This one can't be read."</small></span>
       </div>
     }
+    <button class="icon ghost" aria-label="Remove {@name}" on.click={shelf.remove(entry.id, @name)}>
+      <Icon name={icons.trash_2}/>
+    </button>
   </li>
 }
