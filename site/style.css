@@ -31,7 +31,7 @@ main { display: grid; grid-template-columns: minmax(0, 1fr) 310px; height: 100dv
 .trouble { margin: 0; padding: 8px 12px; border: 1px solid #e8893a; border-radius: var(--radius); font-size: 13px; color: #ffc58f; background: #2a1a0c; }
 .wall .trouble { position: absolute; inset: 1rem 1rem auto; z-index: 2; width: fit-content; margin-inline: auto; pointer-events: none; }
 
-.toasts { --toasts-inset: auto auto 1rem 1rem; }
+.toasts { --toasts-inset: auto auto 1rem 1rem; overflow-wrap: anywhere; }
 
 /* The panel */
 
@@ -101,6 +101,7 @@ dialog.shelf { display: flex; flex-direction: column; gap: 12px; width: min(360p
 .shelf ul { flex: 1 0 80px; padding: 0; list-style: none; overflow-y: auto; }
 .shelf li { display: flex; gap: 4px; align-items: center; margin: 0; border-top: 1px solid #ffffff14; }
 .kept { display: flex; flex: 1; gap: 12px; align-items: center; justify-content: start; min-width: 0; height: auto; padding: 8px 0; text-align: start; white-space: normal; }
+.kept img { flex: none; border-radius: 6px; }
 .kept span { display: grid; overflow-wrap: anywhere; }
 .kept strong { font-size: 15px; font-weight: 500; color: #f6ead2; }
 .kept small:not(.danger) { color: var(--muted-foreground); font-variant-numeric: tabular-nums; }
@@ -112,6 +113,7 @@ dialog.shelf { display: flex; flex-direction: column; gap: 12px; width: min(360p
   /* The guide's list fits in the panel along with the step, and no toast covers it. */
   #sequence { min-height: clamp(56px, 38dvh - 170px, 104px); }
   .toasts { --toasts-inset: 1rem auto auto 1rem; }
+  :root:has(dialog.shelf) .toasts { --toasts-inset: auto auto 1rem 1rem; }
 
   .wall .trouble { inset: auto 1rem 1.5rem; }
   .ticker { bottom: 0; mask-image: linear-gradient(to left, black 30%, transparent 220px); }

@@ -2,11 +2,12 @@
 import json { Json }
 import unicode
 import ./piece { Piece }
+import ./thumbnail
 
 const longest_name = 40
 
 // `order` is higher for a piece that was kept later. `place` is the one that it was kept with.
-pub data Card { name: Text, order: Int, chords: Int, place: Int? }
+pub data Card { name: Text, order: Int, chords: Int, place: Int?, thumbnail: List<u8> }
 
 Card is Json { is_saved = true }
 
@@ -47,7 +48,13 @@ pub fn Card.new(typed: Str, piece: Piece, others: [Card], now: Moment) -> Card f
     order = max(order, other.order + 1)
   }
 
-  Card { name, order, chords: piece.loom.chord_count(), place: piece.place }
+  Card {
+    name,
+    order,
+    chords: piece.loom.chord_count(),
+    place: piece.place,
+    thumbnail: thumbnail.bitmap_of(piece),
+  }
 }
 
 pub fn Card.progress(self) -> Text {

@@ -22,5 +22,7 @@ test "a name has 1 to 40 characters, less the spaces at its ends, and isn't in u
   expect Card("Ete", piece, others, first_moment).order > others[0].order
 }
 
-expect Card { name: "", order: 0, chords: 1, place: none }.progress() == "1 chord"
-expect Card { name: "", order: 0, chords: 4037, place: 0 }.progress() == "Chord 0 of 4,037"
+expect Card { name: "", order: 0, chords: 1, place: none, thumbnail: [] }.progress() == "1 chord"
+
+expect Card { name: "", order: 0, chords: 4037, place: 0, thumbnail: [] }.progress()
+  == "Chord 0 of 4,037"

@@ -212,7 +212,7 @@ test "a kept piece that can't be read is reported, and the others still open" {
   keep_as(tab, "A")
   wind_a_little(tab)
   file = download_piece(tab)
-  card = `{"name":"B","order":1,"chords":1}`
+  card = `{"name":"B","order":1,"chords":1,"thumbnail":""}`
   tab.store_file(pieces + "cut", vault.labeled(card, file[..file.size / 2]))
   tab.store_file(pieces + "junk", [0xff, 0, 3])
   tab.store_file(pieces + "odd", vault.labeled(card.replace("B", "C").replace(":1,", ":2,"), file))

@@ -52,6 +52,7 @@ view Row(entry: Entry) {
   <li>
     if entry.card is some(card) and entry.is_readable {
       <button class="plain kept" aria-label="Open {@name}" on.click={shelf.open(entry.id)}>
+        <Thumbnail bitmap={card.thumbnail}/>
         <span><strong>{@name}</strong><small>{card.progress()}</small></span>
       </button>
     } else {
@@ -63,4 +64,10 @@ view Row(entry: Entry) {
       <Icon name={icons.trash_2}/>
     </button>
   </li>
+}
+
+view Thumbnail(bitmap: List<u8>) {
+  var file = Files.from_bytes("web.bmp", "image/bmp", bitmap)
+
+  <img file={@file} alt="" width="64" height="64"/>
 }
