@@ -1,6 +1,5 @@
 // The guide takes a person through the wound piece a chord at a time, as they make it by hand.
 import ./hand { Tool }
-import ./shelf
 import ./studio
 import ./tour
 
@@ -57,7 +56,5 @@ pub fn go_to(chord: Int) {
     studio.place == chord and (step() == chord or not @is_open)
   }
 
-  place = chord.clamp(0, studio.loom.chord_count())
-  studio.set_place(place)
-  shelf.follow_step(place)
+  studio.set_place(chord.clamp(0, studio.loom.chord_count()))
 }

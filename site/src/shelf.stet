@@ -146,12 +146,16 @@ fn place_of(id: Str, as_kept: Int?, chords: Int) -> Int? fails UnreadablePlace {
 }
 
 // Has the shelf piece that the easel's is linked to take up the same place.
-pub fn follow_step(chord: Int) {
+pub fn follow_step() {
   claim before move_place(id, place) {
-    place == chord and studio.keeping is :on_shelf(link) and id == link.id and place <= link.chords
+    old studio.place == place
+      and old studio.keeping is :on_shelf(link)
+      and id == link.id
+      and place <= link.chords
   }
 
-  if studio.keeping is :on_shelf(link) and chord <= link.chords { move_place(link.id, chord) }
+  :on_shelf(link) = studio.keeping else return
+  if studio.place is some(place) and place <= link.chords { move_place(link.id, place) }
 }
 
 action move_place(id: Text, place: Int) {

@@ -204,7 +204,7 @@ pub fn choose_exhibit(picture: Picture, shape: Shape, dye: Dye) {
 // Puts up a piece that was kept. A halted one isn't paused, so that it answers a brush or a top-up.
 pub fn open(kept: Piece) {
   claim identical(@loom, kept.loom) and identical(@winder, kept.winder) and @place == kept.place
-  claim @is_paused == (kept.winder.halt is none) and guide.step() is none and not tour.is_running
+  claim @is_paused == (kept.winder.halt is none) and not tour.is_running
 
   replace_piece(kept)
   @is_paused = kept.winder.halt is none
@@ -265,7 +265,11 @@ fn restring(next: Piece) {
 // This is the only way that thread comes off. It begins a change, or adds to the one under way.
 fn put_up(next: Piece, is_work_lost: Bool = false) {
   claim identical(@loom, next.loom) and identical(@winder, next.winder) and @place == next.place
-  claim @edition > old @edition
+  claim @edition > old @edition and @keeping == next.keeping
+
+  // Another piece never takes the place of the artist's last one.
+  claim identical(@own_taken_down, old @own_taken_down)
+    or (@own_taken_down is some(kept) and kept.is_own() and identical(kept.loom, old @loom))
 
   if on_easel().is_own() { @own_taken_down = on_easel() }
   @losses.take_down(on_easel(), is_work_lost)

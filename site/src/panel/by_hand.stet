@@ -5,10 +5,12 @@ import ../guide
 import ../hand
 import ../pattern { row_length }
 import ../rules/loom { Loom }
+import ../shelf
 import ../studio
 
 fn go_to(chord: Int) {
   guide.go_to(chord)
+  shelf.follow_step()
   show_in_list(chord)
 }
 
@@ -22,6 +24,7 @@ fn show_in_list(chord: Int) {
 // This scrolls no more than it has to, so that the number stays under the pointer.
 fn pick_from_list(chord: Int) {
   guide.go_to(chord)
+  shelf.follow_step()
   Window.reveal_row("sequence", "{chord / row_length}")
   Window.scroll_into_view("sequence")
 }

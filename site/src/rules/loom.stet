@@ -3,7 +3,7 @@ import ./board { Peg, cell_count, distance }
 import ./brush { Dab }
 import ./cell { Cell, bare }
 import ./cloth { Cloth }
-import ./route { has_chord, is_route, joined_to, joins, length_of, light_after }
+import ./route { has_chord, is_route, joined_to, joins, length_of, light_after, only_lengthens }
 import ./track { Gauge, Track }
 
 // A shorter chord would only slip from one peg to its neighbor.
@@ -55,6 +55,13 @@ pub fn Loom.new(
   Loom { pegs, gauge, route: [start], cloth: Cloth(drawing), supplied: spool, spool }
 }
 
+pub spec fn is_legal_route(route: [Int], pegs: [Peg]) -> Bool {
+  is_route(route, pegs) and every later in 1..route.size {
+    distance(pegs[route[later - 1]], pegs[route[later]]) >= shortest_chord
+      and every earlier in 1..later { not joins(route, earlier, route[later - 1], route[later]) }
+  }
+}
+
 // Winds a route again. Its chords have to be legal and paid for, but they needn't be the best,
 // since the drawing may have been brushed after they were chosen.
 pub fn Loom.rewound(
@@ -65,6 +72,7 @@ pub fn Loom.rewound(
   supplied: Size,
 ) -> Loom fails Misstep {
   require drawing.size == cell_count
+  claim succeeds == (is_legal_route(route, pegs) and length_of(route, pegs) <= supplied)
   claim if succeeds { result.pegs == pegs and result.route == route }
   claim if succeeds { result.gauge == gauge and result.supplied == supplied }
   claim if succeeds {
@@ -75,6 +83,19 @@ pub fn Loom.rewound(
   var loom = Loom(pegs, route[0], drawing, gauge, supplied)
   var chords = Set<(Int, Int)>()
   for step in 1..route.size {
+    invariant loom.pegs == pegs and loom.route == route[..step]
+    invariant loom.gauge == gauge and loom.supplied == supplied
+    invariant every at, cell in loom.cloth.cells {
+      cell == Cell { ..drawing[at], light: cell.light }
+    }
+
+    invariant every a: Int {
+      every b: Int {
+        (chords.has((a, b)) or chords.has((b, a))) == has_chord(loom.route, a, b)
+      }
+    }
+
+    proof only_lengthens(route, pegs, step + 1)
     (from, peg) = (route[step - 1], route[step])
     if loom.distance_to(peg) < shortest_chord { fail :too_short }
     if chords.has((from, peg)) or chords.has((peg, from)) { fail :wound_twice }

@@ -22,10 +22,18 @@ pub spec fn has_chord(route: [Int], a: Int, b: Int) -> Bool {
 // The thread that it takes to follow the route.
 pub spec fn length_of(route: [Int], pegs: [Peg]) -> Int {
   require is_route(route, pegs)
+  claim result >= 0
 
   last = route.size - 1
   if last == 0 { return 0 }
   length_of(route[..last], pegs) + board.distance(pegs[route[last - 1]], pegs[route[last]])
+}
+
+pub proof fn only_lengthens(route: [Int], pegs: [Peg], visits: Int) {
+  require is_route(route, pegs) and 1 <= visits <= route.size
+  claim length_of(route[..visits], pegs) <= length_of(route, pegs)
+
+  if visits < route.size { only_lengthens(route[..route.size - 1], pegs, visits) }
 }
 
 // The light that's left in a cell once someone has followed the route over a bare cloth.
