@@ -26,7 +26,7 @@ claim never uses studio.set_place except [by_hand.go_to, by_hand.pick_from_list]
 claim never uses shelf.move_place except [by_hand.go_to, by_hand.pick_from_list]
 
 // Nothing is written or erased but through the vault, and only Remove erases anything.
-claim never uses Storage.set except [vault.write, vault.erase]
+claim never uses Storage.set except [vault.write, vault.erase, vault.in_turn]
 claim never uses vault.erase except [shelf.remove]
 
 var screen: HTMLCanvasElement? = none

@@ -70,7 +70,11 @@ pub action keep() {
 
   (piece, typed) = (studio.on_easel(), copy @name)
 
-  // This is read afresh, since another tab may just have taken the name.
+  // Tabs take turns, so that two can't both find a name free.
+  await vault.in_turn(() => await add(piece, typed))
+}
+
+fn add(piece: Piece, typed: Str) {
   entries = await read_entries() else {
     @refusal = "It wasn't kept, since the shelf can't be read."
     return

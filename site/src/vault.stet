@@ -1,5 +1,6 @@
 // What the browser keeps for the page. Each thing is one file, so a write that fails leaves what
 // was there before. A file is named for the time of the change that it holds.
+import browser
 
 // The keys that the browser has refused, and that are still being tried.
 var refused = Set<Text>()
@@ -36,6 +37,13 @@ fn write(key: Str, contents: [u8], changed_at: Moment) -> Bool {
 }
 
 pub fn erase(key: Str) -> Bool { await Storage.set_file(key, none) }
+
+// Does the work while no other tab is doing any by way of this. A browser that gives no turns has
+// usually refused its storage too, and the work will find that out.
+pub fn in_turn(work: fn()) {
+  if not navigator.supports("locks") { return await work() }
+  _ = await navigator.locks.request("vault", _ => await work()) catch _ { return await work() }
+}
 
 // Whether another tab has kept a later change.
 fn has_later(key: Str, changed_at: Moment) -> Bool {
