@@ -113,7 +113,7 @@ dialog.shelf { display: flex; flex-direction: column; gap: 12px; width: min(360p
   /* The guide's list fits in the panel along with the step, and no toast covers it. */
   #sequence { min-height: clamp(56px, 38dvh - 170px, 104px); }
   .toasts { --toasts-inset: 1rem auto auto 1rem; }
-  :root:has(dialog.shelf) .toasts { --toasts-inset: auto auto 1rem 1rem; }
+  .at-shelf .toasts { --toasts-inset: auto auto 1rem 1rem; }
 
   .wall .trouble { inset: auto 1rem 1.5rem; }
   .ticker { bottom: 0; mask-image: linear-gradient(to left, black 30%, transparent 220px); }

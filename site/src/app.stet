@@ -73,7 +73,7 @@ task draw {
 }
 
 view Page() {
-  <main class="dark">
+  <main class="dark" class.at-shelf={shelf.is_showing}>
     <uploads.DropZone class="wall" on.files={transfer.open_dropped(value)}>
       <canvas
         role="img"

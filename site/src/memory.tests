@@ -1,7 +1,7 @@
 import shading { vec2 }
 import test_tabs { BrowserTab, becomes_true, css, role, wait }
 import ./looking {
-  chord_count, download_piece, drag_through, figures, finish, notices, open_with_all_pegs,
+  color_at, is_wall, light_at, look, open_studio, chord_count, download_piece, drag_through, figures, finish, notices, open_with_all_pegs,
   open_with_few_pegs, peek_at_guide, reload_later, status, step_shown, take_place,
 }
 import ./studio { Work, make, paint_a_stroke, wind_a_little }
@@ -37,6 +37,25 @@ test "the page comes back to a piece that has a place, and never to one that's r
   reload_later(tab)
   expect is_chosen(tab, "Cat") and notices(tab).is_empty()
   expect peek_at_guide(tab) == ["210 → 66", "Chord 40 of 4,037"]
+}
+
+test "a piece that comes back is drawn as it was" {
+  set_time_limit(5m)
+  tab = open_studio()
+  tab.click("Heart")
+  tab.type("Number of pegs", "96")
+  tab.type("Thickness", "Bold")
+  finish(tab)
+  take_place(tab, 1)
+  wait(3s)
+  spots = [vec2(250, 280), vec2(292, 246), vec2(395, 260), vec2(256, 400)]
+  look(tab)
+  before = spots.map(spot => light_at(tab, spot))
+  expect before[0] < before[1] - 40
+  reload_later(tab)
+  look(tab)
+  for k, spot in spots { expect (light_at(tab, spot) - before[k]).abs() < 12 }
+  expect is_wall(color_at(tab, vec2(60, 450)))
 }
 
 test "each kind of own piece comes back whole, and paused if it was winding" {

@@ -23,7 +23,7 @@ pub var is_showing = false
 pub var listing = Listing.loading
 
 // What's in the field for a name, and why the last try to keep a piece didn't.
-pub var name = ""
+pub var typed_name = ""
 pub var refusal: Text? = none
 
 live other_tabs = storage.watch("shelf/", on.outside_change: refresh())
@@ -35,7 +35,7 @@ pub fn show() {
 
 pub fn close() { @is_showing = false }
 
-pub fn set_name(typed: Text) { (@name, @refusal) = (typed, none) }
+pub fn set_name(typed: Text) { (@typed_name, @refusal) = (typed, none) }
 
 // ## Listing
 
@@ -68,7 +68,7 @@ fn read_entries() -> List<Entry>? {
 pub action keep() {
   skip if running
 
-  (piece, typed) = (studio.on_easel(), copy @name)
+  (piece, typed) = (studio.on_easel(), copy @typed_name)
 
   // Tabs take turns, so that two can't both find a name free.
   await vault.in_turn(() => await add(piece, typed))

@@ -1,9 +1,10 @@
+import random
 import shading { vec2 }
 import test_tabs { BrowserTab, becomes_true, css, role, wait }
 import ./looking {
-  chord_count, download_piece, drag_through, fetch_pattern, figures, finish, keep_as, notices,
-  open_from_shelf, open_with_all_pegs, open_with_few_pegs, peek_at_shelf, reload_later, shelf_rows,
-  status, step_shown, take_place, try_to_keep, drop_file, peek_at_guide,
+  dismiss_any_offer, chord_count, download_piece, drag_through, fetch_pattern, figures, finish,
+  keep_as, notices, open_from_shelf, open_with_all_pegs, open_with_few_pegs, peek_at_shelf,
+  reload_later, shelf_rows, status, step_shown, take_place, try_to_keep, drop_file, peek_at_guide,
 }
 import ./reading { Reading }
 import ./studio { paint_a_stroke, set_a_peg, trace_triangle, wind_a_little }
@@ -303,4 +304,70 @@ test "tabs that have the shelf open together see each other's pieces and names" 
   for tab in tabs { tab.click("Keep") }
   for tab in tabs { expect shelf_rows(tab) == ["Two: 0 chords", "One: 0 chords"] }
   expect tabs[2].is_visible("There's a piece called “One” already.")
+}
+
+// The ticket's shelf, with none of the page's code. `id` tells apart two that have had one name.
+data Kept { id: Int, name: Text, chords: Int, place: Int?, sequence: List<Int> }
+
+fn Kept.row(self) -> Text {
+  if @place is some(place) { return "{@name}: Chord {place} of {@chords}" }
+  "{@name}: {@chords} chords"
+}
+
+data Easel { tab: BrowserTab, place: Int? = none, link: Int? = none }
+
+test "whatever two tabs do by turns, a shelf piece changes only its place and goes only if removed" {
+  set_time_limit(10m)
+  var dice = random.new(each(1, 2)), kept = List<Kept>(), opened = 0
+  var easels = List.filled_by(2, _ => Easel { tab: open_with_few_pegs() })
+  for easel in easels {
+    easel.tab.click("Pause")
+    wind_a_little(easel.tab)
+  }
+
+  for turn in 0..40 {
+    edit easel = easels[dice.below(2)]
+    (tab, name) = (easel.tab, ["A", "B", "C"][dice.below(3)])
+    (chords, found) = (chord_count(tab), kept.first_where(piece => piece.name == name))
+    match dice.below(8) {
+      0 | 1 => {
+        expect (try_to_keep(tab, name) is none) == (found is none)
+        if found is none {
+          sequence = fetch_pattern(tab).sequence
+          kept.insert(0, Kept { id: turn, name, chords, place: easel.place, sequence })
+          easel.link = turn
+        }
+      }
+      2 if found is some(piece) => {
+        open_from_shelf(tab, name)
+        expect fetch_pattern(tab).sequence == piece.sequence
+        expect peek_at_guide(tab)[1] == "Chord {piece.place else piece.chords} of {piece.chords}"
+        (easel.place, easel.link) = (piece.place, piece.id)
+        opened += 1
+      }
+      3 if found is not none => {
+        remove_from_shelf(tab, name)
+        kept.retain(piece => piece.name != name)
+      }
+      4 => {
+        tab.click("Unwind")
+        wind_a_little(tab)
+        (easel.place, easel.link) = (none, none)
+      }
+      5 => wind_a_little(tab)
+      else => {
+        place = ((easel.place else chords) + 1 + dice.below(chords)) % (chords + 1)
+        take_place(tab, place)
+        easel.place = place
+        for edit piece in kept {
+          if easel.link == piece.id and place <= piece.chords { piece.place = place }
+        }
+      }
+    }
+
+    dismiss_any_offer(tab)
+    expect peek_at_shelf(easels[turn % 2].tab) == kept.map(Kept.row)
+  }
+
+  expect opened > 0
 }

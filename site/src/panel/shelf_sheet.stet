@@ -21,7 +21,7 @@ pub view ShelfSheet() {
         placeholder="A name for this piece"
         autocomplete="off"
         aria-invalid={shelf.refusal is not none}
-        value={shelf.name}
+        value={shelf.typed_name}
         on.input={shelf.set_name(value)}
       />
       <button class="primary">"Keep"</button>
