@@ -16,7 +16,10 @@ One thread skips among the pegs of a wooden frame. From each peg it takes the ch
 
 - **The tools on the board need a pointer.** That's the four brushes, setting and pulling pegs, tracing a frame, tying on, zooming and panning. The panel works from a keyboard.
 - **Paint that a halted thread can't reach stays unwound.** The thread never jumps to another peg, and stops when no chord from its own helps. On a blank cloth, one dab of a small brush isn't enough to draw it, but a short stroke is.
-- **A piece isn't kept over a reload,** and nor is a place in it. There's no warning, so download the sequence before starting to make one.
+- **Pieces are kept in one browser, for one address.** Clearing the site's data or closing a private window loses them, and a browser may clear a site that's seldom used. Download a piece that matters.
+- **Only one piece is kept unasked.** Starting another of your own replaces it, in any tab, so put the first on the shelf. If two tabs write it within a few milliseconds, either may win.
+- **A reload loses** the last second's changes at most, any offer of Undo, and whatever the browser had no room for. That includes a removed piece whose Undo is waiting for room. It also resets the tool, the pace, the zoom and the sound.
+- **The shelf holds as much as the browser allows,** at about half a megabyte a piece. A shelf piece can't be renamed or written over, so keep the new one and remove the old.
 
 ## The rules
 
@@ -25,9 +28,9 @@ The board is 512 mm square, in cells of 2 mm. Each cell has the light that the d
 These are **proved** of the loom, in site/src/rules, for any pegs, drawing and spool:
 
 1. A new loom has the pegs, the thickness, the drawing and the spool that it was given. After that its pegs never change, and its list of visits only grows.
-2. Each chord begins where the last ended, and no chord is wound twice.
-3. Each chord is the best-scoring legal move from its peg. A tie goes to the lowest-numbered peg.
-4. A chord's score is exactly what it takes off the mismatch, so every chord that's wound brings the picture closer.
+2. Each chord begins where the last ended, and is legal. That goes for a kept one too.
+3. Each new chord is the best-scoring legal move from its peg. A tie goes to the lowest-numbered peg.
+4. A chord's score is exactly what it takes off the mismatch, so every new chord brings the picture closer.
 5. The loom refuses to wind only when no legal move scores above zero, or when the spool can't pay for the best one. It then changes nothing.
 6. The spool is never overdrawn. What's on it and what's between the pegs add up to what was supplied, with each chord rounded up to a millimeter.
 7. The light in every cell is just what comes of following the list of pegs over a bare cloth. The cells that count for a chord run from one peg to the other, and each has its middle within 2 mm of the straight line.
@@ -42,6 +45,10 @@ These are **proved** of the page's functions, for a piece of any size. Those abo
 13. Opening the guide pauses the thread, ends the tour and puts Look in the hand. Closing it gives back the tool that was put down, and a new drawing or an Undo closes it. The tour doesn't replace a piece that's paused or unfinished. The compiler also checks that no control in the guide's panel winds, unwinds, brushes or unpauses the piece, or changes the tool.
 14. Choosing a step makes it the place, and the guide opens there, or at the last chord if there's none. Winding, brushing, topping up, and opening or closing the guide leave the place alone. The compiler also checks that only the guide's panel chooses a step.
 15. The function that changes a piece all at once never takes a chord off the artist's own piece without keeping its pegs, drawing, sequence, spool and place for an offer. The record of a stroke or a drag keeps the first piece that it's given, and gives one offer at most when it's ended.
+16. Reading a file gives only a piece that has 2 to 400 pegs, all on the board, legal chords, no more thread wound than supplied, and no place past its last chord. If it's halted, that's for a true reason in 5.
+17. A piece that keeps those rules reads back from its file with the same outline, pegs, sequence, thread, spool and place, and with the same drawing, weight and light in every cell. Only its frame could have it refused.
+18. Opening a piece puts up that loom and place, ends the tour, and pauses it unless it had halted. A step is passed on only to the linked shelf piece, and only if the link says that it has so many chords.
+19. A card for the shelf is made just when the name has 1 to 40 characters and isn't among those that it's shown, and it's ordered after them all. The compiler also checks that only Remove erases anything from the browser, and that only the guide's panel moves a shelf piece's place, Undo aside.
 
 Each of those is about one call that returns. No proof says that the page can't panic, what a view shows, or what the GPU draws. So these are **only tested**:
 
@@ -51,6 +58,8 @@ Each of those is about one call that returns. No proof says that the page can't 
 - That a chord hides the right share of its cells, how far one touch of a brush moves a cell, and that a stroke's touches land where the pointer went.
 - That Unwind, Undo and the rest go through the function in 15, that the piece it keeps is then offered, and that Undo puts all of it back. So are the offers for a stroke, a drag and replaced work, and that no other piece gets one.
 - That taking the thread off clears the place, that a place is never past the last chord, and how far Tie on reaches.
+- That a frame which the page made is let through in 17, that the same cells are inside it, that a halted piece comes back halted, and so that it winds on as it would have. So is that damage is noticed, which rests on a CRC-32.
+- All that's to do with the browser's storage: what's kept and when, the link, the shelf's list, two tabs, a full browser and a damaged piece. One test compares the shelf with a plain model while two tabs use it by turns. Two tabs pressing Keep in the same millisecond was only tried by hand, and a browser that refuses to be read wasn't tried.
 - That the peg to go to is the one marked in the guide's list, and is wholly in view whenever the guide opens or steps. That's tried in five windows, from a desktop's to a small phone's.
 - That each peg's number, on the template and on the board, is nearer to that peg than to any other.
 - That the page keeps winding until the loom refuses, that the tour ends once the artist changes the piece, and all the rest: frames, placing pegs, photos, the template, and what else is drawn.
@@ -75,6 +84,24 @@ The drawing may have been brushed since a chord was wound, so **a kept chord nee
 - **A file** that's damaged, isn't a piece or breaks a rule is refused with a message, and nothing changes.
 - **If the browser can't keep something,** the page says so until it can, and what was kept before is unharmed. A kept piece that can't be read is reported, and the others still open.
 
+### A piece's file
+
+It's UTF-8 text, named piece.pegs. The first line is `One Thread, Many Pegs piece 1 `, where 1 is the form's version, and then in decimal the CRC-32, as in gzip, of all the bytes after that line's `\n`. Those are one JSON object:
+
+| Field | Holds |
+|-|-|
+| `pegs` | 2 to 400 pairs `[x, y]`, in whole millimeters from the top left, each from 0 to 511 |
+| `sequence` | The pegs visited, counted from 1, starting with the one that the thread is tied to |
+| `place` | A chord from 0 to the last. It's left out if there's no place |
+| `supplied` | All the thread put on the spool, with its top-ups, in millimeters, up to 2^56 |
+| `reel` | The spool that unwinding goes back to: `tiny`, `small`, `medium` or `large`, from 100 m to 2,500 m |
+| `thickness`, `dye` | The name in lower case, such as `medium` and `soot` |
+| `drawing`, `weights` | 65,536 numbers each, for the cells in rows from the top left. The light wanted is from 0 to 1,000, and a weight from 8 to 64 |
+| `outline` | The frame's 180 corners `[x, y]`, from 0 to 512, around at least 6,000 mm² |
+| `peg_count` | The slider's number of pegs, from 12 to 300, which the next frame gets |
+| `picture`, `shape` | The ready-made one's name in lower case. Each is left out if it's the artist's own. They only mark the button, and say whether there's work to offer back |
+| `has_halted` | Whether the thread had stopped. The reason is worked out again, and a thread that could go on is paused |
+
 ## Where the brief was silent
 
 - A spool that can't pay for the best chord stops the thread, which doesn't settle for a cheaper one. So topping it up gives what a longer spool would have.
@@ -86,6 +113,11 @@ The drawing may have been brushed since a chord was wound, so **a kept chord nee
 - A piece is the artist's *own* if its drawing, frame or pegs are, if it has a place, or if it's been kept or opened. Undo is offered for ten seconds when anything takes a chord off such a piece, or replaces the artist's drawing, their frame or all of their pegs. That includes Undo itself. It puts back the whole piece as it was, with its wound thread, dye and place, though not a pause. Any other piece gets no offer.
 - A stroke of the peg tool, or a drag of the slider for the number of pegs, is one change. Its one offer comes when it ends, and is of the piece as it was before the first peg changed. If that wasn't the artist's own, there's none.
 - Opening the guide ends the tour, and "Show me another" starts it again. Closing the guide gives back the tool that was in the hand.
+- The shelf and the files are behind the Shelf button, in the studio and the guide alike. The tour waits while the shelf is showing, so that Keep gets the piece that's in view.
+- A character in a name is what a reader would count as one, such as an emoji or an accented letter.
+- Undo puts a removed piece back under its own name even if that's been used since, so two can then share a name. It has the place that it had when it was removed.
+- A Keep that there's no room for is refused. The easel's piece, a step and the Undo of a removal are tried again every second.
+- A halted piece that's opened isn't paused, so it goes on at a brush or a top-up. Downloading a piece doesn't make it the artist's own.
 - The piece holds still while the guide is open. A photo that's dropped then, or an Undo, closes the guide and puts up that piece.
 - Paint adds some weight as well as darkness, since a thin stroke would hardly draw the thread otherwise. Erasing takes the extra weight off. The ready-made pictures come with their eyes and the like already stressed.
 - A traced line may cross itself, and the frame holds all that it goes around.
@@ -94,6 +126,6 @@ The drawing may have been brushed since a chord was wound, so **a kept chord nee
 
 ## The code
 
-It's all in site/src. rules/ has the loom, in whole numbers. studio.stet has the page's state, piece.stet what Undo puts back, losses.stet when it's offered, hand.stet the pointer's tools, winder.stet the pace, and pattern.stet the written sequence. scene/ draws, panel/ has the controls, and pictures/ makes the drawings.
+It's all in site/src. rules/ has the loom, in whole numbers. studio.stet has the page's state, piece.stet what Undo puts back, losses.stet when it's offered, hand.stet the pointer's tools, winder.stet the pace, and pattern.stet the written sequence. piece_file.stet has a piece's file, memory.stet the piece that's kept unasked, shelf.stet the shelf, and vault.stet the browser's storage. scene/ draws, panel/ has the controls, and pictures/ makes the drawings.
 
-The page uses Stet's look, icons, tabs, toasts, tooltips, uploads and gestures. It leaves extra/zoomable, which scales markup and would blur the canvas, and extra/data_table, since the sequence is one long list with nothing to sort. It leaves extra/undo too, since there's no history of steps: wound thread is meant to stay, and only a replaced piece can be brought back.
+The page uses Stet's look, icons, tabs, dialog, toasts, tooltips, uploads and gestures. It leaves extra/zoomable, which scales markup and would blur the canvas, and extra/data_table, since the sequence and the shelf are each one list with nothing to sort. It leaves extra/undo too, since there's no history of steps: wound thread is meant to stay, and only a replaced or removed piece can be brought back. And it uses Storage's files in place of storage.records, which would show a piece before it was safely kept, and rewrite all of it at each step.
