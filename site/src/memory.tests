@@ -1,8 +1,9 @@
 import shading { vec2 }
 import test_tabs { BrowserTab, becomes_true, css, role, wait }
 import ./looking {
-  color_at, is_wall, light_at, look, open_studio, chord_count, download_piece, drag_through, figures, finish, notices, open_with_all_pegs,
-  open_with_few_pegs, peek_at_guide, reload_later, status, step_shown, take_place,
+  chord_count, color_at, download_piece, drag_through, figures, finish, is_wall, light_at, look,
+  notices, open_studio, open_with_all_pegs, open_with_few_pegs, peek_at_guide, reload_later, status,
+  step_shown, take_place,
 }
 import ./studio { Work, make, paint_a_stroke, wind_a_little }
 

@@ -2,9 +2,9 @@ import random
 import shading { vec2 }
 import test_tabs { BrowserTab, becomes_true, css, role, wait }
 import ./looking {
-  dismiss_any_offer, chord_count, download_piece, drag_through, fetch_pattern, figures, finish,
-  keep_as, notices, open_from_shelf, open_with_all_pegs, open_with_few_pegs, peek_at_shelf,
-  reload_later, shelf_rows, status, step_shown, take_place, try_to_keep, drop_file, peek_at_guide,
+  chord_count, dismiss_any_offer, download_piece, drag_through, drop_file, fetch_pattern, figures,
+  finish, keep_as, notices, open_from_shelf, open_with_all_pegs, open_with_few_pegs, peek_at_guide,
+  peek_at_shelf, reload_later, shelf_rows, status, step_shown, take_place, try_to_keep,
 }
 import ./reading { Reading }
 import ./studio { paint_a_stroke, set_a_peg, trace_triangle, wind_a_little }

@@ -3,8 +3,8 @@ import json
 import shading { vec2 }
 import test_tabs { css, wait }
 import ./looking {
-  chord_count, choose_file, download_piece, drag_through, drop_file, fetch_pattern, figures, finish,
-  keep_as, peek_at_shelf, notices, open_with_all_pegs, open_with_few_pegs, peek_at_guide, status,
+  choose_file, chord_count, download_piece, drag_through, drop_file, fetch_pattern, figures, finish,
+  keep_as, notices, open_with_all_pegs, open_with_few_pegs, peek_at_guide, peek_at_shelf, status,
   step_shown,
 }
 
