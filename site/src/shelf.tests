@@ -216,7 +216,10 @@ test "a kept piece that can't be read is reported, and the others still open" {
   card = `{"name":"B","order":1,"chords":1,"thumbnail":""}`
   tab.store_file(pieces + "cut", vault.labeled(card, file[..file.size / 2]))
   tab.store_file(pieces + "junk", [0xff, 0, 3])
-  tab.store_file(pieces + "odd", vault.labeled(card.replace("B", "C").replace(":1,", ":2,"), file))
+  tab.store_file(
+    pieces + "odd",
+    vault.labeled(card.replace(`"B","order":1`, `"C","order":2`), file),
+  )
   tab.store_file(places + "odd", "99")
   expect peek_at_shelf(tab) == [
     "A: 0 chords",
