@@ -9,12 +9,13 @@ One thread skips among the pegs of a wooden frame. From each peg it takes the ch
 - **Watch.** Left alone, it winds one picture after another. At a slow pace, or paused, a fan of rays shows the score of every move that would help. Scroll or pinch to see single threads, and turn on the sound to hear them plucked.
 - **Paint, erase or stress** a detail while it winds, and the thread answers. Start from a blank, a ready-made picture, or a photo of your own, which never leaves the browser.
 - **Choose a frame or trace your own,** set and pull pegs, and choose where the thread is tied on.
+- **Move a peg** that won't go where the template says. It keeps its number, and the thread stays on.
 - **Make it by hand.** Step through the peg sequence on the board, and download it with a full-size template.
 - **Keep your pieces.** The page comes back to your last one. The shelf holds others, and a file takes one to another browser.
 
 ## Limits
 
-- **The tools on the board need a pointer.** That's the four brushes, setting and pulling pegs, tracing a frame, tying on, zooming and panning. The panel works from a keyboard.
+- **The tools on the board need a pointer.** That's the four brushes, setting, pulling and moving pegs, tracing a frame, tying on, zooming and panning. The panel works from a keyboard.
 - **Paint that a halted thread can't reach stays unwound.** The thread never jumps to another peg, and stops when no chord from its own helps. On a blank cloth, one dab of a small brush isn't enough to draw it, but a short stroke is.
 - **Pieces are kept in one browser, for one address.** Clearing the site's data or closing a private window loses them, and a browser may clear a site that's seldom used. Download a piece that matters.
 - **Only one piece is kept unasked.** Starting another of your own replaces it, in any tab, so put the first on the shelf. If two tabs write it within a few milliseconds, either may win.
@@ -66,6 +67,23 @@ Each of those is about one call that returns. No proof says that the page can't 
 
 No test listens to the sound. The shaders have only been run on a software GPU.
 
+## Moving a peg
+
+With Move in the hand, press within 4 mm of a peg, which takes the nearest, drag it, and let go. A finger works too. Two things must always hold:
+
+- A move never changes the sequence that's been wound, a peg's number, or any other peg.
+- A move that isn't made changes nothing.
+
+And these are its rules:
+
+- **During the drag,** two lines cross where the peg will land, and nothing changes. The peg then stands where one that was set there would.
+- **Every chord that visits the peg** runs to its new spot. The spool pays for any extra length, and gets back any that's saved. The place, any link to the shelf and any pause all stay, and a halted thread looks again.
+- **The new spot** has to be on the wood or inside the frame, and 4 mm from every other peg, rounded up. The thread's own rules still hold too, so no wound chord may come out under 20 mm, and the spool has to pay for it all. Otherwise the peg stays, and the page says why.
+- **Nothing happens** if the press starts off a peg, never moves, turns into a pinch or is interrupted, or if the peg is let go at its own spot.
+- **A move ends the tour, and the browser keeps it.** Each one gives one offer of Undo, on any piece, which puts back the piece as it was just before the peg was let go.
+- **A piece on which a peg has been moved is the artist's own** until its thread comes off, even if the peg is moved back or the move is undone. So a reload never brings back a move that was taken back.
+- The tour waits while a peg is held. If the piece is replaced or unwound meanwhile, the move is refused.
+
 ## Keeping pieces
 
 A *whole piece* is its frame, pegs, drawing and weights (outside the frame too), thickness, dye, spool with any top-ups, sequence and place. Nothing leaves the browser but by a download. Three things must always hold:
@@ -74,7 +92,7 @@ A *whole piece* is its frame, pegs, drawing and weights (outside the frame too),
 - A shelf piece never changes, but for its place, and never goes unless it's removed.
 - No file can put up a piece that breaks the rules.
 
-The drawing may have been brushed since a chord was wound, so **a kept chord needn't be the best for today's drawing.** It has to be legal and paid for. Every new chord is the best.
+The drawing may have been brushed, or a peg moved, since a chord was wound, so **a kept chord needn't be the best for today's drawing.** It has to be legal and paid for. Every new chord is the best.
 
 - **Coming back.** Within two seconds of any change, the browser keeps the last piece on the easel that was the artist's own, and whether the guide was open on it. With two tabs, the latest change wins. Opening the page puts that piece up, which isn't a change.
 - **A piece that comes back,** or is opened from the shelf or a file, ends the tour. It's paused if it was still winding, and otherwise says why it halted.
@@ -106,11 +124,11 @@ It's UTF-8 text, named piece.pegs. The first line is `One Thread, Many Pegs piec
 
 - A spool that can't pay for the best chord stops the thread, which doesn't settle for a cheaper one. So topping it up gives what a longer spool would have.
 - A halted thread looks again after each touch of a brush.
-- Changing the pegs, the frame, the picture, the thickness or the spool's size unwinds the thread. A dye is only for show.
+- Setting or pulling a peg, or changing the number of pegs, the frame, the picture, the thickness or the spool's size unwinds the thread. A dye is only for show.
 - The thread stays tied where the artist tied it. It goes back to peg 1 if its own peg is pulled, or if a new frame or a new number of pegs replaces them all.
 - With Tie on, a click more than 20 mm from every peg does nothing.
 - Choosing a step in the guide, by the buttons, the slider or the list, gives the piece a *place*, and the guide reopens there. A piece with no place opens at its last chord. Taking the thread off clears the place.
-- A piece is the artist's *own* if its drawing, frame or pegs are, if it has a place, or if it's been kept or opened. Undo is offered for ten seconds when anything takes a chord off such a piece, or replaces the artist's drawing, their frame or all of their pegs. That includes Undo itself. It puts back the whole piece as it was, with its wound thread, dye and place, though not a pause. Any other piece gets no offer.
+- A piece is the artist's *own* if its drawing, frame or pegs are, if it has a place, or if it's been kept or opened or had a peg moved. Undo is offered for ten seconds when anything takes a chord off such a piece, or replaces the artist's drawing, their frame or all of their pegs. That includes Undo itself. It puts back the whole piece as it was, with its wound thread, dye and place, though not a pause. Any other piece gets no offer, but for a move.
 - A stroke of the peg tool, or a drag of the slider for the number of pegs, is one change. Its one offer comes when it ends, and is of the piece as it was before the first peg changed. If that wasn't the artist's own, there's none.
 - Opening the guide ends the tour, and "Show me another" starts it again. Closing the guide gives back the tool that was in the hand.
 - The shelf and the files are behind the Shelf button, in the studio and the guide alike. The tour waits while the shelf is showing, so that Keep gets the piece that's in view.
