@@ -112,6 +112,8 @@ pub fn peg_at(point: Vec2) -> Peg {
 
 pub fn center_of(peg: Peg) -> Vec2 { vec2(F32(peg.x) + 0.5, F32(peg.y) + 0.5) }
 
+pub fn is_on_board(place: Vec2) -> Bool { (center_of(peg_at(place)) - place).length() < 1 }
+
 // Pegs at even distances around the frame. A small frame gets fewer, so that none touch.
 pub fn Frame.pegs(self, count: Int) -> List<Peg> {
   var pegs = List<Peg>()

@@ -2,7 +2,7 @@
 import shading { Vec2, vec2 }
 import extra/gestures
 import widgets/toasts
-import ./frame { Frame, center_of, peg_at }
+import ./frame { Frame, is_on_board, peg_at }
 import ./pegging
 import ./rules/brush { Brush, Dab }
 import ./rules/loom { Loom }
@@ -198,7 +198,5 @@ fn finish_tracing() {
     toasts.show("That's too small for a frame. Draw a wider loop.")
   }
 }
-
-fn is_on_board(place: Vec2) -> Bool { (center_of(peg_at(place)) - place).length() < 1 }
 
 expect steps_toward(vec2(0, 0), vec2(0, 10), 4) == [vec2(0, 4), vec2(0, 8)]

@@ -1,7 +1,8 @@
-// Setting and pulling pegs one at a time.
+// Setting, pulling and moving pegs one at a time.
 import shading { Vec2 }
-import ./frame { Frame, center_of, has_room, peg_at }
+import ./frame { Frame, center_of, has_room, is_on_board, peg_at }
 import ./rules/board { Peg }
+import ./rules/loom { Loom }
 
 // Each peg adds to the work of choosing every chord.
 pub const most_pegs = 400
@@ -43,4 +44,38 @@ pub fn set(edit pegs: List<Peg>, frame: Frame, place: Vec2) {
 
 pub fn pull(edit pegs: List<Peg>, place: Vec2) {
   if pegs.size > fewest_pegs and is_on_a_peg(pegs, place) { _ = pegs.remove(nearest(pegs, place)) }
+}
+
+// Why a peg can't be moved. Each reason follows the word "since".
+pub table Obstacle | reason: Str {
+  off_frame        | "that spot is off the frame"
+  crowded          | "that spot is too close to another peg"
+  too_short        | "one of its chords would be under 20 mm long"
+  overdrawn        | "the spool can't pay for its longer chords"
+}
+
+// The loom once this peg has been let go at a place, or none if that's where it already stands.
+pub fn moved(loom: Loom, frame: Frame, peg: Int, place: Vec2) -> Loom? fails Obstacle {
+  require 0 <= peg < loom.pegs.size
+  claim if succeeds and result is some(next) {
+    next.is_move_of(loom, peg) and next.pegs[peg] == peg_at(place) and next.pegs != loom.pegs
+  }
+
+  spot = peg_at(place)
+
+  // A file can have a peg where none could be set, and leaving it there is no mistake.
+  if spot == loom.pegs[peg] and is_on_board(place) { return none }
+  if not frame.holds(place) { fail :off_frame }
+  if spot == loom.pegs[peg] { return none }
+  if not has_room(loom.pegs[..peg], spot) or not has_room(loom.pegs[peg + 1..], spot) {
+    fail :crowded
+  }
+
+  loom.with_peg_at(peg, spot) catch misstep {
+    match misstep {
+      :too_short => fail :too_short
+      :overdrawn => fail :overdrawn
+      :no_such_peg | :wound_twice => panic("a move leaves the route as it was")
+    }
+  }
 }

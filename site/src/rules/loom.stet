@@ -107,6 +107,37 @@ pub fn Loom.rewound(
   loom
 }
 
+// A new loom that has this one's thread, with one peg standing at another spot.
+pub fn Loom.with_peg_at(self, peg: Int, spot: Peg) -> Loom fails Misstep {
+  require 0 <= peg < @pegs.size
+  claim succeeds == @can_stretch_to(peg, spot)
+  claim if succeeds { result.is_move_of(self, peg) and result.pegs[peg] == spot }
+
+  var pegs = copy @pegs
+  pegs[peg] = spot
+  Loom.rewound(pegs, @route, @cloth.cells, @gauge, @supplied)
+}
+
+// Whether every wound chord would be long enough, and paid for, with the peg at this spot.
+pub spec fn Loom.can_stretch_to(self, peg: Int, spot: Peg) -> Bool {
+  require 0 <= peg < @pegs.size
+
+  pegs = @pegs[..peg] + [spot] + @pegs[peg + 1..]
+  length_of(@route, pegs) <= @supplied and every step in 1..@route.size {
+    distance(pegs[@route[step - 1]], pegs[@route[step]]) >= shortest_chord
+  }
+}
+
+// Whether this loom differs from an earlier one only in where that peg stands, and so in the light
+// and what's left on the spool.
+pub spec fn Loom.is_move_of(self, was: Loom, peg: Int) -> Bool {
+  @route == was.route
+    and (@gauge, @supplied) == (was.gauge, was.supplied)
+    and @pegs.size == was.pegs.size
+    and (every k, other in was.pegs { k == peg or @pegs[k] == other })
+    and every at, cell in @cloth.cells { cell == Cell { ..was.cloth.cells[at], light: cell.light } }
+}
+
 // A claim about the page's vars needs to know that there's such a thing as a loom.
 pub spec fn smallest_loom() -> Loom {
   Loom([Peg { x: 0, y: 0 }], 0, List.filled(cell_count, Cell {}), 1, 0)

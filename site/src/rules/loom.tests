@@ -127,3 +127,14 @@ test "a route is wound again only if each chord is legal and paid for" {
     expect Loom.rewound(pegs, route, blank, 200, 999) fails :no_such_peg
   }
 }
+
+test "a moved peg takes its chords along, and moving it back gives the same loom" {
+  var loom = Loom(corners, 0, drawing_where((x, y) => x == y or y == 400), 200, 10_000)
+  _ = wind_to_halt(edit loom)
+  moved = loom.with_peg_at(2, Peg { x: 340, y: 280 })
+  expect moved.route == [0, 2, 3] and moved.spool == 10_000 - 300 - 269
+  (on_old_chord, on_new_chord) = (125 * columns + 125, 95 * columns + 110)
+  expect loom.cloth.cells[on_old_chord].light < bare == moved.cloth.cells[on_old_chord].light
+  expect moved.cloth.cells[on_new_chord].light < bare == loom.cloth.cells[on_new_chord].light
+  expect moved.with_peg_at(2, corners[2]) == loom
+}
