@@ -62,8 +62,10 @@ aside p { margin: 0; font-size: 13px; line-height: 1.35; color: var(--muted-fore
 .chips button { min-width: 0; min-height: 28px; padding: 0 4px; font-size: 13px; }
 .chips button[aria-pressed="true"] { color: #ffc58f; border-color: #e8893a; background: #e8893a22; }
 
-.tools { grid-template-columns: repeat(4, 1fr); }
-.tools button { flex-direction: column; gap: 2px; height: 46px; font-size: 12px; }
+/* The four brushes share the first row, and the other five tools the second. */
+.tools { display: flex; flex-wrap: wrap; }
+.tools button { flex: 1 0 17%; flex-direction: column; gap: 2px; height: 46px; font-size: 12px; }
+.tools button:nth-child(-n + 4) { flex-basis: 22%; }
 .hint { height: 36px; }
 
 .heading { display: flex; gap: 8px; align-items: center; font-size: 13px; }

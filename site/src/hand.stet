@@ -16,6 +16,7 @@ pub table Tool | label: Str | brush: Brush? | hint: Str {
   stress       | "Stress"   | :stress       | "Brush a detail to give it more weight in later choices."
   relax        | "Relax"    | :relax        | "Brush the extra weight away."
   pegs         | "Pegs"     | none          | "Click or drag to set pegs. Start on a peg to pull them. This unwinds the thread."
+  move         | "Move"     | none          | "Drag a peg to a new spot. It keeps its number, and the thread stays on."
   trace        | "Frame"    | none          | "Draw a loop, and it becomes the frame. This unwinds the thread."
   tie          | "Tie on"   | none          | "Click a peg to wind the picture again from there."
   look         | "Look"     | none          | "Scroll or pinch to see the thread up close, and drag to move around."
@@ -39,12 +40,18 @@ var is_pulling = false
 var waiting_touch: Vec2? = none
 var pointers = gestures.Pointers.new()
 
+// A peg that's held with the Move tool. `pressed_at` is in pixels, so that zooming isn't taken for
+// dragging, and `dragged_to` is none until the pointer has moved.
+pub data Hold { peg: Int, edition: Int, pointer: Int, pressed_at: (F64, F64), dragged_to: Vec2? }
+
+pub var hold: Hold? = none
+
 pub var lens = Lens()
 
 pub fn choose(chosen: Tool) {
   claim identical(studio.loom, old studio.loom) and @tool == chosen
 
-  (@tool, @trail) = (chosen, [])
+  (@tool, @trail, @hold) = (chosen, [], none)
   studio.finish_change()
 }
 
@@ -53,10 +60,11 @@ pub fn set_radius(chosen: BrushRadius) { @radius = chosen }
 // ## The pointer
 
 // Whatever the pointer does, a brush leaves the wound thread alone, and looking changes nothing.
+// Nor does Move, until a peg is let go.
 spec fn Tool.allows(self, was: Loom, now: Loom) -> Bool {
   match self {
     :paint | :erase | :stress | :relax => now.has_same_thread(was) and now.spool == was.spool
-    :look => identical(now, was)
+    :look | :move => identical(now, was)
     :pegs | :trace | :tie => true
   }
 }
@@ -76,7 +84,9 @@ pub fn press(event: PointerEvent) {
   if event.button != 0 { return }
   @pointers.press(event)
   if @pointers.count() > 1 {
-    (@trail, @waiting_touch) = ([], none)
+    (@trail, @waiting_touch, @hold) = ([], none, none)
+  } else if @tool == :move {
+    take_hold(event)
   } else if event.touch {
     @waiting_touch = place_of(event)
   } else {
@@ -95,14 +105,19 @@ pub fn move(event: PointerEvent) {
   prove @tool == old @tool and @tool.allows(old studio.loom, studio.loom)
   place = place_of(event)
   @at = place
+  drag_peg(event)
   if @trail.last() is some(last) { use_at(steps_toward(last, place, spacing())) }
 }
 
 pub fn lift(event: PointerEvent) {
   claim (old @tool).allows(old studio.loom, studio.loom)
+    or (old @tool == :move
+      and old @hold is some(held)
+      and studio.loom.is_move_of(old studio.loom, held.peg))
 
   if @waiting_touch.take() is some(start) { begin_stroke(start) }
   if @tool == :trace and not @trail.is_empty() { finish_tracing() }
+  if @tool == :move { let_go(event) }
   cancel(event)
 }
 
@@ -110,7 +125,7 @@ pub fn cancel(event: PointerEvent) {
   claim identical(studio.loom, old studio.loom)
 
   @pointers.cancel(event)
-  (@trail, @waiting_touch) = ([], none)
+  (@trail, @waiting_touch, @hold) = ([], none, none)
   if event.touch { @at = none }
   studio.finish_change()
 }
@@ -127,6 +142,39 @@ fn follow(motion: gestures.Motion, event: PointerEvent) {
 
   (focus, shift) = (vec2(F32(motion.x), F32(motion.y)), vec2(F32(motion.dx), F32(motion.dy)))
   @lens.follow(focus / window_of(event), shift / window_of(event), F32(motion.scale))
+}
+
+// ## Moving a peg
+
+// A peg may be moved by less than `pointers` allows a tap to stray, so this goes by the events.
+fn take_hold(event: PointerEvent) {
+  peg = pegging.peg_to_move(studio.loom.pegs, place_of(event)) else return
+  pressed_at = (event.x, event.y)
+  @hold = Hold { peg, edition: studio.edition, pointer: event.id, pressed_at, dragged_to: none }
+}
+
+fn drag_peg(event: PointerEvent) {
+  if edit @hold is some(held) and held.pointer == event.id {
+    has_moved = held.dragged_to is not none or (event.x, event.y) != held.pressed_at
+    if has_moved { held.dragged_to = place_of(event) }
+  }
+}
+
+fn let_go(event: PointerEvent) {
+  drag_peg(event)
+  held = @hold else return
+  place = held.dragged_to else return
+  if held.pointer != event.id { return }
+
+  // The number may now be another peg's, or no peg's at all.
+  if held.edition != studio.edition {
+    toasts.show("The peg wasn't moved, since the piece changed while it was held.")
+    return
+  }
+
+  studio.move_peg(held.peg, place) catch obstacle {
+    toasts.show("Peg {held.peg + 1} wasn't moved, since {obstacle.reason}.")
+  }
 }
 
 // ## Strokes

@@ -17,7 +17,7 @@ data Setting { is_guide_open: Bool, keeping: Keeping }
 Setting is Json { is_saved = true }
 
 // This differs after any change to what's kept, and is cheap enough to compare in every frame. The
-// edition covers the drawing, and all that takes the thread off.
+// edition covers the drawing, the pegs, and all that takes the thread off.
 data Mark {
   edition: Int,
   chords: Int,

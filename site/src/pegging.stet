@@ -31,6 +31,10 @@ pub fn is_on_a_peg(pegs: [Peg], place: Vec2) -> Bool {
   pegs.any(peg => distance_to(peg, place) <= grip)
 }
 
+pub fn peg_to_move(pegs: [Peg], place: Vec2) -> Int? {
+  if is_on_a_peg(pegs, place) { nearest(pegs, place) } else { none }
+}
+
 pub fn peg_to_tie(pegs: [Peg], place: Vec2) -> Int? {
   peg = nearest(pegs, place)
   if distance_to(pegs[peg], place) <= tying_reach { peg } else { none }

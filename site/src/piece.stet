@@ -10,8 +10,8 @@ import ./winder { Winder }
 
 pub type PegCount = Int where 12 <= it <= 300
 
-// Whether a piece has been kept or opened since its thread last came off.
-pub type Keeping = unkept | from_file | on_shelf(Link)
+// Whether a piece has been kept or opened since its thread last came off, or else had a peg moved.
+pub type Keeping = unkept | from_file | on_shelf(Link) | adjusted
 
 // The shelf piece that a piece was last kept as or opened from, and how many chords that has.
 pub data Link { id: Text, chords: Int }
@@ -85,7 +85,8 @@ pub fn Piece.with_frame(self, shape: Shape?, frame: Frame) -> Piece {
   Piece { ..self, shape, frame, loom, winder: Winder(), place: none, keeping: :unkept }
 }
 
-// Whether the artist made its drawing, frame or pegs, has a place in it, or has kept or opened it.
+// Whether the artist made its drawing, frame or pegs, has a place in it, or has kept, opened or
+// adjusted it.
 pub fn Piece.is_own(self) -> Bool {
   @picture is none or @shape is none or @place is not none or @keeping != :unkept or @has_own_pegs()
 }

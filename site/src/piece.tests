@@ -11,7 +11,7 @@ with test_tabs
 
 const all_pegs = Frame(:circle).pegs(288)
 
-fn finished_cat() -> BrowserTab {
+pub fn finished_cat() -> BrowserTab {
   tab = open_with_all_pegs()
   tab.click("Cat")
   finish(tab)

@@ -1,10 +1,12 @@
 // The page's state: the piece that's on the easel, and the settings that it's being wound by.
+import shading { Vec2 }
 import widgets/toasts
 import ./dye { Dye }
 import ./frame { Frame, Shape }
 import ./guide
 import ./hand
 import ./losses { Losses }
+import ./pegging { Obstacle }
 import ./pictures/picture { Picture }
 import ./piece { Keeping, Link, PegCount, Piece, is_unwound, strung }
 import ./rules/board { Peg }
@@ -39,7 +41,7 @@ pub var place: Int? = none
 
 pub var keeping = Keeping.unkept
 
-// This goes up whenever the drawing changes.
+// This goes up whenever the drawing or the pegs change.
 pub var edition = 0
 
 // The seconds for which the page has been showing. An F32 would stop counting after a few days.
@@ -114,6 +116,19 @@ pub fn brush(dabs: [Dab]) {
   @winder.wake()
   @edition += 1
   (@picture, @brushed_at) = (none, @now)
+}
+
+pub fn move_peg(peg: Int, to: Vec2) fails Obstacle {
+  next = pegging.moved(@loom, @frame, peg, to) else return
+
+  // Even with the peg back where it was, by hand or by Undo, the browser has to keep the piece.
+  if @keeping == :unkept { @keeping = :adjusted }
+  was = on_easel()
+  @loom = next
+  @winder.wake()
+  @edition += 1
+  tour.end()
+  offer_to_restore(was, "had peg {peg + 1} moved")
 }
 
 // ## Changes that take the thread off, and start again
@@ -284,15 +299,15 @@ pub fn finish_change() { @losses.finish_change() }
 task make_offers {
   loop {
     await until not @losses.to_offer.is_empty()
-    for was in @losses.take_offers() { offer_to_restore(was) }
+    for was in @losses.take_offers() { offer_to_restore(was, "was replaced") }
   }
 }
 
 // Undo is a replacement too, so it offers to bring back whatever has been made since.
-action offer_to_restore(was: Piece) {
+action offer_to_restore(was: Piece, what_happened: Text) {
   overlap if running
 
-  notice = "Your piece of {was.loom.chord_count().with_noun("chord")} was replaced."
+  notice = "Your piece of {was.loom.chord_count().with_noun("chord")} {what_happened}."
   if await toasts.show_with_button(notice, "Undo") { replace_piece(was) }
 }
 

@@ -34,6 +34,7 @@ view ToolIcon(tool: Tool) {
     :stress => <Icon name={icons.sparkles}/>
     :relax => <Icon name={icons.feather}/>
     :pegs => <Icon name={icons.pin}/>
+    :move => <Icon name={icons.move}/>
     :trace => <Icon name={icons.lasso}/>
     :tie => <Icon name={icons.flag}/>
     :look => <Icon name={icons.zoom_in}/>

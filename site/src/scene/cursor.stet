@@ -15,6 +15,9 @@ pub fn draw(edit pass: RenderPass, stage: Stage) {
   pegs = studio.loom.pegs
   match hand.tool {
     :pegs => draw_ring(edit pass, at, pegging.grip, stage)
+    :move => if pegging.peg_to_move(pegs, at) is some(peg) {
+      draw_ring(edit pass, center_of(pegs[peg]), 6, stage)
+    }
     :tie => if pegging.peg_to_tie(pegs, at) is some(peg) {
       draw_ring(edit pass, center_of(pegs[peg]), 6, stage)
     }
