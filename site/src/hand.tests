@@ -1,10 +1,11 @@
 // Moving a peg, and keeping the thread on.
 import shading { Vec2, vec2 }
 import test_tabs { BrowserTab, becomes_true, css, wait }
-import ./frame { center_of }
+import ./frame { Frame, center_of }
 import ./looking {
   chord_count, download_pattern, download_piece, drag_through, fetch_pattern, figures, finish,
-  keep_as, notices, open_from_shelf, peek_at_shelf, reload_later, status, step_shown, take_place,
+  drop_file, on_canvas, open_with_few_pegs, point_at, keep_as, notices, open_from_shelf,
+  peek_at_shelf, reload_later, status, step_shown, take_place,
 }
 import ./piece { finished_cat }
 import ./rules/board { Peg }
@@ -121,4 +122,183 @@ test "a move that isn't made changes nothing, and a peg's own spot isn't in its 
   expect download_piece(tab) == before and tab.count("Undo") == 0
   drag_through(tab, [spot(505, 217), spot(503, 217)])
   expect spot_of(tab, 66) == (503, 217)
+}
+
+const few_pegs = Frame(:circle).pegs(24)
+
+// This is peg 7, at the right of the frame.
+const right_peg = center_of(few_pegs[6])
+
+fn open_paused_with_move() -> BrowserTab {
+  tab = open_with_few_pegs()
+  wait(3s)
+  tab.click("Pause")
+  tab.click("Move")
+  wait(1s)
+  tab
+}
+
+fn hold_peg(tab: BrowserTab, from: Vec2, to: Vec2) {
+  point_at(tab, from)
+  tab.pointer_down()
+  point_at(tab, to)
+}
+
+fn touch_through(tab: BrowserTab, places: [Vec2]) {
+  for k, place in places {
+    (x, y) = on_canvas(tab, place)
+    if k == 0 { tab.finger_down(css("canvas"), x, y) } else { tab.finger_move(css("canvas"), x, y) }
+  }
+}
+
+test "Move comes after Pegs, and takes a peg only from within 4 mm" {
+  set_time_limit(2m)
+  tab = open_paused_with_move()
+  expect tab.texts(css(".tools button"))[4..7] == ["Pegs", "Move", "Frame"]
+  drag_through(tab, [right_peg - vec2(4.4, 0), right_peg, spot(400, 300)])
+  expect notices(tab).is_empty()
+  drag_through(tab, [right_peg - vec2(3.6, 0), spot(400, 300)])
+  expect spot_of(tab, 7) == (400, 300)
+
+  // Both pegs are in reach of this press.
+  drag_through(tab, [center_of(few_pegs[7]), spot(405, 300)])
+  drag_through(tab, [spot(403, 300), spot(300, 300)])
+  expect spot_of(tab, 7) == (400, 300) and spot_of(tab, 8) == (300, 300)
+}
+
+test "a finger moves a peg, however short the way" {
+  set_time_limit(2m)
+  tab = open_paused_with_move()
+  for (from, to) in [(right_peg, spot(400, 300)), (spot(400, 300), spot(402, 300))] {
+    touch_through(tab, [from, to])
+    tab.finger_up()
+    expect center_of(fetch_pattern(tab).pegs[7]) == to
+  }
+
+  expect tab.count("Undo") == 2
+}
+
+test "a press that never moves, comes back, is interrupted or turns into a pinch does nothing" {
+  set_time_limit(2m)
+  tab = open_paused_with_move()
+  before = download_piece(tab)
+  (beside, away) = (right_peg - vec2(3, 0), spot(400, 300))
+  drag_through(tab, [beside, beside])
+  drag_through(tab, [beside, away, right_peg])
+  touch_through(tab, [beside])
+  tab.finger_up()
+  touch_through(tab, [right_peg, away])
+  tab.cancel_touch()
+  for first_up in 1..=2 {
+    touch_through(tab, [right_peg, away])
+    tab.finger_down(css("canvas"), 300.0, 200.0, finger: 2)
+    tab.finger_up(finger: first_up)
+    tab.finger_move(css("canvas"), 400.0, 300.0, finger: 3 - first_up)
+    tab.finger_up(finger: 3 - first_up)
+  }
+
+  // Changing tools puts the peg down where it was.
+  hold_peg(tab, right_peg, away)
+  for tool in ["Look", "Move"] { tab.press_in(tool, "enter") }
+  tab.pointer_up()
+  expect notices(tab).is_empty() and download_piece(tab) == before
+  tab.click("Unwind")
+  expect notices(tab).is_empty()
+}
+
+test "a move that would break the thread's rules is refused, with the reason" {
+  set_time_limit(5m)
+  tab = open_with_few_pegs()
+  tab.type("Number of pegs", "48")
+  tab.type("Spool", "100 m")
+  finish(tab)
+  expect status(tab) == "The spool can't pay for the next chord."
+  (before, wound) = (download_piece(tab), fetch_pattern(tab))
+  (first, second) = (center_of(wound.visits()[0]), center_of(wound.visits()[1]))
+  move_peg(tab, first, second + (first - second).normalize_or_zero() * 15)
+  expect notices(tab) == ["Peg 1 wasn't moved, since one of its chords would be under 20 mm long."]
+  expect download_piece(tab) == before
+
+  // The shorter chords leave thread to wind on with, and then there's none to stretch them again.
+  drag_through(tab, [first, spot(256, 200)])
+  finish(tab)
+  expect fetch_pattern(tab).sequence.size > wound.sequence.size
+  longer = download_piece(tab)
+  drag_through(tab, [spot(256, 200), first])
+  expect notices(tab)[0] == "Peg 1 wasn't moved, since the spool can't pay for its longer chords."
+  expect download_piece(tab) == longer
+  for control in ["Pause", "Add 250 m"] { tab.click(control) }
+  drag_through(tab, [spot(256, 200), first])
+  expect fetch_pattern(tab).pegs == wound.pegs
+}
+
+test "the thread winds on during a drag, and Undo keeps what it wound before the peg was let go" {
+  set_time_limit(2m)
+  tab = open_paused_with_move()
+  at_press = chord_count(tab)
+  tab.click("Wind")
+  hold_peg(tab, right_peg, spot(400, 300))
+  wait(2s)
+  tab.press_in("Pause", "enter")
+  at_release = figures(tab)
+  expect chord_count(tab) > at_press and notices(tab).is_empty()
+  tab.pointer_up()
+  expect spot_of(tab, 7) == (400, 300)
+  finish(tab)
+  expect figures(tab) != at_release
+  tab.click("Pause")
+  tab.click("Undo")
+  expect figures(tab) == at_release and fetch_pattern(tab).pegs.values() == few_pegs
+}
+
+test "each move makes an offer, even with no chord wound" {
+  set_time_limit(2m)
+  tab = open_paused_with_move()
+  tab.click("Unwind")
+  drag_through(tab, [right_peg, spot(400, 300)])
+  drag_through(tab, [spot(400, 300), right_peg])
+  expect notices(tab) == List.filled(2, "Your piece of 0 chords had peg 7 moved.")
+}
+
+test "a reload doesn't bring back a move that was taken back, by hand or by Undo" {
+  set_time_limit(2m)
+  tab = open_paused_with_move()
+  before = download_piece(tab)
+  drag_through(tab, [right_peg, spot(400, 300)])
+  wait(2s)
+  if each(true, false) { tab.click("Undo") } else { drag_through(tab, [spot(400, 300), right_peg]) }
+  reload_later(tab)
+  expect download_piece(tab) == before
+}
+
+test "the tour waits while a peg is held, goes on if it isn't moved, and ends if it is" {
+  set_time_limit(5m)
+  tab = open_with_few_pegs()
+  tab.click("Show me another")
+  finish(tab)
+  tab.click("Move")
+  peg = center_of(Frame(:arch).pegs(24)[0])
+  for to in [spot(5, 5), spot(256, 20)] {
+    expect status(tab).ends_with("Another picture follows, unless you paint.")
+    hold_peg(tab, peg, to)
+    wait(15s)
+    tab.pointer_up()
+  }
+
+  wait(15s)
+  expect status(tab).ends_with("Paint, and it may go on.")
+  expect tab.attribute("Sailboat", "aria-pressed") == "true" and spot_of(tab, 1) == (256, 20)
+}
+
+test "a peg that's held while the piece is replaced moves nothing on the new one" {
+  set_time_limit(2m)
+  tab = open_paused_with_move()
+  tab.type("Number of pegs", "12")
+  file = download_piece(tab)
+  tab.type("Number of pegs", "24")
+  touch_through(tab, [center_of(few_pegs[each(6, 20)]), spot(400, 300)])
+  drop_file(tab, file)
+  tab.finger_up()
+  expect notices(tab) == ["The peg wasn't moved, since the piece changed while it was held."]
+  expect download_piece(tab) == file
 }

@@ -46,7 +46,8 @@ pub fn advance(seconds: F32) {
     identical(studio.loom, old studio.loom) and studio.is_paused == old studio.is_paused
   }
 
-  is_being_studied = studio.is_paused or hand.lens.is_zoomed() or shelf.is_showing
+  is_being_studied =
+    studio.is_paused or hand.lens.is_zoomed() or shelf.is_showing or hand.hold is not none
   if not @is_running or is_being_studied or studio.winder.halt != some(:nothing_helps) {
     @seconds_finished = 0
     return
