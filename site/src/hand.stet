@@ -135,6 +135,9 @@ pub fn leave() { @at = none }
 pub fn scroll(event: PointerEvent) {
   event.prevent_default()
   follow(gestures.wheel(event, always_zooms: true), event)
+
+  // Zooming out can slide the board under a peg that's being dragged.
+  if edit @hold is some(held) and held.dragged_to is not none { held.dragged_to = place_of(event) }
 }
 
 fn follow(motion: gestures.Motion, event: PointerEvent) {

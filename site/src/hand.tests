@@ -3,9 +3,9 @@ import shading { Vec2, vec2 }
 import test_tabs { BrowserTab, becomes_true, css, wait }
 import ./frame { Frame, center_of }
 import ./looking {
-  chord_count, download_pattern, download_piece, drag_through, fetch_pattern, figures, finish,
-  drop_file, on_canvas, open_with_few_pegs, point_at, keep_as, notices, open_from_shelf,
-  peek_at_shelf, reload_later, status, step_shown, take_place,
+  color_at, is_brass, is_ember, look, open_studio, chord_count, download_pattern, download_piece,
+  drag_through, fetch_pattern, figures, finish, drop_file, on_canvas, open_with_few_pegs, point_at,
+  keep_as, notices, open_from_shelf, peek_at_shelf, reload_later, status, step_shown, take_place,
 }
 import ./piece { finished_cat }
 import ./rules/board { Peg }
@@ -301,4 +301,43 @@ test "a peg that's held while the piece is replaced moves nothing on the new one
   tab.finger_up()
   expect notices(tab) == ["The peg wasn't moved, since the piece changed while it was held."]
   expect download_piece(tab) == file
+}
+
+fn has_chalk_near(tab: BrowserTab, place: Vec2) -> Bool {
+  5.any_below(k => is_ember(color_at(tab, place + F32(k - 2) / 2)))
+}
+
+test "a drag shows where the peg will land, and its thread follows only when it's let go" {
+  set_time_limit(5m)
+  tab = open_studio()
+  tab.type("Number of pegs", "24")
+  tab.type("Thickness", "Bold")
+  wait(2s)
+  tab.click("Pause")
+  take_place(tab, 1)
+  wait(4s)
+  visits = fetch_pattern(tab).visits().map(center_of)
+  (from, to) = (visits[1], spot(420, 380))
+  (on_old_chord, on_new_chord) = (visits[0].mix(from, 0.9), visits[0].mix(to, 0.9))
+  tab.click("Move")
+  touch_through(tab, [from, to])
+  look(tab)
+  expect is_brass(color_at(tab, to)) and is_brass(color_at(tab, from))
+  expect has_chalk_near(tab, spot(420, 130)) and has_chalk_near(tab, spot(100, 380))
+  expect has_thread_near(tab, on_old_chord) and not has_thread_near(tab, on_new_chord)
+
+  tab.finger_up()
+  look(tab)
+  expect is_brass(color_at(tab, to)) and not is_brass(color_at(tab, from))
+  expect not has_chalk_near(tab, spot(420, 130)) and not has_chalk_near(tab, spot(100, 380))
+  expect has_thread_near(tab, on_new_chord) and not has_thread_near(tab, on_old_chord)
+
+  // The guide shows the first chord alone, and lights it.
+  tab.click("Make it by hand")
+  look(tab)
+  expect has_chalk_near(tab, on_new_chord) and not has_chalk_near(tab, on_old_chord)
+}
+
+fn has_thread_near(tab: BrowserTab, place: Vec2) -> Bool {
+  5.any_below(k => color_at(tab, place + vec2(F32(k - 2) / 2, 0)).g < 170)
 }
