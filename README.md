@@ -28,7 +28,7 @@ The board is 512 mm square, in cells of 2 mm. Each cell has the light that the d
 
 These are **proved** of the loom, in site/src/rules, for any pegs, drawing and spool:
 
-1. A new loom has the pegs, the thickness, the drawing and the spool that it was given. After that its pegs never change, and its list of visits only grows.
+1. A new loom has the pegs, the thickness, the drawing and the spool that it was given. After that its pegs never change, and its list of visits only grows. Moving a peg makes another loom, as in 20, of which all of these hold too.
 2. Each chord begins where the last ended, and is legal. That goes for a kept one too.
 3. Each new chord is the best-scoring legal move from its peg. A tie goes to the lowest-numbered peg.
 4. A chord's score is exactly what it takes off the mismatch, so every new chord brings the picture closer.
@@ -43,13 +43,15 @@ These are **proved** of the page's functions, for a piece of any size. Those abo
 10. The strands that the scene is given to draw are the listed chords, one each and in order. The studio has them all, with the newest ending at the needle, and the guide has those up to its step. This leaves out the seconds in which the tour takes a piece down.
 11. Pausing, the pace, a dye, topping up, opening or closing the guide, and a press, drag or lift with a brush or with Look all leave the wound thread on. Winding only adds to it, and adds nothing while it's paused. The winder halts only for one of the two reasons in 5.
 12. Unwinding, or a new picture, thickness or spool, leaves the thread tied to the same peg. So does setting or pulling other pegs. Unwinding, a new tie, and changing the pegs or the frame keep all of the drawing, with its weights.
-13. Opening the guide pauses the thread, ends the tour and puts Look in the hand. Closing it gives back the tool that was put down, and a new drawing or an Undo closes it. The tour doesn't replace a piece that's paused or unfinished. The compiler also checks that no control in the guide's panel winds, unwinds, brushes or unpauses the piece, or changes the tool.
+13. Opening the guide pauses the thread, ends the tour and puts Look in the hand. Closing it gives back the tool that was put down, and a new drawing or an Undo closes it. The tour doesn't replace a piece that's paused or unfinished. The compiler also checks that no control in the guide's panel winds, unwinds, brushes or unpauses the piece, moves a peg, or changes the tool.
 14. Choosing a step makes it the place, and the guide opens there, or at the last chord if there's none. Winding, brushing, topping up, and opening or closing the guide leave the place alone. The compiler also checks that only the guide's panel chooses a step.
 15. The function that changes a piece all at once never takes a chord off the artist's own piece without keeping its pegs, drawing, sequence, spool and place for an offer. The record of a stroke or a drag keeps the first piece that it's given, and gives one offer at most when it's ended.
 16. Reading a file gives only a piece that has 2 to 400 pegs, all on the board, legal chords, no more thread wound than supplied, and no place past its last chord. If it's halted, that's for a true reason in 5.
 17. A piece that keeps those rules reads back from its file with the same outline, pegs, sequence, thread, spool and place, and with the same drawing, weight and light in every cell. Only its frame could have it refused.
 18. Opening a piece puts up that loom and place, ends the tour, and pauses it unless it had halted. A step is passed on only to the linked shelf piece, and only if the link says that it has so many chords.
 19. A card for the shelf is made just when the name has 1 to 40 characters and isn't among those that it's shown, and it's ordered after them all. The compiler also checks that only Remove erases anything from the browser, and that only the guide's panel moves a shelf piece's place, Undo aside.
+20. A move is made just when the spot is a new one that the frame holds, 4 mm from every other peg, with every wound chord still 20 mm long and paid for. That peg then stands there. The sequence, every other peg and all their numbers, the drawing, the thread supplied, the place, any link and any pause stay as they were. It wakes the thread, ends the tour, and keeps the earlier loom and place for one offer.
+21. A move that isn't made leaves the loom, the winder, the place, the link and the tour as they were, and adds no offer. A press or a drag with Move leaves the loom alone, and the function that lets go can move only the peg that was held.
 
 Each of those is about one call that returns. No proof says that the page can't panic, what a view shows, or what the GPU draws. So these are **only tested**:
 
@@ -58,6 +60,7 @@ Each of those is about one call that returns. No proof says that the page can't 
 - That the page stays paused, with Look in the hand, for as long as the guide is open. That's checked after every event in every page test.
 - That a chord hides the right share of its cells, how far one touch of a brush moves a cell, and that a stroke's touches land where the pointer went.
 - That Unwind, Undo and the rest go through the function in 15, that the piece it keeps is then offered, and that Undo puts all of it back. So are the offers for a stroke, a drag and replaced work, and that no other piece gets one.
+- Which peg a press takes, which spots the frame holds, which millimeter a peg lands on, and what's shown during the drag. So is that lifting the pointer lets go, that a click or a pinch doesn't move a peg, the reason that's given for a refusal, and that a move's Undo is shown and works.
 - That taking the thread off clears the place, that a place is never past the last chord, and how far Tie on reaches.
 - That a frame which the page made is let through in 17, that the same cells are inside it, that a halted piece comes back halted, and so that it winds on as it would have. So is that damage is noticed, which rests on a CRC-32.
 - All that's to do with the browser's storage: what's kept and when, the link, the shelf's list, two tabs, a full browser and a damaged piece. One test compares the shelf with a plain model while two tabs use it by turns. Two tabs pressing Keep in the same millisecond was only tried by hand, and a browser that refuses to be read wasn't tried.
@@ -76,7 +79,7 @@ With Move in the hand, press within 4 mm of a peg, which takes the nearest, drag
 
 And these are its rules:
 
-- **During the drag,** two lines cross where the peg will land, and nothing changes. The peg then stands where one that was set there would.
+- **During the drag,** two lines cross where the peg will land, unless that's off the frame, and nothing changes. The peg then stands where one that was set there would.
 - **Every chord that visits the peg** runs to its new spot. The spool pays for any extra length, and gets back any that's saved. The place, any link to the shelf and any pause all stay, and a halted thread looks again.
 - **The new spot** has to be on the wood or inside the frame, and 4 mm from every other peg, rounded up. The thread's own rules still hold too, so no wound chord may come out under 20 mm, and the spool has to pay for it all. Otherwise the peg stays, and the page says why.
 - **Nothing happens** if the press starts off a peg, never moves, turns into a pinch or is interrupted, or if the peg is let go at its own spot.
@@ -144,6 +147,6 @@ It's UTF-8 text, named piece.pegs. The first line is `One Thread, Many Pegs piec
 
 ## The code
 
-It's all in site/src. rules/ has the loom, in whole numbers. studio.stet has the page's state, piece.stet what Undo puts back, losses.stet when it's offered, hand.stet the pointer's tools, winder.stet the pace, and pattern.stet the written sequence. piece_file.stet has a piece's file, memory.stet the piece that's kept unasked, shelf.stet the shelf, and vault.stet the browser's storage. scene/ draws, panel/ has the controls, and pictures/ makes the drawings.
+It's all in site/src. rules/ has the loom, in whole numbers. studio.stet has the page's state, piece.stet what Undo puts back, losses.stet when it's offered, hand.stet the pointer's tools, pegging.stet where a peg may go, winder.stet the pace, and pattern.stet the written sequence. piece_file.stet has a piece's file, memory.stet the piece that's kept unasked, shelf.stet the shelf, and vault.stet the browser's storage. scene/ draws, panel/ has the controls, and pictures/ makes the drawings.
 
 The page uses Stet's look, icons, tabs, dialog, toasts, tooltips, uploads and gestures. It leaves extra/zoomable, which scales markup and would blur the canvas, and extra/data_table, since the sequence and the shelf are each one list with nothing to sort. It leaves extra/undo too, since there's no history of steps: wound thread is meant to stay, and only a replaced or removed piece can be brought back. And it uses Storage's files in place of storage.records, which would show a piece before it was safely kept, and rewrite all of it at each step.

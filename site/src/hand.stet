@@ -110,14 +110,12 @@ pub fn move(event: PointerEvent) {
 }
 
 pub fn lift(event: PointerEvent) {
-  claim (old @tool).allows(old studio.loom, studio.loom)
-    or (old @tool == :move
-      and old @hold is some(held)
-      and studio.loom.is_move_of(old studio.loom, held.peg))
+  // With Move, `let_go` says what can change.
+  claim old @tool == :move or (old @tool).allows(old studio.loom, studio.loom)
 
   if @waiting_touch.take() is some(start) { begin_stroke(start) }
   if @tool == :trace and not @trail.is_empty() { finish_tracing() }
-  if @tool == :move { let_go(event) }
+  if @tool == :move and let_go(event) is some(refusal) { toasts.show(refusal) }
   cancel(event)
 }
 
@@ -157,27 +155,37 @@ fn take_hold(event: PointerEvent) {
 }
 
 fn drag_peg(event: PointerEvent) {
+  claim identical(studio.loom, old studio.loom) and @tool == old @tool
+  claim @hold?.peg == old @hold?.peg
+
   if edit @hold is some(held) and held.pointer == event.id {
     has_moved = held.dragged_to is not none or (event.x, event.y) != held.pressed_at
     if has_moved { held.dragged_to = place_of(event) }
   }
 }
 
-fn let_go(event: PointerEvent) {
+// Returns what to tell the artist, if the move was refused.
+fn let_go(event: PointerEvent) -> Text? {
+  claim identical(studio.loom, old studio.loom)
+    or (result is none
+      and old @hold is some(was)
+      and studio.loom.is_move_of(old studio.loom, was.peg))
+
   drag_peg(event)
-  held = @hold else return
-  place = held.dragged_to else return
-  if held.pointer != event.id { return }
+  held = try @hold
+  place = try held.dragged_to
+  if held.pointer != event.id { return none }
 
   // The number may now be another peg's, or no peg's at all.
   if held.edition != studio.edition {
-    toasts.show("The peg wasn't moved, since the piece changed while it was held.")
-    return
+    return "The peg wasn't moved, since the piece changed while it was held."
   }
 
   studio.move_peg(held.peg, place) catch obstacle {
-    toasts.show("Peg {held.peg + 1} wasn't moved, since {obstacle.reason}.")
+    return "Peg {held.peg + 1} wasn't moved, since {obstacle.reason}."
   }
+
+  none
 }
 
 // ## Strokes

@@ -1,10 +1,13 @@
-// Which of the pieces that are taken down get an offer of Undo.
+// Which of the pieces that are taken down or adjusted get an offer of Undo.
 import ./piece { Piece }
 
 // A stroke of the peg tool, or a drag of the slider, is one change that takes down many pieces.
 pub data Change { before: Piece, needs_undo: Bool = false }
 
-pub type Losses { pub readonly change: Change? = none, pub readonly to_offer: List<Piece> = [] }
+// The piece that Undo would put back. It was replaced, unless one of its pegs was moved.
+pub data Offer { piece: Piece, moved_peg: Int? = none }
+
+pub type Losses { pub readonly change: Change? = none, pub readonly to_offer: List<Offer> = [] }
 
 pub fn Losses.new() -> Losses { Losses {} }
 
@@ -35,12 +38,21 @@ pub fn Losses.take_down(edit self, piece: Piece, is_work_lost: Bool) {
 pub fn Losses.finish_change(edit self) {
   claim @change is none
   claim if old @change is some(ended) and ended.needs_undo {
-    identical(@to_offer, old @to_offer + [ended.before])
+    identical(@to_offer, old @to_offer + [Offer { piece: ended.before }])
   } else {
     identical(@to_offer, old @to_offer)
   }
 
-  if @change.take() is some(change) and change.needs_undo { @to_offer.push(change.before) }
+  if @change.take() is some(change) and change.needs_undo {
+    @to_offer.push(Offer { piece: change.before })
+  }
 }
 
-pub fn Losses.take_offers(edit self) -> List<Piece> { replace(edit @to_offer, []) }
+// A move always gets an offer, whoever's piece it is.
+pub fn Losses.note_move(edit self, piece: Piece, peg: Int) {
+  claim identical(@to_offer, old @to_offer + [Offer { piece, moved_peg: peg }])
+
+  @to_offer.push(Offer { piece, moved_peg: peg })
+}
+
+pub fn Losses.take_offers(edit self) -> List<Offer> { replace(edit @to_offer, []) }

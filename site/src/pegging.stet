@@ -58,11 +58,24 @@ pub table Obstacle | reason: Str {
   overdrawn        | "the spool can't pay for its longer chords"
 }
 
+// Whether this is a new spot where the peg could be set, and to which its thread could follow.
+pub spec fn can_move(loom: Loom, frame: Frame, peg: Int, place: Vec2) -> Bool {
+  opaque
+
+  0 <= peg < loom.pegs.size
+    and peg_at(place) != loom.pegs[peg]
+    and frame.holds(place)
+    and (every k, other in loom.pegs { k == peg or board.distance(peg_at(place), other) >= 4 })
+    and loom.can_stretch_to(peg, peg_at(place))
+}
+
 // The loom once this peg has been let go at a place, or none if that's where it already stands.
 pub fn moved(loom: Loom, frame: Frame, peg: Int, place: Vec2) -> Loom? fails Obstacle {
   require 0 <= peg < loom.pegs.size
+  claim (succeeds and result is not none) == can_move(loom, frame, peg, place)
+  claim if succeeds and result is none { peg_at(place) == loom.pegs[peg] }
   claim if succeeds and result is some(next) {
-    next.is_move_of(loom, peg) and next.pegs[peg] == peg_at(place) and next.pegs != loom.pegs
+    next.is_move_of(loom, peg) and next.pegs[peg] == peg_at(place)
   }
 
   spot = peg_at(place)

@@ -2,10 +2,10 @@
 import shading { Vec2 }
 import widgets/toasts
 import ./dye { Dye }
-import ./frame { Frame, Shape }
+import ./frame { Frame, Shape, peg_at }
 import ./guide
 import ./hand
-import ./losses { Losses }
+import ./losses { Losses, Offer }
 import ./pegging { Obstacle }
 import ./pictures/picture { Picture }
 import ./piece { Keeping, Link, PegCount, Piece, is_unwound, strung }
@@ -119,16 +119,37 @@ pub fn brush(dabs: [Dab]) {
 }
 
 pub fn move_peg(peg: Int, to: Vec2) fails Obstacle {
+  spec is_made = pegging.can_move(old @loom, old @frame, peg, to)
+  claim if is_made {
+    succeeds and @loom.is_move_of(old @loom, peg) and @loom.pegs[peg] == peg_at(to)
+  } else {
+    identical(@loom, old @loom) and identical(@winder, old @winder) and @keeping == old @keeping
+  }
+
+  claim if is_made {
+    @winder.halt is none and @edition > old @edition and @keeping != :unkept and not tour.is_running
+  } else {
+    @edition == old @edition and tour.is_running == old tour.is_running
+  }
+
+  // Whatever comes of it, a maker can go on from where they were, in the same sequence.
+  claim @loom.route == old @loom.route and @place == old @place and @is_paused == old @is_paused
+  claim if old @keeping != :unkept { @keeping == old @keeping }
+
+  claim @losses.to_offer.size == old @losses.to_offer.size + if is_made { 1 } else { 0 }
+  claim if is_made and @losses.to_offer.last() is some(offer) {
+    identical(offer.piece.loom, old @loom) and offer.piece.place == old @place
+  }
+
   next = pegging.moved(@loom, @frame, peg, to) else return
 
   // Even with the peg back where it was, by hand or by Undo, the browser has to keep the piece.
   if @keeping == :unkept { @keeping = :adjusted }
-  was = on_easel()
+  @losses.note_move(on_easel(), peg)
   @loom = next
   @winder.wake()
   @edition += 1
   tour.end()
-  offer_to_restore(was, "had peg {peg + 1} moved")
 }
 
 // ## Changes that take the thread off, and start again
@@ -267,9 +288,9 @@ fn restring(next: Piece) {
     or @keeping != :unkept
     or @loom.pegs != @frame.pegs(@peg_count))
   claim if was_own and old @loom.route.size > 1 {
-    @losses.to_offer.last() is some(kept)
-      and identical(kept.loom, old @loom)
-      and kept.place == old @place
+    @losses.to_offer.last() is some(offer)
+      and identical(offer.piece.loom, old @loom)
+      and offer.piece.place == old @place
   }
 
   finish_change()
@@ -299,16 +320,22 @@ pub fn finish_change() { @losses.finish_change() }
 task make_offers {
   loop {
     await until not @losses.to_offer.is_empty()
-    for was in @losses.take_offers() { offer_to_restore(was, "was replaced") }
+    for offer in @losses.take_offers() { offer_to_restore(offer) }
   }
 }
 
 // Undo is a replacement too, so it offers to bring back whatever has been made since.
-action offer_to_restore(was: Piece, what_happened: Text) {
+action offer_to_restore(offer: Offer) {
   overlap if running
 
-  notice = "Your piece of {was.loom.chord_count().with_noun("chord")} {what_happened}."
-  if await toasts.show_with_button(notice, "Undo") { replace_piece(was) }
+  what_happened = if offer.moved_peg is some(peg) {
+    "had peg {peg + 1} moved"
+  } else {
+    "was replaced"
+  }
+
+  notice = "Your piece of {offer.piece.loom.chord_count().with_noun("chord")} {what_happened}."
+  if await toasts.show_with_button(notice, "Undo") { replace_piece(offer.piece) }
 }
 
 // ## The artist's last piece
