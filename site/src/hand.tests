@@ -1,7 +1,9 @@
 // Moving a peg, and keeping the thread on.
-import shading { Vec2, vec2 }
+import json
+import math { tau }
+import shading { Vec2, direction, vec2 }
 import test_tabs { BrowserTab, becomes_true, css, wait }
-import ./frame { Frame, center_of }
+import ./frame { Frame, center_of, middle, peg_at }
 import ./looking {
   color_at, is_brass, is_ember, look, open_studio, chord_count, download_pattern, download_piece,
   drag_through, fetch_pattern, figures, finish, drop_file, on_canvas, open_with_few_pegs, point_at,
@@ -9,6 +11,7 @@ import ./looking {
 }
 import ./piece { finished_cat }
 import ./rules/board { Peg }
+import ./transfer { altered }
 
 with test_tabs
 
@@ -340,4 +343,30 @@ test "a drag shows where the peg will land, and its thread follows only when it'
 
 fn has_thread_near(tab: BrowserTab, place: Vec2) -> Bool {
   5.any_below(k => color_at(tab, place + vec2(F32(k - 2) / 2, 0)).g < 170)
+}
+
+test "a peg is moved on a piece that has the most pegs, and nearly every chord that they allow" {
+  set_time_limit(10m)
+  tab = open_paused_with_move()
+
+  // Since 397 is prime, each stride goes around all of these pegs, and winds no chord twice.
+  ring = List.filled_by(397, k => peg_at(middle + direction(F32(k) / 397 * tau) * 252))
+  pegs = ring.map(peg => (peg.x, peg.y)) + [(200, 200), (256, 256), (300, 300)]
+  var sequence: List<Int> = [1]
+  for stride in 6..=198 {
+    for k in 1..=397 { sequence.push(k * stride % 397 + 1) }
+  }
+
+  fields: List<(Str, Str)> = [
+    ("pegs", json.encode(pegs)),
+    ("sequence", json.encode(sequence)),
+    ("supplied", "30000000"),
+  ]
+  drop_file(tab, altered(download_piece(tab), fields))
+  expect chord_count(tab) == 76_621
+  drag_through(tab, [center_of(ring[0]), spot(450, 230)])
+  reload_later(tab)
+  moved = fetch_pattern(tab)
+  expect moved.sequence == sequence
+  expect moved.pegs.values().map(peg => (peg.x, peg.y)) == [(450, 230)] + pegs[1..]
 }

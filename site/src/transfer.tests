@@ -63,7 +63,7 @@ test "an opened piece closes the guide, is paused, and is the artist's own until
 }
 
 // Changes some fields of a piece's file, going by README.md alone.
-fn altered(file: Str, fields: [(Str, Str)]) -> Text {
+pub fn altered(file: Str, fields: [(Str, Str)]) -> Text {
   var tree = json.parse(file.lines()[1]).tree()
   for (name, value) in fields { expect tree.put(name, json.parse(value).tree()) }
   "One Thread, Many Pegs piece 1 {crc.crc32(0, tree.json())}\n{tree.json()}"
