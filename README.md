@@ -26,44 +26,44 @@ One thread skips among the pegs of a wooden frame. From each peg it takes the ch
 
 The board is 512 mm square, in cells of 2 mm. Each cell has the light that the drawing wants, the light that the thread has left, and a weight. The *mismatch* adds up the squares of the differences inside the frame, by weight. A move is *legal* if its chord, rounded up, is at least 20 mm long and hasn't been wound in either direction.
 
-These are **proved** of the loom, in site/src/rules, for any pegs, drawing and spool:
+The *loom* is the pegs, the drawing, the wound thread and the spool. These are **proved** of it, in site/src/rules, for any pegs, drawing and spool:
 
 1. A new loom has the pegs, the thickness, the drawing and the spool that it was given. After that its pegs never change, and its list of visits only grows. Moving a peg makes another loom, as in 20, of which all of these hold too.
-2. Each chord begins where the last ended, and is legal. That goes for a kept one too.
+2. Each chord begins where the last ended, and is legal. That's so even after a piece is opened or a peg is moved.
 3. Each new chord is the best-scoring legal move from its peg. A tie goes to the lowest-numbered peg.
 4. A chord's score is exactly what it takes off the mismatch, so every new chord brings the picture closer.
 5. The loom refuses to wind only when no legal move scores above zero, or when the spool can't pay for the best one. It then changes nothing.
 6. The spool is never overdrawn. What's on it and what's between the pegs add up to what was supplied, with each chord rounded up to a millimeter.
 7. The light in every cell is just what comes of following the list of pegs over a bare cloth. The cells that count for a chord run from one peg to the other, and each has its middle within 2 mm of the straight line.
-8. A brush never changes the wound thread, a cell outside its circle, or a cell outside the frame. In every other cell, paint darkens the drawing and adds weight, and stressing adds weight alone. Erasing lightens the drawing, and both it and relaxing bring the weight back toward the plain one. None of them passes its limit, and a value that's at the limit stays there.
+8. A touch of a brush never changes the wound thread, a cell outside its circle, or a cell outside the frame. In every other cell, paint darkens the drawing and adds weight, and stressing adds weight alone. Erasing lightens the drawing, and both it and relaxing bring the weight back toward the plain one. None of them passes its limit, and a value that's at the limit stays there.
 
-These are **proved** of the page's functions, for a piece of any size. Those about its state rest on Stet's model of a page, which is experimental.
+These are **proved** of the page's functions, for a piece of any size. Those about its state rest on Stet's model of a page, which is experimental. The *place* is the chord that a maker has got to in the guide, and the *link* ties a piece to its copy on the shelf. "Where the brief was silent" says when a piece is the artist's *own*.
 
-9. The rows of the sequence are the whole list of visits, in order. The text for downloading ends with every peg's place and then those rows, and the thread that it asks for is enough for the straight chords. The turns around the pegs take more, as it says.
+9. The rows of the sequence are the whole list of visits, in order. The text for downloading ends with every peg's spot and then those rows. The length of thread that's worked out is enough for the straight chords, though the turns around the pegs take more.
 10. The strands that the scene is given to draw are the listed chords, one each and in order. The studio has them all, with the newest ending at the needle, and the guide has those up to its step. This leaves out the seconds in which the tour takes a piece down.
-11. Pausing, the pace, a dye, topping up, opening or closing the guide, and a press, drag or lift with a brush or with Look all leave the wound thread on. Winding only adds to it, and adds nothing while it's paused. The winder halts only for one of the two reasons in 5.
+11. Pausing, the pace, a dye, topping up, opening or closing the guide, and a press, drag or lift with a brush or with Look all leave the wound thread on. Winding only adds to it, and adds nothing while it's paused. The thread halts only for one of the two reasons in 5.
 12. Unwinding, or a new picture, thickness or spool, leaves the thread tied to the same peg. So does setting or pulling other pegs. Unwinding, a new tie, and changing the pegs or the frame keep all of the drawing, with its weights.
 13. Opening the guide pauses the thread, ends the tour and puts Look in the hand. Closing it gives back the tool that was put down, and a new drawing or an Undo closes it. The tour doesn't replace a piece that's paused or unfinished. The compiler also checks that no control in the guide's panel winds, unwinds, brushes or unpauses the piece, moves a peg, or changes the tool.
 14. Choosing a step makes it the place, and the guide opens there, or at the last chord if there's none. Winding, brushing, topping up, and opening or closing the guide leave the place alone. The compiler also checks that only the guide's panel chooses a step.
-15. The function that changes a piece all at once never takes a chord off the artist's own piece without keeping its pegs, drawing, sequence, spool and place for an offer. The record of a stroke or a drag keeps the first piece that it's given, and gives one offer at most when it's ended.
+15. When a change that's made all at once takes a chord off the artist's own piece, its loom and place are first set aside for Undo. A change that's made bit by bit sets aside at most one piece, which is the one from before it began.
 16. Reading a file gives only a piece that has 2 to 400 pegs, all on the board, legal chords, no more thread wound than supplied, and no place past its last chord. If it's halted, that's for a true reason in 5.
 17. A piece that keeps those rules reads back from its file with the same outline, pegs, sequence, thread, spool and place, and with the same drawing, weight and light in every cell. Only its frame could have it refused.
-18. Opening a piece puts up that loom and place, ends the tour, and pauses it unless it had halted. A step is passed on only to the linked shelf piece, and only if the link says that it has so many chords.
-19. A card for the shelf is made just when the name has 1 to 40 characters and isn't among those that it's shown, and it's ordered after them all. The compiler also checks that only Remove erases anything from the browser, and that only the guide's panel moves a shelf piece's place, Undo aside.
-20. A move is made just when the spot is a new one that the frame holds, 4 mm from every other peg, with every wound chord still 20 mm long and paid for. That peg then stands there. The sequence, every other peg and all their numbers, the drawing, the thread supplied, the place, any link and any pause stay as they were. It wakes the thread, ends the tour, and keeps the earlier loom and place for one offer.
-21. A move that isn't made leaves the loom, the winder, the place, the link and the tour as they were, and adds no offer. A press or a drag with Move leaves the loom alone, and the function that lets go can move only the peg that was held.
+18. Opening a piece puts up its loom and place, ends the tour, and pauses it unless it had halted. A step in the guide is passed on only to the linked shelf piece, and only if that was kept with enough chords, going by the link.
+19. A name for the shelf is accepted just when it has 1 to 40 characters and isn't among the names that were read from the shelf. The new piece is ordered as the latest of them. The compiler also checks that only Remove calls the function that erases, and only the guide's panel the one that moves a shelf piece's place. That doesn't rule out writing over a piece or its place.
+20. A peg is moved just when its spot is a new one that the frame allows, over 3 mm from every other peg (4 mm, rounded up), with every wound chord still legal and paid for. That peg then stands there. The sequence, every other peg and all their numbers, the drawing, the thread supplied, the place, any link and any pause stay as they were. A halted thread looks again, the tour ends, and the earlier loom and place are set aside for one Undo.
+21. If the spot is refused, or is the peg's own, then the loom, any halt, the place, the link and the tour stay as they were, and nothing is set aside for Undo. Pressing or dragging with Move leaves the loom alone, and the function that puts the peg down can move only the one that was held.
 
-Each of those is about one call that returns. No proof says that the page can't panic, what a view shows, or what the GPU draws. So these are **only tested**:
+Each of those is about one call of one function, and only if it returns. No proof says that the page can't panic, what the rest of a click or a gesture does, what the page shows, or what the GPU draws. So these are **only tested**:
 
-- That each control calls the right function, and that the guide's list and the downloaded file show the rows in 9.
+- That each control calls the right function, and that the guide's list and the downloaded file show the rows and the length of thread in 9.
 - That the GPU draws the strands in 10, and that a peg and the needle are put in the right places. For twelve pegs, a test reads the downloaded sequence, and looks in the guide's picture for thread between every two that aren't neighbors. For a real piece of 5,800 chords, another compares the screen's darkness with what that sequence gives, in 25 patches. It would miss a few chords among so many.
 - That the page stays paused, with Look in the hand, for as long as the guide is open. That's checked after every event in every page test.
 - That a chord hides the right share of its cells, how far one touch of a brush moves a cell, and that a stroke's touches land where the pointer went.
-- That Unwind, Undo and the rest go through the function in 15, that the piece it keeps is then offered, and that Undo puts all of it back. So are the offers for a stroke, a drag and replaced work, and that no other piece gets one.
-- Which peg a press takes, which spots the frame holds, which millimeter a peg lands on, and what's shown during the drag. So is that lifting the pointer lets go, that a click or a pinch doesn't move a peg, the reason that's given for a refusal, and that a move's Undo is shown and works.
+- That Unwind, Undo and the rest make their changes as in 15, that the piece that's set aside is then offered, and that Undo puts all of it back. So is that a stroke of the peg tool or a drag of the slider is one change, that replaced work gets an offer, and that no other piece does.
+- Which peg a press takes, which spots the frame allows, which millimeter a peg lands on, and what's shown during the drag. So is that lifting the pointer puts the peg down and does nothing more, that a click, a pinch or an interrupted drag changes nothing, the reason that's given for a refusal, and that a move's Undo is shown and works.
 - That taking the thread off clears the place, that a place is never past the last chord, and how far Tie on reaches.
-- That a frame which the page made is let through in 17, that the same cells are inside it, that a halted piece comes back halted, and so that it winds on as it would have. So is that damage is noticed, which rests on a CRC-32.
-- All that's to do with the browser's storage: what's kept and when, the link, the shelf's list, two tabs, a full browser and a damaged piece. One test compares the shelf with a plain model while two tabs use it by turns. Two tabs pressing Keep in the same millisecond was only tried by hand, and a browser that refuses to be read wasn't tried.
+- That every piece which the page makes keeps the rules in 16 and has a frame that's let through, so that it can be opened again. So is that opening it puts up its frame, dye and other settings, that the same cells are inside the frame, that a halted piece comes back halted, and so that it winds on as it would have. Noticing damage rests on a CRC-32, and is only tested too.
+- All that's to do with the browser's storage: what's kept and when, that nothing writes over a shelf piece, the link, the shelf's list, two tabs, a full browser and a damaged piece. One test compares the shelf with a plain model while two tabs use it by turns. Two tabs pressing Keep in the same millisecond was only tried by hand, and a browser that refuses to be read wasn't tried.
 - That the peg to go to is the one marked in the guide's list, and is wholly in view whenever the guide opens or steps. That's tried in five windows, from a desktop's to a small phone's.
 - That each peg's number, on the template and on the board, is nearer to that peg than to any other.
 - That the page keeps winding until the loom refuses, that the tour ends once the artist changes the piece, and all the rest: frames, placing pegs, photos, the template, and what else is drawn.
