@@ -1,9 +1,9 @@
 import shading { vec2 }
 import test_tabs { BrowserTab, becomes_true, css, role, wait }
 import ./looking {
-  chord_count, color_at, download_piece, drag_through, figures, finish, is_wall, light_at, look,
-  notices, open_studio, open_with_all_pegs, open_with_few_pegs, peek_at_guide, reload_later, status,
-  step_shown, take_place,
+  chord_count, color_at, download_piece, drag_through, fetch_pattern, figures, finish, is_wall,
+  light_at, look, notices, open_studio, open_with_all_pegs, open_with_few_pegs, peek_at_guide,
+  reload_later, status, step_shown, take_place,
 }
 import ./studio { Work, make, paint_a_stroke, wind_a_little }
 
@@ -164,4 +164,31 @@ test "a kept piece that can't be read is reported, and the page starts afresh" {
   reload_later(tab)
   expect notices(tab) == ["The piece that was on the easel can't be read."]
   expect is_chosen(tab, "Eye") and tab.is_visible("288 pegs")
+}
+
+test "a touch of a brush that changes no cell leaves the painted piece kept, and a real one doesn't" {
+  set_time_limit(10m)
+  tab = open_with_all_pegs()
+  tab.click("Blank")
+  drag_through(tab, [vec2(200, 200), vec2(300, 220)])
+  finish(tab)
+  painted = download_piece(tab)
+  tab.click("Cat")
+  finish(tab)
+  drag_through(tab, [vec2(10, 10)])
+  expect is_chosen(tab, "Cat")
+  for control in ["Blank", "Relax"] { tab.click(control) }
+  drag_through(tab, [vec2(256, 256)])
+  expect is_chosen(tab, "Blank")
+  reload_later(tab)
+  expect download_piece(tab) == painted
+
+  tab.click("Cat")
+  finish(tab)
+  drag_through(tab, [vec2(256, 256)])
+  tab.click("Pause")
+  wait(2s)
+  cat = fetch_pattern(tab)
+  reload_later(tab)
+  expect fetch_pattern(tab) == cat and cat.sequence.size > 4000 and not is_chosen(tab, "Cat")
 }

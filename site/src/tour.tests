@@ -1,6 +1,6 @@
 import shading { vec2 }
 import test_tabs { BrowserTab, becomes_true, css, open_tab, wait }
-import ./looking { color_at, figures, look, open_studio, status }
+import ./looking { color_at, drag_through, figures, look, open_studio, status }
 
 with test_tabs
 
@@ -37,6 +37,16 @@ test "the tour waits while it's paused, and ends once the piece is the artist's 
   wait(20s)
   expect chosen(tab) == ["Paint", "Arch"]
   expect status(tab).ends_with("Paint, and it may go on.")
+}
+
+test "the tour goes on after a touch of a brush that changes no cell" {
+  set_time_limit(2m)
+  tab = open_at_second_exhibit()
+  brush = each("Paint", "Erase", "Stress", "Relax")
+  tab.click(brush)
+  drag_through(tab, [vec2(10, 10), vec2(40, 10)])
+  expect status(tab).ends_with("Another picture follows, unless you paint.")
+  expect becomes_true(12s, () => chosen(tab) == [brush, "Portrait", "Circle"])
 }
 
 test "the artist's own drawing can be brought back after it's replaced" {
