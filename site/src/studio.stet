@@ -103,13 +103,16 @@ pub fn top_up() {
 }
 
 pub fn brush(dabs: [Dab]) {
+  proved require every dab in dabs { dab.brush == dabs[0].brush }
   claim @loom.has_same_thread(old @loom) and @loom.spool == old @loom.spool and @place == old @place
 
-  // A halted thread looks again, since the brush may have given it somewhere to go.
-  claim dabs.is_empty() or @winder.halt is none
-
-  // The tour and the scene both go by the edition to know that the piece has been changed.
-  claim dabs.is_empty() or @edition > old @edition
+  // The tour, the scene and the browser's memory all go by the edition to know of a change.
+  claim if @loom.cloth.cells == old @loom.cloth.cells {
+    @edition == old @edition and @picture == old @picture and identical(@winder, old @winder)
+  } else {
+    // A halted thread looks again, since the brush may have given it somewhere to go.
+    @edition > old @edition and @picture is none and @winder.halt is none
+  }
 
   if dabs.is_empty() { return }
   @loom.stroke(dabs)
