@@ -126,7 +126,7 @@ It's UTF-8 text, named piece.pegs. The first line is `One Thread, Many Pegs piec
 ## Where the brief was silent
 
 - A spool that can't pay for the best chord stops the thread, which doesn't settle for a cheaper one. So topping it up gives what a longer spool would have.
-- A halted thread looks again after each touch of a brush.
+- A halted thread looks again after each touch of a brush that changes a cell. A touch that changes none changes nothing: the piece doesn't become the artist's own, nothing is kept, and the tour goes on.
 - Setting or pulling a peg, or changing the number of pegs, the frame, the picture, the thickness or the spool's size unwinds the thread. A dye is only for show.
 - The thread stays tied where the artist tied it. It goes back to peg 1 if its own peg is pulled, or if a new frame or a new number of pegs replaces them all.
 - With Tie on, a click more than 20 mm from every peg does nothing.

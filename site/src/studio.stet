@@ -105,6 +105,8 @@ pub fn top_up() {
 pub fn brush(dabs: [Dab]) {
   proved require every dab in dabs { dab.brush == dabs[0].brush }
   claim @loom.has_same_thread(old @loom) and @loom.spool == old @loom.spool and @place == old @place
+  claim (@loom.cloth.cells != old @loom.cloth.cells)
+    == any dab in dabs { (old @loom).cloth.is_changed_by(dab) }
 
   // The tour, the scene and the browser's memory all go by the edition to know of a change.
   claim if @loom.cloth.cells == old @loom.cloth.cells {
@@ -114,7 +116,7 @@ pub fn brush(dabs: [Dab]) {
     @edition > old @edition and @picture is none and @winder.halt is none
   }
 
-  if dabs.is_empty() { return }
+  if not dabs.any(dab => @loom.cloth.is_changed_by(dab)) { return }
   @loom.stroke(dabs)
   @winder.wake()
   @edition += 1

@@ -63,6 +63,18 @@ pub fn Cloth.lay(edit self, track: Track) {
   }
 }
 
+// A dab may be outside the frame, or find every cell under it at the brush's limit.
+pub fn Cloth.is_changed_by(self, dab: Dab) -> Bool {
+  claim result == any at, cell in @cells { dab.brush.touch(cell, dab.pressure_on(at)) != cell }
+
+  (start, end) = dab.span()
+  for at in start..end {
+    if dab.brush.touch(@cells[at], dab.pressure_on(at)) != @cells[at] { return true }
+  }
+
+  false
+}
+
 pub fn Cloth.dab(edit self, dab: Dab) {
   claim every at, was in old @cells { @cells[at] == dab.brush.touch(was, dab.pressure_on(at)) }
 

@@ -317,7 +317,26 @@ pub fn Loom.dab(edit self, dab: Dab) {
 pub fn Loom.stroke(edit self, dabs: [Dab]) {
   claim @has_same_thread(old self) and @spool == old @spool
 
-  for dab in dabs { @dab(dab) }
+  // A brush moves a cell only one way, so none of its dabs takes back what another has done.
+  spec has_one_brush = every dab in dabs { dab.brush == dabs[0].brush }
+  claim if has_one_brush and (any dab in dabs { (old @cloth).is_changed_by(dab) }) {
+    @cloth.cells != old @cloth.cells
+  }
+
+  for k, dab in dabs {
+    invariant @has_same_thread(old self) and @spool == old @spool
+    invariant if has_one_brush {
+      every at, was in old @cloth.cells {
+        @cloth.cells[at] == was or dabs[0].brush.moves(was, @cloth.cells[at])
+      }
+    }
+
+    invariant if has_one_brush and (any done in dabs[..k] { (old @cloth).is_changed_by(done) }) {
+      @cloth.cells != old @cloth.cells
+    }
+
+    @dab(dab)
+  }
 }
 
 pub fn Loom.add_thread(edit self, length: Size) {
