@@ -1,10 +1,12 @@
 import shading { vec2 }
 import test_tabs { BrowserTab, becomes_true, css, role, wait }
 import ./looking {
-  chord_count, color_at, download_piece, drag_through, fetch_pattern, figures, finish, is_wall,
-  light_at, look, notices, open_studio, open_with_all_pegs, open_with_few_pegs, peek_at_guide,
-  reload_later, status, step_shown, take_place,
+  chord_count, color_at, download_pattern, download_piece, keep_as, peek_at_shelf, drag_through,
+  fetch_pattern, figures, finish, is_wall, light_at, look, notices, open_studio, open_with_all_pegs,
+  open_with_few_pegs, peek_at_guide, reload_later, status, step_shown, take_place,
 }
+import ./piece { finished_cat }
+import ./rules/board { Peg }
 import ./studio { Work, make, paint_a_stroke, wind_a_little }
 
 with test_tabs
@@ -191,4 +193,67 @@ test "a touch of a brush that changes no cell leaves the painted piece kept, and
   cat = fetch_pattern(tab)
   reload_later(tab)
   expect fetch_pattern(tab) == cat and cat.sequence.size > 4000 and not is_chosen(tab, "Cat")
+}
+
+test "closing and opening the guide in an old tab leaves another tab's move and place" {
+  set_time_limit(10m)
+  first = finished_cat()
+  keep_as(first, "Cat")
+  first.click("Make it by hand")
+  first.type("Chord", "40")
+  wait(2s)
+  second = open_with_all_pegs()
+  wait(100ms)
+  second.type("Chord", "900")
+  for control in ["Studio", "Move"] { second.click(control) }
+  drag_through(second, [vec2(505.5, 217.5), vec2(450.5, 230.5)])
+  wait(2s)
+
+  first.click("Studio")
+  if each(false, true) { drag_through(first, [vec2(10, 10)]) }
+  first.click("Make it by hand")
+  reload_later(first)
+  expect step_shown(first)[1] == "Chord 900 of 4,037"
+  expect download_pattern(first).pegs[66] == Peg { x: 450, y: 230 }
+  expect peek_at_shelf(first) == ["Cat: Chord 900 of 4,037"]
+  first.click("Studio")
+  expect figures(first)[1] == "1,152 m"
+}
+
+test "a thread that goes on when an old tab's guide closes replaces nothing, until it's asked to" {
+  set_time_limit(5m)
+  first = open_with_all_pegs()
+  paint_a_stroke(first)
+  wait(2s)
+  first.click("Make it by hand")
+  wait(2s)
+  second = open_with_all_pegs()
+  wait(100ms)
+  for control in ["Studio", "Peacock"] { second.click(control) }
+  wait(2s)
+  first.click("Studio")
+  reload_later(second)
+  expect is_chosen(second, "Peacock") and chord_count(first) > chord_count(second)
+
+  if each(true, false) { first.click("Pause") }
+  first.click(if first.is_visible("Wind") { "Wind" } else { "Slow" })
+  wait(2s)
+  first.click("Pause")
+  reload_later(second)
+  expect is_chosen(second, "Soot") and chord_count(first) == chord_count(second)
+}
+
+test "with one tab, a reload finds the guide open or closed, as it was left" {
+  set_time_limit(10m)
+  tab = finished_cat()
+  tab.click("Make it by hand")
+  tab.type("Chord", "40")
+  reload_later(tab)
+  expect step_shown(tab) == ["210 → 66", "Chord 40 of 4,037"]
+  tab.click("Studio")
+  reload_later(tab)
+  expect step_shown(tab).is_empty() and chord_count(tab) == 4037
+  tab.click("Make it by hand")
+  reload_later(tab)
+  expect step_shown(tab) == ["210 → 66", "Chord 40 of 4,037"]
 }
