@@ -1,9 +1,11 @@
+import random
 import shading { vec2 }
 import test_tabs { BrowserTab, becomes_true, css, role, wait }
 import ./looking {
-  chord_count, color_at, download_pattern, download_piece, keep_as, peek_at_shelf, drag_through,
-  fetch_pattern, figures, finish, is_wall, light_at, look, notices, open_studio, open_with_all_pegs,
-  open_with_few_pegs, peek_at_guide, reload_later, status, step_shown, take_place,
+  chord_count, color_at, dismiss_any_offer, drop_file, download_pattern, download_piece, keep_as,
+  peek_at_shelf, drag_through, fetch_pattern, figures, finish, is_wall, light_at, look, notices,
+  open_studio, open_with_all_pegs, open_with_few_pegs, peek_at_guide, reload_later, status,
+  step_shown, take_place,
 }
 import ./piece { finished_cat }
 import ./rules/board { Peg }
@@ -256,4 +258,58 @@ test "with one tab, a reload finds the guide open or closed, as it was left" {
   tab.click("Make it by hand")
   reload_later(tab)
   expect step_shown(tab) == ["210 → 66", "Chord 40 of 4,037"]
+}
+
+// Does something that leaves a paused piece just as it was.
+fn potter(tab: BrowserTab, roll: Int) {
+  match roll {
+    0 => _ = peek_at_guide(tab)
+    1 => drag_through(tab, [vec2(10, 10)])
+    2 => tab.click(css(".dyes [aria-pressed=true]"))
+    3 => tab.scroll_by(css("canvas"), 0.0, 200.0)
+    else => if chord_count(tab) == 0 { tab.click(["Unwind", "Circle"][roll % 2]) }
+  }
+}
+
+// Changes the piece or opens one, and leaves it paused.
+fn work_on(tab: BrowserTab, roll: Int) {
+  match roll {
+    0 => tab.click(if is_chosen(tab, "Indigo") { "Madder" } else { "Indigo" })
+    1 => drop_file(tab, download_piece(tab))
+    2 if chord_count(tab) > 0 => tab.click("Unwind")
+    3 if chord_count(tab) > 0 => {
+      tab.click("Make it by hand")
+      tab.click(if tab.is_disabled("Next chord") { "Previous chord" } else { "Next chord" })
+      tab.click("Studio")
+    }
+    else => wind_a_little(tab)
+  }
+
+  dismiss_any_offer(tab)
+}
+
+fn kept_piece(tab: BrowserTab) -> Text {
+  wait(2s)
+  kept = tab.stored_file(key) else panic("a piece has been kept")
+  vault.Reading.found(kept.body).label_and_rest().1
+}
+
+test "whatever two tabs do by turns, the browser keeps the piece that was last changed or opened" {
+  set_time_limit(10m)
+  var dice = random.new(each(1, 2))
+  first = open_with_few_pegs()
+  for control in ["Pause", "Unwind"] { first.click(control) }
+  paint_a_stroke(first)
+  var expected = download_piece(first)
+  expect kept_piece(first) == expected
+  tabs = [first, open_with_all_pegs()]
+  wait(100ms)
+  for _ in 0..8 {
+    worker = dice.below(2)
+    work_on(tabs[worker], dice.below(5))
+    expected = download_piece(tabs[worker])
+    expect kept_piece(first) == expected
+    for _ in 0..4 { potter(tabs[1 - worker], dice.below(6)) }
+    expect kept_piece(first) == expected
+  }
 }
