@@ -89,15 +89,17 @@ And these are its rules:
 
 ## Keeping pieces
 
-A *whole piece* is its frame, pegs, drawing and weights (outside the frame too), thickness, dye, spool with any top-ups, sequence and place. Nothing leaves the browser but by a download. Three things must always hold:
+A *whole piece* is its frame, pegs, drawing and weights (outside the frame too), thickness, dye, spool with any top-ups, sequence and place. Nothing leaves the browser but by a download. Four things must always hold:
 
+- What the browser has kept of the artist's piece is replaced only when they really change or open a piece.
 - A piece that comes back is the one that was kept, and winds on exactly as it would have.
 - A shelf piece never changes, but for its place, and never goes unless it's removed.
 - No file can put up a piece that breaks the rules.
 
 The drawing may have been brushed, or a peg moved, since a chord was wound, so **a kept chord needn't be the best for today's drawing.** It has to be legal and paid for. Every new chord is the best.
 
-- **Coming back.** Within two seconds of any change, the browser keeps the last piece on the easel that was the artist's own, and whether the guide was open on it. With two tabs, the latest change wins. Opening the page puts that piece up, which isn't a change.
+- **Coming back.** Within two seconds of any change, the browser keeps the last piece on the easel that was the artist's own, and whether the guide was open on it. Opening the page puts that piece up, which isn't a change.
+- **With two tabs, the latest real change wins,** such as a stroke, a step, a Keep or opening a piece. Opening or closing the guide never replaces a piece or a place, and nor does a control that leaves the piece as it was. The chords that a thread winds count from when the artist last changed the piece, or pressed Wind or a pace. So a thread that goes on by itself in an old tab, as when its guide closes, doesn't replace newer work.
 - **A piece that comes back,** or is opened from the shelf or a file, ends the tour. It's paused if it was still winding, and otherwise says why it halted.
 - **Keep** puts a copy on the shelf, under a name of 1 to 40 characters that isn't in use, whatever its capitals. Spaces at the ends are dropped. The shelf is the same in every tab, and lists the most recently kept first.
 - **A piece that's been kept or opened is the artist's own** until its thread comes off. Until then, choosing a step also moves the place of the shelf piece that it was last kept as or opened from, if that has so many chords. A reload or an Undo keeps this link. A file has none.

@@ -11,57 +11,86 @@ import ./vault
 
 const key = "easel"
 
-// What's kept is a line of this, and then the piece's file.
+// Whether the guide is open is kept by itself, so that opening or closing it writes no piece.
+const guide_key = "guide"
+
+// What's kept is a line of this, and then the piece's file. What it says of the guide counts only
+// if there's nothing under `guide_key`.
 data Setting { is_guide_open: Bool, keeping: Keeping }
 
 Setting is Json { is_saved = true }
 
-// This differs after any change to what's kept, and is cheap enough to compare in every frame. The
-// edition covers the drawing, the pegs, and all that takes the thread off.
-data Mark {
-  edition: Int,
-  chords: Int,
-  supplied: Int,
-  halt: Halt?,
-  dye: Dye,
-  place: Int?,
-  setting: Setting,
-}
+// This differs after the artist has changed, kept or opened a piece, and after nothing else.
+data Work { revision: Int, supplied: Int, dye: Dye, place: Int? }
+
+// The rest of the piece, which can change without that.
+data Rest { chords: Int, halt: Halt?, keeping: Keeping }
+
+// This differs after any change to what's kept, and is cheap enough to compare in every frame.
+data Mark { work: Work, rest: Rest, urgings: Int, is_guide_open: Bool }
 
 // It's none while the easel's piece isn't the artist's own.
 live mark: Mark? = if studio.is_own {
   Mark {
-    edition: studio.edition,
-    chords: studio.loom.chord_count(),
-    supplied: studio.loom.supplied,
-    halt: studio.winder.halt,
-    dye: studio.dye,
-    place: studio.place,
-    setting: Setting { is_guide_open: guide.step() is not none, keeping: studio.keeping },
+    work: Work {
+      revision: studio.revision,
+      supplied: studio.loom.supplied,
+      dye: studio.dye,
+      place: studio.place,
+    },
+    rest: Rest {
+      chords: studio.loom.chord_count(),
+      halt: studio.winder.halt,
+      keeping: studio.keeping,
+    },
+    urgings: studio.urgings,
+    is_guide_open: guide.step() is not none,
   }
 } else {
   none
 }
 
-var unkept_change: (Setting, Moment)? = none
+var unkept_piece: (Setting, Moment)? = none
+var unkept_guide: (Bool, Moment)? = none
 
 task notice_changes {
   // Coming back isn't a change, so a tab that's only been opened overwrites no other tab's work.
   var seen = if await come_back() { @mark } else { none }
+
+  // Nor does a thread that winds on by itself, since its chords are dated from when the artist last
+  // changed the piece or set it going.
+  var touched_at = Clock.now()
   loop {
     await until @mark != seen
+    before = seen
     seen = @mark
-    if seen is some(changed) { @unkept_change = (changed.setting, Clock.now()) }
+    after = seen else continue
+    is_reworked = after.work != before?.work
+    if is_reworked or after.urgings != before?.urgings { touched_at = Clock.now() }
+    if is_reworked or after.rest != before?.rest {
+      setting = Setting { is_guide_open: after.is_guide_open, keeping: after.rest.keeping }
+      @unkept_piece = (setting, touched_at)
+    }
+
+    if is_reworked or after.is_guide_open != before?.is_guide_open {
+      @unkept_guide = (after.is_guide_open, Clock.now())
+    }
   }
 }
 
 // A lone change is kept at once, and a run of them once a second.
 task keep_changes {
   loop {
-    await until @unkept_change is not none
-    (setting, changed_at) = @unkept_change.take() else continue
-    piece = studio.last_own_piece() else panic("only the artist's own piece has changes to keep")
-    vault.put(key, vault.labeled(json.encode(setting), piece_file.write(piece)), changed_at)
+    await until @unkept_piece is not none or @unkept_guide is not none
+    if @unkept_guide.take() is some((is_open, changed_at)) {
+      vault.put(guide_key, if is_open { "open" } else { "closed" }, changed_at)
+    }
+
+    if @unkept_piece.take() is some((setting, changed_at)) {
+      piece = studio.last_own_piece() else panic("only the artist's own piece has changes to keep")
+      vault.put(key, vault.labeled(json.encode(setting), piece_file.write(piece)), changed_at)
+    }
+
     await sleep(1s)
   }
 }
@@ -75,8 +104,13 @@ fn come_back() -> Bool {
     return false
   }
 
+  is_guide_open = match await vault.read(guide_key) {
+    :found(word) => word.utf8() == "open"
+    :missing | :unreadable => setting.is_guide_open
+  }
+
   studio.open(Piece { ..piece, keeping: setting.keeping })
-  if setting.is_guide_open { guide.open() }
+  if is_guide_open { guide.open() }
   true
 }
 

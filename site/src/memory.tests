@@ -260,6 +260,20 @@ test "with one tab, a reload finds the guide open or closed, as it was left" {
   expect step_shown(tab) == ["210 → 66", "Chord 40 of 4,037"]
 }
 
+test "a piece that was kept with nothing beside it comes back with the guide as it says" {
+  set_time_limit(2m)
+  tab = open_with_few_pegs()
+  wait(3s)
+  file = download_piece(tab)
+  is_open = each(true, false)
+  tab.store_file(
+    key,
+    vault.labeled("\{\"is_guide_open\":{is_open},\"keeping\":\"from_file\"}", file),
+  )
+  reload_later(tab)
+  expect tab.is_visible("Template") == is_open and download_piece(tab) == file
+}
+
 // Does something that leaves a paused piece just as it was.
 fn potter(tab: BrowserTab, roll: Int) {
   match roll {

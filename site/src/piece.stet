@@ -93,6 +93,11 @@ pub fn Piece.is_own(self) -> Bool {
 
 fn Piece.has_own_pegs(self) -> Bool { @loom.pegs != @frame.pegs(@peg_count) }
 
+// The winder's timing makes no difference, and nor does having been kept or opened.
+pub fn Piece.differs_from(self, other: Piece) -> Bool {
+  Piece { ..self, winder: other.winder, keeping: other.keeping } != other
+}
+
 // Whether the other piece lacks a drawing, a frame or pegs that the artist made. What's ready-made
 // doesn't count, since it can be chosen again.
 pub fn Piece.has_work_missing_from(self, other: Piece) -> Bool {

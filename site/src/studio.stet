@@ -44,6 +44,12 @@ pub var keeping = Keeping.unkept
 // This goes up whenever the drawing or the pegs change.
 pub var edition = 0
 
+// This goes up when a piece is kept or opened, and with the edition if the piece really differs.
+pub var revision = 0
+
+// This goes up whenever the artist asks the thread to wind.
+pub var urgings = 0
+
 // The seconds for which the page has been showing. An F32 would stop counting after a few days.
 var clock = 0.0
 pub live now = F32(@clock)
@@ -67,6 +73,7 @@ pub fn set_pace(chosen: Pace) {
   claim identical(@loom, old @loom) and @pace == chosen and not @is_paused
 
   (@pace, @is_paused) = (chosen, false)
+  @urgings += 1
 }
 
 pub fn set_paused(is_wanted: Bool) {
@@ -91,6 +98,7 @@ pub fn link_to(link: Link, kept: Piece) {
   if @loom.pegs != kept.loom.pegs or @loom.gauge != kept.loom.gauge { return }
   if @loom.route[..min(kept.loom.route.size, @loom.route.size)] != kept.loom.route { return }
   @keeping = :on_shelf(link)
+  @revision += 1
   tour.end()
 }
 
@@ -108,7 +116,8 @@ pub fn brush(dabs: [Dab]) {
   claim (@loom.cloth.cells != old @loom.cloth.cells)
     == any dab in dabs { (old @loom).cloth.is_changed_by(dab) }
 
-  // The tour, the scene and the browser's memory all go by the edition to know of a change.
+  // The tour and the scene go by the edition to know of a change, and the memory by the revision.
+  claim (@revision != old @revision) == (@loom.cloth.cells != old @loom.cloth.cells)
   claim if @loom.cloth.cells == old @loom.cloth.cells {
     @edition == old @edition and @picture == old @picture and identical(@winder, old @winder)
   } else {
@@ -120,6 +129,7 @@ pub fn brush(dabs: [Dab]) {
   @loom.stroke(dabs)
   @winder.wake()
   @edition += 1
+  @revision += 1
   (@picture, @brushed_at) = (none, @now)
 }
 
@@ -154,6 +164,7 @@ pub fn move_peg(peg: Int, to: Vec2) fails Obstacle {
   @loom = next
   @winder.wake()
   @edition += 1
+  @revision += 1
   tour.end()
 }
 
@@ -248,6 +259,7 @@ pub fn open(kept: Piece) {
   claim @is_paused == (kept.winder.halt is none) and not tour.is_running
 
   replace_piece(kept)
+  @revision += 1
   @is_paused = kept.winder.halt is none
   tour.end()
 }
@@ -313,6 +325,7 @@ fn put_up(next: Piece, is_work_lost: Bool = false) {
     or (@own_taken_down is some(kept) and kept.is_own() and identical(kept.loom, old @loom))
 
   if on_easel().is_own() { @own_taken_down = on_easel() }
+  if on_easel().differs_from(next) { @revision += 1 }
   @losses.take_down(on_easel(), is_work_lost)
   (@picture, @shape, @peg_count, @frame) = (next.picture, next.shape, next.peg_count, next.frame)
   (@thickness, @dye, @reel) = (next.thickness, next.dye, next.reel)

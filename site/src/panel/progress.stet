@@ -35,7 +35,9 @@ pub view Progress() {
       <button
         class="icon"
         aria-label={if studio.is_paused { "Wind" } else { "Pause" }}
-        on.click={studio.set_paused(not studio.is_paused)}
+        on.click={
+          if studio.is_paused { studio.set_pace(studio.pace) } else { studio.set_paused(true) }
+        }
       >
         <Icon name={if studio.is_paused { icons.play } else { icons.pause }}/>
       </button>
