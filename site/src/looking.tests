@@ -1,6 +1,6 @@
 // Helpers for the tests that look at the page. Places are in the board's millimeters.
 import shading { Vec2, vec2 }
-import test_tabs { BrowserTab, TestColor, becomes_true, css, open_blank_tab, open_tab, wait }
+import test_tabs { BoundingBox, BrowserTab, TestColor, becomes_true, css, open_blank_tab, open_tab, wait }
 import ./reading { Reading, read_pattern }
 import ./scene/stage
 
@@ -90,6 +90,13 @@ pub fn drag_peg_slider(tab: BrowserTab, counts: [Int], pause: Duration) {
   }
 
   tab.pointer_up()
+}
+
+pub fn is_inside(inner: BoundingBox, outer: BoundingBox) -> Bool {
+  outer.x <= inner.x
+    and inner.x + inner.width <= outer.x + outer.width
+    and outer.y <= inner.y
+    and inner.y + inner.height <= outer.y + outer.height
 }
 
 // What each toast says, without its buttons.

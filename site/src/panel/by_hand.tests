@@ -1,9 +1,9 @@
 import random
 import shading { Vec2, vec2 }
-import test_tabs { BoundingBox, BrowserTab, css, wait }
+import test_tabs { BrowserTab, css, wait }
 import ../frame { center_of }
 import ../looking {
-  chord_count, color_at, download_pattern, drag_through, finish, is_ember, look, on_canvas,
+  chord_count, color_at, download_pattern, drag_through, finish, is_ember, is_inside, look, on_canvas,
   open_studio, open_with_all_pegs, step_shown,
 }
 import ../reading { read_pattern }
@@ -122,13 +122,6 @@ test "each number on the board is nearest to its own peg" {
 }
 
 fn mark() -> Text { css("#sequence [aria-pressed=true]") }
-
-fn is_inside(inner: BoundingBox, outer: BoundingBox) -> Bool {
-  outer.x <= inner.x
-    and inner.x + inner.width <= outer.x + outer.width
-    and outer.y <= inner.y
-    and inner.y + inner.height <= outer.y + outer.height
-}
 
 test "the list shows the marked number all through the cat in the heart" {
   set_time_limit(10m)
