@@ -1,8 +1,10 @@
 // While Undo is on offer, it can be pressed.
+import random
 import shading { vec2 }
 import test_tabs { BoundingBox, BrowserTab, css, wait }
-import ./looking { drag_through, figures, finish, is_inside, notices }
+import ./looking { drag_through, figures, finish, is_inside, notices, open_with_few_pegs }
 import ./piece { finished_cat }
+import ./studio { paint_a_stroke }
 
 with test_tabs
 
@@ -44,6 +46,12 @@ fn expect_all_in_reach(tab: BrowserTab) {
   expect_ends_in_view(tab)
 }
 
+// An offer stays while the pointer is on it.
+fn wait_out_offers(tab: BrowserTab) {
+  tab.point_at(css("canvas"), 2.0, 2.0)
+  wait(11s)
+}
+
 test "the offer for a finished piece can be pressed after a run of quick changes" {
   set_time_limit(10m)
   tab = finished_cat()
@@ -73,7 +81,66 @@ test "the offer for a finished piece can be pressed after a run of quick changes
     tab.pointer_down()
     tab.pointer_up()
     expect figures(tab) == ["4,049", "1,145 m", "93%"]
-    tab.hover("Shelf")
-    wait(11s)
+    wait_out_offers(tab)
   }
+}
+
+test "however many offers there are, among whatever notices, each can be pressed in any window" {
+  set_time_limit(10m)
+  (width, height) = each((1280, 800), (844, 390), (390, 800), (320, 568), (667, 320))
+  var dice = random.new(u64(width))
+  tab = open_with_few_pegs()
+  paint_a_stroke(tab)
+  tab.click("Fast")
+  tab.resize(width, height)
+  tab.add_file("notes.png", "image/png", "not a picture")
+  for round in 0..3 {
+    count = [1 + dice.below(3), 4 + dice.below(8), 14 + dice.below(6)][round]
+    for k in 0..=count {
+      // An error stays among the offers, and may be older or newer than all of them.
+      for _ in 0..dice.below(if k == 0 or k == count { 5 } else { 2 }) {
+        tab.type("Use a photo…", "notes.png")
+      }
+
+      wait(200ms)
+      if k < count { tab.press_in("Unwind", "enter") }
+    }
+
+    if round == 1 { tab.press_in("Shelf", "enter") }
+    wait(300ms)
+    expect tab.count("Undo") == count
+    expect_all_in_reach(tab)
+    if round == 1 { tab.press_in("Close", "enter") }
+    wait_out_offers(tab)
+  }
+}
+
+test "a finger reaches each of the offers between the oldest and the newest" {
+  set_time_limit(5m)
+  tab = open_with_few_pegs()
+  paint_a_stroke(tab)
+  tab.click("Fast")
+  tab.resize(844, 390)
+  for _ in 0..10 {
+    wait(200ms)
+    tab.press_in("Unwind", "enter")
+  }
+
+  wait(300ms)
+  var reached = Set<Int>()
+  for _ in 0..12 {
+    boxes = tab.bounding_boxes(css(".toast"))
+    for k, box in boxes {
+      if is_in_view(tab, k + 1) and boxes.count(other => other.overlaps(box)) == 1 {
+        reached.add(k)
+      }
+    }
+
+    tab.finger_down(css(offer(10)), 100.0, 20.0)
+    tab.finger_move(css(offer(10)), 100.0, -20.0)
+    wait(200ms)
+    tab.finger_up()
+  }
+
+  expect reached.size == 10
 }
