@@ -134,6 +134,7 @@ It's UTF-8 text, named piece.pegs. The first line is `One Thread, Many Pegs piec
 - With Tie on, a click more than 20 mm from every peg does nothing.
 - Choosing a step in the guide, by the buttons, the slider or the list, gives the piece a *place*, and the guide reopens there. A piece with no place opens at its last chord. Taking the thread off clears the place.
 - A piece is the artist's *own* if its drawing, frame or pegs are, if it has a place, or if it's been kept or opened or had a peg moved. Undo is offered for ten seconds when anything takes a chord off such a piece, or replaces the artist's drawing, their frame or all of their pegs. That includes Undo itself. It puts back the whole piece as it was, with its wound thread, dye and place, though not a pause. Any other piece gets no offer, but for a move.
+- While Undo is on offer, it can be pressed. The newest offer stays at the top of the list and the oldest at the bottom, and the other offers and notices scroll between them.
 - A stroke of the peg tool, or a drag of the slider for the number of pegs, is one change. Its one offer comes when it ends, and is of the piece as it was before the first peg changed. If that wasn't the artist's own, there's none.
 - Opening the guide ends the tour, and "Show me another" starts it again. Closing the guide gives back the tool that was in the hand.
 - The shelf and the files are behind the Shelf button, in the studio and the guide alike. The tour waits while the shelf is showing, so that Keep gets the piece that's in view.

@@ -31,7 +31,12 @@ main { display: grid; grid-template-columns: minmax(0, 1fr) 310px; height: 100dv
 .trouble { margin: 0; padding: 8px 12px; border: 1px solid #e8893a; border-radius: var(--radius); font-size: 13px; color: #ffc58f; background: #2a1a0c; }
 .wall .trouble { position: absolute; inset: 1rem 1rem auto; z-index: 2; width: fit-content; margin-inline: auto; pointer-events: none; }
 
-.toasts { --toasts-inset: auto auto 1rem 1rem; overflow-wrap: anywhere; }
+.toasts { --toasts-inset: auto auto 1rem 1rem; display: flex; flex-direction: column; overflow: hidden auto; overflow-wrap: anywhere; scrollbar-width: thin; scroll-padding-block: 72px; pointer-events: auto; }
+.toast { flex: none; }
+
+/* An offer has a second button. The newest and the oldest stay put, and the rest scroll between. */
+.toast:nth-last-child(1 of :has(button ~ button)) { position: sticky; bottom: 0; z-index: 1; order: 1; }
+.toast:nth-child(1 of :has(button ~ button)) { position: sticky; top: 0; z-index: 1; order: -1; }
 
 /* The panel */
 
