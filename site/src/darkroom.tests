@@ -1,22 +1,41 @@
 import shading { vec2 }
 import test_tabs { becomes_true, css, open_tab }
-import ./looking { color_at, is_linen, look, open_studio }
+import ./looking {
+  chord_count, color_at, download_piece, finish, is_linen, look, open_studio, open_with_all_pegs,
+}
+import ./pictures/photo { is_on_ring, sketched_ring }
+import ./piece_file
 
 with test_tabs
 
-// A BMP file that's twice as wide as it's high, with a dark band left of the middle.
-pub fn banded_photo() -> List<u8> {
-  (width, height) = (128, 64)
+// The grays are in rows from the bottom.
+fn bitmap(width: Int, grays: [u8]) -> List<u8> {
   var file = concat(["BM"])
-  for word in [54 + width * height * 3, 0, 54, 40, width, height, 0x18_0001, 0, 0, 0, 0, 0, 0] {
+  for word in [
+    54 + grays.size * 3,
+    0,
+    54,
+    40,
+    width,
+    grays.size / width,
+    0x18_0001,
+    0,
+    0,
+    0,
+    0,
+    0,
+    0,
+  ] {
     file.put_le32(u32(word))
   }
 
-  for at in 0..width * height * 3 {
-    file.push(if 40 <= at / 3 % width < 56 { 20 } else { 230 })
-  }
-
+  for gray in grays { file.extend([gray; 3]) }
   file
+}
+
+// A BMP file that's twice as wide as it's high, with a dark band left of the middle.
+pub fn banded_photo() -> List<u8> {
+  bitmap(128, List.filled_by(128 * 64, at => u8(if 40 <= at % 128 < 56 { 20 } else { 230 })))
 }
 
 test "the middle of a chosen photograph becomes the drawing" {
@@ -45,4 +64,19 @@ test "a file that isn't a picture is refused, and the piece is kept" {
   tab.type("Use a photo…", "notes.png")
   expect becomes_true(5s, () => tab.is_visible("That file couldn't be read as a picture."))
   expect tab.attribute("Eye", "aria-pressed") == "true"
+}
+
+test "a thin ring on shaded paper comes out as a ring, and its paper stays light" {
+  set_time_limit(5m)
+  tab = open_with_all_pegs()
+  tab.add_file("ring.bmp", "image/bmp", bitmap(256, sketched_ring(2, 240, 208)))
+  tab.type("Use a photo…", "ring.bmp")
+  expect becomes_true(5s, () => tab.attribute("Eye", "aria-pressed") == "false")
+  drawing = piece_file.read(download_piece(tab)).loom.cloth.cells
+  for at, cell in drawing {
+    expect if is_on_ring(at, 2) { cell.wanted == 60 } else { cell.wanted >= 600 }
+  }
+
+  finish(tab)
+  expect 100 < chord_count(tab) < 1000
 }

@@ -1,6 +1,8 @@
 // Helpers for the tests that look at the page. Places are in the board's millimeters.
 import shading { Vec2, vec2 }
-import test_tabs { BoundingBox, BrowserTab, TestColor, becomes_true, css, open_blank_tab, open_tab, wait }
+import test_tabs {
+  BoundingBox, BrowserTab, TestColor, becomes_true, css, open_blank_tab, open_tab, wait,
+}
 import ./reading { Reading, read_pattern }
 import ./scene/stage
 

@@ -3,8 +3,8 @@ import shading { Vec2, vec2 }
 import test_tabs { BrowserTab, css, wait }
 import ../frame { center_of }
 import ../looking {
-  chord_count, color_at, download_pattern, drag_through, finish, is_ember, is_inside, look, on_canvas,
-  open_studio, open_with_all_pegs, step_shown,
+  chord_count, color_at, download_pattern, drag_through, finish, is_ember, is_inside, look,
+  on_canvas, open_studio, open_with_all_pegs, step_shown,
 }
 import ../reading { read_pattern }
 import ../rules/board { Peg }

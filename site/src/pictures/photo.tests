@@ -1,3 +1,7 @@
+import crc
+import json
+import shading { vec2 }
+
 fn photo(pixel_at: fn(Int) -> [u8; 4]) -> List<u8> {
   var rgba = List<u8>()
   for at in 0..cell_count { rgba.extend(pixel_at(at % columns)) }
@@ -15,4 +19,36 @@ test "a dull photograph is stretched from dark to light, and its edge gets weigh
 
 test "a photograph of nothing is light all over" {
   expect drawing_of(photo(_ => [0, 0, 0, 0])).all(cell => cell == Cell { wanted: 906 })
+}
+
+// Whether this cell is on a ring about the middle, whose radius is 80 cells.
+pub fn is_on_ring(at: Int, width: F32) -> Bool {
+  ((vec2(F32(at % columns), F32(at / columns)) - 127.5).length() - 80).abs() < width / 2
+}
+
+// The grays of a ring that's drawn on paper, which shades evenly from left to right.
+pub fn sketched_ring(width: F32, left: Int, right: Int) -> List<u8> {
+  List.filled_by(cell_count, at => {
+    u8(
+      if is_on_ring(at, width) {
+        30
+      } else {
+        left + (right - left) * (at % columns) / (columns - 1)
+      }
+    )
+  })
+}
+
+fn drawing_of_grays(grays: [u8]) -> List<Cell> {
+  drawing_of(grays.flat_map(gray => [gray, gray, gray, 255]))
+}
+
+fn checksum(drawing: [Cell]) -> u32 {
+  crc.crc32(0, json.encode(drawing.map(cell => (cell.wanted, cell.weight))))
+}
+
+// These are from before there was a limit on the stretch.
+test "a sketch that has plenty of ink, or is on even paper, is stretched as it always was" {
+  expect checksum(drawing_of_grays(sketched_ring(8, 240, 208))) == 3973740101
+  expect checksum(drawing_of_grays(sketched_ring(2, 224, 224))) == 3744647760
 }
