@@ -52,3 +52,23 @@ test "a sketch that has plenty of ink, or is on even paper, is stretched as it a
   expect checksum(drawing_of_grays(sketched_ring(8, 240, 208))) == 3973740101
   expect checksum(drawing_of_grays(sketched_ring(2, 224, 224))) == 3744647760
 }
+
+// The light that a broad patch should want, in a photo whose tones run from `dark` to `light`.
+fn light_for(gray: F64, dark: F64, light: F64) -> F64 {
+  black = if dark > light / 2.0 { light / 2.0 } else { dark }
+  tone = if light - dark < 25.5 { gray / 255.0 } else { (gray - black) / (light - black) }
+  60.0 + 940.0 * 0.9 * tone.pow(1.4)
+}
+
+test "what becomes black is at most half as light as what becomes white" (grays: [u8; 3]) {
+  set_time_limit(2m)
+  drawing = drawing_of_grays(List.filled_by(cell_count, at => grays[at % columns / 86]))
+  ranked = grays.sorted().map(gray => F64(gray))
+  for band, gray in grays {
+    wanted = drawing[band * 86 + 43].wanted
+    expect (F64(wanted) - light_for(F64(gray), ranked[0], ranked[2])).abs() < 1.1
+
+    // Whatever the rule, a tone that's nearly as light as bright paper is never taken for ink.
+    if ranked[2] > 200.0 and F64(gray) > ranked[2] * 0.8 { expect wanted > 400 }
+  }
+}
