@@ -17,6 +17,7 @@ One thread skips among the pegs of a wooden frame. From each peg it takes the ch
 
 - **The tools on the board need a pointer.** That's the four brushes, setting, pulling and moving pegs, tracing a frame, tying on, zooming and panning. The panel works from a keyboard.
 - **Paint that a halted thread can't reach stays unwound.** The thread never jumps to another peg, and stops when no chord from its own helps. On a blank cloth, one dab of a small brush isn't enough to draw it, but a short stroke is.
+- **No rule can always tell a photo's paper from its picture.** When its tones are stretched, the tone that becomes black is at most half as light as the one that becomes white. So a deep shadow still counts as picture, and a pale photo stays pale. A nearly flat one isn't stretched.
 - **Pieces are kept in one browser, for one address.** Clearing the site's data or closing a private window loses them, and a browser may clear a site that's seldom used. Download a piece that matters.
 - **Only one piece is kept unasked.** Starting another of your own replaces it, in any tab, so put the first on the shelf. If two tabs write it within a few milliseconds, either may win.
 - **A reload loses** the last second's changes at most, any offer of Undo, and whatever the browser had no room for. That includes a removed piece whose Undo is waiting for room. It also resets the tool, the pace, the zoom and the sound.

@@ -29,7 +29,10 @@ fn tone_of(pixel: [u8]) -> F32 {
 fn stretched(tones: [F32]) -> List<F32> {
   ranked = tones.sorted_by(tone => (tone * 255).to_int_clamped())
   (low, high) = (ranked[cell_count / 50], ranked[cell_count - cell_count / 50])
-  tones.map(tone => if high - low < 0.1 { tone } else { saturate((tone - low) / (high - low)) })
+
+  // A sketch may have so little ink that `low` is only the dim side of its paper.
+  black = min(low, high / 2)
+  tones.map(tone => if high - low < 0.1 { tone } else { saturate((tone - black) / (high - black)) })
 }
 
 fn blurred(values: [F32]) -> List<F32> { smeared(smeared(values)) }

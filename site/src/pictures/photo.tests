@@ -10,9 +10,18 @@ fn photo(pixel_at: fn(Int) -> [u8; 4]) -> List<u8> {
 
 test "a dull photograph is stretched from dark to light, and its edge gets weight" {
   drawing =
-    drawing_of(photo(column => if column < 100 { [90, 90, 90, 255] } else { [150, 150, 150, 255] }))
+    drawing_of(photo(column => if column < 100 { [70, 70, 70, 255] } else { [150, 150, 150, 255] }))
   row = drawing[10 * columns..11 * columns]
   expect row[20] == Cell { wanted: 60 }
+  expect row[200] == Cell { wanted: 906 }
+  expect row[100].weight == 40
+}
+
+test "a pale photograph is stretched only from half of its lightest tone" {
+  drawing =
+    drawing_of(photo(column => if column < 100 { [90, 90, 90, 255] } else { [150, 150, 150, 255] }))
+  row = drawing[10 * columns..11 * columns]
+  expect row[20] == Cell { wanted: 148 }
   expect row[200] == Cell { wanted: 906 }
   expect row[100].weight == 40
 }
