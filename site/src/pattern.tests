@@ -108,3 +108,42 @@ test "each number on a template is nearest to its own peg, however they're crowd
 
   expect misplaced_numbers(template(pegs)) == []
 }
+
+// The pairs of numbers on a template that have less than half a millimeter between them. Each is
+// taken to fill its whole line, in a face that's as wide as DejaVu Sans or Verdana.
+fn crowded_numbers(svg: Str) -> List<(Int, Int)> {
+  size = attribute(svg, "font-size")
+  marks = svg.lines().filter(line => line.starts_with("<circle"))
+  middles = marks.map(mark => vec2(attribute(mark, "x"), attribute(mark, "y")))
+  halves = List.filled_by(marks.size, k => vec2(0.637 * F32("{k + 1}".size), 1.17) * size / 2)
+  var pairs = List<(Int, Int)>()
+  for k, at in middles {
+    for other in 0..k {
+      between = (at - middles[other]).abs() - halves[k] - halves[other]
+      if max(between.x, between.y) < 0.5 { pairs.push((other + 1, k + 1)) }
+    }
+  }
+
+  pairs
+}
+
+fn expect_readable(pegs: [Peg]) {
+  svg = template(pegs)
+  expect svg.lines().count(line => line.ends_with("</text>")) == pegs.size
+  expect attribute(svg, "font-size") >= 2.4
+  expect crowded_numbers(svg) == [] and misplaced_numbers(svg) == []
+}
+
+fn frame_of(line: [Vec2]) -> Frame { Frame.traced(line) else panic("the loop is wide enough") }
+
+test "the numbers stand apart on the template of a traced square or circle" {
+  square = [vec2(106, 106), vec2(406, 106), vec2(406, 406), vec2(106, 406)]
+  circle = List.filled_by(500, k => middle + direction(F32(k) / 500 * tau) * 160)
+  expect frame_of(square).pegs(288).size == 288
+  expect_readable(frame_of(square).pegs(288))
+  expect_readable(frame_of(circle).pegs(288))
+}
+
+test "the numbers stand apart on the template of every ready-made frame" {
+  expect_readable(Frame(each(Shape.all)).pegs(each(288, 300)))
+}

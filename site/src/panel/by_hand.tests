@@ -194,3 +194,23 @@ test "the marked number is in view whenever the guide opens or steps, in any win
     }
   }
 }
+
+fn expect_numbers_in_view(tab: BrowserTab) {
+  wall = tab.bounding_box(css("canvas"))
+  expect tab.bounding_boxes(css(".peg-number")).filter(box => not is_inside(box, wall)) == []
+}
+
+test "no number on the board is cut off in a narrow window" {
+  set_time_limit(10m)
+  tab = open_studio()
+  tab.click("Cat")
+  finish(tab)
+  tab.click("Make it by hand")
+  tab.type("Chord", "45")
+  for (width, height) in [(360, 800), (412, 915), (768, 1024)] {
+    tab.resize(width, height)
+    wait(200ms)
+    expect step_shown(tab)[0] == "71 → 217" and tab.texts(css(".peg-number.current")) == ["71", "217"]
+    expect_numbers_in_view(tab)
+  }
+}
