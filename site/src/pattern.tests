@@ -1,6 +1,6 @@
 import random
 import shading { vec2 }
-import ./frame { Frame, Shape, has_room }
+import ./frame { Frame, Shape, has_room, peg_at }
 import ./full_size { full_size_loom }
 import ./pegging { most_pegs }
 import ./pictures/picture { Picture }
@@ -146,4 +146,31 @@ test "the numbers stand apart on the template of a traced square or circle" {
 
 test "the numbers stand apart on the template of every ready-made frame" {
   expect_readable(Frame(each(Shape.all)).pegs(each(288, 300)))
+}
+
+test "the numbers stand apart around a frame of any size, shape and slant" (seed: u16) {
+  var rng = random.new(Int(seed))
+  (corners, slant) = ([3, 4, 5, 6, 60][rng.below(5)], direction(F32(rng.below(24)) / 24 * tau))
+  reach = vec2(F32(70 + rng.below(186)), F32(70 + rng.below(186)))
+  line = List.filled_by(corners, k => {
+    corner = direction(F32(k) / F32(corners) * tau) * reach
+    middle + slant * corner.x + slant.perpendicular() * corner.y
+  })
+
+  expect_readable(frame_of(line).pegs(300 - rng.below(12) * 12))
+}
+
+test "the numbers stand apart along a tight row of pegs that were set in any order" (seed: u16) {
+  var rng = random.new(Int(seed)), pegs = List<Peg>()
+
+  // The row winds outward, and its turns are 30 mm or more apart.
+  (start, pitch) = (F32(rng.below(628)) / 100, F32(30 + rng.below(40)))
+  for step in 0..6000 {
+    turns = (1 + F32(step) / 600).sqrt()
+    peg = peg_at(middle + direction(start + turns * tau) * (turns * pitch))
+    if pegs.size < most_pegs and has_room(pegs, peg) { pegs.push(peg) }
+  }
+
+  if seed % 2 == 0 { rng.shuffle(edit pegs) }
+  expect_readable(pegs)
 }

@@ -1,13 +1,15 @@
+import json
 import random
 import shading { Vec2, vec2 }
 import test_tabs { BrowserTab, css, wait }
-import ../frame { center_of }
+import ../frame { center_of, has_room }
 import ../looking {
-  chord_count, color_at, download_pattern, drag_through, finish, is_ember, is_inside, look,
+  chord_count, color_at, download_pattern, download_piece, drop_file, drag_through, finish, is_ember, is_inside, look,
   on_canvas, open_studio, open_with_all_pegs, step_shown,
 }
 import ../reading { read_pattern }
-import ../rules/board { Peg }
+import ../rules/board { Peg, distance }
+import ../transfer { altered }
 
 with test_tabs
 
@@ -212,5 +214,53 @@ test "no number on the board is cut off in a narrow window" {
     wait(200ms)
     expect step_shown(tab)[0] == "71 → 217" and tab.texts(css(".peg-number.current")) == ["71", "217"]
     expect_numbers_in_view(tab)
+  }
+}
+
+// Pegs all along the board's edges, some with another peg just inside them.
+fn pegs_at_the_edges(edit dice: random.Rng) -> List<Peg> {
+  var pegs = List<Peg>()
+  while pegs.size < 400 {
+    (along, inward) = (dice.below(512), [0, 0, 4, 12][dice.below(4)])
+    across = if dice.below(2) == 0 { inward } else { 511 - inward }
+    peg = if dice.below(3) == 0 { Peg { x: along, y: across } } else { Peg { x: across, y: along } }
+    if has_room(pegs, peg) { pegs.push(peg) }
+  }
+
+  pegs
+}
+
+test "wherever the pegs stand, each number on the board is in the window and nearest to its peg" {
+  set_time_limit(10m)
+  var dice = random.new(1), route: List<Int> = [0]
+  pegs = pegs_at_the_edges(edit dice)
+  for k in 100..400 {
+    if route.size < 30 and distance(pegs[route[route.size - 1]], pegs[k]) >= 20 { route.push(k) }
+  }
+
+  tab = open_studio()
+  fields: List<(Str, Str)> = [
+    ("pegs", json.encode(pegs.map(peg => (peg.x, peg.y)))),
+    ("sequence", json.encode(route.map(k => k + 1))),
+  ]
+  drop_file(tab, altered(download_piece(tab), fields))
+  tab.click("Make it by hand")
+  windows = [(360, 800, 1.0), (320, 700, 3.0), (768, 1024, 2.0), (667, 320, 1.0), (1280, 800, 1.0)]
+  for (width, height, pixel_ratio) in windows {
+    tab.resize(width, height, pixel_ratio: pixel_ratio)
+    wait(200ms)
+    dots = pegs.map(peg => on_canvas(tab, center_of(peg)))
+    for chord in 1..route.size by 2 {
+      tab.type("Chord", "{chord}")
+      expect_numbers_in_view(tab)
+      (numbers, boxes) = (tab.texts(css(".peg-number")), tab.bounding_boxes(css(".peg-number")))
+      expect numbers.size >= 40 and tab.count(css(".peg-number.current")) == 2
+      for k, box in boxes {
+        (x, y) = (box.x + box.width / 2.0, box.y + box.height / 2.0)
+        distances = dots.map(dot => (dot.0 - x).hypot(dot.1 - y))
+        own = distances[(numbers[k].to_int() else panic("it's a number")) - 1]
+        expect distances.count(other => other <= own) == 1
+      }
+    }
   }
 }
