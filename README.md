@@ -18,6 +18,7 @@ One thread skips among the pegs of a wooden frame. From each peg it takes the ch
 - **The tools on the board need a pointer.** That's the four brushes, setting, pulling and moving pegs, tracing a frame, tying on, zooming and panning. The panel works from a keyboard.
 - **Paint that a halted thread can't reach stays unwound.** The thread never jumps to another peg, and stops when no chord from its own helps. On a blank cloth, one dab of a small brush isn't enough to draw it, but a short stroke is.
 - **No rule can always tell a photo's paper from its picture.** When its tones are stretched, the tone that becomes black is at most half as light as the one that becomes white. So a deep shadow still counts as picture, and a pale photo stays pale. A nearly flat one isn't stretched.
+- **Crowded pegs' numbers may overlap on the template.** Where pegs stand in a single row, their numbers have half a millimeter of clear paper between them, and go on both sides of the row if they must. There may be no room for that in a cluster, where rows cross, or where they run within about 12 mm of each other. A number is then still nearest to its own peg, and no smaller, and the downloaded sequence gives every peg's spot.
 - **Pieces are kept in one browser, for one address.** Clearing the site's data or closing a private window loses them, and a browser may clear a site that's seldom used. Download a piece that matters.
 - **Only one piece is kept unasked.** Starting another of your own replaces it, in any tab, so put the first on the shelf. If two tabs write it within a few milliseconds, either may win.
 - **A reload loses** the last second's changes at most, any offer of Undo, and whatever the browser had no room for. That includes a removed piece whose Undo is waiting for room. It also resets the tool, the pace, the zoom and the sound.
@@ -66,7 +67,7 @@ Each of those is about one call of one function, and only if it returns. No proo
 - That every piece which the page makes keeps the rules in 16 and has a frame that's let through, so that it can be opened again. So is that opening it puts up its frame, dye and other settings, that the same cells are inside the frame, that a halted piece comes back halted, and so that it winds on as it would have. Noticing damage rests on a CRC-32, and is only tested too.
 - All that's to do with the browser's storage: what's kept and when, that nothing writes over a shelf piece, the link, the shelf's list, two tabs, a full browser and a damaged piece. One test compares the shelf with a plain model while two tabs use it by turns. Two tabs pressing Keep in the same millisecond was only tried by hand, and a browser that refuses to be read wasn't tried.
 - That the peg to go to is the one marked in the guide's list, and is wholly in view whenever the guide opens or steps. That's tried in five windows, from a desktop's to a small phone's.
-- That each peg's number, on the template and on the board, is nearer to that peg than to any other.
+- That each peg's number, on the template and on the board, is nearer to that peg than to any other. So is that the template's stand apart, which takes the face to be no wider than Verdana, and that the board's are in the window.
 - That the page keeps winding until the loom refuses, that the tour ends once the artist changes the piece, and all the rest: frames, placing pegs, photos, the template, and what else is drawn.
 
 No test listens to the sound. The shaders have only been run on a software GPU.
@@ -143,6 +144,7 @@ It's UTF-8 text, named piece.pegs. The first line is `One Thread, Many Pegs piec
 - Undo puts a removed piece back under its own name even if that's been used since, so two can then share a name. It has the place that it had when it was removed.
 - A Keep that there's no room for is refused. The easel's piece, a step and the Undo of a removal are tried again every second.
 - A halted piece that's opened isn't paused, so it goes on at a brush or a top-up. Downloading a piece doesn't make it the artist's own.
+- Unless the board is zoomed in, each of its numbers is wholly in the window. One that would be cut off goes to its peg's other side, or closer in. It shrinks only if other pegs leave it no such place.
 - The piece holds still while the guide is open. A photo that's dropped then, or an Undo, closes the guide and puts up that piece.
 - Paint adds some weight as well as darkness, since a thin stroke would hardly draw the thread otherwise. Erasing takes the extra weight off. The ready-made pictures come with their eyes and the like already stressed.
 - A traced line may cross itself, and the frame holds all that it goes around.

@@ -25,6 +25,7 @@ main { display: grid; grid-template-columns: minmax(0, 1fr) 310px; height: 100dv
 .ticker span:last-child::before { content: "peg "; font-weight: 400; }
 .ticker span:last-child { width: 62px; color: #ffb066; font-weight: 600; }
 
+/* captions.stet goes by these sizes to keep the numbers in the window. */
 .peg-number { position: absolute; translate: -50% -50%; padding: 0 4px; border-radius: 8px; font-size: 11px; color: #d9cdb4; background: #10191cc0; pointer-events: none; }
 .peg-number.current { z-index: 1; padding: 0 6px; font-size: 14px; font-weight: 700; color: #1c1004; background: #ffa552; }
 

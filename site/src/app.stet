@@ -67,7 +67,7 @@ task draw {
   loop {
     _ = await Window.next_frame()
     graphics.resize_to_display(canvas)
-    @window_size = vec2(F32(canvas.width), F32(canvas.height))
+    @window_size = vec2(F32(canvas.client_width), F32(canvas.client_height)).max(vec2(1, 1))
     scene.draw(canvas)
   }
 }

@@ -148,8 +148,8 @@ test "the numbers stand apart on the template of every ready-made frame" {
   expect_readable(Frame(each(Shape.all)).pegs(each(288, 300)))
 }
 
-test "the numbers stand apart around a frame of any size, shape and slant" (seed: u16) {
-  var rng = random.new(Int(seed))
+fn pegs_of_any_frame(seed: Int) -> List<Peg> {
+  var rng = random.new(seed)
   (corners, slant) = ([3, 4, 5, 6, 60][rng.below(5)], direction(F32(rng.below(24)) / 24 * tau))
   reach = vec2(F32(70 + rng.below(186)), F32(70 + rng.below(186)))
   line = List.filled_by(corners, k => {
@@ -157,11 +157,19 @@ test "the numbers stand apart around a frame of any size, shape and slant" (seed
     middle + slant * corner.x + slant.perpendicular() * corner.y
   })
 
-  expect_readable(frame_of(line).pegs(300 - rng.below(12) * 12))
+  frame_of(line).pegs(300 - rng.below(12) * 12)
 }
 
-test "the numbers stand apart along a tight row of pegs that were set in any order" (seed: u16) {
-  var rng = random.new(Int(seed)), pegs = List<Peg>()
+test "the numbers stand apart around a frame of any size, shape and slant" (seed: u16) {
+  expect_readable(pegs_of_any_frame(Int(seed)))
+}
+
+test "a number gives way in a sharp corner, where its neighbor has only one place" {
+  expect_readable(pegs_of_any_frame(each(115, 16_844, 26_112)))
+}
+
+fn pegs_of_a_tight_row(seed: Int) -> List<Peg> {
+  var rng = random.new(seed), pegs = List<Peg>()
 
   // The row winds outward, and its turns are 30 mm or more apart.
   (start, pitch) = (F32(rng.below(628)) / 100, F32(30 + rng.below(40)))
@@ -172,5 +180,14 @@ test "the numbers stand apart along a tight row of pegs that were set in any ord
   }
 
   if seed % 2 == 0 { rng.shuffle(edit pegs) }
-  expect_readable(pegs)
+  pegs
+}
+
+test "the numbers stand apart along a tight row of pegs that were set in any order" (seed: u16) {
+  expect_readable(pegs_of_a_tight_row(Int(seed)))
+}
+
+test "a template of the most pegs, all in one block, has each number nearest to its own" {
+  block = List.filled_by(most_pegs, k => Peg { x: 200 + k % 20 * 4, y: 200 + k / 20 * 4 })
+  expect misplaced_numbers(template(block)) == []
 }

@@ -4,8 +4,8 @@ import shading { Vec2, vec2 }
 import test_tabs { BrowserTab, css, wait }
 import ../frame { center_of, has_room }
 import ../looking {
-  chord_count, color_at, download_pattern, download_piece, drop_file, drag_through, finish, is_ember, is_inside, look,
-  on_canvas, open_studio, open_with_all_pegs, step_shown,
+  chord_count, color_at, download_pattern, download_piece, drop_file, drag_through, finish,
+  is_ember, is_inside, look, on_canvas, open_studio, open_with_all_pegs, step_shown,
 }
 import ../reading { read_pattern }
 import ../rules/board { Peg, distance }
@@ -212,7 +212,8 @@ test "no number on the board is cut off in a narrow window" {
   for (width, height) in [(360, 800), (412, 915), (768, 1024)] {
     tab.resize(width, height)
     wait(200ms)
-    expect step_shown(tab)[0] == "71 → 217" and tab.texts(css(".peg-number.current")) == ["71", "217"]
+    expect step_shown(tab)[0] == "71 → 217"
+      and tab.texts(css(".peg-number.current")) == ["71", "217"]
     expect_numbers_in_view(tab)
   }
 }
