@@ -16,12 +16,18 @@ One thread skips among the pegs of a wooden frame. From each peg it takes the ch
 ## Limits
 
 - **The tools on the board need a pointer.** That's the four brushes, setting, pulling and moving pegs, tracing a frame, tying on, zooming and panning. The panel works from a keyboard.
+- **A peg can't stand on about the outer 4 mm of the wood.** The page says that such a spot is off the frame.
+- **A brush does nothing while its middle is off the board,** even if its circle reaches into the picture. The board is 512 mm square, so some of the wood is off it.
+- **The slightest drag with Move counts.** A shaky click can move a peg by a few millimeters, which Undo takes back.
+- **On a small frame, asking for more pegs can give fewer,** since any that would stand too close to another are left out.
 - **Paint that a halted thread can't reach stays unwound.** The thread never jumps to another peg, and stops when no chord from its own helps. On a blank cloth, one dab of a small brush isn't enough to draw it, but a short stroke is.
 - **No rule can always tell a photo's paper from its picture.** When its tones are stretched, the tone that becomes black is at most half as light as the one that becomes white. So a deep shadow still counts as picture, and a pale photo stays pale. A nearly flat one isn't stretched.
+- **An SVG isn't taken as a photo.** Save it as a PNG or a JPEG first.
 - **Crowded pegs' numbers may overlap on the template.** Where pegs stand in a single row, their numbers have half a millimeter of clear paper between them, and go on both sides of the row if they must. There may be no room for that in a cluster, where rows cross, or where they run within about 12 mm of each other. A number is then still nearest to its own peg, and no smaller, and the downloaded sequence gives every peg's spot.
 - **Pieces are kept in one browser, for one address.** Clearing the site's data or closing a private window loses them, and a browser may clear a site that's seldom used. Download a piece that matters.
 - **Only one piece is kept unasked.** Starting another of your own replaces it, in any tab, so put the first on the shelf. If two tabs write it within a few milliseconds, either may win.
 - **A reload loses** the last second's changes at most, any offer of Undo, and whatever the browser had no room for. That includes a removed piece whose Undo is waiting for room. It also resets the tool, the pace, the zoom and the sound.
+- **A refused Keep is reported only while the shelf is open.** Wait for the piece to be listed before closing it.
 - **The shelf holds as much as the browser allows,** at about half a megabyte a piece. A shelf piece can't be renamed or written over, so keep the new one and remove the old.
 
 ## The rules
@@ -43,7 +49,7 @@ These are **proved** of the page's functions, for a piece of any size. Those abo
 
 9. The rows of the sequence are the whole list of visits, in order. The text for downloading ends with every peg's spot and then those rows. The length of thread that's worked out is enough for the straight chords, though the turns around the pegs take more.
 10. The strands that the scene is given to draw are the listed chords, one each and in order. The studio has them all, with the newest ending at the needle, and the guide has those up to its step. This leaves out the seconds in which the tour takes a piece down.
-11. Pausing, the pace, a dye, topping up, opening or closing the guide, and a press, drag or lift with a brush or with Look all leave the wound thread on. Winding only adds to it, and adds nothing while it's paused. The thread halts only for one of the two reasons in 5.
+11. Pausing, the pace, a dye, topping up, opening or closing the guide, and a press, drag or lift with a brush or with Look all leave the wound thread on. Winding only adds to it, and adds nothing while it's paused. The thread halts only for one of the two reasons in 5. A brush's stroke that changes a cell makes the drawing the artist's own, and has a halted thread look again. One that changes none does neither, and isn't counted as a change.
 12. Unwinding, or a new picture, thickness or spool, leaves the thread tied to the same peg. So does setting or pulling other pegs. Unwinding, a new tie, and changing the pegs or the frame keep all of the drawing, with its weights.
 13. Opening the guide pauses the thread, ends the tour and puts Look in the hand. Closing it gives back the tool that was put down, and a new drawing or an Undo closes it. The tour doesn't replace a piece that's paused or unfinished. The compiler also checks that no control in the guide's panel winds, unwinds, brushes or unpauses the piece, moves a peg, or changes the tool.
 14. Choosing a step makes it the place, and the guide opens there, or at the last chord if there's none. Winding, brushing, topping up, and opening or closing the guide leave the place alone. The compiler also checks that only the guide's panel chooses a step.
@@ -61,14 +67,14 @@ Each of those is about one call of one function, and only if it returns. No proo
 - That the GPU draws the strands in 10, and that a peg and the needle are put in the right places. For twelve pegs, a test reads the downloaded sequence, and looks in the guide's picture for thread between every two that aren't neighbors. For a real piece of 5,800 chords, another compares the screen's darkness with what that sequence gives, in 25 patches. It would miss a few chords among so many.
 - That the page stays paused, with Look in the hand, for as long as the guide is open. That's checked after every event in every page test.
 - That a chord hides the right share of its cells, how far one touch of a brush moves a cell, and that a stroke's touches land where the pointer went.
-- That Unwind, Undo and the rest make their changes as in 15, that the piece that's set aside is then offered, and that Undo puts all of it back. So is that a stroke of the peg tool or a drag of the slider is one change, that replaced work gets an offer, and that no other piece does.
+- That Unwind, Undo and the rest make their changes as in 15, that the piece that's set aside is then offered, and that Undo puts all of it back. So is that a stroke of the peg tool or a drag of the slider is one change, that replaced work gets an offer, and that no other piece does. That each offer can be reached is tried in five windows, with up to about twenty at once.
 - Which peg a press takes, which spots the frame allows, which millimeter a peg lands on, and what's shown during the drag. So is that lifting the pointer puts the peg down and does nothing more, that a click, a pinch or an interrupted drag changes nothing, the reason that's given for a refusal, and that a move's Undo is shown and works.
 - That taking the thread off clears the place, that a place is never past the last chord, and how far Tie on reaches.
 - That every piece which the page makes keeps the rules in 16 and has a frame that's let through, so that it can be opened again. So is that opening it puts up its frame, dye and other settings, that the same cells are inside the frame, that a halted piece comes back halted, and so that it winds on as it would have. Noticing damage rests on a CRC-32, and is only tested too.
-- All that's to do with the browser's storage: what's kept and when, that nothing writes over a shelf piece, the link, the shelf's list, two tabs, a full browser and a damaged piece. One test compares the shelf with a plain model while two tabs use it by turns. Two tabs pressing Keep in the same millisecond was only tried by hand, and a browser that refuses to be read wasn't tried.
+- All that's to do with the browser's storage: what's kept and when, that nothing writes over a shelf piece, the link, the shelf's list, two tabs, a full browser and a damaged piece. So is that only a real change replaces the piece that's kept unasked. One test follows that piece, and another compares the shelf with a plain model, while two tabs work by turns. Two tabs pressing Keep in the same millisecond was only tried by hand, and a browser that refuses to be read wasn't tried.
 - That the peg to go to is the one marked in the guide's list, and is wholly in view whenever the guide opens or steps. That's tried in five windows, from a desktop's to a small phone's.
 - That each peg's number, on the template and on the board, is nearer to that peg than to any other. So is that the template's stand apart, which takes the face to be no wider than Verdana, and that the board's are in the window.
-- That the page keeps winding until the loom refuses, that the tour ends once the artist changes the piece, and all the rest: frames, placing pegs, photos, the template, and what else is drawn.
+- That the page keeps winding until the loom refuses, that the tour ends once the artist changes the piece and not for a stroke that changes nothing, and all the rest: frames, placing pegs, photos, the template, and what else is drawn.
 
 No test listens to the sound. The shaders have only been run on a software GPU.
 
@@ -83,7 +89,7 @@ And these are its rules:
 
 - **During the drag,** two lines cross where the peg will land, unless that's off the frame, and nothing changes. The peg then stands where one that was set there would.
 - **Every chord that visits the peg** runs to its new spot. The spool pays for any extra length, and gets back any that's saved. The place, any link to the shelf and any pause all stay, and a halted thread looks again.
-- **The new spot** has to be on the wood or inside the frame, and 4 mm from every other peg, rounded up. The thread's own rules still hold too, so no wound chord may come out under 20 mm, and the spool has to pay for it all. Otherwise the peg stays, and the page says why.
+- **The new spot** has to be inside the frame or on the wood, short of its outer 4 mm or so, and 4 mm from every other peg, rounded up. The thread's own rules still hold too, so no wound chord may come out under 20 mm, and the spool has to pay for it all. Otherwise the peg stays, and the page says why.
 - **Nothing happens** if the press starts off a peg, never moves, turns into a pinch or is interrupted, or if the peg is let go at its own spot.
 - **A move ends the tour, and the browser keeps it.** Each one gives one offer of Undo, on any piece, which puts back the piece as it was just before the peg was let go.
 - **A piece on which a peg has been moved is the artist's own** until its thread comes off, even if the peg is moved back or the move is undone. So a reload never brings back a move that was taken back.
@@ -153,6 +159,6 @@ It's UTF-8 text, named piece.pegs. The first line is `One Thread, Many Pegs piec
 
 ## The code
 
-It's all in site/src. rules/ has the loom, in whole numbers. studio.stet has the page's state, piece.stet what Undo puts back, losses.stet when it's offered, hand.stet the pointer's tools, pegging.stet where a peg may go, winder.stet the pace, and pattern.stet the written sequence. piece_file.stet has a piece's file, memory.stet the piece that's kept unasked, shelf.stet the shelf, and vault.stet the browser's storage. scene/ draws, panel/ has the controls, and pictures/ makes the drawings.
+It's all in site/src. rules/ has the loom, in whole numbers. studio.stet has the page's state, piece.stet what Undo puts back, losses.stet when it's offered, hand.stet the pointer's tools, pegging.stet where a peg may go, winder.stet the pace, and pattern.stet the written sequence and the template. piece_file.stet has a piece's file, memory.stet the piece that's kept unasked, shelf.stet the shelf, and vault.stet the browser's storage. scene/ draws, panel/ has the controls, and pictures/ makes the drawings.
 
 The page uses Stet's look, icons, tabs, dialog, toasts, tooltips, uploads and gestures. It leaves extra/zoomable, which scales markup and would blur the canvas, and extra/data_table, since the sequence and the shelf are each one list with nothing to sort. It leaves extra/undo too, since there's no history of steps: wound thread is meant to stay, and only a replaced or removed piece can be brought back. And it uses Storage's files in place of storage.records, which would show a piece before it was safely kept, and rewrite all of it at each step.
