@@ -24,6 +24,8 @@ One thread skips among the pegs of a wooden frame. From each peg it takes the ch
 - **No rule can always tell a photo's paper from its picture.** When its tones are stretched, the tone that becomes black is at most half as light as the one that becomes white. So a deep shadow still counts as picture, and a pale photo stays pale. A nearly flat one isn't stretched.
 - **An SVG isn't taken as a photo.** Save it as a PNG or a JPEG first.
 - **Crowded pegs' numbers may overlap on the template.** Where pegs stand in a single row, their numbers have half a millimeter of clear paper between them, and go on both sides of the row if they must. There may be no room for that in a cluster, where rows cross, or where they run within about 12 mm of each other. A number is then still nearest to its own peg, and no smaller, and the downloaded sequence gives every peg's spot.
+- **On the board, the current peg's number can cover a neighbor's.**
+- **Choosing the step that an old tab is already at moves the shelf's place to it,** but doesn't replace the piece that's kept unasked.
 - **Pieces are kept in one browser, for one address.** Clearing the site's data or closing a private window loses them, and a browser may clear a site that's seldom used. Download a piece that matters.
 - **Only one piece is kept unasked.** Starting another of your own replaces it, in any tab, so put the first on the shelf. If two tabs write it within a few milliseconds, either may win.
 - **A reload loses** the last second's changes at most, any offer of Undo, and whatever the browser had no room for. That includes a removed piece whose Undo is waiting for room. It also resets the tool, the pace, the zoom and the sound.
