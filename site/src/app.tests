@@ -1,10 +1,12 @@
 import shading { vec2 }
-import test_tabs { css, open_tab, role, wait }
+import test_tabs { becomes_true, css, open_tab, role, wait }
 import ./frame { Frame, center_of }
 import ./looking {
   chord_count, color_at, drag_through, is_brass, is_ember, is_indigo, is_linen, is_teal, is_wall,
-  is_wood, light_at, look, on_canvas, open_studio, point_at, status,
+  is_wood, light_at, look, on_canvas, open_studio, point_at, status, figures, step_shown,
+  download_pattern,
 }
+import ./piece { finished_cat }
 import ./pictures/picture { Picture }
 import ./rules/loom { Loom }
 import ./scene/fan
@@ -278,4 +280,24 @@ test "without a GPU, the page says what it needs" {
   tab = open_tab("/")
   wait(100ms)
   expect tab.is_visible("This page needs WebGPU.")
+}
+
+// README.md walks a newcomer through this.
+test "Cat goes from a picture to a sequence and a template" {
+  set_time_limit(10m)
+  tab = finished_cat()
+  expect figures(tab) == ["4,037", "1,151 m", "93%"]
+  expect status(tab) == "No move from peg 142 helps. Paint, and it may go on."
+  tab.click("Make it by hand")
+  tab.type("Chord", "0")
+  expect step_shown(tab)[0] == "Tie on at 1"
+  tab.click("Next chord")
+  expect step_shown(tab)[0] == "1 → 113"
+  _ = download_pattern(tab)
+  sequence = tab.downloads()[0].text()
+  expect sequence.contains("288 pegs, and 1349 m of thread")
+  expect sequence.contains("along each row)\n    1  113  236  117  239  120  242  123\n")
+  tab.click("Template")
+  expect becomes_true(5s, () => tab.downloads().size == 2)
+  expect tab.downloads()[1].text().lines().count(line => line.ends_with("</text>")) == 288
 }

@@ -80,3 +80,15 @@ test "a thin ring on shaded paper comes out as a ring, and its paper stays light
   finish(tab)
   expect 100 < chord_count(tab) < 1000
 }
+
+test "an SVG isn't taken as a photo" {
+  set_time_limit(2m)
+  tab = open_with_all_pegs()
+  tab.click("Pause")
+  before = download_piece(tab)
+  svg = `<svg xmlns="http://www.w3.org/2000/svg" width="9" height="9"><circle r="5"/></svg>`
+  tab.add_file("dot.svg", "image/svg+xml", svg)
+  tab.drop_files(css("canvas"), ["dot.svg"])
+  expect becomes_true(5s, () => tab.is_visible("That file couldn't be read as a picture."))
+  expect download_piece(tab) == before
+}

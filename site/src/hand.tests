@@ -2,12 +2,13 @@
 import json
 import math { tau }
 import shading { Vec2, direction, vec2 }
-import test_tabs { BrowserTab, becomes_true, css, wait }
+import test_tabs { BrowserTab, becomes_true, css, role, wait }
 import ./frame { Frame, center_of, middle, peg_at }
 import ./looking {
   color_at, is_brass, is_ember, look, open_studio, chord_count, download_pattern, download_piece,
-  drag_through, fetch_pattern, figures, finish, drop_file, on_canvas, open_with_few_pegs, point_at,
-  keep_as, notices, open_from_shelf, peek_at_shelf, reload_later, status, step_shown, take_place,
+  drag_through, fetch_pattern, figures, finish, drop_file, on_canvas, open_with_all_pegs,
+  open_with_few_pegs, point_at, keep_as, notices, open_from_shelf, peek_at_shelf, reload_later,
+  status, step_shown, take_place,
 }
 import ./piece { finished_cat }
 import ./rules/board { Peg }
@@ -369,4 +370,39 @@ test "a peg is moved on a piece that has the most pegs, and nearly every chord t
   moved = fetch_pattern(tab)
   expect moved.sequence == sequence
   expect moved.pegs.values().map(peg => (peg.x, peg.y)) == [(450, 230)] + pegs[1..]
+}
+
+test "a peg can be moved onto the wood, but not to its outer edge" {
+  set_time_limit(10m)
+  tab = finished_cat()
+  tab.click("Pause")
+  move_peg(tab, spot(434, 434), spot(442, 442))
+  expect notices(tab) == ["Peg 109 wasn't moved, since that spot is off the frame."]
+  move_peg(tab, spot(434, 434), spot(439, 439))
+  expect spot_of(tab, 109) == (439, 439)
+}
+
+test "a brush does nothing while its middle is off the board" {
+  set_time_limit(2m)
+  tab = open_with_all_pegs()
+  tab.click("Blank")
+  tab.type("Brush size", "48")
+  drag_through(tab, [vec2(-4.5, 256.5)])
+  expect tab.attribute("Blank", "aria-pressed") == "true"
+  drag_through(tab, [spot(2, 256)])
+  expect tab.attribute("Blank", "aria-pressed") == "false"
+}
+
+test "on a small traced frame, asking for more pegs can give fewer" {
+  set_time_limit(2m)
+  tab = open_with_all_pegs()
+  tab.click("Pause")
+  tab.click(role(:button, "Frame"))
+  drag_through(tab, [
+    spot(156, 156), spot(356, 156), spot(356, 356), spot(156, 356), spot(156, 156),
+  ])
+  for (asked, given) in [(180, 180), (288, 144)] {
+    tab.type("Number of pegs", "{asked}")
+    expect tab.is_visible("{given} pegs")
+  }
 }

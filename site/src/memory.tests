@@ -327,3 +327,109 @@ test "whatever two tabs do by turns, the browser keeps the piece that was last c
     expect kept_piece(first) == expected
   }
 }
+
+test "a Keep in an old tab wins" {
+  set_time_limit(10m)
+  first = finished_cat()
+  take_place(first, 40)
+  wait(2s)
+  second = open_with_all_pegs()
+  wait(100ms)
+  second.click("Peacock")
+  take_place(second, 900)
+  wait(2s)
+  keep_as(first, "Old")
+  reload_later(second)
+  expect is_chosen(second, "Soot") and peek_at_guide(second)[1] == "Chord 40 of 4,037"
+}
+
+test "a top-up in an old tab wins, with the chords that it pays for" {
+  set_time_limit(10m)
+  first = open_with_all_pegs()
+  first.click("Cat")
+  first.type("Spool", "100 m")
+  finish(first)
+  take_place(first, 40)
+  wait(2s)
+  second = open_with_all_pegs()
+  wait(100ms)
+  second.click("Peacock")
+  wait(2s)
+  first.click("Add 250 m")
+
+  // Pressing a pace, as `finish` does, would win by itself.
+  expect becomes_true(60s, () => not status(first).starts_with("Choosing"))
+  reload_later(second)
+  expect is_chosen(second, "Soot") and chord_count(second) == 723
+}
+
+test "choosing the step that an old tab is at moves the shelf's place, and replaces no piece" {
+  set_time_limit(10m)
+  first = finished_cat()
+  keep_as(first, "Cat")
+  first.click("Make it by hand")
+  first.type("Chord", "40")
+  wait(2s)
+  second = open_with_all_pegs()
+  wait(100ms)
+  second.type("Chord", "900")
+  wait(2s)
+  first.click(css("#sequence [aria-pressed=true]", text: "66"))
+  reload_later(first)
+  expect step_shown(first)[1] == "Chord 900 of 4,037"
+  expect peek_at_shelf(first) == ["Cat: Chord 40 of 4,037"]
+}
+
+// The next two tests store what an earlier version left in a browser, less the shelf's thumbnail.
+// Its pieces are too large to write out, so each is made again, and has to have the same checksum.
+fn file_with_checksum(tab: BrowserTab, checksum: Int) -> Text {
+  file = download_piece(tab)
+  expect file.lines()[0] == "One Thread, Many Pegs piece 1 {checksum}"
+  file
+}
+
+fn open_browser_holding(files: [(Str, Text)]) -> BrowserTab {
+  tab = open_with_all_pegs(browser: "earlier")
+  for (name, contents) in files { tab.store_file(name, contents) }
+  reload_later(tab)
+  tab
+}
+
+test "a piece that an earlier version kept after an undone move is still the artist's own" {
+  set_time_limit(10m)
+  maker = finished_cat()
+  file = file_with_checksum(maker, 3493548564)
+  maker.close()
+  tab = open_browser_holding([
+    ("easel", `{"is_guide_open":false,"keeping":"adjusted"}` + "\n{file}"),
+    ("guide", "closed"),
+  ])
+  expect is_chosen(tab, "Cat") and chord_count(tab) == 4037
+  expect fetch_pattern(tab).pegs[66] == Peg { x: 505, y: 217 }
+  tab.click("Unwind")
+  expect notices(tab) == ["Your piece of 4,037 chords was replaced."]
+  tab.click("Dismiss")
+  finish(tab)
+  tab.click("Unwind")
+  expect notices(tab).is_empty()
+}
+
+test "a piece that an earlier version kept in the guide is still linked to the shelf" {
+  set_time_limit(10m)
+  maker = finished_cat()
+  as_kept = file_with_checksum(maker, 3493548564)
+  take_place(maker, 40)
+  file = file_with_checksum(maker, 1146745416)
+  maker.close()
+  setting = `{"is_guide_open":true,"keeping":{"on_shelf":{"id":"610f3b81","chords":4037}}}`
+  card = `{"name":"Cat","order":1803891613500,"chords":4037,"thumbnail":""}`
+  tab = open_browser_holding([
+    ("easel", "{setting}\n{file}"),
+    ("guide", "open"),
+    ("shelf/piece/610f3b81", "{card}\n{as_kept}"),
+    ("shelf/place/610f3b81", "40"),
+  ])
+  expect step_shown(tab)[0] == "210 → 66"
+  tab.click("Next chord")
+  expect step_shown(tab)[0] == "66 → 209" and peek_at_shelf(tab) == ["Cat: Chord 41 of 4,037"]
+}

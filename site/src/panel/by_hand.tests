@@ -265,3 +265,23 @@ test "wherever the pegs stand, each number on the board is in the window and nea
     }
   }
 }
+
+test "the board numbers every peg if there are 48 at most, and otherwise every tenth" {
+  set_time_limit(5m)
+  tab = open_studio()
+  tab.click("Cat")
+  cases: List<(Int, Int, List<Int>)> = [
+    (48, 20, List.filled_by(48, k => k + 1)),
+    (60, 24, [1, 10, 20, 24, 30, 40, 50, 60]),
+  ]
+  for (count, second_peg, numbered) in cases {
+    tab.type("Number of pegs", "{count}")
+    finish(tab)
+    tab.click("Make it by hand")
+    tab.type("Chord", "1")
+    expect step_shown(tab)[0] == "1 → {second_peg}"
+    expect tab.texts(css(".peg-number")) == numbered.map(number => "{number}")
+    expect tab.texts(css(".peg-number.current")) == ["1", "{second_peg}"]
+    tab.click("Studio")
+  }
+}
