@@ -151,7 +151,13 @@ fn follow(motion: gestures.Motion, event: PointerEvent) {
 fn take_hold(event: PointerEvent) {
   peg = pegging.peg_to_move(studio.loom.pegs, place_of(event)) else return
   pressed_at = (event.x, event.y)
-  @hold = Hold { peg, edition: studio.edition, pointer: event.id, pressed_at, dragged_to: none }
+  @hold = Hold {
+    peg,
+    edition: studio.tally.editions,
+    pointer: event.id,
+    pressed_at,
+    dragged_to: none,
+  }
 }
 
 fn drag_peg(event: PointerEvent) {
@@ -177,7 +183,7 @@ fn let_go(event: PointerEvent) -> Text? {
   if held.pointer != event.id { return none }
 
   // The number may now be another peg's, or no peg's at all.
-  if held.edition != studio.edition {
+  if held.edition != studio.tally.editions {
     return "The peg wasn't moved, since the piece changed while it was held."
   }
 

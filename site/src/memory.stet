@@ -1,7 +1,7 @@
 // Unasked, the browser keeps the artist's last piece, and the page comes back to it.
 import json { Json }
 import widgets/toasts
-import ./dye { Dye }
+import ./changes { Tally }
 import ./guide
 import ./piece { Keeping, Piece }
 import ./piece_file
@@ -20,30 +20,15 @@ data Setting { is_guide_open: Bool, keeping: Keeping }
 
 Setting is Json { is_saved = true }
 
-// This differs after the artist has changed, kept or opened a piece, and after nothing else.
-data Work { revision: Int, supplied: Int, dye: Dye, place: Int? }
-
-// The rest of the piece, which can change without that.
-data Rest { chords: Int, halt: Halt?, keeping: Keeping }
-
-// This differs after any change to what's kept, and is cheap enough to compare in every frame.
-data Mark { work: Work, rest: Rest, urgings: Int, is_guide_open: Bool }
+// A glance differs after any change to what's kept, and is cheap enough to take in every frame. The
+// tally has what the artist has done, and `progress` has what can change without a revision.
+data Glance { tally: Tally, progress: (Int, Halt?, Keeping), is_guide_open: Bool }
 
 // It's none while the easel's piece isn't the artist's own.
-live mark: Mark? = if studio.is_own {
-  Mark {
-    work: Work {
-      revision: studio.revision,
-      supplied: studio.loom.supplied,
-      dye: studio.dye,
-      place: studio.place,
-    },
-    rest: Rest {
-      chords: studio.loom.chord_count(),
-      halt: studio.winder.halt,
-      keeping: studio.keeping,
-    },
-    urgings: studio.urgings,
+live glance: Glance? = if studio.is_own {
+  Glance {
+    tally: studio.tally,
+    progress: (studio.loom.chord_count(), studio.winder.halt, studio.keeping),
     is_guide_open: guide.step() is not none,
   }
 } else {
@@ -55,24 +40,24 @@ var unkept_guide: (Bool, Moment)? = none
 
 task notice_changes {
   // Coming back isn't a change, so a tab that's only been opened overwrites no other tab's work.
-  var seen = if await come_back() { @mark } else { none }
+  var seen = if await come_back() { @glance } else { none }
 
   // Nor does a thread that winds on by itself, since its chords are dated from when the artist last
   // changed the piece or set it going.
   var touched_at = Clock.now()
   loop {
-    await until @mark != seen
+    await until @glance != seen
     before = seen
-    seen = @mark
+    seen = @glance
     after = seen else continue
-    is_reworked = after.work != before?.work
-    if is_reworked or after.urgings != before?.urgings { touched_at = Clock.now() }
-    if is_reworked or after.rest != before?.rest {
-      setting = Setting { is_guide_open: after.is_guide_open, keeping: after.rest.keeping }
+    is_revised = after.tally.revisions != before?.tally.revisions
+    if after.tally.touches != before?.tally.touches { touched_at = Clock.now() }
+    if is_revised or after.progress != before?.progress {
+      setting = Setting { is_guide_open: after.is_guide_open, keeping: studio.keeping }
       @unkept_piece = (setting, touched_at)
     }
 
-    if is_reworked or after.is_guide_open != before?.is_guide_open {
+    if is_revised or after.is_guide_open != before?.is_guide_open {
       @unkept_guide = (after.is_guide_open, Clock.now())
     }
   }

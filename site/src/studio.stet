@@ -1,6 +1,7 @@
 // The page's state: the piece that's on the easel, and the settings that it's being wound by.
 import shading { Vec2 }
 import widgets/toasts
+import ./changes { Change, Tally }
 import ./dye { Dye }
 import ./frame { Frame, Shape, peg_at }
 import ./guide
@@ -41,19 +42,18 @@ pub var place: Int? = none
 
 pub var keeping = Keeping.unkept
 
-// This goes up whenever the drawing or the pegs change.
-pub var edition = 0
-
-// This goes up when a piece is kept or opened, and with the edition if the piece really differs.
-pub var revision = 0
-
-// This goes up whenever the artist asks the thread to wind.
-pub var urgings = 0
+pub var tally = Tally()
 
 // The seconds for which the page has been showing. An F32 would stop counting after a few days.
 var clock = 0.0
 pub live now = F32(@clock)
 pub var brushed_at: F32? = none
+
+// Call this for every change to the piece. changes.stet says which kind to give.
+fn note(change: Change) {
+  @tally.count(change)
+  if change.ends_tour { tour.end() }
+}
 
 // ## Changes that leave the wound thread on
 
@@ -72,10 +72,20 @@ pub fn advance(seconds: F32) {
 pub fn set_pace(chosen: Pace) {
   claim identical(@loom, old @loom) and @pace == chosen and not @is_paused
 
-  (@pace, @is_paused) = (chosen, false)
-  @urgings += 1
+  @pace = chosen
+  ask_to_wind()
 }
 
+// The artist wants the thread to go on, so the browser keeps its chords over another tab's work.
+pub fn ask_to_wind() {
+  claim identical(@loom, old @loom) and @pace == old @pace and not @is_paused
+
+  @is_paused = false
+  note(:asked_to_wind)
+}
+
+// A thread that's let go by this, as when the guide closes, goes on unasked, and its chords don't
+// replace another tab's work.
 pub fn set_paused(is_wanted: Bool) {
   claim identical(@loom, old @loom) and @is_paused == is_wanted
 
@@ -84,11 +94,21 @@ pub fn set_paused(is_wanted: Bool) {
 
 pub fn choose_dye(chosen: Dye) {
   claim identical(@loom, old @loom) and @dye == chosen
+  claim (@tally.revisions != old @tally.revisions) == (chosen != old @dye)
 
+  if chosen == @dye { return }
   @dye = chosen
+  note(:tweaked)
 }
 
-pub fn set_place(chord: Int) { @place = chord }
+pub fn set_place(chord: Int) {
+  claim identical(@loom, old @loom) and @place == chord
+  claim (@tally.revisions != old @tally.revisions) == (old @place != chord)
+
+  if @place == chord { return }
+  @place = chord
+  note(:tweaked)
+}
 
 // The browser takes a moment to keep a piece, and its thread may have come off by then.
 pub fn link_to(link: Link, kept: Piece) {
@@ -98,16 +118,17 @@ pub fn link_to(link: Link, kept: Piece) {
   if @loom.pegs != kept.loom.pegs or @loom.gauge != kept.loom.gauge { return }
   if @loom.route[..min(kept.loom.route.size, @loom.route.size)] != kept.loom.route { return }
   @keeping = :on_shelf(link)
-  @revision += 1
-  tour.end()
+  note(:kept_or_opened)
 }
 
 pub fn top_up() {
   claim @loom.has_same_thread(old @loom) and @winder.halt is none
   claim @loom.spool == old @loom.spool + top_up_meters * 1000 and @place == old @place
+  claim @tally.revisions > old @tally.revisions
 
   @loom.add_thread(top_up_meters * 1000)
   @winder.wake()
+  note(:tweaked)
 }
 
 pub fn brush(dabs: [Dab]) {
@@ -116,21 +137,26 @@ pub fn brush(dabs: [Dab]) {
   claim (@loom.cloth.cells != old @loom.cloth.cells)
     == any dab in dabs { (old @loom).cloth.is_changed_by(dab) }
 
-  // The tour and the scene go by the edition to know of a change, and the memory by the revision.
-  claim (@revision != old @revision) == (@loom.cloth.cells != old @loom.cloth.cells)
+  // A stroke counts as a change just when it changes a cell.
+  claim (@tally.revisions != old @tally.revisions) == (@loom.cloth.cells != old @loom.cloth.cells)
   claim if @loom.cloth.cells == old @loom.cloth.cells {
-    @edition == old @edition and @picture == old @picture and identical(@winder, old @winder)
+    @tally == old @tally
+      and @picture == old @picture
+      and identical(@winder, old @winder)
+      and tour.is_running == old tour.is_running
   } else {
     // A halted thread looks again, since the brush may have given it somewhere to go.
-    @edition > old @edition and @picture is none and @winder.halt is none
+    @tally.editions > old @tally.editions
+      and @picture is none
+      and @winder.halt is none
+      and not tour.is_running
   }
 
   if not dabs.any(dab => @loom.cloth.is_changed_by(dab)) { return }
   @loom.stroke(dabs)
   @winder.wake()
-  @edition += 1
-  @revision += 1
   (@picture, @brushed_at) = (none, @now)
+  note(:reworked)
 }
 
 pub fn move_peg(peg: Int, to: Vec2) fails Obstacle {
@@ -142,9 +168,12 @@ pub fn move_peg(peg: Int, to: Vec2) fails Obstacle {
   }
 
   claim if is_made {
-    @winder.halt is none and @edition > old @edition and @keeping != :unkept and not tour.is_running
+    @winder.halt is none
+      and @tally.editions > old @tally.editions
+      and @keeping != :unkept
+      and not tour.is_running
   } else {
-    @edition == old @edition and tour.is_running == old tour.is_running
+    @tally == old @tally and tour.is_running == old tour.is_running
   }
 
   // Whatever comes of it, a maker can go on from where they were, in the same sequence.
@@ -163,9 +192,7 @@ pub fn move_peg(peg: Int, to: Vec2) fails Obstacle {
   @losses.note_move(on_easel(), peg)
   @loom = next
   @winder.wake()
-  @edition += 1
-  @revision += 1
-  tour.end()
+  note(:reworked)
 }
 
 // ## Changes that take the thread off, and start again
@@ -259,14 +286,13 @@ pub fn open(kept: Piece) {
   claim @is_paused == (kept.winder.halt is none) and not tour.is_running
 
   replace_piece(kept)
-  @revision += 1
   @is_paused = kept.winder.halt is none
-  tour.end()
+  note(:kept_or_opened)
 }
 
 fn replace_piece(next: Piece) {
   claim identical(@loom, next.loom) and identical(@winder, next.winder) and @place == next.place
-  claim @edition > old @edition and guide.step() is none
+  claim @tally.editions > old @tally.editions and guide.step() is none
 
   // A photo can be dropped, or Undo pressed, while the guide is open on the piece.
   guide.close()
@@ -296,7 +322,7 @@ pub fn on_easel() -> Piece {
 // Makes a whole change at once. Any drag that's under way gets its own offer first.
 fn restring(next: Piece) {
   claim identical(@loom, next.loom) and identical(@winder, next.winder) and @place == next.place
-  claim @edition > old @edition
+  claim @tally.editions > old @tally.editions
 
   // Thread never comes off the artist's own piece unless it's kept for Undo, with its place.
   spec was_own = old (@picture is none
@@ -318,19 +344,18 @@ fn restring(next: Piece) {
 // This is the only way that thread comes off. It begins a change, or adds to the one under way.
 fn put_up(next: Piece, is_work_lost: Bool = false) {
   claim identical(@loom, next.loom) and identical(@winder, next.winder) and @place == next.place
-  claim @edition > old @edition and @keeping == next.keeping
+  claim @tally.editions > old @tally.editions and @keeping == next.keeping and not tour.is_running
 
   // Another piece never takes the place of the artist's last one.
   claim identical(@own_taken_down, old @own_taken_down)
     or (@own_taken_down is some(kept) and kept.is_own() and identical(kept.loom, old @loom))
 
   if on_easel().is_own() { @own_taken_down = on_easel() }
-  if on_easel().differs_from(next) { @revision += 1 }
+  note(if on_easel().differs_from(next) { :reworked } else { :replaced_by_same })
   @losses.take_down(on_easel(), is_work_lost)
   (@picture, @shape, @peg_count, @frame) = (next.picture, next.shape, next.peg_count, next.frame)
   (@thickness, @dye, @reel) = (next.thickness, next.dye, next.reel)
   (@loom, @winder, @place, @keeping) = (next.loom, next.winder, next.place, next.keeping)
-  @edition += 1
 }
 
 pub fn finish_change() { @losses.finish_change() }

@@ -25,12 +25,8 @@ const exhibits: List<(Picture, Shape, Dye)> = [
 ]
 
 var exhibit = 0
-
-// The studio's edition when the tour hung this exhibit, or none if the tour has been ended since.
-var edition: Int? = 0
+pub var is_running = true
 var seconds_finished: F32 = 0
-
-pub live is_running = @edition == studio.edition
 
 // How many chords are still showing, while a finished picture is being taken down.
 pub live unwinding: Int? = if @is_running and @seconds_finished > admiring_seconds {
@@ -62,7 +58,9 @@ pub fn show_next() {
   (picture, shape, dye) = exhibits[@exhibit]
   studio.choose_exhibit(picture, shape, dye)
   studio.set_paused(false)
-  (@edition, @seconds_finished) = (studio.edition, 0)
+
+  // Hanging the exhibit has ended the tour, as putting up any piece does.
+  (@is_running, @seconds_finished) = (true, 0)
 }
 
-pub fn end() { @edition = none }
+pub fn end() { @is_running = false }

@@ -38,6 +38,7 @@ pub view ByHand(step: Int) {
   claim never uses Loom.add_thread
   claim never uses studio.set_paused
   claim never uses studio.set_pace
+  claim never uses studio.ask_to_wind
   claim never uses hand.choose
 
   live route = studio.loom.route

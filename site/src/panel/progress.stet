@@ -35,9 +35,7 @@ pub view Progress() {
       <button
         class="icon"
         aria-label={if studio.is_paused { "Wind" } else { "Pause" }}
-        on.click={
-          if studio.is_paused { studio.set_pace(studio.pace) } else { studio.set_paused(true) }
-        }
+        on.click={if studio.is_paused { studio.ask_to_wind() } else { studio.set_paused(true) }}
       >
         <Icon name={if studio.is_paused { icons.play } else { icons.pause }}/>
       </button>

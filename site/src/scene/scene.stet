@@ -24,7 +24,7 @@ pub fn Scene.new() -> Scene {
   Scene {
     outline: studio.frame.outline,
     edge_map: easel.map_edge(studio.frame),
-    edition: studio.edition,
+    edition: studio.tally.editions,
     drawing: underpainting.texture_of(studio.loom.cloth.cells),
   }
 }
@@ -34,8 +34,9 @@ fn Scene.catch_up(edit self) {
     (@outline, @edge_map) = (studio.frame.outline, easel.map_edge(studio.frame))
   }
 
-  if @edition != studio.edition {
-    (@edition, @drawing) = (studio.edition, underpainting.texture_of(studio.loom.cloth.cells))
+  if @edition != studio.tally.editions {
+    (@edition, @drawing) =
+      (studio.tally.editions, underpainting.texture_of(studio.loom.cloth.cells))
   }
 }
 
