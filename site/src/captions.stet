@@ -8,7 +8,7 @@ import ./vault
 
 // The last few pegs of the sequence.
 pub view Ticker() {
-  live route = studio.loom.route
+  live route = studio.piece.loom.route
   live latest = @route[max(@route.size - 9, 0)..].map(peg => "{peg + 1}")
 
   <p class="ticker" aria-hidden="true">
@@ -21,14 +21,18 @@ pub view Ticker() {
 pub view PegNumbers(step: Int, window: Vec2) {
   live whole = stage.camera_for(window)
   live camera = hand.lens.narrow(@whole)
-  live ends = [studio.loom.route[max(step - 1, 0)], studio.loom.route[step]]
-  live interval = if studio.loom.pegs.size > 48 { 10 } else { 1 }
+  live ends = [studio.piece.loom.route[max(step - 1, 0)], studio.piece.loom.route[step]]
+  live interval = if studio.piece.loom.pegs.size > 48 { 10 } else { 1 }
 
-  for k in 0..studio.loom.pegs.size {
+  for k in 0..studio.piece.loom.pegs.size {
     if @ends.has(k) or (k + 1) % @interval == 0 {
       size = label_pixels(k + 1, is_current: @ends.has(k)) / window * @whole.size
-      place =
-        pattern.label_place(studio.loom.pegs, k, 21, at => scale_to_fit(size, at, @whole) == 1)
+      place = pattern.label_place(
+        studio.piece.loom.pegs,
+        k,
+        21,
+        at => scale_to_fit(size, at, @whole) == 1,
+      )
       share = (place - @camera.top_left) / @camera.size * 100
       <span
         class="peg-number"

@@ -10,23 +10,24 @@ var tool_put_down = Tool.paint
 // How many chords to show, or none if the guide is closed.
 pub fn step() -> Int? {
   if not @is_open { return none }
-  last = studio.loom.chord_count()
-  min(studio.place else last, last)
+  last = studio.piece.loom.chord_count()
+  min(studio.piece.place else last, last)
 }
 
 // The piece has to hold still while it's being copied, so the thread waits and the pointer only
 // looks. These are checked after every event in every test of the page.
 tested claim if @is_open { studio.is_paused and hand.tool == :look }
 
-tested claim if studio.place is some(place) {
-  place <= studio.loom.chord_count() and not tour.is_running
+tested claim if studio.piece.place is some(place) {
+  place <= studio.piece.loom.chord_count() and not tour.is_running
 }
 
 pub fn open() {
-  claim identical(studio.loom, old studio.loom) and studio.place == old studio.place
-  claim match studio.place {
-    some(place) => if place <= studio.loom.chord_count() { step() == place }
-    none => step() == studio.loom.chord_count()
+  claim identical(studio.piece.loom, old studio.piece.loom)
+    and studio.piece.place == old studio.piece.place
+  claim match studio.piece.place {
+    some(place) => if place <= studio.piece.loom.chord_count() { step() == place }
+    none => step() == studio.piece.loom.chord_count()
   }
 
   claim studio.is_paused and hand.tool == :look and @tool_put_down == old hand.tool
@@ -39,8 +40,8 @@ pub fn open() {
 }
 
 pub fn close() {
-  claim identical(studio.loom, old studio.loom) and step() is none
-  claim studio.place == old studio.place
+  claim identical(studio.piece.loom, old studio.piece.loom) and step() is none
+  claim studio.piece.place == old studio.piece.place
   claim hand.tool == old (if @is_open { @tool_put_down } else { hand.tool })
 
   if not @is_open { return }
@@ -50,11 +51,11 @@ pub fn close() {
 }
 
 pub fn go_to(chord: Int) {
-  claim identical(studio.loom, old studio.loom)
+  claim identical(studio.piece.loom, old studio.piece.loom)
   claim studio.is_paused == old studio.is_paused and hand.tool == old hand.tool
-  claim if 0 <= chord <= studio.loom.chord_count() {
-    studio.place == chord and (step() == chord or not @is_open)
+  claim if 0 <= chord <= studio.piece.loom.chord_count() {
+    studio.piece.place == chord and (step() == chord or not @is_open)
   }
 
-  studio.set_place(chord.clamp(0, studio.loom.chord_count()))
+  studio.set_place(chord.clamp(0, studio.piece.loom.chord_count()))
 }

@@ -49,7 +49,7 @@ pub var hold: Hold? = none
 pub var lens = Lens()
 
 pub fn choose(chosen: Tool) {
-  claim identical(studio.loom, old studio.loom) and @tool == chosen
+  claim identical(studio.piece.loom, old studio.piece.loom) and @tool == chosen
 
   (@tool, @trail, @hold) = (chosen, [], none)
   studio.finish_change()
@@ -79,7 +79,7 @@ fn place_of(event: PointerEvent) -> Vec2 {
 }
 
 pub fn press(event: PointerEvent) {
-  claim (old @tool).allows(old studio.loom, studio.loom)
+  claim (old @tool).allows(old studio.piece.loom, studio.piece.loom)
 
   if event.button != 0 { return }
   @pointers.press(event)
@@ -95,14 +95,14 @@ pub fn press(event: PointerEvent) {
 }
 
 pub fn move(event: PointerEvent) {
-  claim (old @tool).allows(old studio.loom, studio.loom)
+  claim (old @tool).allows(old studio.piece.loom, studio.piece.loom)
 
   if @pointers.move(event) is some(motion) {
     if @tool == :look or motion.pointer_count > 1 { follow(motion, event) }
     if @waiting_touch.take() is some(start) { begin_stroke(start) }
   }
 
-  prove @tool == old @tool and @tool.allows(old studio.loom, studio.loom)
+  prove @tool == old @tool and @tool.allows(old studio.piece.loom, studio.piece.loom)
   place = place_of(event)
   @at = place
   drag_peg(event)
@@ -111,7 +111,7 @@ pub fn move(event: PointerEvent) {
 
 pub fn lift(event: PointerEvent) {
   // With Move, `let_go` says what can change.
-  claim old @tool == :move or (old @tool).allows(old studio.loom, studio.loom)
+  claim old @tool == :move or (old @tool).allows(old studio.piece.loom, studio.piece.loom)
 
   if @waiting_touch.take() is some(start) { begin_stroke(start) }
   if @tool == :trace and not @trail.is_empty() { finish_tracing() }
@@ -120,7 +120,7 @@ pub fn lift(event: PointerEvent) {
 }
 
 pub fn cancel(event: PointerEvent) {
-  claim identical(studio.loom, old studio.loom)
+  claim identical(studio.piece.loom, old studio.piece.loom)
 
   @pointers.cancel(event)
   (@trail, @waiting_touch, @hold) = ([], none, none)
@@ -139,7 +139,7 @@ pub fn scroll(event: PointerEvent) {
 }
 
 fn follow(motion: gestures.Motion, event: PointerEvent) {
-  claim identical(studio.loom, old studio.loom) and @tool == old @tool
+  claim identical(studio.piece.loom, old studio.piece.loom) and @tool == old @tool
 
   (focus, shift) = (vec2(F32(motion.x), F32(motion.y)), vec2(F32(motion.dx), F32(motion.dy)))
   @lens.follow(focus / window_of(event), shift / window_of(event), F32(motion.scale))
@@ -149,7 +149,7 @@ fn follow(motion: gestures.Motion, event: PointerEvent) {
 
 // A peg may be moved by less than `pointers` allows a tap to stray, so this goes by the events.
 fn take_hold(event: PointerEvent) {
-  peg = pegging.peg_to_move(studio.loom.pegs, place_of(event)) else return
+  peg = pegging.peg_to_move(studio.piece.loom.pegs, place_of(event)) else return
   pressed_at = (event.x, event.y)
   @hold = Hold {
     peg,
@@ -161,7 +161,7 @@ fn take_hold(event: PointerEvent) {
 }
 
 fn drag_peg(event: PointerEvent) {
-  claim identical(studio.loom, old studio.loom) and @tool == old @tool
+  claim identical(studio.piece.loom, old studio.piece.loom) and @tool == old @tool
   claim @hold?.peg == old @hold?.peg
 
   if edit @hold is some(held) and held.pointer == event.id {
@@ -172,10 +172,10 @@ fn drag_peg(event: PointerEvent) {
 
 // Returns what to tell the artist, if the move was refused.
 fn let_go(event: PointerEvent) -> Text? {
-  claim identical(studio.loom, old studio.loom)
+  claim identical(studio.piece.loom, old studio.piece.loom)
     or (result is none
       and old @hold is some(was)
-      and studio.loom.is_move_of(old studio.loom, was.peg))
+      and studio.piece.loom.is_move_of(old studio.piece.loom, was.peg))
 
   drag_peg(event)
   held = try @hold
@@ -197,10 +197,10 @@ fn let_go(event: PointerEvent) -> Text? {
 // ## Strokes
 
 fn begin_stroke(place: Vec2) {
-  claim @tool.allows(old studio.loom, studio.loom) and @tool == old @tool
+  claim @tool.allows(old studio.piece.loom, studio.piece.loom) and @tool == old @tool
 
   @at = place
-  @is_pulling = pegging.is_on_a_peg(studio.loom.pegs, place)
+  @is_pulling = pegging.is_on_a_peg(studio.piece.loom.pegs, place)
   if @tool == :tie { tie_near(place) }
   if @tool != :look { use_at([place]) }
 }
@@ -208,7 +208,7 @@ fn begin_stroke(place: Vec2) {
 fn tie_near(place: Vec2) {
   claim @tool == old @tool
 
-  if pegging.peg_to_tie(studio.loom.pegs, place) is some(peg) { studio.tie_to(peg) }
+  if pegging.peg_to_tie(studio.piece.loom.pegs, place) is some(peg) { studio.tie_to(peg) }
 }
 
 fn spacing() -> F32 {
@@ -226,7 +226,7 @@ fn steps_toward(from: Vec2, goal: Vec2, gap: F32) -> List<Vec2> {
 }
 
 fn use_at(places: [Vec2]) {
-  claim @tool.allows(old studio.loom, studio.loom) and @tool == old @tool
+  claim @tool.allows(old studio.piece.loom, studio.piece.loom) and @tool == old @tool
 
   @trail.extend(places)
   if @tool.brush is some(brush) { brush_at(places, brush) }
@@ -234,7 +234,8 @@ fn use_at(places: [Vec2]) {
 }
 
 fn brush_at(places: [Vec2], brush: Brush) {
-  claim studio.loom.has_same_thread(old studio.loom) and studio.loom.spool == old studio.loom.spool
+  claim studio.piece.loom.has_same_thread(old studio.piece.loom)
+    and studio.piece.loom.spool == old studio.piece.loom.spool
   claim @tool == old @tool
 
   spots = places.filter(is_on_board).map(peg_at)
@@ -244,12 +245,12 @@ fn brush_at(places: [Vec2], brush: Brush) {
 fn peg_along(places: [Vec2]) {
   claim @tool == old @tool
 
-  var pegs = copy studio.loom.pegs
+  var pegs = copy studio.piece.loom.pegs
   for place in places {
     if @is_pulling {
       pegging.pull(edit pegs, place)
     } else {
-      pegging.set(edit pegs, studio.frame, place)
+      pegging.set(edit pegs, studio.piece.frame, place)
     }
   }
 

@@ -23,7 +23,7 @@ pub fn toggle() {
 }
 
 pub fn listen() {
-  (loom, count) = (studio.loom, studio.loom.chord_count())
+  (loom, count) = (studio.piece.loom, studio.piece.loom.chord_count())
   is_new = replace(edit @chords_heard, count) < count
   if not @is_on or not is_new or studio.now - @plucked_at < least_gap { return }
   @plucked_at = studio.now

@@ -24,11 +24,14 @@ Setting is Json { is_saved = true }
 // tally has what the artist has done, and `progress` has what can change without a revision.
 data Glance { tally: Tally, progress: (Int, Halt?, Keeping), is_guide_open: Bool }
 
+// This places all the pegs again, so it's a live value by itself, which winding doesn't disturb.
+live is_own = studio.piece.is_own()
+
 // It's none while the easel's piece isn't the artist's own.
-live glance: Glance? = if studio.is_own {
+live glance: Glance? = if @is_own {
   Glance {
     tally: studio.tally,
-    progress: (studio.loom.chord_count(), studio.winder.halt, studio.keeping),
+    progress: (studio.piece.loom.chord_count(), studio.piece.winder.halt, studio.piece.keeping),
     is_guide_open: guide.step() is not none,
   }
 } else {
@@ -53,7 +56,7 @@ task notice_changes {
     is_revised = after.tally.revisions != before?.tally.revisions
     if after.tally.touches != before?.tally.touches { touched_at = Clock.now() }
     if is_revised or after.progress != before?.progress {
-      setting = Setting { is_guide_open: after.is_guide_open, keeping: studio.keeping }
+      setting = Setting { is_guide_open: after.is_guide_open, keeping: studio.piece.keeping }
       @unkept_piece = (setting, touched_at)
     }
 

@@ -6,7 +6,7 @@ import ./rules/board { Peg }
 import ./rules/cell { Cell, has_drawing }
 import ./rules/loom { Loom }
 import ./silk { Reel, Thickness }
-import ./winder { Winder }
+import ./winder { Pace, Winder }
 
 pub type PegCount = Int where 12 <= it <= 300
 
@@ -16,6 +16,8 @@ pub type Keeping = unkept | from_file | on_shelf(Link) | adjusted
 // The shelf piece that a piece was last kept as or opened from, and how many chords that has.
 pub data Link { id: Text, chords: Int }
 
+// `picture` and `shape` are none once the artist has made the drawing or the frame their own.
+// `place` is the chord that a person has got to in making it by hand, once they've chosen one.
 pub data Piece {
   picture: Picture?,
   shape: Shape?,
@@ -28,6 +30,24 @@ pub data Piece {
   winder: Winder,
   place: Int?,
   keeping: Keeping,
+}
+
+// What the page opens with.
+pub fn first_piece() -> Piece {
+  (frame, peg_count) = (Frame(:circle), 288)
+  Piece {
+    picture: :eye,
+    shape: :circle,
+    peg_count,
+    thickness: :medium,
+    dye: :soot,
+    reel: :large,
+    loom: strung(frame.pegs(peg_count), 0, frame.fit(Picture.eye.drawing()), :medium, :large),
+    frame,
+    winder: Winder(),
+    place: none,
+    keeping: :unkept,
+  }
 }
 
 // A loom that has a full reel of this thread.
@@ -53,6 +73,10 @@ pub spec fn Piece.is_ready_to_wind(self) -> Bool {
     and @winder.wound_at.is_empty()
     and @place is none
     and @keeping == :unkept
+}
+
+pub fn Piece.wind(edit self, pace: Pace, now: F32, seconds: F32) {
+  @winder.work(edit @loom, pace, now, seconds)
 }
 
 // The piece started again on these pegs, with a full reel of its thread.

@@ -68,7 +68,7 @@ fn read_entries() -> List<Entry>? {
 pub action keep() {
   skip if running
 
-  (piece, typed) = (studio.on_easel(), copy @typed_name)
+  (piece, typed) = (studio.piece, copy @typed_name)
 
   // Tabs take turns, so that two can't both find a name free.
   await vault.in_turn(() => await add(piece, typed))
@@ -152,14 +152,14 @@ fn place_of(id: Str, as_kept: Int?, chords: Int) -> Int? fails UnreadablePlace {
 // Has the shelf piece that the easel's is linked to take up the same place.
 pub fn follow_step() {
   claim before move_place(id, place) {
-    old studio.place == place
-      and old studio.keeping is :on_shelf(link)
+    old studio.piece.place == place
+      and old studio.piece.keeping is :on_shelf(link)
       and id == link.id
       and place <= link.chords
   }
 
-  :on_shelf(link) = studio.keeping else return
-  if studio.place is some(place) and place <= link.chords { move_place(link.id, place) }
+  :on_shelf(link) = studio.piece.keeping else return
+  if studio.piece.place is some(place) and place <= link.chords { move_place(link.id, place) }
 }
 
 action move_place(id: Text, place: Int) {

@@ -31,20 +31,22 @@ var seconds_finished: F32 = 0
 // How many chords are still showing, while a finished picture is being taken down.
 pub live unwinding: Int? = if @is_running and @seconds_finished > admiring_seconds {
   left = smoothstep(unwinding_seconds, 0, @seconds_finished - admiring_seconds)
-  (F32(studio.loom.chord_count()) * left).to_int_clamped(0, studio.loom.chord_count())
+  (F32(studio.piece.loom.chord_count()) * left).to_int_clamped(0, studio.piece.loom.chord_count())
 } else {
   none
 }
 
 pub fn advance(seconds: F32) {
   // It leaves alone a piece that's the artist's own, or paused, or that hasn't been finished.
-  claim if old (not @is_running or studio.is_paused or studio.winder.halt != some(:nothing_helps)) {
-    identical(studio.loom, old studio.loom) and studio.is_paused == old studio.is_paused
+  claim if old (not @is_running
+      or studio.is_paused
+      or studio.piece.winder.halt != some(:nothing_helps)) {
+    identical(studio.piece.loom, old studio.piece.loom) and studio.is_paused == old studio.is_paused
   }
 
   is_being_studied =
     studio.is_paused or hand.lens.is_zoomed() or shelf.is_showing or hand.hold is not none
-  if not @is_running or is_being_studied or studio.winder.halt != some(:nothing_helps) {
+  if not @is_running or is_being_studied or studio.piece.winder.halt != some(:nothing_helps) {
     @seconds_finished = 0
     return
   }

@@ -7,7 +7,7 @@ import ./shelf
 import ./studio
 
 pub fn download() {
-  Files.download(File([piece_file.write(studio.on_easel())], "piece.pegs"))
+  Files.download(File([piece_file.write(studio.piece)], "piece.pegs"))
 }
 
 pub action open(files: List<File>) {

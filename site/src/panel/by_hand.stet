@@ -41,12 +41,12 @@ pub view ByHand(step: Int) {
   claim never uses studio.ask_to_wind
   claim never uses hand.choose
 
-  live route = studio.loom.route
-  live count = studio.loom.chord_count()
+  live route = studio.piece.loom.route
+  live count = studio.piece.loom.chord_count()
 
   <section aria-label="Steps">
     <p>
-      "Set {studio.loom.pegs.size.with_noun("peg")} by the template, and follow the numbers with {pattern.meters_used(studio.loom).with_commas()} m of thread."
+      "Set {studio.piece.loom.pegs.size.with_noun("peg")} by the template, and follow the numbers with {pattern.meters_used(studio.piece.loom).with_commas()} m of thread."
       " {pattern.allow_for_turns}"
     </p>
     <div id="step" class="controls step">
@@ -89,7 +89,7 @@ pub view ByHand(step: Int) {
 }
 
 view Sequence(step: Int) {
-  live rows = pattern.rows(studio.loom.route)
+  live rows = pattern.rows(studio.piece.loom.route)
 
   <div id="sequence" role="group" aria-label="Peg sequence" on.mount={show_in_list(step)}>
     for row, numbers in @rows key row row_height 26 {
@@ -114,12 +114,14 @@ view Downloads() {
   <div class="controls downloads">
     <button
       class="primary"
-      on.click={Files.download(File([pattern.instructions(studio.loom)], "peg-sequence.txt"))}
+      on.click={Files.download(File([pattern.instructions(studio.piece.loom)], "peg-sequence.txt"))}
     >
       <Icon name={icons.download}/>"Sequence"
     </button>
     <button
-      on.click={Files.download(File([pattern.template(studio.loom.pegs)], "peg-template.svg"))}
+      on.click={Files.download(
+        File([pattern.template(studio.piece.loom.pegs)], "peg-template.svg")
+      )}
     >
       <Icon name={icons.download}/>"Template"
     </button>

@@ -22,7 +22,10 @@ pub view Pictures() {
     </div>
     <div class="chips">
       for picture in Picture.all {
-        <button aria-pressed={studio.picture == picture} on.click={studio.choose_picture(picture)}>
+        <button
+          aria-pressed={studio.piece.picture == picture}
+          on.click={studio.choose_picture(picture)}
+        >
           {picture.label}
         </button>
       }
@@ -35,20 +38,20 @@ pub view Frames() {
     <h2>"Frame"</h2>
     <div class="chips">
       for shape in Shape.all {
-        <button aria-pressed={studio.shape == shape} on.click={studio.choose_shape(shape)}>
+        <button aria-pressed={studio.piece.shape == shape} on.click={studio.choose_shape(shape)}>
           {shape.label}
         </button>
       }
     </div>
     <div class="slider">
-      <span class="number">{studio.loom.pegs.size.with_noun("peg")}</span>
+      <span class="number">{studio.piece.loom.pegs.size.with_noun("peg")}</span>
       <input
         type="range"
         aria-label="Number of pegs"
         min="12"
         max="300"
         step="12"
-        value={studio.peg_count}
+        value={studio.piece.peg_count}
         on.input={studio.set_peg_count(value)}
         on.change={studio.finish_change()}
         // A drag that ends where it began sends no `change`.
@@ -68,7 +71,7 @@ pub view Threads() {
           class="plain"
           aria-label={dye.label}
           data-tip={dye.label}
-          aria-pressed={studio.dye == dye}
+          aria-pressed={studio.piece.dye == dye}
           style.background-color={dye.swatch}
           on.click={studio.choose_dye(dye)}
         ></button>
@@ -77,14 +80,14 @@ pub view Threads() {
     <div class="controls">
       <select
         aria-label="Thickness"
-        value={studio.thickness}
+        value={studio.piece.thickness}
         on.change={studio.choose_thickness(value)}
       >
         for thickness in Thickness.all {
           <option value={thickness.name}>{thickness.label}</option>
         }
       </select>
-      <select aria-label="Spool" value={studio.reel} on.change={studio.choose_reel(value)}>
+      <select aria-label="Spool" value={studio.piece.reel} on.change={studio.choose_reel(value)}>
         for reel in Reel.all { <option value={reel.name}>{reel.label}</option> }
       </select>
     </div>

@@ -5,9 +5,9 @@ import ../tour
 import ../winder { Pace }
 
 // People count pegs from 1.
-live tip = studio.loom.tip() + 1
+live tip = studio.piece.loom.tip() + 1
 
-live status = match studio.winder.halt {
+live status = match studio.piece.winder.halt {
   some(:nothing_helps) if tour.is_running =>
     "No move from peg {@tip} helps. Another picture follows, unless you paint."
   some(:nothing_helps) => "No move from peg {@tip} helps. Paint, and it may go on."
@@ -19,13 +19,15 @@ live status = match studio.winder.halt {
 pub view Progress() {
   <section aria-label="Winding">
     <dl class="figures">
-      <div><dt>"Chords"</dt><dd>{studio.loom.chord_count().with_commas()}</dd></div>
-      <div><dt>"On the spool"</dt><dd>"{(studio.loom.spool / 1000).with_commas()} m"</dd></div>
-      <div><dt>"Likeness"</dt><dd>"{studio.loom.cloth.likeness()}%"</dd></div>
+      <div><dt>"Chords"</dt><dd>{studio.piece.loom.chord_count().with_commas()}</dd></div>
+      <div>
+        <dt>"On the spool"</dt><dd>"{(studio.piece.loom.spool / 1000).with_commas()} m"</dd>
+      </div>
+      <div><dt>"Likeness"</dt><dd>"{studio.piece.loom.cloth.likeness()}%"</dd></div>
     </dl>
     <div class="report">
       <p role="status">{@status}</p>
-      if studio.winder.halt == some(:spool_short) {
+      if studio.piece.winder.halt == some(:spool_short) {
         <button class="small primary" on.click={studio.top_up()}>
           "Add {studio.top_up_meters} m"
         </button>

@@ -13,10 +13,10 @@ import ./stage { Stage }
 const chalk = srgb(0xff8a30)
 
 pub fn draw(edit pass: RenderPass, stage: Stage) {
-  pegs = studio.loom.pegs
+  pegs = studio.piece.loom.pegs
   if hand.hold is some(held) and held.edition == studio.tally.editions {
     draw_ring(edit pass, center_of(pegs[held.peg]), 6, stage)
-    if held.dragged_to is some(place) and studio.frame.holds(place) {
+    if held.dragged_to is some(place) and studio.piece.frame.holds(place) {
       draw_landing(edit pass, center_of(peg_at(place)), stage)
     }
 

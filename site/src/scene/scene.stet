@@ -22,21 +22,21 @@ pub type Scene { outline: List<Vec2>, edge_map: Texture, edition: Int, drawing: 
 
 pub fn Scene.new() -> Scene {
   Scene {
-    outline: studio.frame.outline,
-    edge_map: easel.map_edge(studio.frame),
+    outline: studio.piece.frame.outline,
+    edge_map: easel.map_edge(studio.piece.frame),
     edition: studio.tally.editions,
-    drawing: underpainting.texture_of(studio.loom.cloth.cells),
+    drawing: underpainting.texture_of(studio.piece.loom.cloth.cells),
   }
 }
 
 fn Scene.catch_up(edit self) {
-  if @outline != studio.frame.outline {
-    (@outline, @edge_map) = (studio.frame.outline, easel.map_edge(studio.frame))
+  if @outline != studio.piece.frame.outline {
+    (@outline, @edge_map) = (studio.piece.frame.outline, easel.map_edge(studio.piece.frame))
   }
 
   if @edition != studio.tally.editions {
     (@edition, @drawing) =
-      (studio.tally.editions, underpainting.texture_of(studio.loom.cloth.cells))
+      (studio.tally.editions, underpainting.texture_of(studio.piece.loom.cloth.cells))
   }
 }
 
@@ -50,7 +50,7 @@ pub fn Scene.draw(edit self, canvas: HTMLCanvasElement) {
     thread.draw(
       edit pass,
       gpu.Buffer.of(strands),
-      thread.width_of(studio.loom.gauge, strands.size),
+      thread.width_of(studio.piece.loom.gauge, strands.size),
       stage,
     )
   })
@@ -66,7 +66,7 @@ pub fn Scene.draw(edit self, canvas: HTMLCanvasElement) {
 
     underpainting.draw_study(edit pass, @drawing, stage)
     spool_now(stage).draw(edit pass, @edge_map, stage)
-    pegs.draw(edit pass, gpu.Buffer.of(studio.loom.pegs.map(center_of)), stage)
+    pegs.draw(edit pass, gpu.Buffer.of(studio.piece.loom.pegs.map(center_of)), stage)
     draw_tip(edit pass, stage)
     cursor.draw(edit pass, stage)
   })
@@ -81,32 +81,32 @@ fn strands_now() -> List<thread.Strand> {
   // The guide shows the chords up to its step. The studio shows them all, unless the tour is taking
   // the piece down.
   claim if guide.step() is some(step) {
-    result.size == step and follow_route(result, studio.loom, visit(studio.loom, step))
+    result.size == step and follow_route(result, studio.piece.loom, visit(studio.piece.loom, step))
   } else if tour.unwinding is none {
-    result.size == studio.loom.route.size - 1
-      and follow_route(result, studio.loom, studio.winder.needle(studio.loom))
+    result.size == studio.piece.loom.route.size - 1
+      and follow_route(result, studio.piece.loom, studio.piece.winder.needle(studio.piece.loom))
   }
 
   match step_shown() {
-    some(step) => thread.strands_up_to(step, studio.loom, studio.dye)
-    none => thread.strands(studio.loom, studio.winder, studio.dye, studio.now)
+    some(step) => thread.strands_up_to(step, studio.piece.loom, studio.piece.dye)
+    none => thread.strands(studio.piece.loom, studio.piece.winder, studio.piece.dye, studio.now)
   }
 }
 
 fn draw_tip(edit pass: graphics.RenderPass, stage: Stage) {
-  loom = studio.loom
+  loom = studio.piece.loom
   if step_shown() is some(step) {
     fan.draw_needle(edit pass, center_of(loom.pegs[loom.route[step]]), stage)
   } else {
-    fan.draw(edit pass, fan.rays(loom, studio.winder.pondering()), stage)
-    fan.draw_needle(edit pass, studio.winder.needle(loom), stage)
+    fan.draw(edit pass, fan.rays(loom, studio.piece.winder.pondering()), stage)
+    fan.draw_needle(edit pass, studio.piece.winder.needle(loom), stage)
   }
 }
 
 // The wash fades as the thread takes over, and comes back for a moment under the brush.
 fn wash_now() -> Wash {
   if guide.step() is not none { return Wash { paint: 0, stress: 0 } }
-  unwound = smoothstep(900, 0, F32(studio.loom.chord_count()))
+  unwound = smoothstep(900, 0, F32(studio.piece.loom.chord_count()))
   wetness = if studio.brushed_at is some(time) { smoothstep(4, 1, studio.now - time) } else { 0 }
   Wash {
     paint: max(unwound * 0.65, wetness * 0.9),
@@ -115,13 +115,14 @@ fn wash_now() -> Wash {
 }
 
 fn spool_now(stage: Stage) -> Spool {
-  (left, supplied) = (F32(studio.loom.spool), F32(studio.loom.supplied))
+  (left, supplied) = (F32(studio.piece.loom.spool), F32(studio.piece.loom.supplied))
   Spool {
     fullness: left / max(supplied, 1),
     turn: (supplied - left) / 1000,
-    tremble: saturate(studio.winder.rate / 40),
-    color: studio.dye.color_at(studio.loom.chord_count())
+    tremble: saturate(studio.piece.winder.rate / 40),
+    color: studio.piece.dye.color_at(studio.piece.loom.chord_count())
       .map(value => (value * 1.2 + 0.13).pow(2.2)),
-    outlet: studio.frame.outline.min_by(point => (point - stage.spool).length()) else stage.spool,
+    outlet: studio.piece.frame.outline.min_by(point => (point - stage.spool).length())
+      else stage.spool,
   }
 }
