@@ -38,7 +38,12 @@ live glance: Glance? = if @is_own {
   none
 }
 
-var unkept_piece: (Setting, Moment)? = none
+// This holds the piece itself, which may have left the easel by the time that it's written.
+type Unkept { piece: Piece, is_guide_open: Bool, touched_at: Moment }
+  // Another piece never takes the place of the artist's last one.
+  claim @piece.is_own()
+
+var unkept_piece: Unkept? = none
 var unkept_guide: (Bool, Moment)? = none
 
 task notice_changes {
@@ -56,8 +61,7 @@ task notice_changes {
     is_revised = after.tally.revisions != before?.tally.revisions
     if after.tally.touches != before?.tally.touches { touched_at = Clock.now() }
     if is_revised or after.progress != before?.progress {
-      setting = Setting { is_guide_open: after.is_guide_open, keeping: studio.piece.keeping }
-      @unkept_piece = (setting, touched_at)
+      @unkept_piece = Unkept { piece: studio.piece, is_guide_open: after.is_guide_open, touched_at }
     }
 
     if is_revised or after.is_guide_open != before?.is_guide_open {
@@ -74,9 +78,9 @@ task keep_changes {
       vault.put(guide_key, if is_open { "open" } else { "closed" }, changed_at)
     }
 
-    if @unkept_piece.take() is some((setting, changed_at)) {
-      piece = studio.last_own_piece() else panic("only the artist's own piece has changes to keep")
-      vault.put(key, vault.labeled(json.encode(setting), piece_file.write(piece)), changed_at)
+    if @unkept_piece.take() is some(Unkept { piece, is_guide_open, touched_at }) {
+      setting = Setting { is_guide_open, keeping: piece.keeping }
+      vault.put(key, vault.labeled(json.encode(setting), piece_file.write(piece)), touched_at)
     }
 
     await sleep(1s)

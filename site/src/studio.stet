@@ -329,11 +329,6 @@ fn put_up(next: Piece, is_work_lost: Bool = false) {
   claim identical(@piece, next)
   claim @tally.editions > old @tally.editions and not tour.is_running
 
-  // Another piece never takes the place of the artist's last one.
-  claim identical(@own_taken_down, old @own_taken_down)
-    or (@own_taken_down is some(kept) and kept.is_own() and identical(kept.loom, old @piece.loom))
-
-  if @piece.is_own() { @own_taken_down = @piece }
   note(if @piece.differs_from(next) { :reworked } else { :replaced_by_same })
   @losses.take_down(@piece, is_work_lost)
   @piece = next
@@ -360,13 +355,4 @@ action offer_to_restore(offer: Offer) {
 
   notice = "Your piece of {offer.piece.loom.chord_count().with_noun("chord")} {what_happened}."
   if await toasts.show_with_button(notice, "Undo") { replace_piece(offer.piece) }
-}
-
-// ## The artist's last piece
-
-// A piece may come down before the browser has kept the last change to it.
-var own_taken_down: Piece? = none
-
-pub fn last_own_piece() -> Piece? {
-  if @piece.is_own() { @piece } else { @own_taken_down }
 }
