@@ -9,6 +9,7 @@ import ./rules/loom { Loom }
 import ./scene/lens { Lens }
 import ./scene/stage
 import ./studio
+import ./undo
 
 pub table Tool | label: Str | brush: Brush? | hint: Str {
   paint        | "Paint"    | :paint        | "Drag in the frame to paint, and the thread will follow."
@@ -52,7 +53,7 @@ pub fn choose(chosen: Tool) {
   claim identical(studio.piece.loom, old studio.piece.loom) and @tool == chosen
 
   (@tool, @trail, @hold) = (chosen, [], none)
-  studio.finish_change()
+  undo.finish_change()
 }
 
 pub fn set_radius(chosen: BrushRadius) { @radius = chosen }
@@ -125,7 +126,7 @@ pub fn cancel(event: PointerEvent) {
   @pointers.cancel(event)
   (@trail, @waiting_touch, @hold) = ([], none, none)
   if event.touch { @at = none }
-  studio.finish_change()
+  undo.finish_change()
 }
 
 pub fn leave() { @at = none }

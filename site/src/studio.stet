@@ -1,12 +1,10 @@
 // The page's state: the piece that's on the easel, and the settings that it's being wound by.
 import shading { Vec2 }
-import widgets/toasts
 import ./changes { Change, Tally }
 import ./dye { Dye }
 import ./frame { Frame, Shape, peg_at }
 import ./guide
 import ./hand
-import ./losses { Losses, Offer }
 import ./pegging { Obstacle }
 import ./pictures/picture { Picture }
 import ./piece { Link, PegCount, Piece, first_piece, is_unwound }
@@ -15,6 +13,7 @@ import ./rules/brush { Dab }
 import ./rules/cell { Cell, has_drawing }
 import ./silk { Reel, Thickness }
 import ./tour
+import ./undo
 import ./winder { Pace }
 
 pub const top_up_meters = 250
@@ -177,8 +176,8 @@ pub fn move_peg(peg: Int, to: Vec2) fails Obstacle {
     and @is_paused == old @is_paused
   claim if old @piece.keeping != :unkept { @piece.keeping == old @piece.keeping }
 
-  claim @losses.to_offer.size == old @losses.to_offer.size + if is_made { 1 } else { 0 }
-  claim if is_made and @losses.to_offer.last() is some(offer) {
+  claim undo.to_offer.size == old undo.to_offer.size + if is_made { 1 } else { 0 }
+  claim if is_made and undo.to_offer.last() is some(offer) {
     identical(offer.piece.loom, old @piece.loom) and offer.piece.place == old @piece.place
   }
 
@@ -186,7 +185,7 @@ pub fn move_peg(peg: Int, to: Vec2) fails Obstacle {
 
   // Even with the peg back where it was, by hand or by Undo, the browser has to keep the piece.
   if @piece.keeping == :unkept { @piece.keeping = :adjusted }
-  @losses.note_move(@piece, peg)
+  undo.note_move(@piece, peg)
   @piece.loom = next
   @piece.winder.wake()
   note(:reworked)
@@ -202,7 +201,7 @@ pub fn unwind() {
 }
 
 // The thread stays tied to the same peg, unless that one has been pulled. This is one step of a
-// stroke, which has to end with `finish_change`.
+// stroke, which has to end with `undo.finish_change`.
 pub fn set_pegs(pegs: List<Peg>) {
   claim @piece.loom.pegs == pegs
     and has_drawing(@piece.loom.cloth.cells, old @piece.loom.cloth.cells)
@@ -265,7 +264,7 @@ pub fn choose_frame(traced: Frame) {
   replace_piece(@piece.with_frame(none, traced))
 }
 
-// This is one step of a drag, which has to end with `finish_change`.
+// This is one step of a drag, which has to end with `undo.finish_change`.
 pub fn set_peg_count(count: PegCount) {
   claim has_drawing(@piece.loom.cloth.cells, old @piece.loom.cloth.cells)
 
@@ -289,7 +288,7 @@ pub fn open(kept: Piece) {
   note(:kept_or_opened)
 }
 
-fn replace_piece(next: Piece) {
+pub fn replace_piece(next: Piece) {
   claim identical(@piece, next)
   claim @tally.editions > old @tally.editions and guide.step() is none
 
@@ -297,10 +296,6 @@ fn replace_piece(next: Piece) {
   guide.close()
   restring(next)
 }
-
-// ## Undo
-
-var losses = Losses()
 
 // Makes a whole change at once. Any drag that's under way gets its own offer first.
 fn restring(next: Piece) {
@@ -314,14 +309,14 @@ fn restring(next: Piece) {
     or @piece.keeping != :unkept
     or @piece.loom.pegs != @piece.frame.pegs(@piece.peg_count))
   claim if was_own and old @piece.loom.route.size > 1 {
-    @losses.to_offer.last() is some(offer)
+    undo.to_offer.last() is some(offer)
       and identical(offer.piece.loom, old @piece.loom)
       and offer.piece.place == old @piece.place
   }
 
-  finish_change()
+  undo.finish_change()
   put_up(next, is_work_lost: @piece.has_work_missing_from(next))
-  finish_change()
+  undo.finish_change()
 }
 
 // This is the only way that thread comes off. It begins a change, or adds to the one under way.
@@ -330,29 +325,6 @@ fn put_up(next: Piece, is_work_lost: Bool = false) {
   claim @tally.editions > old @tally.editions and not tour.is_running
 
   note(if @piece.differs_from(next) { :reworked } else { :replaced_by_same })
-  @losses.take_down(@piece, is_work_lost)
+  undo.take_down(@piece, is_work_lost)
   @piece = next
-}
-
-pub fn finish_change() { @losses.finish_change() }
-
-task make_offers {
-  loop {
-    await until not @losses.to_offer.is_empty()
-    for offer in @losses.take_offers() { offer_to_restore(offer) }
-  }
-}
-
-// Undo is a replacement too, so it offers to bring back whatever has been made since.
-action offer_to_restore(offer: Offer) {
-  overlap if running
-
-  what_happened = if offer.moved_peg is some(peg) {
-    "had peg {peg + 1} moved"
-  } else {
-    "was replaced"
-  }
-
-  notice = "Your piece of {offer.piece.loom.chord_count().with_noun("chord")} {what_happened}."
-  if await toasts.show_with_button(notice, "Undo") { replace_piece(offer.piece) }
 }

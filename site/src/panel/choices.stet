@@ -6,6 +6,7 @@ import ../frame { Shape }
 import ../pictures/picture { Picture }
 import ../silk { Reel, Thickness }
 import ../studio
+import ../undo
 
 pub view Pictures() {
   <section>
@@ -53,10 +54,10 @@ pub view Frames() {
         step="12"
         value={studio.piece.peg_count}
         on.input={studio.set_peg_count(value)}
-        on.change={studio.finish_change()}
+        on.change={undo.finish_change()}
         // A drag that ends where it began sends no `change`.
-        on.pointerup={studio.finish_change()}
-        on.pointercancel={studio.finish_change()}
+        on.pointerup={undo.finish_change()}
+        on.pointercancel={undo.finish_change()}
       />
     </div>
   </section>
