@@ -3,14 +3,14 @@ import browser
 import widgets/toasts
 import ./pictures/photo
 import ./rules/board { columns }
-import ./studio
+import ./setup
 
 pub action open(files: List<File>, wanted: Text = "a picture") {
   restart if running
 
   file = files.first() else return
   if await pixels_of(file) is some(pixels) {
-    studio.choose_drawing(photo.drawing_of(pixels))
+    setup.choose_drawing(photo.drawing_of(pixels))
   } else {
     toasts.show("That file couldn't be read as {wanted}.", kind: :error)
   }

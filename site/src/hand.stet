@@ -8,6 +8,7 @@ import ./rules/brush { Brush, Dab }
 import ./rules/loom { Loom }
 import ./scene/lens { Lens }
 import ./scene/stage
+import ./setup
 import ./studio
 import ./undo
 
@@ -209,7 +210,7 @@ fn begin_stroke(place: Vec2) {
 fn tie_near(place: Vec2) {
   claim @tool == old @tool
 
-  if pegging.peg_to_tie(studio.piece.loom.pegs, place) is some(peg) { studio.tie_to(peg) }
+  if pegging.peg_to_tie(studio.piece.loom.pegs, place) is some(peg) { setup.tie_to(peg) }
 }
 
 fn spacing() -> F32 {
@@ -255,12 +256,12 @@ fn peg_along(places: [Vec2]) {
     }
   }
 
-  studio.set_pegs(pegs)
+  setup.set_pegs(pegs)
 }
 
 fn finish_tracing() {
   if Frame.traced(@trail) is some(traced) {
-    studio.choose_frame(traced)
+    setup.choose_frame(traced)
   } else {
     toasts.show("That's too small for a frame. Draw a wider loop.")
   }

@@ -1,17 +1,13 @@
-// The page's state: the piece that's on the easel, and the settings that it's being wound by.
+// The piece that's on the easel, and how it's being wound. Only this file can change the piece, and
+// setup.stet works out the ones that replace it.
 import shading { Vec2 }
 import ./changes { Change, Tally }
 import ./dye { Dye }
-import ./frame { Frame, Shape, peg_at }
+import ./frame { peg_at }
 import ./guide
-import ./hand
 import ./pegging { Obstacle }
-import ./pictures/picture { Picture }
-import ./piece { Link, PegCount, Piece, first_piece, is_unwound }
-import ./rules/board { Peg }
+import ./piece { Link, Piece, first_piece }
 import ./rules/brush { Dab }
-import ./rules/cell { Cell, has_drawing }
-import ./silk { Reel, Thickness }
 import ./tour
 import ./undo
 import ./winder { Pace }
@@ -191,114 +187,30 @@ pub fn move_peg(peg: Int, to: Vec2) fails Obstacle {
   note(:reworked)
 }
 
-// ## Changes that take the thread off, and start again
-
-pub fn unwind() {
-  claim is_unwound(old @piece.loom, @piece.loom)
-    and has_drawing(@piece.loom.cloth.cells, old @piece.loom.cloth.cells)
-
-  restring(@piece.unwound())
-}
-
-// The thread stays tied to the same peg, unless that one has been pulled. This is one step of a
-// stroke, which has to end with `undo.finish_change`.
-pub fn set_pegs(pegs: List<Peg>) {
-  claim @piece.loom.pegs == pegs
-    and has_drawing(@piece.loom.cloth.cells, old @piece.loom.cloth.cells)
-  claim if pegs.has(old @piece.loom.knot()) {
-    @piece.loom.knot() == old @piece.loom.knot()
-  } else {
-    @piece.loom.route == [0]
-  }
-
-  claim if pegs == old @piece.loom.pegs { identical(@piece.loom, old @piece.loom) }
-
-  if pegs == @piece.loom.pegs { return }
-  put_up(@piece.with_pegs(pegs, pegs.find(@piece.loom.pegs[@piece.loom.route[0]]) else 0))
-}
-
-pub fn tie_to(peg: Int) {
-  claim @piece.loom.pegs == old @piece.loom.pegs and @piece.loom.route == [peg]
-  claim hand.tool == old hand.tool
-  claim has_drawing(@piece.loom.cloth.cells, old @piece.loom.cloth.cells)
-
-  restring(@piece.with_pegs(@piece.loom.pegs, peg))
-}
-
-pub fn choose_thickness(chosen: Thickness) {
-  claim is_unwound(old @piece.loom, @piece.loom) and @piece.loom.gauge == chosen.gauge
-
-  restring(Piece { ..@piece, thickness: chosen }.unwound())
-}
-
-pub fn choose_reel(chosen: Reel) {
-  claim is_unwound(old @piece.loom, @piece.loom) and @piece.loom.spool == chosen.meters * 1000
-
-  restring(Piece { ..@piece, reel: chosen }.unwound())
-}
-
-// ## Changes that replace the drawing, the frame or all of the pegs
-
-pub fn choose_picture(chosen: Picture) {
-  claim is_unwound(old @piece.loom, @piece.loom) and guide.step() is none
-
-  replace_piece(@piece.with_drawing(chosen, chosen.drawing()))
-}
-
-pub fn choose_drawing(drawing: [Cell]) {
-  claim is_unwound(old @piece.loom, @piece.loom) and has_drawing(@piece.loom.cloth.cells, drawing)
-  claim guide.step() is none
-
-  replace_piece(@piece.with_drawing(none, drawing))
-}
-
-pub fn choose_shape(chosen: Shape) {
-  claim has_drawing(@piece.loom.cloth.cells, old @piece.loom.cloth.cells)
-
-  replace_piece(@piece.with_frame(chosen, Frame(chosen)))
-}
-
-pub fn choose_frame(traced: Frame) {
-  claim has_drawing(@piece.loom.cloth.cells, old @piece.loom.cloth.cells)
-
-  replace_piece(@piece.with_frame(none, traced))
-}
-
-// This is one step of a drag, which has to end with `undo.finish_change`.
-pub fn set_peg_count(count: PegCount) {
-  claim has_drawing(@piece.loom.cloth.cells, old @piece.loom.cloth.cells)
-
-  next = Piece { ..@piece, peg_count: count }.with_frame(@piece.shape, @piece.frame)
-  put_up(next, is_work_lost: @piece.has_work_missing_from(next))
-}
-
-// This is one change, so that one Undo takes all of it back.
-pub fn choose_exhibit(picture: Picture, shape: Shape, dye: Dye) {
-  dyed = Piece { ..@piece, dye }
-  replace_piece(dyed.with_drawing(picture, picture.drawing()).with_frame(shape, Frame(shape)))
-}
+// ## Replacing the piece, which is how thread comes off
 
 // Puts up a piece that was kept. A halted one isn't paused, so that it answers a brush or a top-up.
 pub fn open(kept: Piece) {
   claim identical(@piece, kept)
   claim @is_paused == (kept.winder.halt is none) and not tour.is_running
 
-  replace_piece(kept)
+  close_guide_and_replace(kept)
   @is_paused = kept.winder.halt is none
   note(:kept_or_opened)
 }
 
-pub fn replace_piece(next: Piece) {
+// This is for whatever can come while the guide is open on the piece, such as a photo or an Undo.
+pub fn close_guide_and_replace(next: Piece) {
   claim identical(@piece, next)
   claim @tally.editions > old @tally.editions and guide.step() is none
 
-  // A photo can be dropped, or Undo pressed, while the guide is open on the piece.
   guide.close()
-  restring(next)
+  replace_at_once(next)
 }
 
-// Makes a whole change at once. Any drag that's under way gets its own offer first.
-fn restring(next: Piece) {
+// This is for a control that makes its whole change at once, and so has its own offer of Undo. Any
+// drag that's under way gets its offer first.
+pub fn replace_at_once(next: Piece) {
   claim identical(@piece, next)
   claim @tally.editions > old @tally.editions
 
@@ -315,12 +227,13 @@ fn restring(next: Piece) {
   }
 
   undo.finish_change()
-  put_up(next, is_work_lost: @piece.has_work_missing_from(next))
+  replace_during_drag(next, is_work_lost: @piece.has_work_missing_from(next))
   undo.finish_change()
 }
 
-// This is the only way that thread comes off. It begins a change, or adds to the one under way.
-fn put_up(next: Piece, is_work_lost: Bool = false) {
+// This is for each step of a drag, whose one offer of Undo comes at `undo.finish_change`. The two
+// functions above go through it too, so it's the only way that thread comes off.
+pub fn replace_during_drag(next: Piece, is_work_lost: Bool = false) {
   claim identical(@piece, next)
   claim @tally.editions > old @tally.editions and not tour.is_running
 

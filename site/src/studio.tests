@@ -1,12 +1,14 @@
 import shading { vec2 }
 import test_tabs { BrowserTab, becomes_true, css, role, wait }
 import ./darkroom { banded_photo }
-import ./frame { center_of, middle }
+import ./frame { Frame, Shape, center_of, middle }
 import ./looking {
   chord_count, dismiss_any_offer, drag_peg_slider, drag_slowly_through, drag_through, fetch_pattern,
   figures, notices, on_canvas, open_with_few_pegs, peek_at_guide, take_place,
 }
 import ./reading { Reading }
+import ./rules/board { Peg }
+import ./pictures/picture { Picture }
 
 with test_tabs
 

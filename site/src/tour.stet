@@ -6,6 +6,7 @@ import ./frame { Shape }
 import ./hand
 import ./pictures/picture { Picture }
 import ./shelf
+import ./setup
 import ./studio
 
 const admiring_seconds: F32 = 9
@@ -58,7 +59,7 @@ pub fn advance(seconds: F32) {
 pub fn show_next() {
   @exhibit = (@exhibit + 1) % exhibits.size
   (picture, shape, dye) = exhibits[@exhibit]
-  studio.choose_exhibit(picture, shape, dye)
+  setup.choose_exhibit(picture, shape, dye)
   studio.set_paused(false)
 
   // Hanging the exhibit has ended the tour, as putting up any piece does.

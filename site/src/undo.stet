@@ -74,5 +74,5 @@ action offer_to_restore(offer: Offer) {
   }
 
   notice = "Your piece of {offer.piece.loom.chord_count().with_noun("chord")} {what_happened}."
-  if await toasts.show_with_button(notice, "Undo") { studio.replace_piece(offer.piece) }
+  if await toasts.show_with_button(notice, "Undo") { studio.close_guide_and_replace(offer.piece) }
 }

@@ -31,7 +31,7 @@ fn pick_from_list(chord: Int) {
 
 pub view ByHand(step: Int) {
   // No control in the guide's panel changes the piece, sets it going, or puts a tool in the hand.
-  claim never uses studio.put_up
+  claim never uses studio.replace_during_drag
   claim never uses studio.move_peg
   claim never uses Loom.wind
   claim never uses Loom.dab

@@ -5,6 +5,7 @@ import ../dye { Dye }
 import ../frame { Shape }
 import ../pictures/picture { Picture }
 import ../silk { Reel, Thickness }
+import ../setup
 import ../studio
 import ../undo
 
@@ -25,7 +26,7 @@ pub view Pictures() {
       for picture in Picture.all {
         <button
           aria-pressed={studio.piece.picture == picture}
-          on.click={studio.choose_picture(picture)}
+          on.click={setup.choose_picture(picture)}
         >
           {picture.label}
         </button>
@@ -39,7 +40,7 @@ pub view Frames() {
     <h2>"Frame"</h2>
     <div class="chips">
       for shape in Shape.all {
-        <button aria-pressed={studio.piece.shape == shape} on.click={studio.choose_shape(shape)}>
+        <button aria-pressed={studio.piece.shape == shape} on.click={setup.choose_shape(shape)}>
           {shape.label}
         </button>
       }
@@ -53,7 +54,7 @@ pub view Frames() {
         max="300"
         step="12"
         value={studio.piece.peg_count}
-        on.input={studio.set_peg_count(value)}
+        on.input={setup.set_peg_count(value)}
         on.change={undo.finish_change()}
         // A drag that ends where it began sends no `change`.
         on.pointerup={undo.finish_change()}
@@ -82,13 +83,13 @@ pub view Threads() {
       <select
         aria-label="Thickness"
         value={studio.piece.thickness}
-        on.change={studio.choose_thickness(value)}
+        on.change={setup.choose_thickness(value)}
       >
         for thickness in Thickness.all {
           <option value={thickness.name}>{thickness.label}</option>
         }
       </select>
-      <select aria-label="Spool" value={studio.piece.reel} on.change={studio.choose_reel(value)}>
+      <select aria-label="Spool" value={studio.piece.reel} on.change={setup.choose_reel(value)}>
         for reel in Reel.all { <option value={reel.name}>{reel.label}</option> }
       </select>
     </div>

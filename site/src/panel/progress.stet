@@ -1,5 +1,6 @@
 // How the winding is going, and the controls for its pace.
 import icons { Icon }
+import ../setup
 import ../studio
 import ../tour
 import ../winder { Pace }
@@ -52,7 +53,7 @@ pub view Progress() {
         class="icon"
         aria-label="Unwind"
         data-tip="Take the thread off, and start again"
-        on.click={studio.unwind()}
+        on.click={setup.unwind()}
       >
         <Icon name={icons.rotate_ccw}/>
       </button>
