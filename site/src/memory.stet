@@ -3,7 +3,7 @@ import json { Json }
 import widgets/toasts
 import ./changes { Tally }
 import ./guide
-import ./piece { Keeping, Piece }
+import ./piece { Keeping, Link, Piece }
 import ./piece_file
 import ./rules/loom { Halt }
 import ./studio
@@ -16,13 +16,37 @@ const guide_key = "guide"
 
 // What's kept is a line of this, and then the piece's file. What it says of the guide counts only
 // if there's nothing under `guide_key`.
-data Setting { is_guide_open: Bool, keeping: Keeping }
+data Setting { is_guide_open: Bool, keeping: History }
 
 Setting is Json { is_saved = true }
 
+// What makes a piece the artist's own, and isn't in its file. Browsers hold these very names. A
+// moved peg adds nothing once a piece has been kept or opened, so one case does for both.
+type History = unkept | from_file | on_shelf(Link) | adjusted
+
+fn history_of(piece: Piece) -> History {
+  match piece.keeping {
+    :unkept => if piece.has_moved_peg { :adjusted } else { :unkept }
+    :from_file => :from_file
+    :on_shelf(link) => :on_shelf(link)
+  }
+}
+
+fn with_history(take piece: Piece, history: History) -> Piece {
+  claim history_of(result) == history and identical(result.loom, old piece.loom)
+
+  keeping: Keeping = match history {
+    :unkept | :adjusted => :unkept
+    :from_file => :from_file
+    :on_shelf(link) => :on_shelf(link)
+  }
+
+  Piece { ..piece, keeping, has_moved_peg: history == :adjusted }
+}
+
 // A glance differs after any change to what's kept, and is cheap enough to take in every frame. The
 // tally has what the artist has done, and `progress` has what can change without a revision.
-data Glance { tally: Tally, progress: (Int, Halt?, Keeping), is_guide_open: Bool }
+data Glance { tally: Tally, progress: (Int, Halt?, History), is_guide_open: Bool }
 
 // This places all the pegs again, so it's a live value by itself, which winding doesn't disturb.
 live is_own = studio.piece.is_own()
@@ -31,7 +55,7 @@ live is_own = studio.piece.is_own()
 live glance: Glance? = if @is_own {
   Glance {
     tally: studio.tally,
-    progress: (studio.piece.loom.chord_count(), studio.piece.winder.halt, studio.piece.keeping),
+    progress: (studio.piece.loom.chord_count(), studio.piece.winder.halt, history_of(studio.piece)),
     is_guide_open: guide.step() is not none,
   }
 } else {
@@ -79,7 +103,7 @@ task keep_changes {
     }
 
     if @unkept_piece.take() is some(Unkept { piece, is_guide_open, touched_at }) {
-      setting = Setting { is_guide_open, keeping: piece.keeping }
+      setting = Setting { is_guide_open, keeping: history_of(piece) }
       vault.put(key, vault.labeled(json.encode(setting), piece_file.write(piece)), touched_at)
     }
 
@@ -101,7 +125,7 @@ fn come_back() -> Bool {
     :missing | :unreadable => setting.is_guide_open
   }
 
-  studio.open(Piece { ..piece, keeping: setting.keeping })
+  studio.open(with_history(piece, setting.keeping))
   if is_guide_open { guide.open() }
   true
 }

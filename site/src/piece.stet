@@ -10,14 +10,15 @@ import ./winder { Pace, Winder }
 
 pub type PegCount = Int where 12 <= it <= 300
 
-// Whether a piece has been kept or opened since its thread last came off, or else had a peg moved.
-pub type Keeping = unkept | from_file | on_shelf(Link) | adjusted
+// Whether a piece has been kept or opened since its thread last came off.
+pub type Keeping = unkept | from_file | on_shelf(Link)
 
 // The shelf piece that a piece was last kept as or opened from, and how many chords that has.
 pub data Link { id: Text, chords: Int }
 
 // `picture` and `shape` are none once the artist has made the drawing or the frame their own.
 // `place` is the chord that a person has got to in making it by hand, once they've chosen one.
+// `has_moved_peg` lasts until the thread comes off, even if the peg is moved back.
 pub data Piece {
   picture: Picture?,
   shape: Shape?,
@@ -30,6 +31,7 @@ pub data Piece {
   winder: Winder,
   place: Int?,
   keeping: Keeping,
+  has_moved_peg: Bool,
 }
 
 // What the page opens with.
@@ -47,6 +49,7 @@ pub fn first_piece() -> Piece {
     winder: Winder(),
     place: none,
     keeping: :unkept,
+    has_moved_peg: false,
   }
 }
 
@@ -73,10 +76,16 @@ pub spec fn Piece.is_ready_to_wind(self) -> Bool {
     and @winder.wound_at.is_empty()
     and @place is none
     and @keeping == :unkept
+    and not @has_moved_peg
 }
 
 pub fn Piece.wind(edit self, pace: Pace, now: F32, seconds: F32) {
   @winder.work(edit @loom, pace, now, seconds)
+}
+
+// The piece on a bare loom, without all that goes when the thread comes off.
+fn Piece.started_on(self, take loom: Loom) -> Piece {
+  Piece { ..self, loom, winder: Winder(), place: none, keeping: :unkept, has_moved_peg: false }
 }
 
 // The piece started again on these pegs, with a full reel of its thread.
@@ -86,7 +95,7 @@ pub fn Piece.with_pegs(self, pegs: List<Peg>, start: Int) -> Piece {
   claim result.is_ready_to_wind() and result.thickness == @thickness and result.reel == @reel
 
   loom = strung(pegs, start, @frame.fit(@loom.cloth.cells), @thickness, @reel)
-  Piece { ..self, loom, winder: Winder(), place: none, keeping: :unkept }
+  @started_on(loom)
 }
 
 pub fn Piece.unwound(self) -> Piece { @with_pegs(@loom.pegs, @loom.route[0]) }
@@ -97,7 +106,7 @@ pub fn Piece.with_drawing(self, picture: Picture?, drawing: [Cell]) -> Piece {
   claim result.is_ready_to_wind()
 
   loom = strung(@loom.pegs, @loom.route[0], @frame.fit(drawing), @thickness, @reel)
-  Piece { ..self, picture, loom, winder: Winder(), place: none, keeping: :unkept }
+  Piece { ..@started_on(loom), picture }
 }
 
 // The piece started again with new pegs all around this frame, and tied on at the first.
@@ -106,20 +115,27 @@ pub fn Piece.with_frame(self, shape: Shape?, frame: Frame) -> Piece {
   claim result.is_ready_to_wind()
 
   loom = strung(frame.pegs(@peg_count), 0, frame.fit(@loom.cloth.cells), @thickness, @reel)
-  Piece { ..self, shape, frame, loom, winder: Winder(), place: none, keeping: :unkept }
+  Piece { ..@started_on(loom), shape, frame }
 }
 
-// Whether the artist made its drawing, frame or pegs, has a place in it, or has kept, opened or
-// adjusted it.
+// Whether the artist made its drawing, frame or pegs, has a place in it, has kept or opened it, or
+// has moved one of its pegs.
 pub fn Piece.is_own(self) -> Bool {
-  @picture is none or @shape is none or @place is not none or @keeping != :unkept or @has_own_pegs()
+  @picture is none
+    or @shape is none
+    or @place is not none
+    or @keeping != :unkept
+    or @has_moved_peg
+    or @has_own_pegs()
 }
 
 fn Piece.has_own_pegs(self) -> Bool { @loom.pegs != @frame.pegs(@peg_count) }
 
-// The winder's timing makes no difference, and nor does having been kept or opened.
+// The winder's timing makes no difference, and nor does having been kept or opened, or having had a
+// peg moved.
 pub fn Piece.differs_from(self, other: Piece) -> Bool {
-  Piece { ..self, winder: other.winder, keeping: other.keeping } != other
+  Piece { ..self, winder: other.winder, keeping: other.keeping, has_moved_peg: other.has_moved_peg }
+    != other
 }
 
 // Whether the other piece lacks a drawing, a frame or pegs that the artist made. What's ready-made

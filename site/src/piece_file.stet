@@ -146,6 +146,7 @@ fn piece_from(file: Written) -> Piece fails Refusal {
     loom,
     place: file.place,
     keeping: :from_file,
+    has_moved_peg: false,
   }
 }
 

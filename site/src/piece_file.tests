@@ -20,6 +20,7 @@ pub fn traced_cat(reel: Reel) -> Piece {
     winder: Winder(),
     place: none,
     keeping: :from_file,
+    has_moved_peg: false,
   }
 }
 

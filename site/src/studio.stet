@@ -152,15 +152,13 @@ pub fn move_peg(peg: Int, to: Vec2) fails Obstacle {
       and @piece.loom.is_move_of(old @piece.loom, peg)
       and @piece.loom.pegs[peg] == peg_at(to)
   } else {
-    identical(@piece.loom, old @piece.loom)
-      and identical(@piece.winder, old @piece.winder)
-      and @piece.keeping == old @piece.keeping
+    identical(@piece, old @piece)
   }
 
   claim if is_made {
     @piece.winder.halt is none
       and @tally.editions > old @tally.editions
-      and @piece.keeping != :unkept
+      and @piece.has_moved_peg
       and not tour.is_running
   } else {
     @tally == old @tally and tour.is_running == old tour.is_running
@@ -170,7 +168,7 @@ pub fn move_peg(peg: Int, to: Vec2) fails Obstacle {
   claim @piece.loom.route == old @piece.loom.route
     and @piece.place == old @piece.place
     and @is_paused == old @is_paused
-  claim if old @piece.keeping != :unkept { @piece.keeping == old @piece.keeping }
+  claim @piece.keeping == old @piece.keeping
 
   claim undo.to_offer.size == old undo.to_offer.size + if is_made { 1 } else { 0 }
   claim if is_made and undo.to_offer.last() is some(offer) {
@@ -180,7 +178,7 @@ pub fn move_peg(peg: Int, to: Vec2) fails Obstacle {
   next = pegging.moved(@piece.loom, @piece.frame, peg, to) else return
 
   // Even with the peg back where it was, by hand or by Undo, the browser has to keep the piece.
-  if @piece.keeping == :unkept { @piece.keeping = :adjusted }
+  @piece.has_moved_peg = true
   undo.note_move(@piece, peg)
   @piece.loom = next
   @piece.winder.wake()
@@ -219,6 +217,7 @@ pub fn replace_at_once(next: Piece) {
     or @piece.shape is none
     or @piece.place is not none
     or @piece.keeping != :unkept
+    or @piece.has_moved_peg
     or @piece.loom.pegs != @piece.frame.pegs(@piece.peg_count))
   claim if was_own and old @piece.loom.route.size > 1 {
     undo.to_offer.last() is some(offer)
