@@ -3,7 +3,7 @@ import ./hand { Tool }
 import ./studio
 import ./tour
 
-var is_open = false
+pub var is_open = false
 var was_paused = false
 var tool_put_down = Tool.paint
 
@@ -40,8 +40,8 @@ pub fn open() {
 }
 
 pub fn close() {
-  claim identical(studio.piece.loom, old studio.piece.loom) and step() is none
-  claim studio.piece.place == old studio.piece.place
+  claim identical(studio.piece, old studio.piece) and studio.tally == old studio.tally
+  claim step() is none
   claim hand.tool == old (if @is_open { @tool_put_down } else { hand.tool })
 
   if not @is_open { return }

@@ -3,6 +3,7 @@ import ./dye { Dye }
 import ./frame { Frame, Shape }
 import ./pictures/picture { Picture }
 import ./rules/board { Peg }
+import ./rules/brush { Dab }
 import ./rules/cell { Cell, has_drawing }
 import ./rules/loom { Loom }
 import ./silk { Reel, Thickness }
@@ -83,8 +84,23 @@ pub fn Piece.wind(edit self, pace: Pace, now: F32, seconds: F32) {
   @winder.work(edit @loom, pace, now, seconds)
 }
 
+// Returns whether the stroke changed a cell. If it didn't, it changes nothing else either.
+pub fn Piece.brush(edit self, dabs: [Dab]) -> Bool {
+  proved require every dab in dabs { dab.brush == dabs[0].brush }
+  claim result == any dab in dabs { (old @loom).cloth.is_changed_by(dab) }
+  claim result == (@loom.cloth.cells != old @loom.cloth.cells)
+  claim @loom.has_same_thread(old @loom) and @loom.spool == old @loom.spool and @place == old @place
+  claim if result { @picture is none and @winder.halt is none } else { identical(self, old self) }
+
+  if not dabs.any(dab => @loom.cloth.is_changed_by(dab)) { return false }
+  @loom.stroke(dabs)
+  @winder.wake()
+  @picture = none
+  true
+}
+
 // The piece on a bare loom, without all that goes when the thread comes off.
-fn Piece.started_on(self, take loom: Loom) -> Piece {
+fn Piece.started_on(self, loom: Loom) -> Piece {
   Piece { ..self, loom, winder: Winder(), place: none, keeping: :unkept, has_moved_peg: false }
 }
 

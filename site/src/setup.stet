@@ -10,12 +10,12 @@ import ./rules/cell { Cell, has_drawing }
 import ./silk { Reel, Thickness }
 import ./studio
 
-live loom = studio.piece.loom
-
 // ## Starting the same piece again
 
 pub fn unwind() {
-  claim is_unwound(old @loom, @loom) and has_drawing(@loom.cloth.cells, old @loom.cloth.cells)
+  spec was = old studio.piece.loom
+  claim is_unwound(was, studio.piece.loom)
+    and has_drawing(studio.piece.loom.cloth.cells, was.cloth.cells)
 
   studio.replace_at_once(studio.piece.unwound())
 }
@@ -23,36 +23,41 @@ pub fn unwind() {
 // The thread stays tied to the same peg, unless that one has been pulled. This is one step of a
 // stroke, which has to end with `undo.finish_change`.
 pub fn set_pegs(pegs: List<Peg>) {
-  claim @loom.pegs == pegs and has_drawing(@loom.cloth.cells, old @loom.cloth.cells)
-  claim if pegs.has(old @loom.knot()) {
-    @loom.knot() == old @loom.knot()
+  spec was = old studio.piece.loom
+  claim studio.piece.loom.pegs == pegs
+    and has_drawing(studio.piece.loom.cloth.cells, was.cloth.cells)
+  claim if pegs.has(was.knot()) {
+    studio.piece.loom.knot() == was.knot()
   } else {
-    @loom.route == [0]
+    studio.piece.loom.route == [0]
   }
 
-  claim if pegs == old @loom.pegs { identical(@loom, old @loom) }
+  claim if pegs == was.pegs { identical(studio.piece.loom, was) }
 
-  if pegs == @loom.pegs { return }
-  start = pegs.find(@loom.pegs[@loom.route[0]]) else 0
+  if pegs == studio.piece.loom.pegs { return }
+  start = pegs.find(studio.piece.loom.pegs[studio.piece.loom.route[0]]) else 0
   studio.replace_during_drag(studio.piece.with_pegs(pegs, start))
 }
 
 pub fn tie_to(peg: Int) {
-  claim @loom.pegs == old @loom.pegs and @loom.route == [peg]
+  spec was = old studio.piece.loom
+  claim studio.piece.loom.pegs == was.pegs and studio.piece.loom.route == [peg]
   claim hand.tool == old hand.tool
-  claim has_drawing(@loom.cloth.cells, old @loom.cloth.cells)
+  claim has_drawing(studio.piece.loom.cloth.cells, was.cloth.cells)
 
-  studio.replace_at_once(studio.piece.with_pegs(@loom.pegs, peg))
+  studio.replace_at_once(studio.piece.with_pegs(studio.piece.loom.pegs, peg))
 }
 
 pub fn choose_thickness(chosen: Thickness) {
-  claim is_unwound(old @loom, @loom) and @loom.gauge == chosen.gauge
+  spec was = old studio.piece.loom
+  claim is_unwound(was, studio.piece.loom) and studio.piece.loom.gauge == chosen.gauge
 
   studio.replace_at_once(Piece { ..studio.piece, thickness: chosen }.unwound())
 }
 
 pub fn choose_reel(chosen: Reel) {
-  claim is_unwound(old @loom, @loom) and @loom.spool == chosen.meters * 1000
+  spec was = old studio.piece.loom
+  claim is_unwound(was, studio.piece.loom) and studio.piece.loom.spool == chosen.meters * 1000
 
   studio.replace_at_once(Piece { ..studio.piece, reel: chosen }.unwound())
 }
@@ -60,33 +65,38 @@ pub fn choose_reel(chosen: Reel) {
 // ## Replacing the drawing, the frame or all of the pegs
 
 pub fn choose_picture(chosen: Picture) {
-  claim is_unwound(old @loom, @loom) and guide.step() is none
+  spec was = old studio.piece.loom
+  claim is_unwound(was, studio.piece.loom) and guide.step() is none
 
   studio.close_guide_and_replace(studio.piece.with_drawing(chosen, chosen.drawing()))
 }
 
 pub fn choose_drawing(drawing: [Cell]) {
-  claim is_unwound(old @loom, @loom) and has_drawing(@loom.cloth.cells, drawing)
+  spec was = old studio.piece.loom
+  claim is_unwound(was, studio.piece.loom) and has_drawing(studio.piece.loom.cloth.cells, drawing)
   claim guide.step() is none
 
   studio.close_guide_and_replace(studio.piece.with_drawing(none, drawing))
 }
 
 pub fn choose_shape(chosen: Shape) {
-  claim has_drawing(@loom.cloth.cells, old @loom.cloth.cells)
+  spec was = old studio.piece.loom
+  claim has_drawing(studio.piece.loom.cloth.cells, was.cloth.cells)
 
   studio.close_guide_and_replace(studio.piece.with_frame(chosen, Frame(chosen)))
 }
 
 pub fn choose_frame(traced: Frame) {
-  claim has_drawing(@loom.cloth.cells, old @loom.cloth.cells)
+  spec was = old studio.piece.loom
+  claim has_drawing(studio.piece.loom.cloth.cells, was.cloth.cells)
 
   studio.close_guide_and_replace(studio.piece.with_frame(none, traced))
 }
 
 // This is one step of a drag, which has to end with `undo.finish_change`.
 pub fn set_peg_count(count: PegCount) {
-  claim has_drawing(@loom.cloth.cells, old @loom.cloth.cells)
+  spec was = old studio.piece.loom
+  claim has_drawing(studio.piece.loom.cloth.cells, was.cloth.cells)
 
   piece = studio.piece
   next = Piece { ..piece, peg_count: count }.with_frame(piece.shape, piece.frame)

@@ -5,6 +5,7 @@ import ./changes { Change, Tally }
 import ./dye { Dye }
 import ./frame { peg_at }
 import ./guide
+import ./hand
 import ./pegging { Obstacle }
 import ./piece { Link, Piece, first_piece }
 import ./rules/brush { Dab }
@@ -26,6 +27,12 @@ pub var brushed_at: F32? = none
 
 // Call this for every change to the piece. changes.stet says which kind to give.
 fn note(change: Change) {
+  claim identical(@piece, old @piece)
+  claim hand.tool == old hand.tool and guide.is_open == old guide.is_open
+  claim @tally.editions == old @tally.editions + if change.is_edition { 1 } else { 0 }
+  claim @tally.revisions == old @tally.revisions + if change.is_revision { 1 } else { 0 }
+  claim tour.is_running == (old tour.is_running and not change.ends_tour)
+
   @tally.count(change)
   if change.ends_tour { tour.end() }
 }
@@ -138,10 +145,8 @@ pub fn brush(dabs: [Dab]) {
       and not tour.is_running
   }
 
-  if not dabs.any(dab => @piece.loom.cloth.is_changed_by(dab)) { return }
-  @piece.loom.stroke(dabs)
-  @piece.winder.wake()
-  (@piece.picture, @brushed_at) = (none, @now)
+  if not @piece.brush(dabs) { return }
+  @brushed_at = @now
   note(:reworked)
 }
 
@@ -211,6 +216,7 @@ pub fn close_guide_and_replace(next: Piece) {
 pub fn replace_at_once(next: Piece) {
   claim identical(@piece, next)
   claim @tally.editions > old @tally.editions
+  claim hand.tool == old hand.tool and guide.is_open == old guide.is_open
 
   // Thread never comes off the artist's own piece unless it's kept for Undo, with its place.
   spec was_own = old (@piece.picture is none
@@ -235,6 +241,7 @@ pub fn replace_at_once(next: Piece) {
 pub fn replace_during_drag(next: Piece, is_work_lost: Bool = false) {
   claim identical(@piece, next)
   claim @tally.editions > old @tally.editions and not tour.is_running
+  claim hand.tool == old hand.tool and guide.is_open == old guide.is_open
 
   note(if @piece.differs_from(next) { :reworked } else { :replaced_by_same })
   undo.take_down(@piece, is_work_lost)
