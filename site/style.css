@@ -25,9 +25,9 @@ main { display: grid; grid-template-columns: minmax(0, 1fr) 310px; height: 100dv
 .ticker span:last-child::before { content: "peg "; font-weight: 400; }
 .ticker span:last-child { width: 62px; color: #ffb066; font-weight: 600; }
 
-/* captions.stet goes by these sizes to keep the numbers in the window. */
-.peg-number { position: absolute; translate: -50% -50%; padding: 0 4px; border-radius: 8px; font-size: 11px; color: #d9cdb4; background: #10191cc0; pointer-events: none; }
-.peg-number.current { z-index: 1; padding: 0 6px; font-size: 14px; font-weight: 700; color: #1c1004; background: #ffa552; }
+/* captions.stet sets the font's size and the padding, and finds room by them. Add nothing here that takes more. */
+.peg-number { position: absolute; translate: -50% -50%; border-radius: 8px; color: #d9cdb4; background: #10191cc0; pointer-events: none; }
+.peg-number.current { z-index: 1; font-weight: 700; color: #1c1004; background: #ffa552; }
 
 .trouble { margin: 0; padding: 8px 12px; border: 1px solid #e8893a; border-radius: var(--radius); font-size: 13px; color: #ffc58f; background: #2a1a0c; }
 .wall .trouble { position: absolute; inset: 1rem 1rem auto; z-index: 2; width: fit-content; margin-inline: auto; pointer-events: none; }

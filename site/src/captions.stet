@@ -1,7 +1,7 @@
 // The text that lies over the wall.
 import shading { Camera2d, Vec2, vec2 }
 import ./hand
-import ./pattern
+import ./labels
 import ./scene/stage
 import ./studio
 import ./vault
@@ -16,6 +16,22 @@ pub view Ticker() {
   </p>
 }
 
+// The wood reaches 13 mm beyond the pegs, so a number that's centered this far out is on the wall.
+const number_gap: F32 = 21
+
+// A number's sizes are here and not in style.css, since finding it room depends on them. They're in
+// the style sheet's pixels.
+table Lettering | font_size: F32 | padding: F32 {
+  plain         | 11             | 4
+  current       | 14             | 6
+}
+
+// The most room that a number takes. In any common face, a bold digit is under 0.72 of the font's
+// size across, and the page's lines are under 1.5 of it high.
+fn Lettering.size_of(self, number: Int) -> Vec2 {
+  vec2(F32("{number}".size) * 0.72 * @font_size + @padding * 2, 1.5 * @font_size)
+}
+
 // The numbers of the pegs at the ends of this step's chord, and of enough others to count from.
 // `window` is in the style sheet's pixels.
 pub view PegNumbers(step: Int, window: Vec2) {
@@ -26,32 +42,29 @@ pub view PegNumbers(step: Int, window: Vec2) {
 
   for k in 0..studio.piece.loom.pegs.size {
     if @ends.has(k) or (k + 1) % @interval == 0 {
-      size = label_pixels(k + 1, is_current: @ends.has(k)) / window * @whole.size
-      place = pattern.label_place(
+      lettering = if @ends.has(k) { Lettering.current } else { Lettering.plain }
+      size = lettering.size_of(k + 1) / window * @whole.size
+      spot = labels.spot_at_gap_or_closer(
         studio.piece.loom.pegs,
         k,
-        21,
+        number_gap,
         at => scale_to_fit(size, at, @whole) == 1,
       )
-      share = (place - @camera.top_left) / @camera.size * 100
+      share = (spot - @camera.top_left) / @camera.size * 100
       <span
         class="peg-number"
         class.current={@ends.has(k)}
         aria-hidden="true"
         style.left="{F64(share.x)}%"
         style.top="{F64(share.y)}%"
-        style.scale="{F64(scale_to_fit(size, place, @whole))}"
+        style.scale="{F64(scale_to_fit(size, spot, @whole))}"
+        style.font-size="{F64(lettering.font_size)}px"
+        style.padding-inline="{F64(lettering.padding)}px"
       >
         {k + 1}
       </span>
     }
   }
-}
-
-// The most room that style.css gives a `.peg-number`, in any common face.
-fn label_pixels(number: Int, is_current: Bool) -> Vec2 {
-  (font_size, padding): (F32, F32) = if is_current { (14, 6) } else { (11, 4) }
-  vec2(F32("{number}".size) * 0.72 * font_size + padding * 2, 1.5 * font_size)
 }
 
 // This is under 1 if a number that's centered here has to shrink to be wholly in view. One does

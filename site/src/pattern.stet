@@ -1,7 +1,6 @@
-// What a person needs to make the piece by hand. They count pegs from 1.
-import math { tau }
-import shading { Vec2, direction, vec2 }
-import ./frame { center_of, middle }
+// The downloads for making the piece by hand: the sequence and the template. Pegs count from 1.
+import ./frame { center_of }
+import ./labels { template_font_size }
 import ./rules/board
 import ./rules/board { Peg }
 import ./rules/loom { Loom }
@@ -94,89 +93,15 @@ fn in_columns(table_rows: [List<Int>]) -> Text {
   text
 }
 
-// Where the number of peg `k` goes, so that it's nearer to that peg than to any other. It's `gap`
-// away, or closer in if it's crowded there or doesn't fit. At worst it's on the peg.
-pub fn label_place(pegs: [Peg], k: Int, gap: F32, fits: fn(Vec2) -> Bool) -> Vec2 {
-  if place_around(pegs, k, gap, fits) is some(place) { return place }
-  if gap < 1 { center_of(pegs[k]) } else { label_place(pegs, k, gap * 0.8, fits) }
-}
-
-// The roomiest place that fits and is `gap` from peg `k`, or none if another peg is as near to it.
-fn place_around(pegs: [Peg], k: Int, gap: F32, fits: fn(Vec2) -> Bool) -> Vec2? {
-  center = center_of(pegs[k])
-  others = pegs.map(center_of).filter(other => 0 < (other - center).length() < gap * 3)
-  outward = (center - middle).normalize_or_zero()
-
-  // Where two sides have about as much room, the one that faces the board's edge wins.
-  var best: Vec2? = none, best_score: F32 = 0
-  for turn in 0..48 {
-    heading = direction(F32(turn) / 48 * tau)
-    place = center + heading * gap
-    score = room_at(place, others, gap * 2) + heading.dot(outward) * gap * 0.1
-    if score > best_score and fits(place) { (best, best_score) = (place, score) }
-  }
-
-  if room_at(try best, others, gap * 2) > gap + 0.2 { best } else { none }
-}
-
-// How far it is to the nearest of the others, up to a distance that's plenty.
-fn room_at(place: Vec2, others: [Vec2], plenty: F32) -> F32 {
-  var room = plenty
-  for other in others { room = min(room, (other - place).length()) }
-  room
-}
-
-// The template's measures, in millimeters. The clear paper has a tenth to spare, for rounding.
-const font_size: F32 = 2.4
-const clear_paper: F32 = 0.6
-const label_gaps: List<F32> = [5, 4, 6.5, 8, 10, 12, 3.2]
-
-// The most paper that a number takes, in any common face.
-data Label { at: Vec2, size: Vec2 }
-
-fn Label.is_clear_of(self, others: [Label]) -> Bool {
-  others.all(other => {
-    between = (@at - other.at).abs() - (@size + other.size) / 2
-    max(between.x, between.y) >= clear_paper
-  })
-}
-
-// A number that would crowd the others goes around its peg, and then nearer or farther. If nowhere
-// is clear, it goes `forced_gap` away.
-fn label_among(others: [Label], pegs: [Peg], k: Int, forced_gap: F32) -> Label {
-  size = vec2(F32("{k + 1}".size) * 0.64, 1.17) * font_size
-  for gap in label_gaps {
-    clear = place_around(pegs, k, gap, at => Label { at, size }.is_clear_of(others))
-    if clear is some(at) { return Label { at, size } }
-  }
-
-  Label { at: label_place(pegs, k, forced_gap, _ => true), size }
-}
-
-fn template_labels(pegs: [Peg]) -> List<Label> {
-  var labels = List<Label>()
-  for k in 0..pegs.size { labels.push(label_among(labels, pegs, k, 5)) }
-
-  // In a sharp corner, a number may have no place until it has pushed another out of its way.
-  for forced_gap in [F32(8), 5, 5] {
-    for k in 0..pegs.size {
-      others = labels[..k] + labels[k + 1..]
-      if not labels[k].is_clear_of(others) { labels[k] = label_among(others, pegs, k, forced_gap) }
-    }
-  }
-
-  labels
-}
-
 // A drawing of the numbered pegs at their true size, to print and hammer through.
 pub fn template(pegs: [Peg]) -> Text {
   size = board.side + 32
   var svg = `<svg xmlns="http://www.w3.org/2000/svg"`
     + " width=\"{size}mm\" height=\"{size}mm\" viewBox=\"-16 -16 {size} {size}\""
-    + " font-size=\"{font_size}\" font-family=\"sans-serif\" text-anchor=\"middle\">\n"
-  labels = template_labels(pegs)
+    + " font-size=\"{template_font_size}\" font-family=\"sans-serif\" text-anchor=\"middle\">\n"
+  numbers_at = labels.on_template(pegs)
   for k, peg in pegs {
-    label = labels[k].at - 0.5
+    label = numbers_at[k] - 0.5
 
     // A tick points from the peg to its number.
     tick = (center_of(peg) - 0.5).mix(label, 0.5)
