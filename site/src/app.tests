@@ -48,10 +48,10 @@ test "the thread darkens the eye's pupil, and spares its white and the glint in 
   tab.click("Make it by hand")
   look(tab)
   web = List.filled_by(80, k => vec2(150 + F32(k) * 2.6, 205))
-  before = web.map(place => color_at(tab, place).g)
+  before = web.map(spot => color_at(tab, spot).g)
   wait(2s)
   look(tab)
-  expect web.map(place => color_at(tab, place).g) != before
+  expect web.map(spot => color_at(tab, spot).g) != before
 }
 
 test "the drawing shows as a blue wash on the linen, and as a study beside the frame" {
@@ -235,7 +235,7 @@ test "a pinch zooms in without painting, and one finger then paints what's under
   tab.finger_up()
   look(tab)
 
-  // There was wall at this place before the zoom.
+  // There was wall at this spot before the zoom.
   expect is_linen(color_at(tab, vec2(480, 480)))
   expect is_linen(tab.color_at(css("canvas"), x - 120.0, y))
   painted = tab.color_at(css("canvas"), 230.0, 400.0)

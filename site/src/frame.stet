@@ -105,14 +105,14 @@ fn spaced_along(points: [Vec2], count: Int) -> List<Vec2> {
   })
 }
 
-// A peg at the nearest place on the board.
+// A peg at the nearest spot on the board.
 pub fn peg_at(point: Vec2) -> Peg {
   Peg { x: point.x.to_int_clamped(0, board.side - 1), y: point.y.to_int_clamped(0, board.side - 1) }
 }
 
 pub fn center_of(peg: Peg) -> Vec2 { vec2(F32(peg.x) + 0.5, F32(peg.y) + 0.5) }
 
-pub fn is_on_board(place: Vec2) -> Bool { (center_of(peg_at(place)) - place).length() < 1 }
+pub fn is_on_board(spot: Vec2) -> Bool { (center_of(peg_at(spot)) - spot).length() < 1 }
 
 // Pegs at even distances around the frame. A small frame gets fewer, so that none touch.
 pub fn Frame.pegs(self, count: Int) -> List<Peg> {
@@ -130,7 +130,7 @@ pub fn has_room(pegs: [Peg], peg: Peg) -> Bool {
   pegs.all(other => board.distance(peg, other) >= peg_gap)
 }
 
-// A place where the outline crosses a level line. `way` is 1 if it's going down, and -1 if up.
+// A spot where the outline crosses a level line. `way` is 1 if it's going down, and -1 if up.
 data Crossing { x: F32, way: Int }
 
 fn Frame.crossings(self, y: F32) -> List<Crossing> {
@@ -145,12 +145,17 @@ fn Frame.crossings(self, y: F32) -> List<Crossing> {
   found
 }
 
-// Whether a peg could stand here, either on the wood or inside it.
-pub fn Frame.holds(self, place: Vec2) -> Bool {
-  is_inside(@crossings(place.y), place.x) or @outline.any(corner => (corner - place).length() < 9)
+// A peg may stand this many millimeters from a corner of the outline. The wood is drawn farther
+// out, to `rim_outside` in scene/easel.stet, so about its outer 4 mm can't take a peg.
+const peg_reach: F32 = 9
+
+// Whether a peg could stand here, which is inside the outline or a little way outside it.
+pub fn Frame.holds(self, spot: Vec2) -> Bool {
+  is_inside(@crossings(spot.y), spot.x)
+    or @outline.any(corner => (corner - spot).length() < peg_reach)
 }
 
-// A place is inside if the outline goes around it, however many times and whichever way.
+// A spot is inside if the outline goes around it, however many times and whichever way.
 fn is_inside(crossings: [Crossing], x: F32) -> Bool {
   crossings.sum(crossing => if crossing.x < x { crossing.way } else { 0 }) != 0
 }

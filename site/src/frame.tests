@@ -101,10 +101,10 @@ test "a frame is all that's been gone around, however often and whichever way" (
   expect area > 6000 * 0.97
   cells = frame.fit(blank)
   for at in 0..board.cell_count by 7 {
-    place = vec2(F32(at % columns), F32(at / columns)) * 2 + 1
-    if centers.any(center => (place - center).length() < size * 0.9) {
-      expect cells[at].is_in_frame and frame.holds(place)
-    } else if centers.all(center => (place - center).length() > size * 1.1) {
+    spot = vec2(F32(at % columns), F32(at / columns)) * 2 + 1
+    if centers.any(center => (spot - center).length() < size * 0.9) {
+      expect cells[at].is_in_frame and frame.holds(spot)
+    } else if centers.all(center => (spot - center).length() > size * 1.1) {
       expect not cells[at].is_in_frame
     }
   }

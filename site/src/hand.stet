@@ -32,7 +32,7 @@ pub var radius: BrushRadius = 12
 // Where the pointer is, in the board's millimeters.
 pub var at: Vec2? = none
 
-// The places where the tool has been used since the pointer went down. It's empty when that's up.
+// The spots where the tool has been used since the pointer went down. It's empty when that's up.
 pub var trail = List<Vec2>()
 
 // Whether this stroke of the peg tool began on a peg.
@@ -75,7 +75,7 @@ fn window_of(event: PointerEvent) -> Vec2 {
   vec2(F32(event.width), F32(event.height)).max(vec2(1, 1))
 }
 
-fn place_of(event: PointerEvent) -> Vec2 {
+fn spot_under(event: PointerEvent) -> Vec2 {
   camera = @lens.narrow(stage.camera_for(window_of(event)))
   camera.top_left + vec2(F32(event.x), F32(event.y)) / window_of(event) * camera.size
 }
@@ -90,9 +90,9 @@ pub fn press(event: PointerEvent) {
   } else if @tool == :move {
     take_hold(event)
   } else if event.touch {
-    @waiting_touch = place_of(event)
+    @waiting_touch = spot_under(event)
   } else {
-    begin_stroke(place_of(event))
+    begin_stroke(spot_under(event))
   }
 }
 
@@ -105,10 +105,10 @@ pub fn move(event: PointerEvent) {
   }
 
   prove @tool == old @tool and @tool.allows(old studio.piece.loom, studio.piece.loom)
-  place = place_of(event)
-  @at = place
+  spot = spot_under(event)
+  @at = spot
   drag_peg(event)
-  if @trail.last() is some(last) { use_at(steps_toward(last, place, spacing())) }
+  if @trail.last() is some(last) { use_at(steps_toward(last, spot, spacing())) }
 }
 
 pub fn lift(event: PointerEvent) {
@@ -137,7 +137,9 @@ pub fn scroll(event: PointerEvent) {
   follow(gestures.wheel(event, always_zooms: true), event)
 
   // Zooming out can slide the board under a peg that's being dragged.
-  if edit @hold is some(held) and held.dragged_to is not none { held.dragged_to = place_of(event) }
+  if edit @hold is some(held) and held.dragged_to is not none {
+    held.dragged_to = spot_under(event)
+  }
 }
 
 fn follow(motion: gestures.Motion, event: PointerEvent) {
@@ -151,7 +153,7 @@ fn follow(motion: gestures.Motion, event: PointerEvent) {
 
 // A peg may be moved by less than `pointers` allows a tap to stray, so this goes by the events.
 fn take_hold(event: PointerEvent) {
-  peg = pegging.peg_to_move(studio.piece.loom.pegs, place_of(event)) else return
+  peg = pegging.peg_to_move(studio.piece.loom.pegs, spot_under(event)) else return
   pressed_at = (event.x, event.y)
   @hold = Hold {
     peg,
@@ -168,7 +170,7 @@ fn drag_peg(event: PointerEvent) {
 
   if edit @hold is some(held) and held.pointer == event.id {
     has_moved = held.dragged_to is not none or (event.x, event.y) != held.pressed_at
-    if has_moved { held.dragged_to = place_of(event) }
+    if has_moved { held.dragged_to = spot_under(event) }
   }
 }
 
@@ -181,7 +183,7 @@ fn let_go(event: PointerEvent) -> Text? {
 
   drag_peg(event)
   held = try @hold
-  place = try held.dragged_to
+  spot = try held.dragged_to
   if held.pointer != event.id { return none }
 
   // The number may now be another peg's, or no peg's at all.
@@ -189,7 +191,7 @@ fn let_go(event: PointerEvent) -> Text? {
     return "The peg wasn't moved, since the piece changed while it was held."
   }
 
-  studio.move_peg(held.peg, place) catch obstacle {
+  studio.move_peg(held.peg, spot) catch obstacle {
     return "Peg {held.peg + 1} wasn't moved, since {obstacle.reason}."
   }
 
@@ -198,19 +200,19 @@ fn let_go(event: PointerEvent) -> Text? {
 
 // ## Strokes
 
-fn begin_stroke(place: Vec2) {
+fn begin_stroke(spot: Vec2) {
   claim @tool.allows(old studio.piece.loom, studio.piece.loom) and @tool == old @tool
 
-  @at = place
-  @is_pulling = pegging.is_on_a_peg(studio.piece.loom.pegs, place)
-  if @tool == :tie { tie_near(place) }
-  if @tool != :look { use_at([place]) }
+  @at = spot
+  @is_pulling = pegging.is_on_a_peg(studio.piece.loom.pegs, spot)
+  if @tool == :tie { tie_near(spot) }
+  if @tool != :look { use_at([spot]) }
 }
 
-fn tie_near(place: Vec2) {
+fn tie_near(spot: Vec2) {
   claim @tool == old @tool
 
-  if pegging.peg_to_tie(studio.piece.loom.pegs, place) is some(peg) { setup.tie_to(peg) }
+  if pegging.peg_to_tie(studio.piece.loom.pegs, spot) is some(peg) { setup.tie_to(peg) }
 }
 
 fn spacing() -> F32 {
@@ -221,38 +223,38 @@ fn spacing() -> F32 {
   }
 }
 
-// Evenly spaced places on the way to a goal, so that a quick stroke is as solid as a slow one.
+// Evenly spaced spots on the way to a goal, so that a quick stroke is as solid as a slow one.
 fn steps_toward(from: Vec2, goal: Vec2, gap: F32) -> List<Vec2> {
   count = ((goal - from).length() / gap).to_int_clamped(0, 2000)
   List.filled_by(count, k => from + (goal - from).normalize_or_zero() * (F32(k + 1) * gap))
 }
 
-fn use_at(places: [Vec2]) {
+fn use_at(spots: [Vec2]) {
   claim @tool.allows(old studio.piece.loom, studio.piece.loom) and @tool == old @tool
 
-  @trail.extend(places)
-  if @tool.brush is some(brush) { brush_at(places, brush) }
-  if @tool == :pegs { peg_along(places) }
+  @trail.extend(spots)
+  if @tool.brush is some(brush) { brush_at(spots, brush) }
+  if @tool == :pegs { peg_along(spots) }
 }
 
-fn brush_at(places: [Vec2], brush: Brush) {
+fn brush_at(spots: [Vec2], brush: Brush) {
   claim studio.piece.loom.has_same_thread(old studio.piece.loom)
     and studio.piece.loom.spool == old studio.piece.loom.spool
   claim @tool == old @tool
 
-  spots = places.filter(is_on_board).map(peg_at)
-  studio.brush(spots.map(spot => Dab { brush, x: spot.x, y: spot.y, radius: @radius }))
+  middles = spots.filter(is_on_board).map(peg_at)
+  studio.brush(middles.map(middle => Dab { brush, x: middle.x, y: middle.y, radius: @radius }))
 }
 
-fn peg_along(places: [Vec2]) {
+fn peg_along(spots: [Vec2]) {
   claim @tool == old @tool
 
   var pegs = copy studio.piece.loom.pegs
-  for place in places {
+  for spot in spots {
     if @is_pulling {
-      pegging.pull(edit pegs, place)
+      pegging.pull(edit pegs, spot)
     } else {
-      pegging.set(edit pegs, studio.piece.frame, place)
+      pegging.set(edit pegs, studio.piece.frame, spot)
     }
   }
 

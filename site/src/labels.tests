@@ -99,7 +99,7 @@ test "the numbers stand apart around a frame of any size, shape and slant" (seed
   expect_readable(pegs_of_any_frame(Int(seed)))
 }
 
-test "a number gives way in a sharp corner, where its neighbor has only one place" {
+test "a number gives way in a sharp corner, where its neighbor has only one spot" {
   expect_readable(pegs_of_any_frame(each(115, 16_844, 26_112)))
 }
 

@@ -36,8 +36,8 @@ pub fn rows(route: [Int]) -> List<List<Int>> {
   all
 }
 
-// A row for each peg, with its number and its place.
-fn places(pegs: [Peg]) -> List<List<Int>> {
+// A row for each peg, with its number and its spot.
+fn peg_rows(pegs: [Peg]) -> List<List<Int>> {
   claim result.size == pegs.size
   claim every k, peg in pegs { result[k] == [k + 1, peg.x, peg.y] }
 
@@ -52,17 +52,17 @@ pub fn meters_used(loom: Loom) -> Int {
 }
 
 pub fn instructions(loom: Loom) -> Text {
-  // They end with the place of every peg, and then the whole sequence.
+  // They end with the spot of every peg, and then the whole sequence.
   claim result.bytes.ends_with(
     pegs_heading.bytes
-      + written(places(loom.pegs))
+      + written(peg_rows(loom.pegs))
       + sequence_heading.bytes
       + written(rows(loom.route))
   )
 
   introduction(loom)
     + pegs_heading
-    + in_columns(places(loom.pegs))
+    + in_columns(peg_rows(loom.pegs))
     + sequence_heading
     + in_columns(rows(loom.route))
 }

@@ -51,7 +51,7 @@ test "the instructions say what to buy" {
     .contains("512 mm square, 4 pegs, and 2 m of thread\nthat's 0.17 mm thick")
 }
 
-test "the template has each peg at its place, with its number" {
+test "the template has each peg at its spot, with its number" {
   svg = template([Peg { x: 255, y: 10 }, Peg { x: 400, y: 255 }])
   expect svg.contains(`width="544mm" height="544mm" viewBox="-16 -16 544 544"`)
   expect svg.contains(`<circle cx="400" cy="255" r="0.6"/><text x="405.0" y="255.8">2</text>`)

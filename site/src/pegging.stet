@@ -14,40 +14,40 @@ pub const grip: F32 = 4
 // A click this close to a peg ties the thread to it.
 const tying_reach: F32 = 20
 
-fn nearest(pegs: [Peg], place: Vec2) -> Int {
+fn nearest(pegs: [Peg], spot: Vec2) -> Int {
   require pegs.size > 0
 
   var best = 0
   for k, peg in pegs {
-    if distance_to(peg, place) < distance_to(pegs[best], place) { best = k }
+    if distance_to(peg, spot) < distance_to(pegs[best], spot) { best = k }
   }
 
   best
 }
 
-fn distance_to(peg: Peg, place: Vec2) -> F32 { (center_of(peg) - place).length() }
+fn distance_to(peg: Peg, spot: Vec2) -> F32 { (center_of(peg) - spot).length() }
 
-pub fn is_on_a_peg(pegs: [Peg], place: Vec2) -> Bool {
-  pegs.any(peg => distance_to(peg, place) <= grip)
+pub fn is_on_a_peg(pegs: [Peg], spot: Vec2) -> Bool {
+  pegs.any(peg => distance_to(peg, spot) <= grip)
 }
 
-pub fn peg_to_move(pegs: [Peg], place: Vec2) -> Int? {
-  if is_on_a_peg(pegs, place) { nearest(pegs, place) } else { none }
+pub fn peg_to_move(pegs: [Peg], spot: Vec2) -> Int? {
+  if is_on_a_peg(pegs, spot) { nearest(pegs, spot) } else { none }
 }
 
-pub fn peg_to_tie(pegs: [Peg], place: Vec2) -> Int? {
-  peg = nearest(pegs, place)
-  if distance_to(pegs[peg], place) <= tying_reach { peg } else { none }
+pub fn peg_to_tie(pegs: [Peg], spot: Vec2) -> Int? {
+  peg = nearest(pegs, spot)
+  if distance_to(pegs[peg], spot) <= tying_reach { peg } else { none }
 }
 
 // New pegs go at the end of the list, so that the others keep their numbers.
-pub fn set(edit pegs: List<Peg>, frame: Frame, place: Vec2) {
-  peg = peg_at(place)
-  if pegs.size < most_pegs and frame.holds(place) and has_room(pegs, peg) { pegs.push(peg) }
+pub fn set(edit pegs: List<Peg>, frame: Frame, spot: Vec2) {
+  peg = peg_at(spot)
+  if pegs.size < most_pegs and frame.holds(spot) and has_room(pegs, peg) { pegs.push(peg) }
 }
 
-pub fn pull(edit pegs: List<Peg>, place: Vec2) {
-  if pegs.size > fewest_pegs and is_on_a_peg(pegs, place) { _ = pegs.remove(nearest(pegs, place)) }
+pub fn pull(edit pegs: List<Peg>, spot: Vec2) {
+  if pegs.size > fewest_pegs and is_on_a_peg(pegs, spot) { _ = pegs.remove(nearest(pegs, spot)) }
 }
 
 // Why a peg can't be moved. Each reason follows the word "since".
@@ -59,36 +59,36 @@ pub table Obstacle | reason: Str {
 }
 
 // Whether this is a new spot where the peg could be set, and to which its thread could follow.
-pub spec fn can_move(loom: Loom, frame: Frame, peg: Int, place: Vec2) -> Bool {
+pub spec fn can_move(loom: Loom, frame: Frame, peg: Int, spot: Vec2) -> Bool {
   opaque
 
   0 <= peg < loom.pegs.size
-    and peg_at(place) != loom.pegs[peg]
-    and frame.holds(place)
-    and (every k, other in loom.pegs { k == peg or board.distance(peg_at(place), other) >= 4 })
-    and loom.can_stretch_to(peg, peg_at(place))
+    and peg_at(spot) != loom.pegs[peg]
+    and frame.holds(spot)
+    and (every k, other in loom.pegs { k == peg or board.distance(peg_at(spot), other) >= 4 })
+    and loom.can_stretch_to(peg, peg_at(spot))
 }
 
-// The loom once this peg has been let go at a place, or none if that's where it already stands.
-pub fn moved(loom: Loom, frame: Frame, peg: Int, place: Vec2) -> Loom? fails Obstacle {
+// The loom once this peg has been let go at a spot, or none if that's where it already stands.
+pub fn moved(loom: Loom, frame: Frame, peg: Int, spot: Vec2) -> Loom? fails Obstacle {
   require 0 <= peg < loom.pegs.size
-  claim (succeeds and result is not none) == can_move(loom, frame, peg, place)
-  claim if succeeds and result is none { peg_at(place) == loom.pegs[peg] }
+  claim (succeeds and result is not none) == can_move(loom, frame, peg, spot)
+  claim if succeeds and result is none { peg_at(spot) == loom.pegs[peg] }
   claim if succeeds and result is some(next) {
-    next.is_move_of(loom, peg) and next.pegs[peg] == peg_at(place)
+    next.is_move_of(loom, peg) and next.pegs[peg] == peg_at(spot)
   }
 
-  spot = peg_at(place)
+  (landing, is_allowed) = (peg_at(spot), frame.holds(spot))
 
-  // A file can have a peg where none could be set, and leaving it there is no mistake.
-  if spot == loom.pegs[peg] and is_on_board(place) { return none }
-  if not frame.holds(place) { fail :off_frame }
-  if spot == loom.pegs[peg] { return none }
-  if not has_room(loom.pegs[..peg], spot) or not has_room(loom.pegs[peg + 1..], spot) {
+  // A file can have a peg where none could be set, and leaving it there is no mistake. But any spot
+  // off the board rounds to its edge, so one of those counts only if the frame allows it.
+  if landing == loom.pegs[peg] and (is_allowed or is_on_board(spot)) { return none }
+  if not is_allowed { fail :off_frame }
+  if not has_room(loom.pegs[..peg], landing) or not has_room(loom.pegs[peg + 1..], landing) {
     fail :crowded
   }
 
-  loom.with_peg_at(peg, spot) catch misstep {
+  loom.with_peg_at(peg, landing) catch misstep {
     match misstep {
       :too_short => fail :too_short
       :overdrawn => fail :overdrawn

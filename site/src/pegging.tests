@@ -5,8 +5,8 @@ import ./rules/cell { Cell }
 test "a peg can go on the frame or inside it, but not on the wall or on another peg" {
   frame = Frame(:circle)
   var pegs = frame.pegs(4)
-  for place in [vec2(10, 10), vec2(257, 5), vec2(200, 300), vec2(76, 76), vec2(201, 301)] {
-    set(edit pegs, frame, place)
+  for spot in [vec2(10, 10), vec2(257, 5), vec2(200, 300), vec2(76, 76), vec2(201, 301)] {
+    set(edit pegs, frame, spot)
   }
 
   expect pegs == frame.pegs(4) + [Peg { x: 200, y: 300 }, Peg { x: 76, y: 76 }]
@@ -37,18 +37,18 @@ fn wound_on(more: [Peg], supplied: Size = 1000) -> Loom {
   Loom.rewound(pegs, [0, 1, 2], List.filled(cell_count, Cell {}), 200, supplied)
 }
 
-fn landing(loom: Loom, peg: Int, place: Vec2) -> Peg? {
-  moved(loom, Frame(:circle), peg, place).map(next => next.pegs[peg])
+fn landing(loom: Loom, peg: Int, spot: Vec2) -> Peg? {
+  moved(loom, Frame(:circle), peg, spot).map(next => next.pegs[peg])
 }
 
 test "a peg can be moved to just the spots where one could be set" (x: u8, y: u8, is_near: Bool) {
   loom = wound_on([Peg { x: 250, y: 100 }, Peg { x: 20, y: 256 }, Peg { x: 256, y: 100 }])
   offset = vec2(F32(x), F32(y))
-  place = if is_near { vec2(245, 93) + offset / 16 } else { offset * 2.2 - 20 }
+  spot = if is_near { vec2(245, 93) + offset / 16 } else { offset * 2.2 - 20 }
   var others = copy loom.pegs
   _ = others.remove(4)
-  set(edit others, Frame(:circle), place)
-  landed = (landing(loom, 4, place) else loom.pegs[4]) catch _ { none }
+  set(edit others, Frame(:circle), spot)
+  landed = (landing(loom, 4, spot) else loom.pegs[4]) catch _ { none }
   expect landed == others.get(5)
 }
 

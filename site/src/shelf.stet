@@ -54,7 +54,7 @@ fn read_entries() -> List<Entry>? {
     (label, file) = stored.label_and_rest()
     var card = json.try_decode<Card>(label)
     if edit card is some(found) {
-      found.place = await place_of(id, found.place, found.chords) catch _ { none }
+      found.place = await read_place(id, found.place, found.chords) catch _ { none }
     }
 
     entries.push(Entry { id, is_readable: card is not none and piece_file.is_intact(file), card })
@@ -106,7 +106,7 @@ pub action open(id: Text) {
   }
 
   chords = piece.loom.chord_count()
-  place = await place_of(id, piece.place, chords) catch _ {
+  place = await read_place(id, piece.place, chords) catch _ {
     toasts.show("The place in that piece can't be read.", kind: :error)
     none
   }
@@ -139,7 +139,7 @@ pub action remove(id: Text, name: Text) {
 
 data UnreadablePlace {}
 
-fn place_of(id: Str, as_kept: Int?, chords: Int) -> Int? fails UnreadablePlace {
+fn read_place(id: Str, as_kept: Int?, chords: Int) -> Int? fails UnreadablePlace {
   claim if succeeds and result is some(place) { result == as_kept or 0 <= place <= chords }
 
   match await vault.read(places + id) {

@@ -92,14 +92,14 @@ pub fn Sketch.new(tone: F32) -> Sketch {
   Sketch { tones: List.filled(cell_count, tone), weights: List.filled(cell_count, plain_weight) }
 }
 
-// Calls `visit` with each cell near the figure, its place, and how much of it the figure covers.
+// Calls `visit` with each cell near the figure, its spot, and how much of it the figure covers.
 fn Figure.each_cell(self, blur: F32, visit: fn(Int, Vec2, F32)) {
   (low, high) = @bounds(blur)
   for row in low.y.to_int_clamped(0, columns)..high.y.to_int_clamped(0, columns) {
     for column in low.x.to_int_clamped(0, columns)..high.x.to_int_clamped(0, columns) {
-      place = (vec2(F32(column), F32(row)) + 0.5) * cell_units
-      cover = smoothstep(blur, -blur, @distance(place))
-      if cover > 0 { visit(row * columns + column, place, cover) }
+      spot = (vec2(F32(column), F32(row)) + 0.5) * cell_units
+      cover = smoothstep(blur, -blur, @distance(spot))
+      if cover > 0 { visit(row * columns + column, spot, cover) }
     }
   }
 }
@@ -111,8 +111,8 @@ pub fn Sketch.paint(
   blur: F32 = 0.4,
   within: read Figure? = none,
 ) {
-  figure.each_cell(blur, (at, place, cover) => {
-    unmasked = if within is some(mask) { smoothstep(0.4, -0.4, mask.distance(place)) } else { 1 }
+  figure.each_cell(blur, (at, spot, cover) => {
+    unmasked = if within is some(mask) { smoothstep(0.4, -0.4, mask.distance(spot)) } else { 1 }
     @tones[at] = mix(@tones[at], tone, cover * unmasked)
   })
 }

@@ -214,7 +214,7 @@ fn Loom.best_peg(self) -> Int? {
   first_best(@scores())
 }
 
-// The place of the first of the highest scores, or none if no score is above zero.
+// The index of the first of the highest scores, or none if no score is above zero.
 fn first_best(scores: [Int?]) -> Int? {
   claim (result is none) == every score in scores { (score else 0) <= 0 }
   claim if result is some(best) { leads(scores, best, scores.size) }

@@ -1,4 +1,4 @@
-// A route is the list of pegs that the thread has visited, each by its place in the list of pegs.
+// A route is the list of pegs that the thread has visited, each by its index in the list of pegs.
 // These functions say what follows from a route alone, for the loom's claims to use.
 import ./board { Peg }
 import ./cell { Light, bare, shaded }

@@ -16,8 +16,8 @@ pub fn draw(edit pass: RenderPass, stage: Stage) {
   pegs = studio.piece.loom.pegs
   if hand.hold is some(held) and held.edition == studio.tally.editions {
     draw_ring(edit pass, center_of(pegs[held.peg]), 6, stage)
-    if held.dragged_to is some(place) and studio.piece.frame.holds(place) {
-      draw_landing(edit pass, center_of(peg_at(place)), stage)
+    if held.dragged_to is some(spot) and studio.piece.frame.holds(spot) {
+      draw_landing(edit pass, center_of(peg_at(spot)), stage)
     }
 
     return
@@ -56,12 +56,12 @@ fn draw_landing(edit pass: RenderPass, center: Vec2, stage: Stage) {
   draw_ring(edit pass, center, 6, stage)
 }
 
-fn draw_line(edit pass: RenderPass, places: [Vec2], stage: Stage) {
+fn draw_line(edit pass: RenderPass, spots: [Vec2], stage: Stage) {
   pass.draw_quads(
-    gpu.Buffer.of(places),
+    gpu.Buffer.of(spots),
     :alpha,
-    place => Quad.square(place, 3 + stage.pixel),
-    (pixel, place) => chalk.with_alpha(stage.coverage((pixel.position_2d() - place).length() - 3)),
+    spot => Quad.square(spot, 3 + stage.pixel),
+    (pixel, spot) => chalk.with_alpha(stage.coverage((pixel.position_2d() - spot).length() - 3)),
   )
 }
 

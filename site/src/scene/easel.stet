@@ -12,7 +12,8 @@ const linen_color = srgb(0xfbf3e2)
 const dark_wood = srgb(0x5a341c)
 const pale_wood = srgb(0x96612f)
 
-// The wood reaches this far inside and outside the line of the pegs.
+// The wood reaches this far inside and outside the line of the pegs. A peg can't stand as far out,
+// as `peg_reach` in frame.stet says.
 const rim_inside: F32 = 4
 const rim_outside: F32 = 13
 
@@ -20,7 +21,7 @@ const rim_outside: F32 = 13
 const mapped = Camera2d { top_left: vec2(-80, -80), size: vec2(672, 672) }
 const map_pixels = 256
 
-// A map of how far each place is outside the frame, in red, and of which way is out, in green and
+// A map of how far each spot is outside the frame, in red, and of which way is out, in green and
 // blue. With it, one shader can draw a frame of any shape.
 pub fn map_edge(frame: Frame) -> Texture {
   outline = gpu.Buffer.of(frame.outline + [frame.outline[0]])
@@ -44,7 +45,7 @@ fn edge_near(outline: [Vec2], at: Vec2) -> shading.Rgba {
     }
   }
 
-  // As for the loom's cells, a place is inside if the outline goes around it at all.
+  // As for the loom's cells, a spot is inside if the outline goes around it at all.
   sign: F32 = if laps == 0 { 1 } else { -1 }
   outward = nearest.normalize_or_zero() * sign
   rgba(nearest.length() * sign, outward.x, outward.y, 1)
