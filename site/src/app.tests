@@ -1,12 +1,12 @@
-import shading { vec2 }
 import test_tabs { becomes_true, css, open_tab, role, wait }
 import ./frame { Frame, center_of }
-import ./looking {
-  chord_count, color_at, drag_through, is_brass, is_ember, is_indigo, is_linen, is_teal, is_wall,
-  is_wood, light_at, look, on_canvas, open_studio, point_at, status, figures, step_shown,
-  download_pattern,
+import ./helpers/controls { chord_count, figures, status }
+import ./helpers/guiding { download_pattern, step_shown }
+import ./helpers/looking {
+  color_at, is_brass, is_ember, is_indigo, is_linen, is_teal, is_wall, is_wood, light_at, look,
 }
-import ./piece { finished_cat }
+import ./helpers/opening { finished_cat, open_studio }
+import ./helpers/pointing { drag_through, on_canvas, point_at }
 import ./pictures/picture { Picture }
 import ./rules/loom { Loom }
 import ./scene/fan

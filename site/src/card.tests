@@ -1,4 +1,4 @@
-import ./piece_file { traced_cat }
+import ./helpers/samples { traced_cat }
 
 const first_moment = Moment.from_ms(0)
 

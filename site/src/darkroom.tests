@@ -1,42 +1,13 @@
 import shading { vec2 }
 import test_tabs { becomes_true, css, open_tab }
-import ./looking {
-  chord_count, color_at, download_piece, finish, is_linen, look, open_studio, open_with_all_pegs,
-}
-import ./pictures/photo { is_on_ring, sketched_ring }
+import ./helpers/controls { chord_count, finish }
+import ./helpers/keeping { download_piece }
+import ./helpers/looking { color_at, is_linen, look }
+import ./helpers/opening { open_studio, open_with_all_pegs }
+import ./helpers/samples { banded_photo, bitmap, is_on_ring, sketched_ring }
 import ./piece_file
 
 with test_tabs
-
-// The grays are in rows from the bottom.
-fn bitmap(width: Int, grays: [u8]) -> List<u8> {
-  var file = concat(["BM"])
-  for word in [
-    54 + grays.size * 3,
-    0,
-    54,
-    40,
-    width,
-    grays.size / width,
-    0x18_0001,
-    0,
-    0,
-    0,
-    0,
-    0,
-    0,
-  ] {
-    file.put_le32(u32(word))
-  }
-
-  for gray in grays { file.extend([gray; 3]) }
-  file
-}
-
-// A BMP file that's twice as wide as it's high, with a dark band left of the middle.
-pub fn banded_photo() -> List<u8> {
-  bitmap(128, List.filled_by(128 * 64, at => u8(if 40 <= at % 128 < 56 { 20 } else { 230 })))
-}
 
 test "the middle of a chosen photograph becomes the drawing" {
   set_time_limit(5m)

@@ -1,12 +1,11 @@
 import random
 import shading { vec2 }
 import test_tabs { BrowserTab, becomes_true, css, role, wait }
-import ./darkroom { banded_photo }
-import ./hand { Tool }
-import ./looking {
-  chord_count, download_pattern, drag_through, finish, open_with_all_pegs, open_with_few_pegs,
-  peek_at_guide, status, step_shown, take_place,
-}
+import ./helpers/controls { chord_count, finish, status }
+import ./helpers/guiding { download_pattern, peek_at_guide, step_shown, take_place }
+import ./helpers/opening { open_with_all_pegs, open_with_few_pegs }
+import ./helpers/pointing { drag_through }
+import ./helpers/samples { banded_photo }
 
 with test_tabs
 

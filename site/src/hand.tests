@@ -1,18 +1,20 @@
 // Moving a peg, and keeping the thread on.
 import json
 import math { tau }
-import shading { Vec2, direction, vec2 }
+import shading { direction }
 import test_tabs { BrowserTab, becomes_true, css, role, wait }
-import ./frame { Frame, center_of, middle, peg_at }
-import ./looking {
-  color_at, is_brass, is_ember, look, open_studio, chord_count, download_pattern, download_piece,
-  drag_through, fetch_pattern, figures, finish, drop_file, on_canvas, open_with_all_pegs,
-  open_with_few_pegs, point_at, keep_as, notices, open_from_shelf, peek_at_shelf, reload_later,
-  status, step_shown, take_place,
+import ./frame { center_of, middle }
+import ./helpers/controls { chord_count, figures, finish, notices, status }
+import ./helpers/guiding { download_pattern, fetch_pattern, step_shown, take_place }
+import ./helpers/keeping {
+  altered, download_piece, drop_file, keep_as, open_from_shelf, peek_at_shelf,
 }
-import ./piece { finished_cat }
+import ./helpers/looking { color_at, is_brass, is_ember, look }
+import ./helpers/opening {
+  few_pegs, finished_cat, open_studio, open_with_all_pegs, open_with_few_pegs, reload_later,
+}
+import ./helpers/pointing { drag_through, on_canvas, point_at }
 import ./rules/board { Peg }
-import ./transfer { altered }
 
 with test_tabs
 
@@ -127,8 +129,6 @@ test "a move that isn't made changes nothing, and a peg's own spot isn't in its 
   drag_through(tab, [spot(505, 217), spot(503, 217)])
   expect spot_of(tab, 66) == (503, 217)
 }
-
-const few_pegs = Frame(:circle).pegs(24)
 
 // This is peg 7, at the right of the frame.
 const right_peg = center_of(few_pegs[6])

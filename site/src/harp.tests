@@ -1,5 +1,5 @@
 import test_tabs { open_tab, wait }
-import ./looking { chord_count }
+import ./helpers/controls { chord_count }
 
 test "a longer chord never sounds higher" {
   for length in 20..724 { expect pitch_of(length + 1) <= pitch_of(length) }

@@ -1,15 +1,18 @@
 import random
 import shading { vec2 }
 import test_tabs { BrowserTab, becomes_true, css, role, wait }
-import ./looking {
-  chord_count, color_at, dismiss_any_offer, drop_file, download_pattern, download_piece, keep_as,
-  peek_at_shelf, drag_through, fetch_pattern, figures, finish, is_wall, light_at, look, notices,
-  open_studio, open_with_all_pegs, open_with_few_pegs, peek_at_guide, reload_later, status,
-  step_shown, take_place,
+import ./helpers/controls {
+  chord_count, dismiss_any_offer, figures, finish, notices, status, wind_a_little,
 }
-import ./piece { finished_cat }
+import ./helpers/guiding { download_pattern, fetch_pattern, peek_at_guide, step_shown, take_place }
+import ./helpers/keeping { download_piece, drop_file, keep_as, peek_at_shelf }
+import ./helpers/looking { color_at, is_wall, light_at, look }
+import ./helpers/opening {
+  finished_cat, open_studio, open_with_all_pegs, open_with_few_pegs, reload_later,
+}
+import ./helpers/pointing { drag_through }
+import ./helpers/working { Work, make, paint_a_stroke }
 import ./rules/board { Peg }
-import ./studio { Work, make, paint_a_stroke, wind_a_little }
 
 with test_tabs
 

@@ -1,8 +1,8 @@
 import ./frame { Frame }
-import ./full_size { full_size_loom }
+import ./helpers/reading { read_pattern }
+import ./helpers/samples { full_size_loom }
 import ./pegging { most_pegs }
 import ./pictures/picture { Picture }
-import ./reading { read_pattern }
 import ./rules/cloth { Cloth }
 import ./rules/track { Track }
 

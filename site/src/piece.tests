@@ -2,22 +2,12 @@
 import shading { vec2 }
 import test_tabs { BrowserTab, wait }
 import ./frame { center_of, middle }
-import ./looking {
-  chord_count, dismiss_any_offer, drag_peg_slider, drag_slowly_through, drag_through, fetch_pattern,
-  figures, finish, open_with_all_pegs, peek_at_guide, status, take_place,
-}
+import ./helpers/controls { chord_count, dismiss_any_offer, figures, finish }
+import ./helpers/guiding { fetch_pattern, peek_at_guide, take_place }
+import ./helpers/opening { all_pegs, finished_cat, open_with_all_pegs }
+import ./helpers/pointing { drag_peg_slider, drag_slowly_through, drag_through }
 
 with test_tabs
-
-const all_pegs = Frame(:circle).pegs(288)
-
-pub fn finished_cat() -> BrowserTab {
-  tab = open_with_all_pegs()
-  tab.click("Cat")
-  finish(tab)
-  expect chord_count(tab) == 4037
-  tab
-}
 
 // The stroke comes partway through, so winding again wouldn't give the same web.
 fn painted_cat() -> BrowserTab {

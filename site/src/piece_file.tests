@@ -1,28 +1,5 @@
-import shading { Vec2 }
-import ./piece { strung }
+import ./helpers/samples { traced_cat }
 import ./rules/brush { Dab }
-
-const triangle: List<Vec2> = [vec2(60.3, 60.1), vec2(450.7, 70.9), vec2(80.2, 450.6)]
-
-// The cat's edges lie outside this frame.
-pub fn traced_cat(reel: Reel) -> Piece {
-  frame = Frame.traced(triangle) else panic("the triangle is large enough")
-  pegs = frame.pegs(36) + [Peg { x: 150, y: 150 }]
-  Piece {
-    picture: none,
-    shape: none,
-    peg_count: 36,
-    thickness: :bold,
-    dye: :madder,
-    reel,
-    loom: strung(pegs, 5, frame.fit(Picture.cat.drawing()), :bold, reel),
-    frame,
-    winder: Winder(),
-    place: none,
-    keeping: :from_file,
-    has_moved_peg: false,
-  }
-}
 
 fn wind_for(edit piece: Piece, seconds: F32) {
   piece.winder.work(edit piece.loom, :fast, 0, seconds)

@@ -1,7 +1,10 @@
 // One of the largest pieces that the page makes, from its first chord to the download.
 import shading { vec2 }
 import test_tabs { BrowserTab, becomes_true, css, wait }
-import ./looking { chord_count, color_at, download_pattern, look, open_studio, status }
+import ./helpers/controls { chord_count, status }
+import ./helpers/guiding { download_pattern }
+import ./helpers/looking { color_at, light_at, look }
+import ./helpers/opening { open_studio }
 import ./pictures/picture { Picture }
 import ./rules/board { Peg, columns }
 import ./rules/cloth { Cloth }

@@ -1,13 +1,17 @@
 import random
 import shading { vec2 }
 import test_tabs { BrowserTab, becomes_true, css, role, wait }
-import ./looking {
-  chord_count, dismiss_any_offer, download_piece, drag_through, drop_file, fetch_pattern, figures,
-  finish, keep_as, notices, open_from_shelf, open_with_all_pegs, open_with_few_pegs, peek_at_guide,
-  peek_at_shelf, reload_later, shelf_rows, status, step_shown, take_place, try_to_keep,
+import ./helpers/controls {
+  chord_count, dismiss_any_offer, figures, finish, notices, status, wind_a_little,
 }
-import ./reading { Reading }
-import ./studio { paint_a_stroke, set_a_peg, trace_triangle, wind_a_little }
+import ./helpers/guiding { fetch_pattern, peek_at_guide, step_shown, take_place }
+import ./helpers/keeping {
+  download_piece, drop_file, keep_as, open_from_shelf, peek_at_shelf, shelf_rows, try_to_keep,
+}
+import ./helpers/opening { open_with_all_pegs, open_with_few_pegs, reload_later }
+import ./helpers/pointing { drag_through }
+import ./helpers/reading { Reading }
+import ./helpers/working { paint_a_stroke, set_a_peg, trace_triangle }
 
 with test_tabs
 

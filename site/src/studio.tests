@@ -1,18 +1,17 @@
 import shading { vec2 }
 import test_tabs { BrowserTab, becomes_true, css, role, wait }
-import ./darkroom { banded_photo }
-import ./frame { Frame, Shape, center_of, middle }
-import ./looking {
-  chord_count, dismiss_any_offer, drag_peg_slider, drag_slowly_through, drag_through, fetch_pattern,
-  figures, notices, on_canvas, open_with_few_pegs, peek_at_guide, take_place,
-}
-import ./reading { Reading }
-import ./rules/board { Peg }
+import ./frame { Shape, center_of, middle }
+import ./helpers/controls { chord_count, dismiss_any_offer, figures, notices, wind_a_little }
+import ./helpers/guiding { fetch_pattern, peek_at_guide }
+import ./helpers/opening { few_pegs, open_with_few_pegs }
+import ./helpers/pointing { drag_peg_slider, drag_slowly_through, drag_through, on_canvas }
+import ./helpers/reading { Reading }
+import ./helpers/samples { banded_photo }
+import ./helpers/working { Work, make, paint_a_stroke, set_a_peg, trace_triangle }
 import ./pictures/picture { Picture }
+import ./rules/board { Peg }
 
 with test_tabs
-
-const few_pegs = Frame(:circle).pegs(24)
 
 fn open_tied_to(peg: Peg) -> BrowserTab {
   tab = open_with_few_pegs()
@@ -89,21 +88,6 @@ test "pausing, the pace, a dye, the guide and a brush all leave the wound thread
   expect visits[..wound.sequence.size] == wound.visits()
 }
 
-pub fn trace_triangle(tab: BrowserTab) {
-  tab.click(role(:button, "Frame"))
-  drag_through(tab, [vec2(60, 60), vec2(450, 60), vec2(60, 450)])
-}
-
-pub fn set_a_peg(tab: BrowserTab) {
-  tab.click("Pegs")
-  drag_through(tab, [vec2(150, 150)])
-}
-
-pub fn paint_a_stroke(tab: BrowserTab) {
-  tab.click("Paint")
-  drag_through(tab, [vec2(100, 200), vec2(250, 120)])
-}
-
 test "undoing 'Show me another' brings back the traced frame and its pegs with the drawing" {
   set_time_limit(2m)
   tab = open_with_few_pegs()
@@ -124,20 +108,6 @@ test "a peg that was set by hand can be brought back after a click on the frame'
   expect tab.is_visible("24 pegs") and tab.is_visible("Undo")
   tab.click("Undo")
   expect tab.is_visible("25 pegs")
-}
-
-pub type Work = drawing | frame | pegs | place
-
-pub fn make(tab: BrowserTab, work: Work) {
-  match work {
-    :drawing => paint_a_stroke(tab)
-    :frame => trace_triangle(tab)
-    :pegs => set_a_peg(tab)
-    :place => {
-      wind_a_little(tab)
-      take_place(tab, 1)
-    }
-  }
 }
 
 // These take the thread off, and replace nothing else.
@@ -190,13 +160,6 @@ fn piece_shown(tab: BrowserTab) -> (Reading, List<Text>, List<Text>) {
   chosen = tab.texts(css(".chips:not(.tools) [aria-pressed=true]"))
   settings = ["Number of pegs", "Thickness", "Spool"].map(field => tab.value(field))
   (fetch_pattern(tab), figures(tab), chosen + settings + peek_at_guide(tab))
-}
-
-pub fn wind_a_little(tab: BrowserTab) {
-  tab.click("Wind")
-  wait(2s)
-  tab.click("Pause")
-  expect chord_count(tab) > 0
 }
 
 test "whatever replaces the artist's own work, Undo puts the whole piece back" {

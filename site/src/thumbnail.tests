@@ -1,5 +1,5 @@
 import ./frame { Frame }
-import ./piece_file { traced_cat }
+import ./helpers/samples { traced_cat }
 import ./rules/board { Peg }
 import ./rules/loom { Loom }
 

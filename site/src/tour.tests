@@ -1,6 +1,9 @@
 import shading { vec2 }
 import test_tabs { BrowserTab, becomes_true, css, open_tab, wait }
-import ./looking { color_at, drag_through, figures, look, open_studio, status }
+import ./helpers/controls { figures, status }
+import ./helpers/looking { color_at, look }
+import ./helpers/opening { open_studio }
+import ./helpers/pointing { drag_through }
 
 with test_tabs
 

@@ -1,12 +1,11 @@
-import crc
 import json
 import shading { vec2 }
-import test_tabs { css, wait }
-import ./looking {
-  choose_file, chord_count, download_piece, drag_through, drop_file, fetch_pattern, figures, finish,
-  keep_as, notices, open_with_all_pegs, open_with_few_pegs, peek_at_guide, peek_at_shelf, status,
-  step_shown,
-}
+import test_tabs { wait }
+import ./helpers/controls { chord_count, figures, finish, notices, status }
+import ./helpers/guiding { fetch_pattern, peek_at_guide, step_shown }
+import ./helpers/keeping { altered, choose_file, download_piece, drop_file, keep_as, peek_at_shelf }
+import ./helpers/opening { open_with_all_pegs, open_with_few_pegs }
+import ./helpers/pointing { drag_through }
 
 with test_tabs
 
@@ -60,13 +59,6 @@ test "an opened piece closes the guide, is paused, and is the artist's own until
   expect status(tab).ends_with("Paint, and it may go on.")
   tab.click("Unwind")
   expect notices(tab).is_empty()
-}
-
-// Changes some fields of a piece's file, going by README.md alone.
-pub fn altered(file: Str, fields: [(Str, Str)]) -> Text {
-  var tree = json.parse(file.lines()[1]).tree()
-  for (name, value) in fields { expect tree.put(name, json.parse(value).tree()) }
-  "One Thread, Many Pegs piece 1 {crc.crc32(0, tree.json())}\n{tree.json()}"
 }
 
 test "a file that's damaged or breaks a rule is refused with a message, and nothing changes" {

@@ -1,10 +1,12 @@
 // While Undo is on offer, it can be pressed.
 import random
 import shading { vec2 }
-import test_tabs { BoundingBox, BrowserTab, css, wait }
-import ./looking { drag_through, figures, finish, is_inside, notices, open_with_few_pegs }
-import ./piece { finished_cat }
-import ./studio { paint_a_stroke }
+import test_tabs { BrowserTab, css, wait }
+import ./helpers/controls { figures, finish, notices }
+import ./helpers/looking { is_inside }
+import ./helpers/opening { finished_cat, open_with_few_pegs }
+import ./helpers/pointing { drag_through }
+import ./helpers/working { paint_a_stroke }
 
 with test_tabs
 

@@ -3,13 +3,14 @@ import random
 import shading { Vec2, vec2 }
 import test_tabs { BrowserTab, css, wait }
 import ../frame { center_of, has_room }
-import ../looking {
-  chord_count, color_at, download_pattern, download_piece, drop_file, drag_through, finish,
-  is_ember, is_inside, look, on_canvas, open_studio, open_with_all_pegs, step_shown,
-}
-import ../reading { read_pattern }
+import ../helpers/controls { chord_count, finish }
+import ../helpers/guiding { download_pattern, step_shown }
+import ../helpers/keeping { altered, download_piece, drop_file }
+import ../helpers/looking { color_at, is_ember, is_inside, look }
+import ../helpers/opening { open_studio, open_with_all_pegs }
+import ../helpers/pointing { drag_through, on_canvas }
+import ../helpers/reading { read_pattern }
 import ../rules/board { Peg, distance }
-import ../transfer { altered }
 
 with test_tabs
 

@@ -1,6 +1,8 @@
 import shading { vec2 }
 import test_tabs { becomes_true, wait }
-import ../looking { chord_count, drag_through, figures, open_with_few_pegs, status }
+import ../helpers/controls { chord_count, figures, status }
+import ../helpers/opening { open_with_few_pegs }
+import ../helpers/pointing { drag_through }
 
 with test_tabs
 

@@ -1,5 +1,7 @@
 import test_tabs { css, role, wait }
-import ../looking { chord_count, open_with_few_pegs, reload_later, shelf_rows }
+import ../helpers/controls { chord_count }
+import ../helpers/keeping { shelf_rows }
+import ../helpers/opening { open_with_few_pegs, reload_later }
 
 with test_tabs
 

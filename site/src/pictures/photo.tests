@@ -1,6 +1,6 @@
 import crc
 import json
-import shading { vec2 }
+import ../helpers/samples { sketched_ring }
 
 fn photo(pixel_at: fn(Int) -> [u8; 4]) -> List<u8> {
   var rgba = List<u8>()
@@ -28,24 +28,6 @@ test "a pale photograph is stretched only from half of its lightest tone" {
 
 test "a photograph of nothing is light all over" {
   expect drawing_of(photo(_ => [0, 0, 0, 0])).all(cell => cell == Cell { wanted: 906 })
-}
-
-// Whether this cell is on a ring about the middle, whose radius is 80 cells.
-pub fn is_on_ring(at: Int, width: F32) -> Bool {
-  ((vec2(F32(at % columns), F32(at / columns)) - 127.5).length() - 80).abs() < width / 2
-}
-
-// The grays of a ring that's drawn on paper, which shades evenly from left to right.
-pub fn sketched_ring(width: F32, left: Int, right: Int) -> List<u8> {
-  List.filled_by(cell_count, at => {
-    u8(
-      if is_on_ring(at, width) {
-        30
-      } else {
-        left + (right - left) * (at % columns) / (columns - 1)
-      }
-    )
-  })
 }
 
 fn drawing_of_grays(grays: [u8]) -> List<Cell> {

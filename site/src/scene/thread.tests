@@ -1,5 +1,5 @@
 import ../frame { Frame }
-import ../full_size { full_size_loom }
+import ../helpers/samples { full_size_loom }
 import ../pictures/picture { Picture }
 
 test "while it's winding, the strands join the route's pegs, and the last ends at the needle" {

@@ -1,5 +1,5 @@
 // Reads a pattern's instructions as a person would, with no help from the code that wrote them.
-import ./rules/board { Peg }
+import ../rules/board { Peg }
 
 pub data Reading { pegs: Map<Int, Peg>, sequence: List<Int> }
 

@@ -1,0 +1,45 @@
+// Opening the page, fresh or with a piece on it.
+import test_tabs { BrowserTab, open_blank_tab, open_tab, wait }
+import ../frame { Frame }
+import ./controls { chord_count, finish }
+
+// The pegs that `open_with_all_pegs` and `open_with_few_pegs` have.
+pub const all_pegs = Frame(:circle).pegs(288)
+pub const few_pegs = Frame(:circle).pegs(24)
+
+pub fn open_studio(width: Int = 900, height: Int = 520) -> BrowserTab {
+  tab = open_blank_tab()
+  tab.add_gpu()
+  tab.resize(width, height)
+  tab.set_frame_rate(10)
+  tab.set_gpu_drawing(false)
+  tab.visit("/")
+  tab
+}
+
+// These two have no GPU, for the tests that only read the panel.
+pub fn open_with_all_pegs(browser: Str = "tab") -> BrowserTab {
+  tab = open_tab("/", browser: browser)
+  tab.set_frame_rate(10)
+  tab
+}
+
+pub fn open_with_few_pegs() -> BrowserTab {
+  tab = open_with_all_pegs()
+  tab.type("Number of pegs", "24")
+  tab
+}
+
+pub fn finished_cat() -> BrowserTab {
+  tab = open_with_all_pegs()
+  tab.click("Cat")
+  finish(tab)
+  expect chord_count(tab) == 4037
+  tab
+}
+
+pub fn reload_later(tab: BrowserTab) {
+  wait(2s)
+  tab.reload()
+  wait(100ms)
+}
