@@ -1,6 +1,6 @@
 import shading { vec2 }
 import test_tabs { becomes_true, css, open_tab }
-import ./helpers/controls { chord_count, finish }
+import ./helpers/controls { chord_count, finish, is_chosen }
 import ./helpers/keeping { download_piece }
 import ./helpers/looking { color_at, is_linen, look }
 import ./helpers/opening { open_studio, open_with_all_pegs }
@@ -15,7 +15,7 @@ test "the middle of a chosen photograph becomes the drawing" {
   tab.click("Pause")
   tab.add_file("band.bmp", "image/bmp", banded_photo())
   tab.drop_files(css("canvas"), ["band.bmp"])
-  expect becomes_true(5s, () => tab.attribute("Eye", "aria-pressed") == "false")
+  expect becomes_true(5s, () => not is_chosen(tab, "Eye"))
   look(tab)
 
   // The band runs from 64 mm to 192 mm.
@@ -34,7 +34,7 @@ test "a file that isn't a picture is refused, and the piece is kept" {
   tab.add_file("notes.png", "image/png", "not a picture")
   tab.type("Use a photo…", "notes.png")
   expect becomes_true(5s, () => tab.is_visible("That file couldn't be read as a picture."))
-  expect tab.attribute("Eye", "aria-pressed") == "true"
+  expect is_chosen(tab, "Eye")
 }
 
 test "a thin ring on shaded paper comes out as a ring, and its paper stays light" {
@@ -42,7 +42,7 @@ test "a thin ring on shaded paper comes out as a ring, and its paper stays light
   tab = open_with_all_pegs()
   tab.add_file("ring.bmp", "image/bmp", bitmap(256, sketched_ring(2, 240, 208)))
   tab.type("Use a photo…", "ring.bmp")
-  expect becomes_true(5s, () => tab.attribute("Eye", "aria-pressed") == "false")
+  expect becomes_true(5s, () => not is_chosen(tab, "Eye"))
   drawing = piece_file.read(download_piece(tab)).loom.cloth.cells
   for at, cell in drawing {
     expect if is_on_ring(at, 2) { cell.wanted == 60 } else { cell.wanted >= 600 }

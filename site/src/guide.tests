@@ -1,9 +1,9 @@
 import random
 import shading { vec2 }
 import test_tabs { BrowserTab, becomes_true, css, role, wait }
-import ./helpers/controls { chord_count, finish, status }
+import ./helpers/controls { chord_count, finish, is_chosen, status }
 import ./helpers/guiding { download_pattern, peek_at_guide, step_shown, take_place }
-import ./helpers/opening { open_with_all_pegs, open_with_few_pegs }
+import ./helpers/opening { cat_on_a_short_spool, open_with_all_pegs, open_with_few_pegs }
 import ./helpers/pointing { drag_through }
 import ./helpers/samples { banded_photo }
 
@@ -54,7 +54,7 @@ test "in the guide, the pointer changes nothing, whichever tool was in the hand"
 
   // A brush would have made the picture the artist's own.
   tab.click("Studio")
-  expect tab.attribute("Eye", "aria-pressed") == "true"
+  expect is_chosen(tab, "Eye")
 }
 
 test "the tour doesn't take down a finished piece that's being copied" {
@@ -77,7 +77,7 @@ test "a photo that's dropped on the guide closes it, and is wound" {
   tab.add_file("band.bmp", "image/bmp", banded_photo())
   tab.drop_files(css("canvas"), ["band.bmp"])
   expect becomes_true(5s, () => not is_in_guide(tab))
-  expect tab.attribute("Eye", "aria-pressed") == "false"
+  expect not is_chosen(tab, "Eye")
   expect status(tab) != "Paused at peg 1."
 }
 
@@ -101,7 +101,7 @@ test "bringing back a replaced drawing closes the guide too" {
   tab.click("Make it by hand")
   tab.click("Undo")
   expect not is_in_guide(tab)
-  expect tab.attribute("Cat", "aria-pressed") == "false"
+  expect not is_chosen(tab, "Cat")
   wait(2s)
   expect chord_count(tab) > 0
 }
@@ -127,13 +127,10 @@ fn top_up(tab: BrowserTab) -> Text {
 
 test "the guide gives the tool back, and follows the last chord until a step is chosen" {
   set_time_limit(10m)
-  tab = open_with_all_pegs()
-  tab.click("Cat")
-  tab.type("Spool", "100 m")
-  finish(tab)
+  tab = cat_on_a_short_spool()
   tab.click("Erase")
   _ = peek_at_guide(tab)
-  expect tab.attribute("Erase", "aria-pressed") == "true"
+  expect is_chosen(tab, "Erase")
   longer = top_up(tab)
   expect peek_at_guide(tab)[1] == "Chord {longer} of {longer}"
   take_place(tab, 40)

@@ -4,12 +4,12 @@ import math { tau }
 import shading { direction }
 import test_tabs { BrowserTab, becomes_true, css, role, wait }
 import ./frame { center_of, middle }
-import ./helpers/controls { chord_count, figures, finish, notices, status }
+import ./helpers/controls { chord_count, figures, finish, is_chosen, notices, status }
 import ./helpers/guiding { download_pattern, fetch_pattern, step_shown, take_place }
 import ./helpers/keeping {
   altered, download_piece, drop_file, keep_as, open_from_shelf, peek_at_shelf,
 }
-import ./helpers/looking { color_at, is_brass, is_ember, look }
+import ./helpers/looking { color_at, has_color_near, has_thread_near, is_brass, is_ember, look }
 import ./helpers/opening {
   few_pegs, finished_cat, open_studio, open_with_all_pegs, open_with_few_pegs, reload_later,
 }
@@ -19,7 +19,7 @@ import ./rules/board { Peg }
 with test_tabs
 
 // The middle of the millimeter that the downloaded sequence gives as (x, y).
-fn spot(x: Int, y: Int) -> Vec2 { center_of(Peg { x, y }) }
+fn middle_of(x: Int, y: Int) -> Vec2 { center_of(Peg { x, y }) }
 
 fn move_peg(tab: BrowserTab, from: Vec2, to: Vec2) {
   tab.click("Move")
@@ -47,7 +47,7 @@ test "a moved peg keeps its number, its thread and the place, in the guide and t
   var expected = fetch_pattern(tab)
   expect expected.pegs[66] == Peg { x: 505, y: 217 }
   expected.pegs[66] = Peg { x: 450, y: 230 }
-  move_peg(tab, spot(505, 217), spot(450, 230))
+  move_peg(tab, middle_of(505, 217), middle_of(450, 230))
   wait(1s)
   expect figures(tab) == ["4,037", "1,152 m", "93%"]
   expect status(tab) == "No move from peg 142 helps. Paint, and it may go on."
@@ -66,7 +66,7 @@ test "a move makes one offer, and Undo puts the piece back" {
   set_time_limit(10m)
   tab = finished_cat()
   before = (fetch_pattern(tab), download_piece(tab))
-  move_peg(tab, spot(505, 217), spot(450, 230))
+  move_peg(tab, middle_of(505, 217), middle_of(450, 230))
   expect notices(tab) == ["Your piece of 4,037 chords had peg 66 moved."]
   tab.click("Undo")
   expect spot_of(tab, 66) == (505, 217) and figures(tab) == ["4,037", "1,151 m", "93%"]
@@ -77,7 +77,7 @@ test "a paused thread stays paused when its own peg is moved, and then winds on 
   set_time_limit(10m)
   tab = finished_cat()
   tab.click("Pause")
-  move_peg(tab, spot(272, 507), spot(270, 470))
+  move_peg(tab, middle_of(272, 507), middle_of(270, 470))
   wait(1s)
   expect status(tab) == "Paused at peg 142." and chord_count(tab) == 4037
   finish(tab)
@@ -90,7 +90,7 @@ test "the peg that the thread is tied to stays where it was moved, when the thre
   set_time_limit(10m)
   tab = finished_cat()
   tab.click("Pause")
-  move_peg(tab, spot(255, 4), spot(256, 40))
+  move_peg(tab, middle_of(255, 4), middle_of(256, 40))
   tab.click("Unwind")
   finish(tab)
   expect spot_of(tab, 1) == (256, 40) and figures(tab)[..2] == ["4,106", "1,144 m"]
@@ -103,7 +103,7 @@ test "the browser keeps a move and the link to the shelf, whose piece doesn't ch
   tab = finished_cat()
   keep_as(tab, "Cat")
   take_place(tab, 40)
-  move_peg(tab, spot(505, 217), spot(450, 230))
+  move_peg(tab, middle_of(505, 217), middle_of(450, 230))
   reload_later(tab)
   expect spot_of(tab, 66) == (450, 230) and figures(tab)[..2] == ["4,037", "1,152 m"]
   take_place(tab, 41)
@@ -116,17 +116,17 @@ test "a move that isn't made changes nothing, and a peg's own spot isn't in its 
   set_time_limit(10m)
   tab = finished_cat()
   before = download_piece(tab)
-  move_peg(tab, spot(505, 217), spot(30, 30))
-  move_peg(tab, spot(505, 217), spot(505, 221))
-  drag_through(tab, [spot(256, 256), spot(300, 300)])
-  drag_through(tab, [spot(505, 217)])
+  move_peg(tab, middle_of(505, 217), middle_of(30, 30))
+  move_peg(tab, middle_of(505, 217), middle_of(505, 221))
+  drag_through(tab, [middle_of(256, 256), middle_of(300, 300)])
+  drag_through(tab, [middle_of(505, 217)])
   expect notices(tab) == [
     "Peg 66 wasn't moved, since that spot is too close to another peg.",
     "Peg 66 wasn't moved, since that spot is off the frame.",
   ]
 
   expect download_piece(tab) == before and tab.count("Undo") == 0
-  drag_through(tab, [spot(505, 217), spot(503, 217)])
+  drag_through(tab, [middle_of(505, 217), middle_of(503, 217)])
   expect spot_of(tab, 66) == (503, 217)
 }
 
@@ -148,9 +148,9 @@ fn hold_peg(tab: BrowserTab, from: Vec2, to: Vec2) {
   point_at(tab, to)
 }
 
-fn touch_through(tab: BrowserTab, places: [Vec2]) {
-  for k, place in places {
-    (x, y) = on_canvas(tab, place)
+fn touch_through(tab: BrowserTab, spots: [Vec2]) {
+  for k, spot in spots {
+    (x, y) = on_canvas(tab, spot)
     if k == 0 { tab.finger_down(css("canvas"), x, y) } else { tab.finger_move(css("canvas"), x, y) }
   }
 }
@@ -159,21 +159,21 @@ test "Move comes after Pegs, and takes a peg only from within 4 mm" {
   set_time_limit(2m)
   tab = open_paused_with_move()
   expect tab.texts(css(".tools button"))[4..7] == ["Pegs", "Move", "Frame"]
-  drag_through(tab, [right_peg - vec2(4.4, 0), right_peg, spot(400, 300)])
+  drag_through(tab, [right_peg - vec2(4.4, 0), right_peg, middle_of(400, 300)])
   expect notices(tab).is_empty()
-  drag_through(tab, [right_peg - vec2(3.6, 0), spot(400, 300)])
+  drag_through(tab, [right_peg - vec2(3.6, 0), middle_of(400, 300)])
   expect spot_of(tab, 7) == (400, 300)
 
   // Both pegs are in reach of this press.
-  drag_through(tab, [center_of(few_pegs[7]), spot(405, 300)])
-  drag_through(tab, [spot(403, 300), spot(300, 300)])
+  drag_through(tab, [center_of(few_pegs[7]), middle_of(405, 300)])
+  drag_through(tab, [middle_of(403, 300), middle_of(300, 300)])
   expect spot_of(tab, 7) == (400, 300) and spot_of(tab, 8) == (300, 300)
 }
 
 test "a finger moves a peg, however short the way" {
   set_time_limit(2m)
   tab = open_paused_with_move()
-  for (from, to) in [(right_peg, spot(400, 300)), (spot(400, 300), spot(402, 300))] {
+  for (from, to) in [(right_peg, middle_of(400, 300)), (middle_of(400, 300), middle_of(402, 300))] {
     touch_through(tab, [from, to])
     tab.finger_up()
     expect center_of(fetch_pattern(tab).pegs[7]) == to
@@ -186,7 +186,7 @@ test "a press that never moves, comes back, is interrupted or turns into a pinch
   set_time_limit(2m)
   tab = open_paused_with_move()
   before = download_piece(tab)
-  (beside, away) = (right_peg - vec2(3, 0), spot(400, 300))
+  (beside, away) = (right_peg - vec2(3, 0), middle_of(400, 300))
   drag_through(tab, [beside, beside])
   drag_through(tab, [beside, away, right_peg])
   touch_through(tab, [beside])
@@ -224,15 +224,15 @@ test "a move that would break the thread's rules is refused, with the reason" {
   expect download_piece(tab) == before
 
   // The shorter chords leave thread to wind on with, and then there's none to stretch them again.
-  drag_through(tab, [first, spot(256, 200)])
+  drag_through(tab, [first, middle_of(256, 200)])
   finish(tab)
   expect fetch_pattern(tab).sequence.size > wound.sequence.size
   longer = download_piece(tab)
-  drag_through(tab, [spot(256, 200), first])
+  drag_through(tab, [middle_of(256, 200), first])
   expect notices(tab)[0] == "Peg 1 wasn't moved, since the spool can't pay for its longer chords."
   expect download_piece(tab) == longer
   for control in ["Pause", "Add 250 m"] { tab.click(control) }
-  drag_through(tab, [spot(256, 200), first])
+  drag_through(tab, [middle_of(256, 200), first])
   expect fetch_pattern(tab).pegs == wound.pegs
 }
 
@@ -241,7 +241,7 @@ test "the thread winds on during a drag, and Undo keeps what it wound before the
   tab = open_paused_with_move()
   at_press = chord_count(tab)
   tab.click("Wind")
-  hold_peg(tab, right_peg, spot(400, 300))
+  hold_peg(tab, right_peg, middle_of(400, 300))
   wait(2s)
   tab.press_in("Pause", "enter")
   at_release = figures(tab)
@@ -259,8 +259,8 @@ test "each move makes an offer, even with no chord wound" {
   set_time_limit(2m)
   tab = open_paused_with_move()
   tab.click("Unwind")
-  drag_through(tab, [right_peg, spot(400, 300)])
-  drag_through(tab, [spot(400, 300), right_peg])
+  drag_through(tab, [right_peg, middle_of(400, 300)])
+  drag_through(tab, [middle_of(400, 300), right_peg])
   expect notices(tab) == List.filled(2, "Your piece of 0 chords had peg 7 moved.")
 }
 
@@ -268,9 +268,14 @@ test "a reload doesn't bring back a move that was taken back, by hand or by Undo
   set_time_limit(2m)
   tab = open_paused_with_move()
   before = download_piece(tab)
-  drag_through(tab, [right_peg, spot(400, 300)])
+  drag_through(tab, [right_peg, middle_of(400, 300)])
   wait(2s)
-  if each(true, false) { tab.click("Undo") } else { drag_through(tab, [spot(400, 300), right_peg]) }
+  if each(true, false) {
+    tab.click("Undo")
+  } else {
+    drag_through(tab, [middle_of(400, 300), right_peg])
+  }
+
   reload_later(tab)
   expect download_piece(tab) == before
 }
@@ -282,7 +287,7 @@ test "the tour waits while a peg is held, goes on if it isn't moved, and ends if
   finish(tab)
   tab.click("Move")
   peg = center_of(Frame(:arch).pegs(24)[0])
-  for to in [spot(5, 5), spot(256, 20)] {
+  for to in [middle_of(5, 5), middle_of(256, 20)] {
     expect status(tab).ends_with("Another picture follows, unless you paint.")
     hold_peg(tab, peg, to)
     wait(15s)
@@ -291,7 +296,7 @@ test "the tour waits while a peg is held, goes on if it isn't moved, and ends if
 
   wait(15s)
   expect status(tab).ends_with("Paint, and it may go on.")
-  expect tab.attribute("Sailboat", "aria-pressed") == "true" and spot_of(tab, 1) == (256, 20)
+  expect is_chosen(tab, "Sailboat") and spot_of(tab, 1) == (256, 20)
 }
 
 test "a peg that's held while the piece is replaced moves nothing on the new one" {
@@ -300,15 +305,15 @@ test "a peg that's held while the piece is replaced moves nothing on the new one
   tab.type("Number of pegs", "12")
   file = download_piece(tab)
   tab.type("Number of pegs", "24")
-  touch_through(tab, [center_of(few_pegs[each(6, 20)]), spot(400, 300)])
+  touch_through(tab, [center_of(few_pegs[each(6, 20)]), middle_of(400, 300)])
   drop_file(tab, file)
   tab.finger_up()
   expect notices(tab) == ["The peg wasn't moved, since the piece changed while it was held."]
   expect download_piece(tab) == file
 }
 
-fn has_chalk_near(tab: BrowserTab, place: Vec2) -> Bool {
-  5.any_below(k => is_ember(color_at(tab, place + F32(k - 2) / 2)))
+fn has_chalk_near(tab: BrowserTab, spot: Vec2) -> Bool {
+  has_color_near(tab, spot, vec2(0.5, 0.5), is_ember)
 }
 
 test "a drag shows where the peg will land, and its thread follows only when it's let go" {
@@ -321,29 +326,26 @@ test "a drag shows where the peg will land, and its thread follows only when it'
   take_place(tab, 1)
   wait(4s)
   visits = fetch_pattern(tab).visits().map(center_of)
-  (from, to) = (visits[1], spot(420, 380))
+  (from, to) = (visits[1], middle_of(420, 380))
   (on_old_chord, on_new_chord) = (visits[0].mix(from, 0.9), visits[0].mix(to, 0.9))
   tab.click("Move")
   touch_through(tab, [from, to])
   look(tab)
   expect is_brass(color_at(tab, to)) and is_brass(color_at(tab, from))
-  expect has_chalk_near(tab, spot(420, 130)) and has_chalk_near(tab, spot(100, 380))
+  expect has_chalk_near(tab, middle_of(420, 130)) and has_chalk_near(tab, middle_of(100, 380))
   expect has_thread_near(tab, on_old_chord) and not has_thread_near(tab, on_new_chord)
 
   tab.finger_up()
   look(tab)
   expect is_brass(color_at(tab, to)) and not is_brass(color_at(tab, from))
-  expect not has_chalk_near(tab, spot(420, 130)) and not has_chalk_near(tab, spot(100, 380))
+  expect not has_chalk_near(tab, middle_of(420, 130))
+    and not has_chalk_near(tab, middle_of(100, 380))
   expect has_thread_near(tab, on_new_chord) and not has_thread_near(tab, on_old_chord)
 
   // The guide shows the first chord alone, and lights it.
   tab.click("Make it by hand")
   look(tab)
   expect has_chalk_near(tab, on_new_chord) and not has_chalk_near(tab, on_old_chord)
-}
-
-fn has_thread_near(tab: BrowserTab, place: Vec2) -> Bool {
-  5.any_below(k => color_at(tab, place + vec2(F32(k - 2) / 2, 0)).g < 170)
 }
 
 test "a peg is moved on a piece that has the most pegs, and nearly every chord that they allow" {
@@ -365,7 +367,7 @@ test "a peg is moved on a piece that has the most pegs, and nearly every chord t
   ]
   drop_file(tab, altered(download_piece(tab), fields))
   expect chord_count(tab) == 76_621
-  drag_through(tab, [center_of(ring[0]), spot(450, 230)])
+  drag_through(tab, [center_of(ring[0]), middle_of(450, 230)])
   reload_later(tab)
   moved = fetch_pattern(tab)
   expect moved.sequence == sequence
@@ -376,9 +378,9 @@ test "a peg can be moved onto the wood, but not to its outer edge" {
   set_time_limit(10m)
   tab = finished_cat()
   tab.click("Pause")
-  move_peg(tab, spot(434, 434), spot(442, 442))
+  move_peg(tab, middle_of(434, 434), middle_of(442, 442))
   expect notices(tab) == ["Peg 109 wasn't moved, since that spot is off the frame."]
-  move_peg(tab, spot(434, 434), spot(439, 439))
+  move_peg(tab, middle_of(434, 434), middle_of(439, 439))
   expect spot_of(tab, 109) == (439, 439)
 }
 
@@ -388,9 +390,9 @@ test "a brush does nothing while its middle is off the board" {
   tab.click("Blank")
   tab.type("Brush size", "48")
   drag_through(tab, [vec2(-4.5, 256.5)])
-  expect tab.attribute("Blank", "aria-pressed") == "true"
-  drag_through(tab, [spot(2, 256)])
-  expect tab.attribute("Blank", "aria-pressed") == "false"
+  expect is_chosen(tab, "Blank")
+  drag_through(tab, [middle_of(2, 256)])
+  expect not is_chosen(tab, "Blank")
 }
 
 test "on a small traced frame, asking for more pegs can give fewer" {
@@ -399,7 +401,8 @@ test "on a small traced frame, asking for more pegs can give fewer" {
   tab.click("Pause")
   tab.click(role(:button, "Frame"))
   drag_through(tab, [
-    spot(156, 156), spot(356, 156), spot(356, 356), spot(156, 356), spot(156, 156),
+    middle_of(156, 156), middle_of(356, 156), middle_of(356, 356), middle_of(156, 356),
+    middle_of(156, 156),
   ])
   for (asked, given) in [(180, 180), (288, 144)] {
     tab.type("Number of pegs", "{asked}")

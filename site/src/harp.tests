@@ -1,5 +1,5 @@
 import test_tabs { open_tab, wait }
-import ./helpers/controls { chord_count }
+import ./helpers/controls { chord_count, is_chosen }
 
 test "a longer chord never sounds higher" {
   for length in 20..724 { expect pitch_of(length + 1) <= pitch_of(length) }
@@ -11,9 +11,9 @@ test "the thread goes on winding with the sound on" with test_tabs {
   set_time_limit(2m)
   tab = open_tab("/")
   tab.set_frame_rate(10)
-  expect tab.attribute("Sound", "aria-pressed") == "false"
+  expect not is_chosen(tab, "Sound")
   tab.click("Sound")
   wait(3s)
-  expect tab.attribute("Sound", "aria-pressed") == "true"
+  expect is_chosen(tab, "Sound")
   expect chord_count(tab) > 3
 }

@@ -2,23 +2,21 @@ import random
 import shading { vec2 }
 import test_tabs { BrowserTab, becomes_true, css, role, wait }
 import ./helpers/controls {
-  chord_count, dismiss_any_offer, figures, finish, notices, status, wind_a_little,
+  chord_count, dismiss_any_offer, figures, finish, is_chosen, notices, status, wind_a_little,
+  wind_cat,
 }
 import ./helpers/guiding { download_pattern, fetch_pattern, peek_at_guide, step_shown, take_place }
 import ./helpers/keeping { download_piece, drop_file, keep_as, peek_at_shelf }
 import ./helpers/looking { color_at, is_wall, light_at, look }
 import ./helpers/opening {
-  finished_cat, open_studio, open_with_all_pegs, open_with_few_pegs, reload_later,
+  cat_on_a_short_spool, finished_cat, open_studio, open_with_all_pegs, open_with_few_pegs,
+  reload_later,
 }
 import ./helpers/pointing { drag_through }
 import ./helpers/working { Work, make, paint_a_stroke }
 import ./rules/board { Peg }
 
 with test_tabs
-
-fn is_chosen(tab: BrowserTab, choice: Str) -> Bool {
-  tab.attribute(choice, "aria-pressed") == "true"
-}
 
 test "the page comes back to a piece that has a place, and never to one that's ready-made" {
   set_time_limit(10m)
@@ -29,8 +27,7 @@ test "the page comes back to a piece that has a place, and never to one that's r
   finish(tab)
   expect status(tab).contains("Another picture follows")
 
-  tab.click("Cat")
-  finish(tab)
+  wind_cat(tab)
   tab.click("Make it by hand")
   tab.type("Chord", "40")
   reload_later(tab)
@@ -180,8 +177,7 @@ test "a touch of a brush that changes no cell leaves the painted piece kept, and
   drag_through(tab, [vec2(200, 200), vec2(300, 220)])
   finish(tab)
   painted = download_piece(tab)
-  tab.click("Cat")
-  finish(tab)
+  wind_cat(tab)
   drag_through(tab, [vec2(10, 10)])
   expect is_chosen(tab, "Cat")
   for control in ["Blank", "Relax"] { tab.click(control) }
@@ -190,8 +186,7 @@ test "a touch of a brush that changes no cell leaves the painted piece kept, and
   reload_later(tab)
   expect download_piece(tab) == painted
 
-  tab.click("Cat")
-  finish(tab)
+  wind_cat(tab)
   drag_through(tab, [vec2(256, 256)])
   tab.click("Pause")
   wait(2s)
@@ -348,10 +343,7 @@ test "a Keep in an old tab wins" {
 
 test "a top-up in an old tab wins, with the chords that it pays for" {
   set_time_limit(10m)
-  first = open_with_all_pegs()
-  first.click("Cat")
-  first.type("Spool", "100 m")
-  finish(first)
+  first = cat_on_a_short_spool()
   take_place(first, 40)
   wait(2s)
   second = open_with_all_pegs()

@@ -2,13 +2,15 @@ import random
 import shading { vec2 }
 import test_tabs { BrowserTab, becomes_true, css, role, wait }
 import ./helpers/controls {
-  chord_count, dismiss_any_offer, figures, finish, notices, status, wind_a_little,
+  chord_count, dismiss_any_offer, figures, finish, is_chosen, notices, status, wind_a_little,
 }
 import ./helpers/guiding { fetch_pattern, peek_at_guide, step_shown, take_place }
 import ./helpers/keeping {
   download_piece, drop_file, keep_as, open_from_shelf, peek_at_shelf, shelf_rows, try_to_keep,
 }
-import ./helpers/opening { open_with_all_pegs, open_with_few_pegs, reload_later }
+import ./helpers/opening {
+  cat_on_a_short_spool, finished_cat, open_with_all_pegs, open_with_few_pegs, reload_later,
+}
 import ./helpers/pointing { drag_through }
 import ./helpers/reading { Reading }
 import ./helpers/working { paint_a_stroke, set_a_peg, trace_triangle }
@@ -53,9 +55,7 @@ test "a piece that was kept half wound winds on as it did, in its own frame and 
 
 test "the shelf follows the place of the piece that was kept or opened, until it's unwound" {
   set_time_limit(20m)
-  tab = open_with_all_pegs()
-  tab.click("Cat")
-  finish(tab)
+  tab = finished_cat()
   keep_as(tab, "Cat")
   take_place(tab, 40)
   expect peek_at_shelf(tab) == ["Cat: Chord 40 of 4,037"]
@@ -140,10 +140,7 @@ fn remove_from_shelf(tab: BrowserTab, name: Str) {
 
 test "a shelf piece follows only the steps that it has, and Undo puts a removed one back" {
   set_time_limit(10m)
-  tab = open_with_all_pegs()
-  tab.click("Cat")
-  tab.type("Spool", "100 m")
-  finish(tab)
+  tab = cat_on_a_short_spool()
   keep_as(tab, "Short")
   tab.click("Add 250 m")
   finish(tab)
@@ -178,8 +175,8 @@ test "two tabs share the shelf and not the easel, and a removed piece stays remo
   (one, two) = ("One: {chord_count(first)} chords", "Two: {chord_count(second)} chords")
   for tab in [first, second] { expect peek_at_shelf(tab) == [two, one] }
   wait(2s)
-  expect first.attribute("Cat", "aria-pressed") == "true"
-  expect second.attribute("Owl", "aria-pressed") == "true"
+  expect is_chosen(first, "Cat")
+  expect is_chosen(second, "Owl")
 
   second.click("Shelf")
   remove_from_shelf(first, "Two")
@@ -263,9 +260,7 @@ test "the tour waits while the shelf is showing, and ends when its piece is kept
 
 test "with no room, the page says so and keeps nothing, and it goes on once there's room" {
   set_time_limit(10m)
-  tab = open_with_all_pegs()
-  tab.click("Cat")
-  finish(tab)
+  tab = finished_cat()
   keep_as(tab, "Cat")
   cat = download_piece(tab)
   wait(2s)
@@ -313,7 +308,8 @@ test "tabs that have the shelf open together see each other's pieces and names" 
   expect tabs[2].is_visible("There's a piece called “One” already.")
 }
 
-// The ticket's shelf, with none of the page's code. `id` tells apart two that have had one name.
+// A plain model of the shelf, with none of the page's code. `id` tells apart two that have had one
+// name.
 data Kept { id: Int, name: Text, chords: Int, place: Int?, sequence: List<Int> }
 
 fn Kept.row(self) -> Text {

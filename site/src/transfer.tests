@@ -1,21 +1,17 @@
 import json
 import shading { vec2 }
 import test_tabs { wait }
-import ./helpers/controls { chord_count, figures, finish, notices, status }
+import ./helpers/controls { chord_count, figures, finish, is_chosen, notices, status }
 import ./helpers/guiding { fetch_pattern, peek_at_guide, step_shown }
 import ./helpers/keeping { altered, choose_file, download_piece, drop_file, keep_as, peek_at_shelf }
-import ./helpers/opening { open_with_all_pegs, open_with_few_pegs }
+import ./helpers/opening { cat_on_a_short_spool, open_with_all_pegs, open_with_few_pegs }
 import ./helpers/pointing { drag_through }
 
 with test_tabs
 
 test "a downloaded piece opens in another browser, with its dye, top-up and place" {
   set_time_limit(10m)
-  tab = open_with_all_pegs()
-  tab.click("Cat")
-  tab.type("Spool", "100 m")
-  finish(tab)
-  expect chord_count(tab) == 202
+  tab = cat_on_a_short_spool()
   tab.click("Add 250 m")
   finish(tab)
   expect chord_count(tab) == 723
@@ -28,7 +24,7 @@ test "a downloaded piece opens in another browser, with its dye, top-up and plac
 
   phone = open_with_all_pegs(browser: "phone")
   drop_file(phone, file)
-  expect phone.attribute("Peacock", "aria-pressed") == "true" and chord_count(phone) == 723
+  expect is_chosen(phone, "Peacock") and chord_count(phone) == 723
   expect status(phone) == "The spool can't pay for the next chord."
   expect peek_at_guide(phone) == ["9 → 187", "Chord 400 of 723"]
   expect download_piece(phone) == file

@@ -7,11 +7,25 @@ pub fn finish(tab: BrowserTab) {
   expect becomes_true(60s, () => not status(tab).starts_with("Choosing"))
 }
 
+// The frame, the pegs and the thread have to be those that the page opens with.
+pub fn wind_cat(tab: BrowserTab) {
+  tab.click("Cat")
+  finish(tab)
+  expect chord_count(tab) == 4037
+}
+
 pub fn wind_a_little(tab: BrowserTab) {
   tab.click("Wind")
   wait(2s)
   tab.click("Pause")
   expect chord_count(tab) > 0
+}
+
+// Whether this button is marked. It has to say, one way or the other.
+pub fn is_chosen(tab: BrowserTab, choice: Str) -> Bool {
+  pressed = tab.attribute(choice, "aria-pressed")
+  expect pressed == "true" or pressed == "false"
+  pressed == "true"
 }
 
 // The figures for the chords, the spool and the likeness.

@@ -27,6 +27,27 @@ pub fn light_at(tab: BrowserTab, spot: Vec2) -> Int {
   List.filled_by(9, k => color_at(tab, spot + vec2(F32(k % 3 - 1), F32(k / 3 - 1)) * 3).g).sum() / 9
 }
 
+// A line is thin and its exact pixel is hard to tell, so this tries five spots that are `step`
+// apart.
+pub fn has_color_near(
+  tab: BrowserTab,
+  spot: Vec2,
+  step: Vec2,
+  is_wanted: fn(TestColor) -> Bool,
+) -> Bool {
+  5.any_below(k => is_wanted(color_at(tab, spot + step * F32(k - 2))))
+}
+
+// The thread has to take the linen's green below `green`.
+pub fn has_thread_near(
+  tab: BrowserTab,
+  spot: Vec2,
+  step: Vec2 = vec2(0.5, 0),
+  green: Int = 170,
+) -> Bool {
+  has_color_near(tab, spot, step, color => color.g < green)
+}
+
 pub fn is_linen(color: TestColor) -> Bool { color.r > 225 and color.g > 215 and color.b > 195 }
 
 pub fn is_wall(color: TestColor) -> Bool { color.r < 60 and color.r < color.b < 90 }

@@ -1,7 +1,7 @@
 // Opening the page, fresh or with a piece on it.
 import test_tabs { BrowserTab, open_blank_tab, open_tab, wait }
 import ../frame { Frame }
-import ./controls { chord_count, finish }
+import ./controls { chord_count, finish, wind_cat }
 
 // The pegs that `open_with_all_pegs` and `open_with_few_pegs` have.
 pub const all_pegs = Frame(:circle).pegs(288)
@@ -32,9 +32,17 @@ pub fn open_with_few_pegs() -> BrowserTab {
 
 pub fn finished_cat() -> BrowserTab {
   tab = open_with_all_pegs()
+  wind_cat(tab)
+  tab
+}
+
+// The spool has run out.
+pub fn cat_on_a_short_spool() -> BrowserTab {
+  tab = open_with_all_pegs()
   tab.click("Cat")
+  tab.type("Spool", "100 m")
   finish(tab)
-  expect chord_count(tab) == 4037
+  expect chord_count(tab) == 202
   tab
 }
 

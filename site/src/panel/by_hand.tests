@@ -3,10 +3,10 @@ import random
 import shading { Vec2, vec2 }
 import test_tabs { BrowserTab, css, wait }
 import ../frame { center_of, has_room }
-import ../helpers/controls { chord_count, finish }
+import ../helpers/controls { chord_count, finish, wind_cat }
 import ../helpers/guiding { download_pattern, step_shown }
 import ../helpers/keeping { altered, download_piece, drop_file }
-import ../helpers/looking { color_at, is_ember, is_inside, look }
+import ../helpers/looking { color_at, has_thread_near, is_ember, is_inside, look }
 import ../helpers/opening { open_studio, open_with_all_pegs }
 import ../helpers/pointing { drag_through, on_canvas }
 import ../helpers/reading { read_pattern }
@@ -26,15 +26,15 @@ fn open_guide() -> BrowserTab {
   tab
 }
 
-fn distance_from_chord(place: Vec2, a: Peg, b: Peg) -> F32 {
-  (place - center_of(a)).cross((center_of(b) - center_of(a)).normalize_or_zero()).abs()
+fn distance_from_chord(spot: Vec2, a: Peg, b: Peg) -> F32 {
+  (spot - center_of(a)).cross((center_of(b) - center_of(a)).normalize_or_zero()).abs()
 }
 
-// A place on the chord between two pegs that's well clear of the frame and of the other chords.
-fn clear_place(a: Peg, b: Peg, visits: [Peg]) -> Vec2? {
-  List.filled_by(50, k => center_of(a).mix(center_of(b), F32(k) / 50)).first_where(place => {
-    (place - vec2(256, 256)).length() < 225 and visits.size.all_below(k => {
-      k == 0 or joins(visits, k, a, b) or distance_from_chord(place, visits[k - 1], visits[k]) > 7
+// A spot on the chord between two pegs that's well clear of the frame and of the other chords.
+fn clear_spot(a: Peg, b: Peg, visits: [Peg]) -> Vec2? {
+  List.filled_by(50, k => center_of(a).mix(center_of(b), F32(k) / 50)).first_where(spot => {
+    (spot - vec2(256, 256)).length() < 225 and visits.size.all_below(k => {
+      k == 0 or joins(visits, k, a, b) or distance_from_chord(spot, visits[k - 1], visits[k]) > 7
     })
   })
 }
@@ -43,18 +43,14 @@ fn joins(visits: [Peg], k: Int, a: Peg, b: Peg) -> Bool {
   k > 0 and ((visits[k - 1], visits[k]) == (a, b) or (visits[k - 1], visits[k]) == (b, a))
 }
 
-fn has_thread(tab: BrowserTab, place: Vec2, across: Vec2) -> Bool {
-  5.any_below(k => color_at(tab, place + across * (F32(k - 2) * 0.8)).g < 215)
-}
-
 // Looks between every two pegs, apart from neighbors, whose chords run along the frame's shadow.
 fn expect_just_these_chords(tab: BrowserTab, pegs: [Peg], visits: [Peg]) {
   var seen = 0
   for k, a in pegs {
     for b in pegs[..k] {
-      place = clear_place(a, b, visits) else continue
+      spot = clear_spot(a, b, visits) else continue
       across = (center_of(b) - center_of(a)).normalize_or_zero().perpendicular()
-      expect has_thread(tab, place, across)
+      expect has_thread_near(tab, spot, step: across * 0.8, green: 215)
         == visits.size.any_below(step => joins(visits, step, a, b))
       seen += 1
     }
@@ -206,8 +202,7 @@ fn expect_numbers_in_view(tab: BrowserTab) {
 test "no number on the board is cut off in a narrow window" {
   set_time_limit(10m)
   tab = open_studio()
-  tab.click("Cat")
-  finish(tab)
+  wind_cat(tab)
   tab.click("Make it by hand")
   tab.type("Chord", "45")
   for (width, height) in [(360, 800), (412, 915), (768, 1024)] {
