@@ -3,7 +3,7 @@ import ./helpers/samples { traced_cat }
 import ./rules/board { Peg }
 import ./rules/loom { Loom }
 
-// Its red, green and blue at a place on the board. A BMP file has its bottom row first.
+// Its red, green and blue at a spot on the board. A BMP file has its bottom row first.
 fn color_at(file: [u8], x: Int, y: Int) -> (Int, Int, Int) {
   (start, width) = (Int(file.le32(10) else 0), Int(file.le32(18) else 0))
   entry = 54 + Int(file[start + (511 - y) / 4 * width + x / 4]) * 4

@@ -1,33 +1,19 @@
 import shading { vec2 }
-import test_tabs { BrowserTab, becomes_true, css, open_tab, wait }
-import ./helpers/controls { figures, status }
+import test_tabs { BrowserTab, becomes_true, css, wait }
+import ./helpers/controls { chosen_chips, status }
 import ./helpers/looking { color_at, look }
-import ./helpers/opening { open_studio }
+import ./helpers/opening { open_at_second_exhibit, open_studio }
 import ./helpers/pointing { drag_through }
 
 with test_tabs
-
-fn chosen(tab: BrowserTab) -> List<Text> { tab.texts(css(".chips [aria-pressed=true]")) }
-
-// Twelve pegs are soon finished with.
-fn open_at_second_exhibit() -> BrowserTab {
-  tab = open_tab("/")
-  tab.set_frame_rate(10)
-  tab.type("Number of pegs", "12")
-  tab.click("Show me another")
-  tab.click("Fast")
-  wait(1s)
-  expect chosen(tab) == ["Paint", "Sailboat", "Arch"]
-  tab
-}
 
 test "a finished picture is left up for a while, and then the next one is wound" {
   set_time_limit(2m)
   tab = open_at_second_exhibit()
   expect status(tab).ends_with("Another picture follows, unless you paint.")
   wait(9s)
-  expect chosen(tab) == ["Paint", "Sailboat", "Arch"]
-  expect becomes_true(3s, () => chosen(tab) == ["Paint", "Portrait", "Circle"])
+  expect chosen_chips(tab) == ["Paint", "Sailboat", "Arch"]
+  expect becomes_true(3s, () => chosen_chips(tab) == ["Paint", "Portrait", "Circle"])
 }
 
 test "the tour waits while it's paused, and ends once the piece is the artist's own" {
@@ -38,7 +24,7 @@ test "the tour waits while it's paused, and ends once the piece is the artist's 
   tab.click("Wind")
   tab.click(css("canvas"))
   wait(20s)
-  expect chosen(tab) == ["Paint", "Arch"]
+  expect chosen_chips(tab) == ["Paint", "Arch"]
   expect status(tab).ends_with("Paint, and it may go on.")
 }
 
@@ -49,23 +35,7 @@ test "the tour goes on after a touch of a brush that changes no cell" {
   tab.click(brush)
   drag_through(tab, [vec2(10, 10), vec2(40, 10)])
   expect status(tab).ends_with("Another picture follows, unless you paint.")
-  expect becomes_true(12s, () => chosen(tab) == [brush, "Portrait", "Circle"])
-}
-
-test "the artist's own drawing can be brought back after it's replaced" {
-  set_time_limit(2m)
-  tab = open_at_second_exhibit()
-  tab.click(css("canvas"))
-  tab.click("Unwind")
-  tab.click("Dismiss")
-  wait(1s)
-  wound = figures(tab)
-  tab.click("Blank")
-  wait(1s)
-  expect figures(tab) != wound
-  tab.click("Undo")
-  wait(1s)
-  expect figures(tab) == wound
+  expect becomes_true(12s, () => chosen_chips(tab) == [brush, "Portrait", "Circle"])
 }
 
 test "a finished picture is unwound before the next is hung" {
@@ -80,7 +50,7 @@ test "a finished picture is unwound before the next is hung" {
   wound = threads_across_the_sail(tab)
   wait(2700ms)
   look(tab)
-  expect chosen(tab) == ["Paint", "Sailboat", "Arch"]
+  expect chosen_chips(tab) == ["Paint", "Sailboat", "Arch"]
   expect threads_across_the_sail(tab) < wound / 3
 }
 

@@ -28,6 +28,9 @@ pub fn is_chosen(tab: BrowserTab, choice: Str) -> Bool {
   pressed == "true"
 }
 
+// The tool, and the picture and the frame if they're ready-made.
+pub fn chosen_chips(tab: BrowserTab) -> List<Text> { tab.texts(css(".chips [aria-pressed=true]")) }
+
 // The figures for the chords, the spool and the likeness.
 pub fn figures(tab: BrowserTab) -> List<Text> { tab.texts(css(".figures dd")) }
 

@@ -1,7 +1,9 @@
 // Opening the page, fresh or with a piece on it.
 import test_tabs { BrowserTab, open_blank_tab, open_tab, wait }
-import ../frame { Frame }
-import ./controls { chord_count, finish, wind_cat }
+import ../frame { Frame, center_of }
+import ../rules/board { Peg }
+import ./controls { chord_count, chosen_chips, finish, wind_cat }
+import ./pointing { drag_through }
 
 // The pegs that `open_with_all_pegs` and `open_with_few_pegs` have.
 pub const all_pegs = Frame(:circle).pegs(288)
@@ -43,6 +45,29 @@ pub fn cat_on_a_short_spool() -> BrowserTab {
   tab.type("Spool", "100 m")
   finish(tab)
   expect chord_count(tab) == 202
+  tab
+}
+
+// Some chords are wound, and the thread is paused.
+pub fn open_tied_to(peg: Peg) -> BrowserTab {
+  tab = open_with_few_pegs()
+  tab.click("Tie on")
+  drag_through(tab, [center_of(peg)])
+  wait(2s)
+  expect chord_count(tab) > 0
+  tab.click("Pause")
+  tab
+}
+
+// Twelve pegs are soon finished with.
+pub fn open_at_second_exhibit() -> BrowserTab {
+  tab = open_tab("/")
+  tab.set_frame_rate(10)
+  tab.type("Number of pegs", "12")
+  tab.click("Show me another")
+  tab.click("Fast")
+  wait(1s)
+  expect chosen_chips(tab) == ["Paint", "Sailboat", "Arch"]
   tab
 }
 

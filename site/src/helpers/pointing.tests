@@ -1,7 +1,12 @@
 // Using the pointer. Spots are in the board's millimeters.
 import shading { Vec2, vec2 }
 import test_tabs { BrowserTab, css, wait }
+import ../frame { center_of }
+import ../rules/board { Peg }
 import ../scene/stage
+
+// The middle of the millimeter that the downloaded sequence gives as (x, y).
+pub fn middle_of(x: Int, y: Int) -> Vec2 { center_of(Peg { x, y }) }
 
 pub fn on_canvas(tab: BrowserTab, spot: Vec2) -> (F64, F64) {
   box = tab.bounding_box(css("canvas"))
