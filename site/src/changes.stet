@@ -1,5 +1,5 @@
 // The kinds of change that there are, and what follows from each. Whatever changes the piece passes
-// its kind to `studio.note`, once, and that does the rest. Only the thread's own winding has none.
+// its kind to `note` in studio.stet, which does the rest. Only the thread's own winding has none.
 
 // - A new *edition* has the drawing shown afresh, and a peg that's being held can't be put down.
 // - A new *revision* is the artist's work. The browser keeps it, in place of any other tab's, so a

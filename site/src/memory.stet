@@ -48,7 +48,7 @@ fn with_history(take piece: Piece, history: History) -> Piece {
 // tally has what the artist has done, and `progress` has what can change without a revision.
 data Glance { tally: Tally, progress: (Int, Halt?, History), is_guide_open: Bool }
 
-// This places all the pegs again, so it's a live value by itself, which winding doesn't disturb.
+// This sets out all the pegs again, so it's a live value by itself, which winding doesn't disturb.
 live is_own = studio.piece.is_own()
 
 // It's none while the easel's piece isn't the artist's own.

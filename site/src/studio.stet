@@ -15,6 +15,7 @@ import ./winder { Pace }
 
 pub const top_up_meters = 250
 
+// The page follows each field by itself, so winding redraws no view that only reads, say, the dye.
 pub var piece = first_piece()
 pub var pace = Pace.steady
 pub var is_paused = false
@@ -27,7 +28,9 @@ pub var brushed_at: F32? = none
 
 // Call this for every change to the piece. changes.stet says which kind to give.
 fn note(change: Change) {
-  claim identical(@piece, old @piece)
+  // Callers' proofs need to be told what this leaves alone, as well as what it does.
+  claim identical(@piece, old @piece) and @is_paused == old @is_paused
+  claim identical(undo.change, old undo.change) and identical(undo.to_offer, old undo.to_offer)
   claim hand.tool == old hand.tool and guide.is_open == old guide.is_open
   claim @tally.editions == old @tally.editions + if change.is_edition { 1 } else { 0 }
   claim @tally.revisions == old @tally.revisions + if change.is_revision { 1 } else { 0 }
@@ -90,6 +93,7 @@ pub fn choose_dye(chosen: Dye) {
 
 pub fn set_place(chord: Int) {
   claim identical(@piece.loom, old @piece.loom) and @piece.place == chord
+  claim @is_paused == old @is_paused
   claim (@tally.revisions != old @tally.revisions) == (old @piece.place != chord)
 
   if @piece.place == chord { return }
