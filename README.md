@@ -34,7 +34,7 @@ Each proof is about one call of one function, and only if that returns. None say
 
 ## The rules
 
-The rest of this file is for looking things up. A *whole piece* is its frame, pegs, drawing and weights (outside the frame too), thickness, dye, spool with any top-ups, sequence and place. The *place* is the chord that a maker has got to in the guide. A point on the board is a *spot*.
+The rest of this file is for looking things up. A *whole piece* is its frame, pegs, drawing and weights (outside the frame too), thickness, dye, spool with any top-ups, sequence and place. The *place* is the chord that a maker has got to in the guide. A point on the board is a *spot*, and the piece that's showing is on the *easel*.
 
 ### Winding
 
@@ -61,12 +61,12 @@ These are only tested:
 
 These are proved:
 
-- A touch of a brush never changes a cell outside its circle or outside the frame. In every other cell, Paint darkens the drawing and adds weight, so that even a thin stroke draws the thread, and Stress adds weight alone. Erase lightens the drawing, and both it and Relax bring the weight back toward the plain one. None of them passes its limit, and a value that's at the limit stays there.
+- A touch of a brush never changes a cell outside its circle or outside the frame. In every other cell, Paint darkens the drawing and adds weight, and Stress adds weight alone. Erase lightens the drawing, and both it and Relax bring the weight back toward the plain one. None of them passes its limit, and a value that's at the limit stays there.
 - A stroke that changes a cell makes the drawing the artist's own, and has a halted thread look again. A stroke that changes none does neither, and doesn't count as a change.
 
 These are only tested:
 
-- A stroke's touches land where the pointer went, and each moves a cell by the right amount.
+- A stroke's touches land where the pointer went, and each moves a cell by the right amount. Paint adds weight because a thin stroke would hardly draw the thread otherwise.
 - The ready-made pictures come with their eyes and the like already stressed.
 - When a photo's tones are stretched, the one that becomes black is at most half as light as the one that becomes white. A nearly flat photo isn't stretched.
 
@@ -177,7 +177,7 @@ These are only tested:
 
 ### Opening a piece
 
-A piece is *opened* from the shelf or a file, or when the page comes back to it. Two rules must always hold: it's the piece that was kept, and winds on exactly as it would have, and no file can put up a piece that breaks the rules.
+A piece is *opened* from the shelf or a file, or when the page comes back to it. Two rules must always hold. An opened piece is the one that was kept, and winds on exactly as it would have. And no file can put up a piece that breaks the rules.
 
 This much of them is proved:
 
